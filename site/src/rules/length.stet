@@ -1,0 +1,34 @@
+// Lengths are whole millimeters, so that equal gaps compare as equal.
+
+pub const centimeter = 10
+pub const meter = 1000
+
+// No survey tape is longer than a kilometer.
+pub type Length = Int where 0 <= it <= 1000 * meter
+
+// A unit comes before any other whose symbol ends its own.
+pub table Unit | symbol: Str | size: Int {
+  millimeters  | "mm"        | 1
+  centimeters  | "cm"        | centimeter
+  meters       | "m"         | meter
+}
+
+// Reads a length such as "12.4", "12,4" or "35 cm". A bare number is in the `usual` unit.
+pub fn parse(text: Str, usual: Unit) -> Length? {
+  spelled = text.trim().lower_ascii().replace(",", ".")
+  unit = Unit.all.first_where(it => spelled.ends_with(it.symbol)) else usual
+  number = spelled.trim_suffix(unit.symbol).trim()
+  if not number.bytes.all(c => c.is_digit() or c == '.') { return none }
+  millimeters = (try number.to_float()) * F64(unit.size)
+  Length.of(try millimeters.round().to_int())
+}
+
+// Gives one decimal place, as a diver writes it, or more if the length has them.
+pub fn in_meters(length: Int) -> Text {
+  places = if length % 100 == 0 { 1 } else if length % 10 == 0 { 2 } else { 3 }
+  "{(F64(length) / F64(meter)).to_fixed(places)} m"
+}
+
+pub fn in_centimeters(length: Int) -> Text {
+  "{(F64(length) / F64(centimeter)).to_fixed(1).without_trailing_zeros()} cm"
+}

@@ -1,0 +1,57 @@
+// Tags, and how two of them compare when growth hides some of their digits.
+
+const longest_tag = 12
+const tag_characters = ascii_set_where(c => c is 'A'..='Z' | '0'..='9' | '?' | '-' | '_')
+
+// Returns the tag in capitals and without a leading "#", or none if the text can't be a tag.
+pub fn parse(text: Str) -> Text? {
+  tag = text.trim_prefix("#").upper_ascii()
+  if not (1 <= tag.size <= longest_tag) { return none }
+  if not tag.bytes.all(c => tag_characters.has(c)) or digits_of(tag).is_empty() { return none }
+  tag
+}
+
+pub fn is_legible(tag: Str) -> Bool { not tag.has('?') }
+
+// How two tags compare at one place. A letter counts as a digit.
+pub type Digit = agrees | hidden | differs
+
+pub data Comparison { digits: List<Digit> }
+
+pub fn Comparison.count(self, kind: Digit) -> Size { @digits.count(digit => digit == kind) }
+
+pub fn Comparison.is_exact(self) -> Bool { @digits.all(digit => digit == :agrees) }
+
+pub fn compare(first: Str, second: Str) -> Comparison {
+  (a, b) = (digits_of(first), digits_of(second))
+  if a.size >= b.size { compare_digits(a, b) } else { compare_digits(b, a) }
+}
+
+fn compare_digits(longer: [u8], shorter: [u8]) -> Comparison {
+  // Nobody can count the digits of a tag that's wholly overgrown, so it fits one of any length.
+  if longer.all(c => c == '?') or shorter.all(c => c == '?') {
+    return Comparison { digits: List.filled(longer.size, Digit.hidden) }
+  }
+
+  // A spreadsheet turns 042 into 42.
+  zeros = longer.find_where(c => c != '0') else longer.size
+  trimmed = longer[min(zeros, longer.size - shorter.size)..]
+
+  // If a digit was left out, it may have been at either end.
+  from_left = line_up(trimmed, shorter, 0)
+  from_right = line_up(trimmed, shorter, trimmed.size - shorter.size)
+  if from_right.count(:differs) < from_left.count(:differs) { from_right } else { from_left }
+}
+
+fn line_up(longer: [u8], shorter: [u8], offset: Int) -> Comparison {
+  Comparison {
+    digits: List.filled_by(longer.size, at => compare_digit(longer[at], shorter.get(at - offset))),
+  }
+}
+
+fn compare_digit(digit: u8, opposite: u8?) -> Digit {
+  other = opposite else return :differs
+  if digit == '?' or other == '?' { :hidden } else if digit == other { :agrees } else { :differs }
+}
+
+fn digits_of(tag: Str) -> List<u8> { tag.bytes.filter(c => c is not '-' | '_') }
