@@ -1,0 +1,100 @@
+// Reads a pasted list. Every line that isn't blank becomes a row, whether or not it makes sense.
+import unicode
+import ./length { Length, Unit }
+import ./tag
+
+pub data Coral { tag: Text, distance: Length, width: Length, note: Text = "" }
+
+pub table Problem | message: Str {
+  heading         | "It has no numbers, so it looks like a heading or a remark."
+  too_short       | "It needs a tag, a distance and a width."
+  bad_tag         | "The tag should be up to 12 digits, letters or question marks."
+  bad_distance    | "The distance should be a number of meters, from 0 to 1000."
+  bad_width       | "The width should be a number of centimeters, above 0."
+  unclear_commas  | "Its commas could be decimal marks. Write decimals with a point."
+}
+
+pub type Reading = coral(Coral) | unreadable(Problem)
+
+// A row is known by what it says, so a decision about it survives edits to the rest of its list.
+// `repeat` counts the identical rows above it.
+pub data RowId { text: Text, repeat: Size = 0 }
+
+pub data Row { id: RowId, line: Int, reading: Reading }
+
+pub fn Row.coral(self) -> Coral? {
+  if @reading is :coral(coral) { coral } else { none }
+}
+
+// Whether `rows` are the lines of `list` that aren't blank, in order and byte for byte.
+pub spec fn are_as_written(rows: [Row], list: Str) -> Bool {
+  rows.map(row => row.id.text[..]) == list.lines().filter(line => not line.is_blank())
+}
+
+pub fn read_rows(list: Str) -> List<Row> {
+  claim are_as_written(result, list)
+
+  var rows = List<Row>(), seen = Map<Text, Size>()
+  for index, text in list.lines() {
+    if text.is_blank() { continue }
+    repeat = seen.get(text) else 0
+    seen[text] = repeat + 1
+    rows.push(Row { id: RowId { text, repeat }, line: index + 1, reading: read_line(text) })
+  }
+
+  rows
+}
+
+fn read_line(line: Str) -> Reading {
+  if not line.bytes.any(c => c.is_digit() or c == '?') { return :unreadable(:heading) }
+  separator = separator_of(line)
+  cells = split_cells(line, separator)
+  if cells.size < 3 { return :unreadable(:too_short) }
+  if separator == ',' and may_have_decimal_commas(cells) { return :unreadable(:unclear_commas) }
+
+  name = tag.parse(cells[0]) else return :unreadable(:bad_tag)
+  distance = length.parse(cells[1], :meters) else return :unreadable(:bad_distance)
+  width = length.parse(cells[2], :centimeters) else return :unreadable(:bad_width)
+  if width == 0 { return :unreadable(:bad_width) }
+
+  note =
+    cells[3..].filter(cell => not cell.is_empty()).join(if separator is none { " " } else { ", " })
+  :coral(Coral { tag: name, distance, width, note })
+}
+
+// What follows the tag separates all the cells, so a note or a decimal can hold other marks. It's
+// none if the cells have only spaces between them.
+fn separator_of(line: Str) -> Ascii? {
+  (_, indented) = unicode.split_prefix_where(line, c => c == ' ')
+  (_, after_tag) = unicode.split_prefix_where(indented, c => c is not ' ' | '\t' | ',' | ';' | '|')
+  match try after_tag.bytes.first_where(c => c != ' ') {
+    '\t' => '\t'
+    ',' => ','
+    ';' => ';'
+    '|' => '|'
+    else => none
+  }
+}
+
+// An empty cell is kept, since leaving it out would slide a width into the place of a distance.
+fn split_cells(line: Str, separator: Ascii?) -> List<Text> {
+  mark = separator else return split_at_spaces(line)
+  line.split(mark).list().map(cell => Text(unicode.trim(cell).trim_prefix(`"`).trim_suffix(`"`)))
+}
+
+// A unit stays with its number.
+fn split_at_spaces(line: Str) -> List<Text> {
+  var cells = List<Text>()
+  for word in unicode.words(line) {
+    is_unit = Unit.all.any(unit => word.equals_no_case_ascii(unit.symbol))
+    if is_unit and cells.size is 2 | 3 { cells[cells.size - 1].add(word) } else { cells.push(word) }
+  }
+
+  cells
+}
+
+// "412,3,4,25" could be 3.4 m and 25 cm, or 3 m and 4 cm with a fourth column.
+fn may_have_decimal_commas(cells: [Text]) -> Bool {
+  [_, distance, width, extra, ..] = cells else return false
+  not distance.has('.') and not width.has('.') and length.parse(extra, :centimeters) is not none
+}

@@ -1,0 +1,51 @@
+const plain = Coral { tag: "4?2", distance: 3400, width: 250 }
+
+test "cells can be separated in any of the usual ways" {
+  line = each(
+    "4?2 3.4 25",
+    "  4?2    3.4 m   25 cm ",
+    "4?2\t3.4\t25\t",
+    "4?2,3.4,25",
+    "#4?2 , 3.4m, 25cm",
+    "4?2; 3,4; 25",
+    "4?2 3,4 25",
+    "4?2 | 3.4 | 25",
+    `"4?2","3.4","25"`,
+    "4?2\u{a0}3.4\u{a0}25",
+  )
+  expect read_line(line) == :coral(plain)
+}
+
+test "whatever follows the width is a note" {
+  line = each("4?2 3.4 25 pale, 5 cm scar", "4?2, 3.4, 25, pale, 5 cm scar")
+  expect read_line(line) == :coral(Coral { ..plain, note: "pale, 5 cm scar" })
+}
+
+test "a row that can't be read says why" {
+  expect read_line("Tag, Distance, Width") == :unreadable(:heading)
+  expect read_line("412 3.4") == :unreadable(:too_short)
+  expect read_line("4*2 3.4 25") == :unreadable(:bad_tag)
+  expect read_line(each("412 3.? 25", "412 -3 25", "412 1001 25")) == :unreadable(:bad_distance)
+  expect read_line(each("412 3.4 big", "412 3.4 0")) == :unreadable(:bad_width)
+}
+
+test "a row is never guessed at" {
+  expect read_line("412,3,4,25") == :unreadable(:unclear_commas)
+  expect read_line("412\t\t25\t12") == :unreadable(:bad_distance)
+  expect read_line("\t3\t25\t12") == :unreadable(:bad_tag)
+}
+
+test "rows keep their text and line numbers, and identical rows are told apart" {
+  rows = read_rows(" 412  3.4 25\r\n\r\nsmudge\r\n 412  3.4 25")
+  expect rows.map(row => row.line) == [1, 3, 4]
+  expect rows.map(row => row.id) == [
+    RowId { text: " 412  3.4 25" },
+    RowId { text: "smudge" },
+    RowId { text: " 412  3.4 25", repeat: 1 },
+  ]
+}
+
+test "any text can be pasted, and no two rows share an id" (lines: List<Text>) {
+  rows = read_rows(lines.join("\n"))
+  expect Set.of(rows.map(row => row.id)).size == rows.size
+}
