@@ -1,0 +1,64 @@
+// Weighs how well a sighting fits a colony. All the tolerances are here.
+import ./length { Length, centimeter, meter }
+import ./tag
+
+// A perfect fit scores 100.
+pub const most_digit_points = 50
+pub const most_position_points = 30
+pub const most_size_points = 20
+pub const wrong_digit_penalty = 20
+
+// A tape never lies in quite the same place twice.
+pub const tape_slack = 50 * centimeter
+pub const reach = 2 * meter
+
+pub const most_growth_percent = 35
+pub const most_shrinkage_percent = 20
+pub const width_slack = 3 * centimeter
+
+// `gap` is how far apart the two are along the tape.
+pub data Evidence { tags: tag.Comparison, gap: Size, old_width: Length, new_width: Length }
+
+pub fn Evidence.score(self) -> Int { @digit_points() + @position_points() + @size_points() }
+
+pub fn Evidence.digit_points(self) -> Int {
+  earned = most_digit_points * @tags.count(:agrees) / @tags.digits.size
+  max(0, earned - wrong_digit_penalty * @tags.count(:differs))
+}
+
+pub fn Evidence.position_points(self) -> Int { most_position_points * max(0, reach - @gap) / reach }
+
+// The points run out when one width is half the other.
+pub fn Evidence.size_points(self) -> Int {
+  (smaller, larger) = (min(@old_width, @new_width), max(@old_width, @new_width))
+  most_size_points * max(0, 2 * smaller - larger) / larger
+}
+
+pub fn Evidence.is_in_place(self) -> Bool { @gap <= tape_slack }
+
+pub fn Evidence.is_likely_size(self) -> Bool {
+  growth = @new_width - @old_width
+  growth.abs() <= width_slack
+    or -most_shrinkage_percent * @old_width <= 100 * growth <= most_growth_percent * @old_width
+}
+
+// Whether the pair is worth offering. A whole tag is, wherever it turns up, since colonies get
+// knocked loose. A tag with a wrong digit is only if everything else fits.
+pub fn Evidence.is_possible(self) -> Bool {
+  match @tags.count(:differs) {
+    0 => @tags.is_exact() or @gap <= reach
+    1 => @is_in_place() and @is_likely_size()
+    else => false
+  }
+}
+
+pub type Weakness = wrong_digit | few_digits | out_of_place | odd_size
+
+// What keeps the pair from joining by itself, even if it has no rival.
+pub fn Evidence.weakness(self) -> Weakness? {
+  if @tags.count(:differs) > 0 { return :wrong_digit }
+  if @tags.count(:agrees) < @tags.count(:hidden) { return :few_digits }
+  if not @is_in_place() { return :out_of_place }
+  if not @is_likely_size() { return :odd_size }
+  none
+}
