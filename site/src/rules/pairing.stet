@@ -1,0 +1,92 @@
+// Decides which colonies and sightings are paired.
+import ./evidence { Evidence }
+
+// A pair joins by itself only if it's this many points ahead of every rival.
+pub const clear_lead = 10
+
+// A row of the register and a row of the slate, by their indexes.
+pub data Link { colony: Size, sighting: Size }
+
+pub fn Link.shares_row(self, other: Link) -> Bool {
+  @colony == other.colony or @sighting == other.sighting
+}
+
+pub type Candidate {
+  pub readonly link: Link,
+  pub readonly evidence: Evidence,
+  pub readonly score: Int,
+}
+  claim @score == @evidence.score()
+
+pub fn Candidate.new(link: Link, take evidence: Evidence) -> Candidate {
+  Candidate { link, score: evidence.score(), evidence }
+}
+
+// Whether `other` wants one of the same rows, and is too good to pass over.
+pub fn Candidate.is_rivaled_by(self, other: Candidate) -> Bool {
+  other.link != @link and other.link.shares_row(@link) and other.score > @score - clear_lead
+}
+
+pub fn Candidate.is_clear(self, candidates: [Candidate]) -> Bool {
+  @evidence.weakness() is none and not candidates.any(other => @is_rivaled_by(other))
+}
+
+// No colony has two sightings, and no sighting has two colonies.
+pub type Pairing { pub readonly links: List<Link> = [] }
+  claim every later in 0..@links.size {
+    every earlier in 0..later {
+      @links[earlier].colony != @links[later].colony
+        and @links[earlier].sighting != @links[later].sighting
+    }
+  }
+
+// Does nothing if either row is taken.
+fn Pairing.join(edit self, link: Link) {
+  if not @links.any(other => other.shares_row(link)) { @links.push(link) }
+}
+
+// Pairs the links that the ecologist `confirmed`, and then the clear ones that she hasn't
+// `withheld`. A rival counts even once it's taken or ruled out, so settling one doubt never
+// settles another behind her back.
+pub fn pair_up(candidates: [Candidate], confirmed: [Link], withheld: [Link]) -> Pairing {
+  // A pair is either her decision, or a clear match that she hasn't undone.
+  claim every link in result.links {
+    confirmed.has(link)
+      or (not withheld.has(link) and any candidate in candidates {
+        candidate.link == link
+          and candidate.is_clear(candidates)
+          and not is_guess(candidate, candidates)
+      })
+  }
+
+  // Whatever she confirms is paired, unless she has confirmed another use of one of its rows.
+  claim every link in confirmed {
+    result.links.has(link) or confirmed.any(other => other != link and other.shares_row(link))
+  }
+
+  // Every clear match joins, unless a decision of hers is in its way.
+  claim every candidate in candidates {
+    if candidate.is_clear(candidates) and not withheld.has(candidate.link) {
+      result.links.has(candidate.link) or confirmed.any(link => link.shares_row(candidate.link))
+    }
+  }
+
+  var pairing = Pairing {}
+  for link in confirmed { pairing.join(link) }
+  for candidate in candidates {
+    if candidate.is_clear(candidates) and not withheld.has(candidate.link) {
+      pairing.join(candidate.link)
+    }
+  }
+
+  pairing
+}
+
+// The harm to avoid is a guess that's passed off as a match. This says what a guess is without
+// using the tolerances: a digit contradicts it, or another candidate for its rows is as good.
+spec fn is_guess(joined: Candidate, candidates: [Candidate]) -> Bool {
+  joined.evidence.tags.digits.has(:differs) or any other in candidates {
+    (other.link.colony == joined.link.colony) != (other.link.sighting == joined.link.sighting)
+      and other.evidence.score() >= joined.evidence.score()
+  }
+}
