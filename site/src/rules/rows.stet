@@ -26,6 +26,8 @@ pub fn Row.coral(self) -> Coral? {
   if @reading is :coral(coral) { coral } else { none }
 }
 
+pub fn corals_in(rows: [Row]) -> List<Coral> { rows.filter_map(row => row.coral()) }
+
 // Whether `rows` are the lines of `list` that aren't blank, in order and byte for byte.
 pub spec fn are_as_written(rows: [Row], list: Str) -> Bool {
   rows.map(row => row.id.text[..]) == list.lines().filter(line => not line.is_blank())

@@ -1,0 +1,128 @@
+// The two lists laid side by side. A Board is worked out afresh from the survey at each change.
+import ./evidence { Evidence }
+import ./pairing { Candidate, Link, Pairing }
+import ./rows { Coral, Row }
+import ./survey { Decision, Side, Survey, Verdict }
+import ./tag
+import ./tape { Tape }
+
+// One row of either list.
+pub data Spot { side: Side, index: Size }
+
+pub fn Spot.is_in(self, link: Link) -> Bool {
+  @index == if @side == :register { link.colony } else { link.sighting }
+}
+
+// The row at the other end of one of its links.
+pub fn Spot.across(self, link: Link) -> Spot {
+  if @side == :register {
+    Spot { side: :slate, index: link.sighting }
+  } else {
+    Spot { side: :register, index: link.colony }
+  }
+}
+
+// A readable row, with its `position` on last year's tape.
+pub data Placed { spot: Spot, coral: Coral, position: Int }
+
+pub data Tracks { register: List<Row>, slate: List<Row>, tape: Tape }
+
+pub fn Tracks.rows(self, side: Side) -> [Row] {
+  if side == :register { @register } else { @slate }
+}
+
+// It's none for a row that's unreadable, or that isn't there.
+pub fn Tracks.place(self, spot: Spot) -> Placed? {
+  coral = try @rows(spot.side).get(spot.index)?.coral()
+  position = if spot.side == :slate { @tape.convert(coral.distance) } else { coral.distance }
+  Placed { spot, coral, position }
+}
+
+pub fn Tracks.placed(self, side: Side) -> List<Placed> {
+  var placed = List<Placed>()
+  for index in 0..@rows(side).size {
+    if @place(Spot { side, index }) is some(found) { placed.push(found) }
+  }
+
+  placed
+}
+
+// Returns the colony and then the sighting.
+pub fn Tracks.ends(self, link: Link) -> (Placed, Placed) {
+  colony = @place(Spot { side: :register, index: link.colony })
+  sighting = @place(Spot { side: :slate, index: link.sighting })
+  (colony else panic("a linked row is readable"), sighting else panic("a linked row is readable"))
+}
+
+pub fn weigh(colony: Placed, sighting: Placed) -> Candidate {
+  Candidate(
+    Link { colony: colony.spot.index, sighting: sighting.spot.index },
+    Evidence {
+      tags: tag.compare(colony.coral.tag, sighting.coral.tag),
+      gap: (colony.position - sighting.position).abs(),
+      old_width: colony.coral.width,
+      new_width: sighting.coral.width,
+    },
+  )
+}
+
+fn Tracks.candidates(self) -> List<Candidate> {
+  sightings = @placed(:slate)
+  var found = List<Candidate>()
+  for colony in @placed(:register) {
+    for sighting in sightings {
+      candidate = weigh(colony, sighting)
+      if candidate.evidence.is_possible() { found.push(candidate) }
+    }
+  }
+
+  found
+}
+
+// A decision about a row that's been edited away lies dormant until the row comes back.
+fn Tracks.decided(self, decisions: [Decision], verdict: Verdict) -> List<Link> {
+  decisions.filter(decision => decision.verdict == verdict).filter_map(decision => Link {
+    colony: try @register.find_where(row => row.id == decision.colony and row.reading is :coral(_)),
+    sighting: try @slate.find_where(
+      row => row.id == decision.sighting and row.reading is :coral(_)
+    ),
+  })
+}
+
+pub fn Tracks.decision(self, link: Link, verdict: Verdict) -> Decision {
+  Decision { colony: @register[link.colony].id, sighting: @slate[link.sighting].id, verdict }
+}
+
+pub data Board {
+  tracks: Tracks,
+  candidates: List<Candidate>,
+  pairing: Pairing,
+  confirmed: List<Link>,
+  reopened: List<Link>,
+  ruled_out: List<Link>,
+}
+
+pub fn reconcile(entered: Survey) -> Board {
+  // Whatever has been decided or undone, and whichever way the tape runs.
+  claim rows.are_as_written(result.tracks.register, entered.register)
+  claim rows.are_as_written(result.tracks.slate, entered.slate)
+
+  tracks = lay_out(entered)
+  candidates = tracks.candidates()
+  confirmed = tracks.decided(entered.decisions, :confirmed)
+  reopened = tracks.decided(entered.decisions, :reopened)
+  ruled_out = tracks.decided(entered.decisions, :ruled_out)
+  pairs = pairing.pair_up(candidates, confirmed, reopened + ruled_out)
+  Board { tracks, candidates, pairing: pairs, confirmed, reopened, ruled_out }
+}
+
+fn lay_out(entered: Survey) -> Tracks {
+  (register, slate) = (rows.read_rows(entered.register), rows.read_rows(entered.slate))
+  guess = tape.guess_length(rows.corals_in(register), rows.corals_in(slate))
+  length = entered.tape_length.map(given => Int(given)) else guess
+  Tracks { register, slate, tape: Tape { length, is_reversed: entered.is_reversed } }
+}
+
+pub fn Board.link_at(self, spot: Spot) -> Link? {
+  @pairing.links.first_where(link => spot.is_in(link))
+}

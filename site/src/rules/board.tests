@@ -1,0 +1,56 @@
+fn pairs(entered: Survey) -> List<Text> {
+  laid = reconcile(entered)
+  laid.pairing.links.map(link => {
+    (colony, sighting) = laid.tracks.ends(link)
+    "{colony.coral.tag}={sighting.coral.tag}"
+  })
+}
+
+fn decide(edit entered: Survey, colony: Size, sighting: Size, verdict: Verdict) {
+  entered.decide(reconcile(entered).tracks.decision(Link { colony, sighting }, verdict))
+}
+
+const tie = Survey { register: "411 5.0 30\n412 5.4 30", slate: "41? 5.2 30" }
+
+test "position or size can tell apart two tags that the digits can't" {
+  expect pairs(tie).is_empty()
+  expect pairs(Survey { ..tie, register: "411 4.0 30\n412 5.4 30" }) == ["412=41?"]
+  expect pairs(Survey { ..tie, register: "411 5.0 30\n412 5.4 70" }) == ["411=41?"]
+}
+
+test "a row that was pasted twice is a tie" {
+  expect pairs(Survey { register: "411 5 30", slate: "411 5 30\n411 5 30" }).is_empty()
+}
+
+test "a reversed slate pairs up once the tape is reversed" {
+  backward = Survey { register: "411 2 30\n522 11 30", slate: "522 9 30\n411 18 30" }
+  expect pairs(backward).is_empty()
+  expect pairs(Survey { ..backward, is_reversed: true }) == ["411=411", "522=522"]
+  expect pairs(Survey { ..backward, is_reversed: true, tape_length: 25_000 }).is_empty()
+}
+
+test "a decision follows its rows as the lists are edited" {
+  var entered = tie
+  decide(edit entered, 1, 0, :confirmed)
+  entered.register = "smudge\n900 1 10\n{tie.register}"
+  expect pairs(entered) == ["412=41?"]
+  entered.slate = "4?? 5.2 30"
+  expect pairs(entered).is_empty()
+}
+
+test "a row that comes back doesn't overturn a later decision" {
+  var entered = tie
+  decide(edit entered, 1, 0, :confirmed)
+  entered.slate = "4?? 5.2 30"
+  decide(edit entered, 1, 0, :confirmed)
+  entered.slate = "41? 5.2 30\n4?? 5.2 30"
+  expect pairs(entered) == ["412=4??"]
+}
+
+test "a match that's undone stays apart, whoever made it" {
+  var entered = Survey { register: "411 5 30", slate: "411 5 30" }
+  if each(true, false) { decide(edit entered, 0, 0, :confirmed) }
+  expect pairs(entered) == ["411=411"]
+  decide(edit entered, 0, 0, :reopened)
+  expect pairs(entered).is_empty()
+}

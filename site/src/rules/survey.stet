@@ -1,0 +1,47 @@
+// All that the ecologist has entered. A decision sits beside the pasted text and never edits it,
+// which is why undoing a match can't alter a row.
+import json { Json }
+import ./length { Length }
+import ./rows { RowId }
+
+pub table Side | label: Str | title: Str {
+  register     | "Register" | "Last year's register"
+  slate        | "Slate"    | "Today's slate"
+}
+
+// A pair that's `reopened` is offered again, but doesn't join by itself.
+pub type Verdict = confirmed | reopened | ruled_out
+
+pub data Decision { colony: RowId, sighting: RowId, verdict: Verdict }
+
+pub data Survey {
+  register: Text = "",
+  slate: Text = "",
+  is_reversed: Bool = false,
+  tape_length: Length? = none,  // It's worked out from the lists unless she gives it.
+  decisions: List<Decision> = [],
+}
+
+pub Survey is Json
+
+pub fn Survey.list(self, side: Side) -> Str {
+  if side == :register { @register } else { @slate }
+}
+
+pub fn Survey.set_list(edit self, side: Side, text: Str) {
+  if side == :register { @register = text } else { @slate = text }
+}
+
+pub fn Survey.decide(edit self, decision: Decision) {
+  claim identical(self, Survey { ..old self, decisions: @decisions })
+  claim @decisions.has(decision)
+
+  @decisions.retain(earlier => not decision.replaces(earlier))
+  @decisions.push(decision)
+}
+
+fn Decision.replaces(self, earlier: Decision) -> Bool {
+  (same_colony, same_sighting) = (@colony == earlier.colony, @sighting == earlier.sighting)
+  are_both_confirmed = @verdict == :confirmed and earlier.verdict == :confirmed
+  if are_both_confirmed { same_colony or same_sighting } else { same_colony and same_sighting }
+}
