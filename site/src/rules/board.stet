@@ -126,3 +126,13 @@ fn lay_out(entered: Survey) -> Tracks {
 pub fn Board.link_at(self, spot: Spot) -> Link? {
   @pairing.links.first_where(link => spot.is_in(link))
 }
+
+// The decisions that undo a match. The match may have stood in the way of a clear one, as after the
+// tape is reversed. That one is reopened too, or it would snatch a row that she has just freed.
+pub fn Board.undoing(self, link: Link) -> List<Decision> {
+  blocked = @candidates.filter(it => {
+    it.link.shares_row(link) and it.is_clear(@candidates) and not @ruled_out.has(it.link)
+  })
+
+  (blocked.map(it => it.link) + [link]).map(it => @tracks.decision(it, :reopened))
+}

@@ -1,0 +1,73 @@
+// What's left for the ecologist to decide, and how each row stands meanwhile.
+import ./board { Board, Placed, Spot }
+import ./evidence { Weakness }
+import ./pairing { Candidate, Link }
+
+// The candidates that are still open to a row, best first.
+pub fn ranked(laid: Board, spot: Spot) -> List<Candidate> {
+  claim is_permutation(result, laid.candidates.filter(it => is_open(laid, spot, it.link)))
+  claim every at in 1..result.size { result[at - 1].score >= result[at].score }
+
+  laid.candidates.filter(it => is_open(laid, spot, it.link)).sorted_by(it => -it.score)
+}
+
+fn is_open(laid: Board, spot: Spot, link: Link) -> Bool { spot.is_in(link) and is_free(laid, link) }
+
+fn is_free(laid: Board, link: Link) -> Bool {
+  not laid.ruled_out.has(link) and not laid.pairing.links.any(taken => taken.shares_row(link))
+}
+
+// The sightings that wait for a decision, in their order along last year's tape.
+pub fn queue(laid: Board) -> List<Placed> {
+  waiting = laid.tracks.placed(:slate).filter(it => standing(laid, it.spot) == :doubtful)
+  waiting.sorted_by(it => it.position)
+}
+
+pub type Status = paired | unpaired | unreadable
+
+pub table Standing | status: Status | label: Str {
+  clear            | :paired        | "Clear match"
+  chosen           | :paired        | "Paired by you"
+  doubtful         | :unpaired      | "Waiting for your call"
+  missing          | :unpaired      | "Not seen today"
+  extra            | :unpaired      | "No colony left that fits"
+  unreadable       | :unreadable    | "Unreadable"
+}
+
+pub fn standing(laid: Board, spot: Spot) -> Standing {
+  spec is_readable = laid.tracks.place(spot) is not none
+  claim (result.status == :unreadable) == not is_readable
+  claim (result.status == :paired) == (is_readable and laid.pairing.links.any(it => spot.is_in(it)))
+
+  if laid.tracks.place(spot) is none { return :unreadable }
+  if laid.link_at(spot) is some(link) {
+    return if laid.confirmed.has(link) { :chosen } else { :clear }
+  }
+
+  if laid.candidates.any(it => is_open(laid, spot, it.link)) { return :doubtful }
+  if spot.side == :register { :missing } else { :extra }
+}
+
+// Why an open candidate hasn't joined by itself. Each Link is that of its best open rival.
+pub type Hold =
+  | behind(Link)
+  | tied(Link)
+  | narrowly_ahead(Link)
+  | weak(Weakness)
+  | reopened
+  | rival_gone
+
+pub fn hold_on(laid: Board, candidate: Candidate) -> Hold {
+  rivals = laid.candidates.filter(it => candidate.is_rivaled_by(it) and is_free(laid, it.link))
+  if rivals.max_by(it => it.score) is some(rival) {
+    if rival.score == candidate.score { return :tied(rival.link) }
+    return if rival.score > candidate.score {
+      :behind(rival.link)
+    } else {
+      :narrowly_ahead(rival.link)
+    }
+  }
+
+  if candidate.evidence.weakness() is some(weakness) { return :weak(weakness) }
+  if laid.reopened.has(candidate.link) { :reopened } else { :rival_gone }
+}

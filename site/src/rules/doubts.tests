@@ -1,0 +1,85 @@
+import ./example
+import ./survey { Side, Survey, Verdict }
+
+fn tags(laid: Board, side: Side, wanted: Standing) -> Text {
+  found = laid.tracks.placed(side).filter(it => standing(laid, it.spot) == wanted)
+  found.map(it => it.coral.tag).join(" ")
+}
+
+fn holds(laid: Board, sighting: Size) -> List<Hold> {
+  ranked(laid, Spot { side: :slate, index: sighting }).map(it => hold_on(laid, it))
+}
+
+test "the example comes out the same from either end of the tape" {
+  laid =
+    board.reconcile(each(example.transect, Survey { ..example.laid_backward, is_reversed: true }))
+  expect tags(laid, :register, :clear) == "104 117 123 152 240 309 402 460"
+  expect tags(laid, :register, :doubtful) == "211 217 263 326 358 371"
+  expect tags(laid, :register, :missing) == "138 305 415 433"
+  expect tags(laid, :slate, :extra) == "590"
+  expect queue(laid).map(it => it.coral.tag) == ["21?", "268", "???", "371", "358"]
+}
+
+test "each awkward case waits for its own reason" {
+  laid = board.reconcile(example.transect)
+  expect holds(laid, 4)
+    == [:tied(Link { colony: 6, sighting: 4 }), :tied(Link { colony: 5, sighting: 4 })]
+  expect holds(laid, 6) == [:weak(:wrong_digit)]
+  expect holds(laid, 8) == [:weak(:few_digits), :behind(Link { colony: 12, sighting: 10 })]
+  expect holds(laid, 9) == [:weak(:odd_size)]
+  expect holds(laid, 10) == [:weak(:out_of_place)]
+}
+
+test "a candidate still waits when its rival has been taken" {
+  laid = board.reconcile(Survey { register: "411 5 30\n412 5.4 30", slate: "41? 5.2 30\n411 5 30" })
+  expect holds(laid, 0) == [:rival_gone]
+}
+
+test "a narrow lead waits" {
+  laid = board.reconcile(Survey { register: "411 5 30\n412 5.5 30", slate: "41? 5.3 30" })
+  expect holds(laid, 0)
+    == [:narrowly_ahead(Link { colony: 0, sighting: 0 }), :behind(Link { colony: 1, sighting: 0 })]
+}
+
+// These are crowded and alike, so that ties and rivals are common.
+type Choice = Int where 0 <= it <= 3
+data Sample { name: Choice, place: Choice, size: Choice }
+
+fn write(samples: [Sample]) -> Text {
+  names = ["411", "412", "41?", "?12"]
+  samples.map(it => "{names[it.name]} {it.place * 40}cm {20 + it.size * 5}").join("\n")
+}
+
+fn paired_texts(entered: Survey) -> List<(Text, Text)> {
+  laid = board.reconcile(entered)
+  decisions = laid.pairing.links.map(link => laid.tracks.decision(link, :confirmed))
+  decisions.map(it => (it.colony.text, it.sighting.text)).sorted()
+}
+
+test "the order of the rows never decides a match" (
+  colonies: List<Sample>,
+  sightings: List<Sample>,
+) {
+  forward = Survey { register: write(colonies), slate: write(sightings) }
+  backward = Survey { register: write(colonies.reversed()), slate: write(sightings.reversed()) }
+  expect paired_texts(forward) == paired_texts(backward)
+}
+
+test "undoing a match frees its two rows, and no others" (
+  colonies: [Sample; 4],
+  sightings: [Sample; 4],
+  earlier: List<(Choice, Choice, Verdict)>,
+) {
+  var entered = Survey { register: write(colonies), slate: write(sightings) }
+  tracks = board.reconcile(entered).tracks
+  for (colony, sighting, verdict) in earlier {
+    entered.decide(tracks.decision(Link { colony, sighting }, verdict))
+  }
+
+  before = board.reconcile(entered)
+  link = before.pairing.links.first() else return
+  for decision in before.undoing(link) { entered.decide(decision) }
+  after = board.reconcile(entered)
+  expect after.tracks == tracks
+  expect after.pairing.links == before.pairing.links[1..]
+}
