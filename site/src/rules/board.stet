@@ -39,6 +39,13 @@ pub fn Tracks.place(self, spot: Spot) -> Placed? {
 }
 
 pub fn Tracks.placed(self, side: Side) -> List<Placed> {
+  // No readable row is left off its track.
+  claim every index in 0..@rows(side).size {
+    if @rows(side)[index].reading is :coral(coral) {
+      result.any(it => it.spot == Spot { side, index } and it.coral == coral)
+    }
+  }
+
   var placed = List<Placed>()
   for index in 0..@rows(side).size {
     if @place(Spot { side, index }) is some(found) { placed.push(found) }
