@@ -31,6 +31,10 @@ pub fn Tracks.rows(self, side: Side) -> [Row] {
   if side == :register { @register } else { @slate }
 }
 
+pub fn Tracks.spots(self, side: Side) -> List<Spot> {
+  List.filled_by(@rows(side).size, index => Spot { side, index })
+}
+
 // It's none for a row that's unreadable, or that isn't there.
 pub fn Tracks.place(self, spot: Spot) -> Placed? {
   coral = try @rows(spot.side).get(spot.index)?.coral()
@@ -133,6 +137,9 @@ fn lay_out(entered: Survey) -> Tracks {
 pub fn Board.link_at(self, spot: Spot) -> Link? {
   @pairing.links.first_where(link => spot.is_in(link))
 }
+
+// How many matches would be clear if she had decided nothing.
+pub fn Board.clear_count(self) -> Size { @candidates.count(it => it.is_clear(@candidates)) }
 
 // The decisions that undo a match. The match may have stood in the way of a clear one, as after the
 // tape is reversed. That one is reopened too, or it would snatch a row that she has just freed.

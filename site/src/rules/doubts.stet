@@ -2,6 +2,7 @@
 import ./board { Board, Placed, Spot }
 import ./evidence { Weakness }
 import ./pairing { Candidate, Link }
+import ./survey { Side }
 
 // The candidates that are still open to a row, best first.
 pub fn ranked(laid: Board, spot: Spot) -> List<Candidate> {
@@ -15,6 +16,10 @@ fn is_open(laid: Board, spot: Spot, link: Link) -> Bool { spot.is_in(link) and i
 
 fn is_free(laid: Board, link: Link) -> Bool {
   not laid.ruled_out.has(link) and not laid.pairing.links.any(taken => taken.shares_row(link))
+}
+
+pub fn open_links(laid: Board) -> List<Link> {
+  laid.candidates.map(it => it.link).filter(link => is_free(laid, link))
 }
 
 // The sightings that wait for a decision, in their order along last year's tape.
@@ -46,6 +51,10 @@ pub fn standing(laid: Board, spot: Spot) -> Standing {
 
   if laid.candidates.any(it => is_open(laid, spot, it.link)) { return :doubtful }
   if spot.side == :register { :missing } else { :extra }
+}
+
+pub fn count(laid: Board, side: Side, wanted: Standing) -> Size {
+  laid.tracks.spots(side).count(spot => standing(laid, spot) == wanted)
 }
 
 // Why an open candidate hasn't joined by itself. Each Link is that of its best open rival.

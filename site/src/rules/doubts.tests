@@ -1,5 +1,5 @@
 import ./example
-import ./survey { Side, Survey, Verdict }
+import ./survey { Survey, Verdict }
 
 fn tags(laid: Board, side: Side, wanted: Standing) -> Text {
   found = laid.tracks.placed(side).filter(it => standing(laid, it.spot) == wanted)

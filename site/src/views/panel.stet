@@ -1,0 +1,94 @@
+// The sonar's frame: the totals, which also serve as its legend, and the controls for the tape.
+import icons { Icon }
+import ../rules/board
+import ../rules/doubts { Standing }
+import ../rules/length { Length, centimeter }
+import ../rules/rows
+import ../rules/survey { Side, Survey }
+import ../rules/tape
+import ../session
+import ./sonar { Sonar }
+
+type Meters = Decimal(2)
+type TapeMeters = Meters where 1 <= it <= 1000, "Give a length from 1 to 1000 meters."
+
+pub view Panel() {
+  <section class="panel" aria-label="Transect">
+    <header>
+      <Totals/>
+      <TapeControls/>
+    </header>
+    <TapeAdvice/>
+    <Sonar/>
+  </section>
+}
+
+fn count(side: Side, wanted: Standing) -> Size { doubts.count(session.laid, side, wanted) }
+
+view Totals() {
+  <ul class="totals">
+    <Total kind={:clear} amount={session.laid.pairing.links.size} label="paired"/>
+    <Total kind={:doubtful} amount={count(:slate, :doubtful)} label="to decide"/>
+    <Total kind={:missing} amount={count(:register, :missing)} label="not seen"/>
+    <Total kind={:extra} amount={count(:slate, :extra)} label="extra"/>
+    <Total
+      kind={:unreadable}
+      amount={count(:register, :unreadable) + count(:slate, :unreadable)}
+      label="unreadable"
+    />
+  </ul>
+}
+
+view Total(kind: Standing, amount: Int, label: Str) {
+  <li data-standing={kind}><b>"{amount}"</b>" {label}"</li>
+}
+
+view TapeControls() {
+  live given: TapeMeters? =
+    TapeMeters.of(Meters.units((session.entered.tape_length else 0) / centimeter))
+
+  <div class="controls">
+    if session.entered.is_reversed {
+      <label class="tape-length">
+        "Tape length (m)"
+        <input
+          inputmode="decimal"
+          placeholder="{session.laid.tracks.tape.length / length.meter} (guess)"
+          value={@given}
+          on.change={session.set_tape_length(value.map(it => Length(it.units * centimeter)))}
+        />
+      </label>
+    }
+    <label>
+      <input
+        type="checkbox"
+        role="switch"
+        checked={session.entered.is_reversed}
+        on.change={session.set_reversed(checked)}
+      />
+      "Reverse today's tape"
+    </label>
+  </div>
+}
+
+view TapeAdvice() {
+  live flipped =
+    board.reconcile(Survey { ..session.entered, is_reversed: not session.entered.is_reversed })
+  live (now, otherwise) = (session.laid.clear_count(), @flipped.clear_count())
+
+  today = session.laid.tracks.tape
+  farthest = tape.farthest_of(rows.corals_in(session.laid.tracks.slate))
+
+  if @otherwise > @now {
+    <p class="advice" role="status">
+      <Icon name={icons.arrow_left_right}/>
+      "The tape may run the other way. Flipping the switch gives {@otherwise.with_noun("clear match", "clear matches")} instead of {@now}."
+    </p>
+  }
+  if today.is_reversed and farthest > today.length {
+    <p class="advice" role="status">
+      <Icon name={icons.ruler}/>
+      "The slate has a sighting at {length.in_meters(farthest)}, past the end of a {length.in_meters(today.length)} tape. Check the tape length."
+    </p>
+  }
+}

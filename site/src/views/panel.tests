@@ -1,0 +1,38 @@
+import test_tabs { css, open_tab }
+
+with test_tabs
+
+test "the first visit shows the example's totals" {
+  tab = open_tab("/")
+  expect tab.texts(css(".totals li"))
+    == ["8 paired", "5 to decide", "4 not seen", "1 extra", "1 unreadable"]
+  expect tab.count(css(".advice")) == 0
+}
+
+test "reversing a tape that was right is pointed out, and can be switched back" {
+  tab = open_tab("/")
+  before = tab.screen()
+  tab.click("Reverse today's tape")
+  expect tab.texts(css(".advice"))
+    == ["The tape may run the other way. Flipping the switch gives 8 clear matches instead of 0."]
+  tab.click("Reverse today's tape")
+  expect tab.screen() == before
+}
+
+test "a tape that's too short is pointed out until its length is cleared" {
+  tab = open_tab("/")
+  tab.click("Reverse today's tape")
+  expect tab.attribute("Tape length (m)", "placeholder") == "30 (guess)"
+  tab.type("Tape length (m)", "25.5")
+  tab.press("enter")
+  tab.reload()
+  warning =
+    "The slate has a sighting at 28.7 m, past the end of a 25.5 m tape. Check the tape length."
+  expect tab.is_visible(warning)
+  tab.type("Tape length (m)", each("0", "long"))
+  tab.press("enter")
+  expect tab.is_visible(warning)
+  tab.type("Tape length (m)", "")
+  tab.press("enter")
+  expect not tab.is_visible(warning)
+}

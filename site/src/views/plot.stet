@@ -1,0 +1,93 @@
+// Works out where everything goes on the sonar panel, in the units of its drawing.
+import ../rules/board { Placed, Tracks }
+import ../rules/length { meter }
+import ../rules/survey { Side }
+
+// A plot of this width just fills the panel, and a wider one scrolls.
+pub const panel_width = 1200.0
+pub const label_height = 22.0
+
+const margin = 56.0
+const room_per_blip = 26.0
+const ruler_height = 30.0
+const lane_height = 26.0
+const most_lanes = 5
+const label_offset = 40.0
+const track_spacing = 96.0
+
+// A label that would overlap another goes in a `lane` that's farther from the track.
+pub data Blip { placed: Placed, x: F64, radius: F64, label_width: F64, lane: Size }
+
+pub data Scale { from: Int, to: Int, width: F64 }
+
+pub fn Scale.x(self, position: Int) -> F64 {
+  (margin + (@width - 2.0 * margin) * F64(position - @from) / F64(@to - @from)).round()
+}
+
+// The round marks from zero to `last` that have room for their labels.
+pub fn Scale.marks(self, last: Int) -> List<Int> {
+  steps = [1, 2, 5, 10, 25, 50, 100].map(meters => meters * meter)
+  step = steps.first_where(it => @x(it) - @x(0) >= 80.0) else (250 * meter)
+  List.filled_by(max(0, last) / step + 1, count => count * step)
+}
+
+pub data Plot { scale: Scale, register: List<Blip>, slate: List<Blip> }
+
+pub fn Plot.new(tracks: Tracks, zoom: F64) -> Plot {
+  (colonies, sightings) = (tracks.placed(:register), tracks.placed(:slate))
+  positions = (colonies + sightings).map(it => it.position)
+  scale = Scale {
+    from: min(0, positions.min() else 0),
+    to: max(1, (positions.max() else 0).ceil_div(5 * meter)) * 5 * meter,
+    width: zoom * max(panel_width, room_per_blip * F64(max(colonies.size, sightings.size))),
+  }
+
+  Plot { scale, register: arrange(colonies, scale), slate: arrange(sightings, scale) }
+}
+
+// The blips keep their list's order, so that they slide and aren't redrawn when the tape reverses.
+fn arrange(track: [Placed], scale: Scale) -> List<Blip> {
+  var blips = List<Blip>(), lane_ends = [-margin; most_lanes]
+  for placed in track.sorted_by(it => it.position) {
+    x = scale.x(placed.position)
+    label_width = 14.0 + 8.0 * F64(placed.coral.tag.size)
+    room = max(x - label_width / 2.0 - 2.0, lane_ends.min() else 0.0)
+    lane = lane_ends.find_where(end => end <= room) else panic("the emptiest lane qualifies")
+    lane_ends[lane] = x + label_width / 2.0
+    radius = (3.0 + F64(placed.coral.width) / 40.0).clamp(5.0, 24.0)
+    blips.push(Blip { placed, x, radius, label_width, lane })
+  }
+
+  blips.sorted_by(blip => blip.placed.spot.index)
+}
+
+pub fn Plot.blips(self, side: Side) -> [Blip] {
+  if side == :register { @register } else { @slate }
+}
+
+// The room that a track's labels and ruler need beyond it.
+fn Plot.depth(self, side: Side) -> F64 {
+  lanes = @blips(side).map(blip => blip.lane).max() else 0
+  label_offset + lane_height * F64(lanes) + label_height / 2.0 + ruler_height
+}
+
+pub fn Plot.track_y(self, side: Side) -> F64 {
+  @depth(:register) + if side == :register { 0.0 } else { track_spacing }
+}
+
+pub fn Plot.middle_y(self) -> F64 { @depth(:register) + track_spacing / 2.0 }
+
+pub fn Plot.height(self) -> F64 { @track_y(:slate) + @depth(:slate) }
+
+// This is measured from the blip's track.
+pub fn Blip.label_y(self) -> F64 {
+  distance = label_offset + lane_height * F64(@lane)
+  if @placed.spot.side == :register { -distance } else { distance }
+}
+
+// An SVG path from a colony down to a sighting.
+pub fn Plot.curve(self, colony: Placed, sighting: Placed) -> Text {
+  (from, to) = (@scale.x(colony.position), @scale.x(sighting.position))
+  (top, middle, bottom) = (@track_y(:register), @middle_y(), @track_y(:slate))
+  "M{from} {top} C{from} {middle} {to} {middle} {to} {bottom}"
+}

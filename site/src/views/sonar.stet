@@ -1,0 +1,117 @@
+// Draws the two lists as tracks, with a line for each pair and each open candidate.
+import extra/zoomable/buttons
+import ../rules/doubts
+import ../rules/length { meter }
+import ../rules/pairing { Link }
+import ../rules/survey { Side }
+import ../session
+import ./plot { Blip, Plot }
+
+const most_zoom = 8.0
+
+pub view Sonar() {
+  var zoom = 1.0
+  live drawn = Plot(session.laid.tracks, @zoom)
+
+  width = @drawn.scale.width
+
+  <div class="sonar">
+    <div class="scroller" role="group" aria-label="The two tracks" tabindex="0">
+      <svg
+        viewBox="0 0 {width} {@drawn.height()}"
+        style.width="{100.0 * width / plot.panel_width}%"
+        style.min-width="{0.85 * width}px"
+      >
+        <Backdrop drawn={@drawn}/>
+        for link in doubts.open_links(session.laid) key (link.colony, link.sighting) {
+          <Line drawn={@drawn} link={link} kind={:doubtful}/>
+        }
+        for link in session.laid.pairing.links key (link.colony, link.sighting) {
+          <Line
+            drawn={@drawn}
+            link={link}
+            kind={if session.laid.confirmed.has(link) { :chosen } else { :clear }}
+          />
+        }
+        for side in Side.all { <Track drawn={@drawn} side={side}/> }
+      </svg>
+    </div>
+    <div class="sweep"></div>
+    <p class="caption top">{Side.register.title}</p>
+    <p class="caption bottom">
+      {Side.slate.title}
+      if session.entered.is_reversed { ", reversed" }
+    </p>
+    <buttons.Buttons
+      can_zoom_in={@zoom < most_zoom}
+      can_zoom_out={@zoom > 1.0}
+      on.zoom={@zoom = (@zoom * value).clamp(1.0, most_zoom)}
+    />
+  </div>
+}
+
+// Range rings spread from last year's zero.
+view Backdrop(drawn: Plot) {
+  zero = drawn.scale.x(0)
+
+  for mark in drawn.scale.marks(drawn.scale.to) {
+    <circle class="ring" cx={zero} cy={drawn.middle_y()} r={drawn.scale.x(mark) - zero}/>
+  }
+}
+
+view Line(drawn: Plot, link: Link, kind: doubts.Standing) {
+  (colony, sighting) = session.laid.tracks.ends(link)
+
+  <path class="line" data-standing={kind} d={drawn.curve(colony, sighting)}/>
+}
+
+view Track(drawn: Plot, side: Side) {
+  y = drawn.track_y(side)
+
+  <g class="track" data-side={side}>
+    <line class="tape" x1="0" x2={drawn.scale.width} y1={y} y2={y}/>
+    <Ruler drawn={drawn} side={side}/>
+    // The stems come first, so that none is drawn over a label.
+    for blip in drawn.blips(side) key blip.placed.spot.index {
+      <line class="stem" transform="translate({blip.x} {y})" y2={blip.label_y()}/>
+    }
+    for blip in drawn.blips(side) key blip.placed.spot.index { <Echo blip={blip} y={y}/> }
+  </g>
+}
+
+// Each track has the marks of its own tape, so today's count backward when it's reversed.
+view Ruler(drawn: Plot, side: Side) {
+  tape = session.laid.tracks.tape
+  is_backward = side == :slate and tape.is_reversed
+  last = if is_backward { tape.length - drawn.scale.from } else { drawn.scale.to }
+  y = drawn.track_y(side)
+
+  for mark in drawn.scale.marks(last) {
+    x = drawn.scale.x(if is_backward { tape.convert(mark) } else { mark })
+    <line class="tape" x1={x} x2={x} y1={y - 6.0} y2={y + 6.0}/>
+    <text class="mark" x={x} y={if side == :register { 16.0 } else { drawn.height() - 14.0 }}>
+      "{mark / meter} m"
+    </text>
+  }
+}
+
+view Echo(blip: Blip, y: F64) {
+  (spot, coral) = (blip.placed.spot, blip.placed.coral)
+  standing = doubts.standing(session.laid, spot)
+
+  <g class="echo" data-standing={standing} transform="translate({blip.x} {y})">
+    <title>
+      "{length.in_meters(coral.distance)}, {length.in_centimeters(coral.width)} wide. {standing.label}."
+    </title>
+    <circle class="body" r={blip.radius}/>
+    <circle class="core" r="2.5"/>
+    <rect
+      x={-blip.label_width / 2.0}
+      y={blip.label_y() - plot.label_height / 2.0}
+      width={blip.label_width}
+      height={plot.label_height}
+      rx="5"
+    />
+    <text y={blip.label_y()}>{coral.tag}</text>
+  </g>
+}

@@ -1,0 +1,33 @@
+import test_tabs { css, open_tab }
+
+with test_tabs
+
+// The example's 30 m run from x = 56 to x = 1144, and its tracks are at y = 107 and y = 203.
+test "each coral is drawn at its distance and size, and each line joins its two ends" {
+  tab = open_tab("/")
+  expect tab.count(css("[data-side=register] .echo")) == 18
+  expect tab.count(css("[data-side=slate] .echo")) == 14
+  expect tab.attribute(css("[data-side=slate] .echo:first-of-type"), "transform")
+    == "translate(103 203)"
+  expect tab.attribute(css("[data-side=slate] .echo:first-of-type .body"), "r") == "12"
+  expect tab.texts(css(".echo[data-standing=missing] text")) == ["138", "305", "415", "433"]
+  expect tab.count(css(".line[data-standing=clear]")) == 8
+  expect tab.count(css(".line[data-standing=doubtful]")) == 7
+  expect tab.count(css(".line[d='M760 107 C760 155 868 155 868 203']")) == 1
+}
+
+test "the switch mirrors today's track and its ruler, and leaves last year's alone" {
+  tab = open_tab("/")
+  tab.click("Reverse today's tape")
+  expect tab.attribute(css("[data-side=slate] .echo:first-of-type"), "transform")
+    == "translate(1097 203)"
+  expect tab.attribute(css("[data-side=register] .echo:first-of-type"), "transform")
+    == "translate(100 107)"
+  expect tab.texts(css(".mark[x='56']")) == ["0 m", "30 m"]
+}
+
+test "zooming in stretches the tape" {
+  tab = open_tab("/")
+  tab.click("Zoom in")
+  expect tab.texts(css(".mark[x='2344']")) == ["30 m", "30 m"]
+}
