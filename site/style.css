@@ -11,6 +11,10 @@
     color-scheme: dark;
     --background: #030f16;
     --card: #071c25;
+    --popover: #0b2631;
+    --muted: #0b2631;
+    --secondary: #10303c;
+    --accent: #173c4a;
     --border: #173844;
     --muted-foreground: #93b4bd;
     --clear: #4ff0cf;

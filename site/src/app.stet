@@ -1,11 +1,13 @@
 // Reconciles last year's tagged coral colonies with today's dive notes.
 import icons { Icon }
+import ./views/matches { Matches }
 import ./views/panel { Panel }
 
 view Page() {
   <main class="app">
     <Masthead/>
     <Panel/>
+    <Matches/>
   </main>
 }
 

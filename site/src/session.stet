@@ -1,14 +1,42 @@
 // The survey that's open, which is saved in the browser, and all the ways to change it.
 import storage
-import ./rules/board
+import ./rules/board { Spot }
+import ./rules/doubts
 import ./rules/example
 import ./rules/length { Length }
-import ./rules/survey { Survey }
+import ./rules/pairing { Link }
+import ./rules/survey { Survey, Verdict }
 
-live store = storage.slot("survey", example.transect, area: :unsent)
+var picked: Spot? = none
+
+live store =
+  storage.slot("survey", example.transect, area: :unsent, on.outside_change: @picked = none)
 
 pub live entered = @store.value
 pub live laid = board.reconcile(@entered)
+pub live queue = doubts.queue(@laid)
+
+// The row that's being looked at is the one that she picked, or else the first doubt.
+pub live subject = if @picked is some(spot) { @laid.tracks.place(spot) } else { @queue.first() }
+
+pub fn select(spot: Spot) { @picked = spot }
+
+pub fn decide(link: Link, verdict: Verdict) {
+  (spot, position) = @subject.map(it => (it.spot, it.position)) else return
+  record([@laid.tracks.decision(link, verdict)])
+
+  // Once a row is settled, she moves on to the next doubt along the tape.
+  is_settled = verdict != :reopened and doubts.standing(@laid, spot) != :doubtful
+  @picked = if is_settled { @queue.first_where(it => it.position >= position)?.spot } else { spot }
+}
+
+pub fn undo_match(link: Link) { record(@laid.undoing(link)) }
+
+fn record(decisions: [survey.Decision]) {
+  var changed = copy @entered
+  for decision in decisions { changed.decide(decision) }
+  commit(changed)
+}
 
 pub fn set_reversed(is_reversed: Bool) { commit(Survey { ..@entered, is_reversed }) }
 

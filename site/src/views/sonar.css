@@ -52,6 +52,14 @@ text {
 .echo rect { fill: #03141b; stroke: color-mix(in srgb, var(--tint) 45%, transparent) }
 .echo text { fill: var(--tint) }
 
+.echo { cursor: pointer }
+.echo:hover rect { stroke: var(--tint) }
+.ping { fill: transparent }
+.selected .ping { stroke: var(--tint) }
+.echo.selected rect { fill: var(--tint) }
+.echo.selected text { fill: #03141b }
+.line.selected { stroke-width: 3; opacity: 1 }
+
 .sweep {
   position: absolute;
   inset: 0 100% 0 -20%;
@@ -62,9 +70,11 @@ text {
 
 @media (prefers-reduced-motion: no-preference) {
   .sweep { animation: sweep 9s linear infinite }
+  .selected .ping { animation: ping 1.8s ease-out infinite; pointer-events: none }
   .echo, .stem { transition: transform 0.7s ease-in-out }
   .line { transition: d 0.7s ease-in-out; animation: appear 0.7s ease-in }
 }
 
 @keyframes sweep { to { transform: translateX(600%) } }
 @keyframes appear { from { opacity: 0 } }
+@keyframes ping { from { scale: 0.7 } to { scale: 1.7; opacity: 0 } }

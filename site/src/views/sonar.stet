@@ -6,6 +6,7 @@ import ../rules/pairing { Link }
 import ../rules/survey { Side }
 import ../session
 import ./plot { Blip, Plot }
+import ./reasons
 
 const most_zoom = 8.0
 
@@ -62,7 +63,12 @@ view Backdrop(drawn: Plot) {
 view Line(drawn: Plot, link: Link, kind: doubts.Standing) {
   (colony, sighting) = session.laid.tracks.ends(link)
 
-  <path class="line" data-standing={kind} d={drawn.curve(colony, sighting)}/>
+  <path
+    class="line"
+    class.selected={session.subject?.spot.is_in(link) else false}
+    data-standing={kind}
+    d={drawn.curve(colony, sighting)}
+  />
 }
 
 view Track(drawn: Plot, side: Side) {
@@ -99,10 +105,19 @@ view Echo(blip: Blip, y: F64) {
   (spot, coral) = (blip.placed.spot, blip.placed.coral)
   standing = doubts.standing(session.laid, spot)
 
-  <g class="echo" data-standing={standing} transform="translate({blip.x} {y})">
+  <g
+    class="echo"
+    class.selected={session.subject?.spot == spot}
+    role="button"
+    aria-label="Look at {reasons.name(blip.placed)}"
+    on.click={session.select(spot)}
+    data-standing={standing}
+    transform="translate({blip.x} {y})"
+  >
     <title>
       "{length.in_meters(coral.distance)}, {length.in_centimeters(coral.width)} wide. {standing.label}."
     </title>
+    <circle class="ping" r={blip.radius + 6.0}/>
     <circle class="body" r={blip.radius}/>
     <circle class="core" r="2.5"/>
     <rect

@@ -1,0 +1,63 @@
+// One possible pair, with the reasoning behind its score.
+import ../rules/board { Spot }
+import ../rules/evidence
+import ../rules/length
+import ../rules/pairing { Candidate }
+import ../session
+import ./reasons
+
+// It shows the row at the other end from `subject`. Its children are its verdict and its buttons.
+pub view Card(subject: Spot, candidate: Candidate, badge: Str, children: view()) {
+  (colony, sighting) = session.laid.tracks.ends(candidate.link)
+  other = if subject.side == :slate { colony.coral } else { sighting.coral }
+  weighed = candidate.evidence
+
+  <article class="candidate">
+    <header>
+      <Tag text={other.tag}/>
+      <div>
+        <h3>"{badge} · {length.in_meters(other.distance)}"</h3>
+        <small>{other.note}</small>
+      </div>
+      <p class="score"><b>"{candidate.score}"</b>"/100"</p>
+    </header>
+    <dl>
+      <Clue
+        label="Digits"
+        text={reasons.digits(weighed)}
+        points={weighed.digit_points()}
+        most={evidence.most_digit_points}
+      />
+      <Clue
+        label="Position"
+        text={reasons.position(weighed)}
+        points={weighed.position_points()}
+        most={evidence.most_position_points}
+      />
+      <Clue
+        label="Size"
+        text={reasons.size(weighed)}
+        points={weighed.size_points()}
+        most={evidence.most_size_points}
+      />
+    </dl>
+    children()
+  </article>
+}
+
+view Clue(label: Str, text: Str, points: Int, most: Int) {
+  <dt>{label}</dt>
+  <dd class="clue">{text}</dd>
+  <dd class="points">
+    "{points}/{most}"<span class="bar" style.width="{100 * points / most}%"></span>
+  </dd>
+}
+
+// A tag, drawn as the plastic one is, with a patch of growth over each hidden digit.
+pub view Tag(text: Str) {
+  <span class="tag">
+    for at, character in text.char_list() key at {
+      <span class.overgrown={character == '?'}>"{character}"</span>
+    }
+  </span>
+}

@@ -1,0 +1,78 @@
+// All that's known about one row, and what can be done with it.
+import ../rules/board { Placed, Spot }
+import ../rules/doubts { Standing }
+import ../rules/length { in_centimeters, in_meters }
+import ../rules/pairing { Link }
+import ../rules/survey { Side }
+import ../session
+import ./card { Card, Tag }
+import ./reasons
+
+table question(side: Side, standing: Standing) -> Str {
+  _         | :clear or :chosen => "Paired"
+  :slate    | :doubtful         => "Which colony is this?"
+  :register | :doubtful         => "Did you see this colony?"
+  :slate    | _                 => "No colony that's left fits this sighting"
+  :register | _                 => "Not seen today, so it's on the search route"
+}
+
+pub view Inspector(subject: Placed) {
+  spot = subject.spot
+  standing = doubts.standing(session.laid, spot)
+
+  <div class="inspector" data-standing={standing}>
+    <header>
+      <h2><Tag text={subject.coral.tag}/>" {question(spot.side, standing)}"</h2>
+      <p class="facts">{facts(subject)}</p>
+    </header>
+    <div class="cards">
+      if session.laid.link_at(spot) is some(link) {
+        <Match subject={spot} link={link} standing={standing}/>
+      } else {
+        <Candidates subject={spot}/>
+      }
+    </div>
+  </div>
+}
+
+fn facts(subject: Placed) -> Text {
+  coral = subject.coral
+  var text = if subject.spot.side == :slate { "Seen today" } else { "Registered last year" }
+  text += " at {in_meters(coral.distance)}"
+  if subject.position != coral.distance { text += " (last year's {in_meters(subject.position)})" }
+  text += ", {in_centimeters(coral.width)} wide"
+  if coral.note.is_empty() { text } else { "{text}: “{coral.note}”" }
+}
+
+view Match(subject: Spot, link: Link, standing: Standing) {
+  (colony, sighting) = session.laid.tracks.ends(link)
+
+  <Card subject={subject} candidate={board.weigh(colony, sighting)} badge={standing.label}>
+    <footer>
+      <button on.click={session.undo_match(link)}>"Undo match"</button>
+    </footer>
+  </Card>
+}
+
+view Candidates(subject: Spot) {
+  live ranked = doubts.ranked(session.laid, subject)
+
+  for candidate in @ranked key (candidate.link.colony, candidate.link.sighting) {
+    link = candidate.link
+    other = session.laid.tracks.place(subject.across(link)) else continue
+    <Card subject={subject} candidate={candidate} badge={reasons.rank(candidate, @ranked)}>
+      <p class="hold">{reasons.hold(session.laid, candidate)}</p>
+      <footer>
+        <button
+          class.primary={candidate.score == @ranked[0].score}
+          on.click={session.decide(link, :confirmed)}
+        >
+          "Pair with {other.coral.tag}"
+        </button>
+        <button class="ghost" on.click={session.decide(link, :ruled_out)}>
+          "Rule out {other.coral.tag}"
+        </button>
+      </footer>
+    </Card>
+  }
+}

@@ -1,0 +1,68 @@
+import test_tabs { css, open_tab }
+
+with test_tabs
+
+test "a tie shows both candidates with their reasoning" {
+  tab = open_tab("/")
+  expect tab.texts(css(".queue .tag")) == ["21?", "268", "???", "371", "358"]
+  expect tab.texts(css(".facts")) == ["Seen today at 9.9 m, 32 cm wide: “brown, tag under algae”"]
+  expect tab.texts(css(".candidate h3")) == ["Tied #1 · 9.6 m", "Tied #1 · 10.2 m"]
+  expect tab.texts(css(".score")) == ["75/100", "75/100"]
+  expect tab.texts(css(".points"))[..3] == ["33/50", "25/30", "17/20"]
+  expect tab.texts(css(".clue"))[..3]
+    == ["2 of 3 agree, 1 hidden", "0.3 m apart", "30 cm → 32 cm (+7%)"]
+  expect tab.texts(css(".hold"))[0] == "It's exactly as good a fit as colony 217 at 10.2 m."
+}
+
+test "candidates come best first, and one that's wanted elsewhere says so" {
+  tab = open_tab("/")
+  tab.click("Decide sighting ??? at 17.9 m")
+  expect tab.texts(css(".candidate h3")) == ["#1 · 17.8 m", "#2 · 19.4 m"]
+  expect tab.texts(css(".score")) == ["45/100", "11/100"]
+  expect tab.texts(css(".hold")) == [
+    "Too little of the tag is legible to be sure.",
+    "It's a worse fit than sighting 358 at 22.4 m.",
+  ]
+
+  tab.click("Look at colony 358 at 19.4 m")
+  expect tab.texts(css(".candidate .tag")) == ["358", "???"]
+}
+
+test "a decision is kept, and moves on to the next doubt along the tape" {
+  tab = open_tab("/")
+  tab.click("Decide sighting 268 at 13.8 m")
+  tab.click("Pair with 263")
+  expect tab.texts(css("h2 .tag")) == ["???"]
+  tab.reload()
+  expect tab.texts(css(".echo[data-standing=chosen] text")) == ["263", "268"]
+}
+
+test "ruling out one side of a tie leaves the other waiting" {
+  tab = open_tab("/")
+  tab.click("Rule out 211")
+  expect tab.texts(css(".hold")) == ["It had a close rival, which is now paired or ruled out."]
+  expect tab.texts(css(".totals b")) == ["8", "5", "5", "1", "1"]
+}
+
+test "a double click makes one decision" {
+  tab = open_tab("/")
+  tab.double_click("Pair with 211")
+  expect tab.texts(css(".totals b")) == ["9", "4", "5", "1", "1"]
+}
+
+test "a clear match that's undone waits until it's paired again" {
+  tab = open_tab("/")
+  tab.click("Look at sighting 1?7 at 3.0 m")
+  tab.click("Undo match")
+  expect tab.texts(css(".totals b")) == ["7", "6", "4", "1", "1"]
+  expect tab.texts(css(".hold")) == ["You reopened this pair, so it waits for you."]
+  tab.click("Pair with 117")
+  expect tab.texts(css(".totals b")) == ["8", "5", "4", "1", "1"]
+}
+
+test "the queue can be worked to its end" {
+  tab = open_tab("/")
+  for colony in ["217", "263", "326", "371", "358"] { tab.click("Pair with {colony}") }
+  expect tab.is_visible("Nothing is waiting for your call")
+  expect tab.texts(css(".totals b")) == ["13", "0", "5", "1", "1"]
+}

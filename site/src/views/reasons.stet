@@ -1,0 +1,61 @@
+// Puts the evidence for a pair into words.
+import ../rules/board { Board, Placed }
+import ../rules/doubts
+import ../rules/evidence { Evidence }
+import ../rules/length { in_centimeters, in_meters }
+import ../rules/pairing { Candidate, Link }
+
+// Tags can repeat, so a row's name includes its distance, as that's written in its list.
+pub fn name(placed: Placed) -> Text {
+  kind = if placed.spot.side == :register { "colony" } else { "sighting" }
+  "{kind} {placed.coral.tag} at {in_meters(placed.coral.distance)}"
+}
+
+pub fn digits(weighed: Evidence) -> Text {
+  tags = weighed.tags
+  if tags.count(:hidden) == tags.digits.size { return "None legible" }
+  var text = "{tags.count(:agrees)} of {tags.digits.size} agree"
+  if tags.count(:hidden) > 0 { text += ", {tags.count(:hidden)} hidden" }
+  if tags.count(:differs) > 0 { text += ", {tags.count(:differs)} different" }
+  text
+}
+
+pub fn position(weighed: Evidence) -> Text {
+  if weighed.gap == 0 { "Same spot" } else { "{in_meters(weighed.gap)} apart" }
+}
+
+pub fn size(weighed: Evidence) -> Text {
+  (before, now) = (weighed.old_width, weighed.new_width)
+  if before == now { return "Still {in_centimeters(now)}" }
+  percent = (100.0 * F64((now - before).abs()) / F64(before)).to_fixed(0)
+  sign = if now > before { "+" } else { "−" }
+  "{in_centimeters(before)} → {in_centimeters(now)} ({sign}{percent}%)"
+}
+
+// Candidates with equal scores share a rank.
+pub fn rank(candidate: Candidate, among: [Candidate]) -> Text {
+  place = 1 + among.count(other => other.score > candidate.score)
+  is_tied = among.count(other => other.score == candidate.score) > 1
+  if is_tied { "Tied #{place}" } else { "#{place}" }
+}
+
+pub fn hold(laid: Board, candidate: Candidate) -> Text {
+  link = candidate.link
+  match doubts.hold_on(laid, candidate) {
+    :behind(other) => "It's a worse fit than {rival(laid, link, other)}."
+    :tied(other) => "It's exactly as good a fit as {rival(laid, link, other)}."
+    :narrowly_ahead(other) => "It's only just ahead of {rival(laid, link, other)}."
+    :weak(:wrong_digit) => "One digit is different. Could it have been misread?"
+    :weak(:few_digits) => "Too little of the tag is legible to be sure."
+    :weak(:out_of_place) =>
+      "It's more than {in_meters(evidence.tape_slack)} out of place. Could it have moved?"
+    :weak(:odd_size) => "That's an unusual change in size for one year."
+    :reopened => "You reopened this pair, so it waits for you."
+    :rival_gone => "It had a close rival, which is now paired or ruled out."
+  }
+}
+
+fn rival(laid: Board, link: Link, other: Link) -> Text {
+  (colony, sighting) = laid.tracks.ends(other)
+  name(if other.colony == link.colony { sighting } else { colony })
+}
