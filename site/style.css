@@ -41,6 +41,8 @@
   padding: 1rem clamp(0.75rem, 2vw, 1.5rem) 4rem;
 }
 
+[role=tabpanel] { margin: 0; padding: 0 }
+
 .masthead, .masthead hgroup { display: flex; flex-wrap: wrap; gap: 0.25rem 1rem; align-items: center }
 .masthead { justify-content: space-between; row-gap: 0.75rem }
 .masthead h1 { display: flex; gap: 0.6rem; align-items: center; margin: 0; font-size: 1.4rem }

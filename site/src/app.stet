@@ -1,5 +1,12 @@
 // Reconciles last year's tagged coral colonies with today's dive notes.
 import icons { Icon }
+import widgets/dialog
+import widgets/tabs
+import ./rules/example
+import ./rules/survey { Survey }
+import ./session
+import ./stages { Stage }
+import ./views/lists { Lists }
 import ./views/matches { Matches }
 import ./views/panel { Panel }
 
@@ -7,15 +14,42 @@ view Page() {
   <main class="app">
     <Masthead/>
     <Panel/>
-    <Matches/>
+    <Workbench/>
+    <dialog.ConfirmDialog/>
   </main>
 }
 
 view Masthead() {
+  is_example = example.is_example(session.entered)
+
   <header class="masthead">
     <hgroup>
       <h1><Icon name={icons.radar}/>"Coral Tag Matcher"</h1>
       <p>"Account for last year's colonies before your last dive."</p>
     </hgroup>
+    <div class="row">
+      if is_example { <span class="badge">"Example"</span> }
+      <button class.primary={is_example} on.click={lists.start_over(Survey {})}>
+        if is_example { "Paste your own lists" } else { "New transect" }
+      </button>
+    </div>
   </header>
+}
+
+view Workbench() {
+  <tabs.Tabs
+    id="stages"
+    aria-label="Stages"
+    items={Stage.all}
+    selected={stages.current}
+    on.select={stages.open(value)}
+  >
+    view label(stage) { {stage.label} }
+  </tabs.Tabs>
+  <tabs.Panel id="stages">
+    match stages.current {
+      :lists => <Lists/>
+      :matches => <Matches/>
+    }
+  </tabs.Panel>
 }

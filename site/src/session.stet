@@ -5,7 +5,7 @@ import ./rules/doubts
 import ./rules/example
 import ./rules/length { Length }
 import ./rules/pairing { Link }
-import ./rules/survey { Survey, Verdict }
+import ./rules/survey { Side, Survey, Verdict }
 
 var picked: Spot? = none
 
@@ -36,6 +36,18 @@ fn record(decisions: [survey.Decision]) {
   var changed = copy @entered
   for decision in decisions { changed.decide(decision) }
   commit(changed)
+}
+
+pub fn set_list(side: Side, text: Str) {
+  var changed = copy @entered
+  changed.set_list(side, text)
+  if changed != @entered { replace_survey(changed) }
+}
+
+// The rows may have moved, so the one that was picked is let go.
+pub fn replace_survey(fresh: Survey) {
+  @picked = none
+  commit(fresh)
 }
 
 pub fn set_reversed(is_reversed: Bool) { commit(Survey { ..@entered, is_reversed }) }

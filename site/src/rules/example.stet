@@ -61,3 +61,7 @@ const backward_slate = """
 
 pub const transect = Survey { register, slate }
 pub const laid_backward = Survey { register, slate: backward_slate }
+
+pub fn is_example(entered: Survey) -> Bool {
+  entered.register == register and (entered.slate == slate or entered.slate == backward_slate)
+}

@@ -24,6 +24,8 @@ pub data Survey {
 
 pub Survey is Json
 
+pub fn Survey.is_blank(self) -> Bool { @register.is_blank() and @slate.is_blank() }
+
 pub fn Survey.list(self, side: Side) -> Str {
   if side == :register { @register } else { @slate }
 }

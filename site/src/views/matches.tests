@@ -1,4 +1,5 @@
 import test_tabs { css, open_tab }
+import ./helpers { totals }
 
 with test_tabs
 
@@ -41,28 +42,28 @@ test "ruling out one side of a tie leaves the other waiting" {
   tab = open_tab("/")
   tab.click("Rule out 211")
   expect tab.texts(css(".hold")) == ["It had a close rival, which is now paired or ruled out."]
-  expect tab.texts(css(".totals b")) == ["8", "5", "5", "1", "1"]
+  expect totals(tab) == "8 5 5 1 1"
 }
 
 test "a double click makes one decision" {
   tab = open_tab("/")
   tab.double_click("Pair with 211")
-  expect tab.texts(css(".totals b")) == ["9", "4", "5", "1", "1"]
+  expect totals(tab) == "9 4 5 1 1"
 }
 
 test "a clear match that's undone waits until it's paired again" {
   tab = open_tab("/")
   tab.click("Look at sighting 1?7 at 3.0 m")
   tab.click("Undo match")
-  expect tab.texts(css(".totals b")) == ["7", "6", "4", "1", "1"]
+  expect totals(tab) == "7 6 4 1 1"
   expect tab.texts(css(".hold")) == ["You reopened this pair, so it waits for you."]
   tab.click("Pair with 117")
-  expect tab.texts(css(".totals b")) == ["8", "5", "4", "1", "1"]
+  expect totals(tab) == "8 5 4 1 1"
 }
 
 test "the queue can be worked to its end" {
   tab = open_tab("/")
   for colony in ["217", "263", "326", "371", "358"] { tab.click("Pair with {colony}") }
   expect tab.is_visible("Nothing is waiting for your call")
-  expect tab.texts(css(".totals b")) == ["13", "0", "5", "1", "1"]
+  expect totals(tab) == "13 0 5 1 1"
 }

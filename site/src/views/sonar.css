@@ -27,6 +27,7 @@ text {
 }
 .caption.top { top: 0.6rem }
 .caption.bottom { bottom: 1rem }
+.silence { position: absolute; inset: 0 0 0.8rem; display: grid; place-items: center; margin: 0; color: var(--muted-foreground) }
 
 .ring { fill: none; stroke: #4fe3d01a }
 .tape { stroke: #6fe9e080; stroke-width: 1.5; filter: drop-shadow(0 0 4px #4fe3d0) }

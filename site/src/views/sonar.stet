@@ -5,6 +5,7 @@ import ../rules/length { meter }
 import ../rules/pairing { Link }
 import ../rules/survey { Side }
 import ../session
+import ../stages
 import ./plot { Blip, Plot }
 import ./reasons
 
@@ -37,6 +38,9 @@ pub view Sonar() {
         for side in Side.all { <Track drawn={@drawn} side={side}/> }
       </svg>
     </div>
+    if session.entered.is_blank() {
+      <p class="silence">"No echoes yet. Paste your two lists below."</p>
+    }
     <div class="sweep"></div>
     <p class="caption top">{Side.register.title}</p>
     <p class="caption bottom">
@@ -110,7 +114,7 @@ view Echo(blip: Blip, y: F64) {
     class.selected={session.subject?.spot == spot}
     role="button"
     aria-label="Look at {reasons.name(blip.placed)}"
-    on.click={session.select(spot)}
+    on.click={stages.inspect(spot)}
     data-standing={standing}
     transform="translate({blip.x} {y})"
   >

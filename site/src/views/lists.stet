@@ -1,0 +1,86 @@
+// The two fields that the lists are pasted into. The tracks follow them key by key.
+import extra/code_view
+import widgets/dialog
+import ../rules/example
+import ../rules/survey { Side, Survey }
+import ../session
+import ../stages
+
+pub view Lists() {
+  <div class="lists">
+    <p class="help">
+      "One coral on each line: " <b>"tag, distance in m, width in cm"</b>
+      ", then any note. Write ? for each hidden digit. Spaces, commas and spreadsheet columns all work."
+    </p>
+    for side in Side.all { <ListField side={side}/> }
+    <footer class="row">
+      <button on.click={start_over(example.transect)}>"Load the example"</button>
+      <button on.click={start_over(example.laid_backward)}>
+        "Load it with the tape laid backward"
+      </button>
+    </footer>
+  </div>
+}
+
+pub action start_over(fresh: Survey) {
+  skip if running
+
+  if not session.entered.is_blank() and not example.is_example(session.entered) {
+    detail = "Your two lists and your decisions about them will be replaced."
+    if not await dialog.confirm(
+      "Replace this transect?",
+      detail: detail,
+      accept: "Replace",
+      is_destructive: true,
+    ) {
+      return
+    }
+  }
+
+  session.replace_survey(fresh)
+  stages.open(:lists)
+  if fresh.is_blank() { Window.focus("list-register") }
+}
+
+view ListField(side: Side) {
+  live saved = Text(session.entered.list(side))
+  live rows = session.laid.tracks.rows(side).map(row => row)
+  live unreadable = @rows.filter(row => row.coral() is none)
+  live marks =
+    @unreadable.map(row => code_view.Mark { line: row.line, start: 0, end: row.id.text.size })
+
+  // A CodeField has to edit a var, so these two keep that and the survey in step.
+  var draft = @saved
+
+  task save_draft {
+    restart on @draft
+    session.set_list(side, @draft)
+  }
+
+  task follow_survey {
+    restart on @saved
+    @draft = @saved
+  }
+
+  <section data-side={side}>
+    <header>
+      <h2>{side.title}</h2>
+      <p class="muted">{@rows.size.with_noun("row", "rows")}</p>
+    </header>
+    <code_view.CodeField
+      id="list-{side.name}"
+      aria-label={side.title}
+      placeholder={if side == :register { "412, 3.4, 25, Porites" } else { "4?2, 3.5, 27" }}
+      indent="\t"
+      marks={@marks}
+      value={edit @draft}
+    />
+    <ul class="problems">
+      for row in @unreadable key row.line {
+        if row.reading is :unreadable(problem) {
+          <li>"Line {row.line} is unreadable. {problem.message}"</li>
+        }
+      }
+    </ul>
+  </section>
+}

@@ -1,0 +1,60 @@
+import test_tabs { css, open_tab }
+import ./helpers { open_with, paste_over, totals }
+
+with test_tabs
+
+test "the example makes way for her own lists" {
+  tab = open_tab("/")
+  tab.click("Paste your own lists")
+  expect tab.is_focused("Last year's register") and totals(tab) == "0 0 0 0 0"
+  tab.reload()
+  tab.paste("Last year's register", "Tag\tDistance\tWidth\n412\t3.4\t25\n520\t8\t40\n")
+  tab.paste("Today's slate", "4?2 3,5 27\n\n520 8")
+  expect totals(tab) == "1 0 1 0 2"
+  expect tab.texts(css(".lists header p")) == ["3 rows", "2 rows"]
+  expect tab.texts(css(".problems li")) == [
+    "Line 1 is unreadable. It has no numbers, so it looks like a heading or a remark.",
+    "Line 3 is unreadable. It needs a tag, a distance and a width.",
+  ]
+}
+
+test "mending an unreadable row pairs it, and keeps her decisions" {
+  tab = open_tab("/")
+  tab.click("Pair with 217")
+  tab.click("Lists")
+  paste_over(tab, "Today's slate", example.transect.slate.replace("smudge", "26.3"))
+  expect totals(tab) == "10 4 4 1 0"
+}
+
+test "her own lists are only replaced if she agrees" {
+  tab = open_with("412 3.4 25", "")
+  tab.click("Load the example")
+  tab.click("Cancel")
+  expect tab.value("Last year's register") == "412 3.4 25"
+  tab.click("Load the example")
+  tab.click("Replace")
+  expect tab.value("Last year's register") == example.transect.register
+}
+
+test "a tape that was laid backward is noticed, and one switch puts it right" {
+  tab = open_tab("/")
+  tab.click("Lists")
+  tab.click("Load it with the tape laid backward")
+  expect tab.has_text(css(".advice"), "gives 8 clear matches instead of 0.")
+  tab.click("Reverse today's tape")
+  expect totals(tab) == "8 5 4 1 1"
+  expect tab.value("Today's slate") == example.laid_backward.slate
+  tab.click("Matches")
+  expect tab.has_text(css(".facts"), "Seen today at 20.1 m (last year's 9.9 m)")
+}
+
+test "two tabs that take turns keep each other's work" {
+  first = open_with("411 5 30\n412 5.4 30", "41? 5.2 30")
+  second = open_tab("/")
+  second.click("Pair with 412")
+  first.type("Today's slate", "900 1 10\n41? 5.2 30")
+  second.click("Lists")
+  second.type("Last year's register", "411 5 30\n412 5.4 30\n900 1 10")
+  expect [totals(first), totals(second)] == ["2 0 1 0 0", "2 0 1 0 0"]
+  expect first.value("Last year's register") == second.value("Last year's register")
+}
