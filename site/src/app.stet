@@ -1,21 +1,30 @@
 // Reconciles last year's tagged coral colonies with today's dive notes.
 import icons { Icon }
 import widgets/dialog
+import widgets/shortcuts
 import widgets/tabs
+import widgets/toasts
 import ./rules/example
 import ./rules/survey { Survey }
 import ./session
 import ./stages { Stage }
+import ./views/commands { HistoryButtons }
 import ./views/lists { Lists }
 import ./views/matches { Matches }
 import ./views/panel { Panel }
 
 view Page() {
-  <main class="app">
+  var keys = shortcuts.Listener()
+
+  <main
+    class="app"
+    on.keydown={if @keys.press(event, commands.all) is some(step) { commands.run(step) }}
+  >
     <Masthead/>
     <Panel/>
     <Workbench/>
     <dialog.ConfirmDialog/>
+    <toasts.ToastList/>
   </main>
 }
 
@@ -28,7 +37,8 @@ view Masthead() {
       <p>"Account for last year's colonies before your last dive."</p>
     </hgroup>
     <div class="row">
-      if is_example { <span class="badge">"Example"</span> }
+      if is_example { <span class="badge wide-only">"Example"</span> }
+      <HistoryButtons/>
       <button class.primary={is_example} on.click={lists.start_over(Survey {})}>
         if is_example { "Paste your own lists" } else { "New transect" }
       </button>

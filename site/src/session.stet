@@ -1,20 +1,29 @@
 // The survey that's open, which is saved in the browser, and all the ways to change it.
 import storage
+import extra/undo
 import ./rules/board { Spot }
 import ./rules/doubts
 import ./rules/example
 import ./rules/length { Length }
 import ./rules/pairing { Link }
-import ./rules/survey { Side, Survey, Verdict }
+import ./rules/survey { Decision, Side, Survey, Verdict }
+
+// Undo goes back to the row that she was looking at, too.
+data Snapshot { entered: Survey, picked: Spot? }
 
 var picked: Spot? = none
+var history = undo.History<Snapshot>.new(max_steps: 200)
 
-live store =
-  storage.slot("survey", example.transect, area: :unsent, on.outside_change: @picked = none)
+// The list that the latest change was typed into. More typing there is part of the same step.
+var typing_in: Side? = none
+
+live store = storage.slot("survey", example.transect, area: :unsent, on.outside_change: forget())
 
 pub live entered = @store.value
 pub live laid = board.reconcile(@entered)
 pub live queue = doubts.queue(@laid)
+pub live can_undo = @history.can_undo()
+pub live can_redo = @history.can_redo()
 
 // The row that's being looked at is the one that she picked, or else the first doubt.
 pub live subject = if @picked is some(spot) { @laid.tracks.place(spot) } else { @queue.first() }
@@ -32,26 +41,56 @@ pub fn decide(link: Link, verdict: Verdict) {
 
 pub fn undo_match(link: Link) { record(@laid.undoing(link)) }
 
-fn record(decisions: [survey.Decision]) {
+fn record(decisions: [Decision]) {
   var changed = copy @entered
   for decision in decisions { changed.decide(decision) }
   commit(changed)
 }
 
 pub fn set_list(side: Side, text: Str) {
+  if text == @entered.list(side) { return }
   var changed = copy @entered
   changed.set_list(side, text)
-  if changed != @entered { replace_survey(changed) }
+  if @typing_in == side { @store.set(changed) } else { commit(changed) }
+
+  // The rows may have moved, so the one that was picked is let go.
+  (@typing_in, @picked) = (side, none)
 }
 
-// The rows may have moved, so the one that was picked is let go.
 pub fn replace_survey(fresh: Survey) {
-  @picked = none
   commit(fresh)
+  @picked = none
 }
 
 pub fn set_reversed(is_reversed: Bool) { commit(Survey { ..@entered, is_reversed }) }
 
 pub fn set_tape_length(tape_length: Length?) { commit(Survey { ..@entered, tape_length }) }
 
-fn commit(changed: Survey) { @store.set(changed) }
+fn commit(changed: Survey) {
+  if changed == @entered { return }
+  @history.record(snapshot())
+  restore(Snapshot { entered: changed, picked: @picked })
+}
+
+pub fn step_back() {
+  var state = snapshot()
+  if @history.undo(edit state) { restore(state) }
+}
+
+pub fn step_forward() {
+  var state = snapshot()
+  if @history.redo(edit state) { restore(state) }
+}
+
+fn snapshot() -> Snapshot { Snapshot { entered: @entered, picked: @picked } }
+
+fn restore(state: Snapshot) {
+  (@picked, @typing_in) = (state.picked, none)
+  @store.set(state.entered)
+}
+
+// Another tab has changed the survey, and an Undo here would erase its work.
+fn forget() {
+  @history.clear()
+  (@picked, @typing_in) = (none, none)
+}

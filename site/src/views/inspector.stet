@@ -1,4 +1,5 @@
 // All that's known about one row, and what can be done with it.
+import widgets/toasts
 import ../rules/board { Placed, Spot }
 import ../rules/doubts { Standing }
 import ../rules/length { in_centimeters, in_meters }
@@ -63,10 +64,7 @@ view Candidates(subject: Spot) {
     <Card subject={subject} candidate={candidate} badge={reasons.rank(candidate, @ranked)}>
       <p class="hold">{reasons.hold(session.laid, candidate)}</p>
       <footer>
-        <button
-          class.primary={candidate.score == @ranked[0].score}
-          on.click={session.decide(link, :confirmed)}
-        >
+        <button class.primary={candidate.score == @ranked[0].score} on.click={pair(link)}>
           "Pair with {other.coral.tag}"
         </button>
         <button class="ghost" on.click={session.decide(link, :ruled_out)}>
@@ -75,4 +73,12 @@ view Candidates(subject: Spot) {
       </footer>
     </Card>
   }
+}
+
+// The page moves on to the next doubt, so a toast says what was just done.
+fn pair(link: Link) {
+  (colony, sighting) = session.laid.tracks.ends(link)
+  session.decide(link, :confirmed)
+  message = "Paired {reasons.name(colony)} with {reasons.name(sighting)}."
+  toasts.show(message, kind: :success, duration: 3s)
 }

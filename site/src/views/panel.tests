@@ -16,7 +16,7 @@ test "reversing a tape that was right is pointed out, and can be switched back" 
   expect tab.texts(css(".advice"))
     == ["The tape may run the other way. Flipping the switch gives 8 clear matches instead of 0."]
   tab.click("Reverse today's tape")
-  expect tab.screen() == before
+  expect tab.screen() == before.replace("[Undo, disabled]", "[Undo]")
 }
 
 test "a tape that's too short is pointed out until its length is cleared" {

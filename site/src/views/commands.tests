@@ -1,0 +1,41 @@
+import test_tabs { css, open_tab }
+import ../rules/example
+import ./helpers { totals }
+
+with test_tabs
+
+test "Undo takes back a decision and returns to its question" {
+  tab = open_tab("/")
+  expect tab.is_disabled("Undo") and tab.is_disabled("Redo")
+  tab.click("Decide sighting 371 at 21.4 m")
+  tab.click("Pair with 371")
+  expect tab.is_visible("Paired colony 371 at 21.3 m with sighting 371 at 21.4 m.")
+  tab.click("Reverse today's tape")
+  tab.click("Undo")
+  expect not tab.is_checked("Reverse today's tape") and totals(tab) == "9 4 4 1 1"
+  tab.press("ctrl+z")
+  expect totals(tab) == "8 5 4 1 1" and tab.texts(css("h2 .tag")) == ["371"]
+  tab.press("ctrl+shift+z")
+  expect totals(tab) == "9 4 4 1 1"
+}
+
+test "a burst of typing in one list is one step" {
+  tab = open_tab("/")
+  tab.click("Paste your own lists")
+  tab.type("Last year's register", "412 3 25")
+  tab.type("Today's slate", "4?2 3 25")
+  tab.click("Undo")
+  expect tab.value("Today's slate") == "" and tab.value("Last year's register") == "412 3 25"
+  tab.click("Undo")
+  tab.click("Undo")
+  expect tab.value("Today's slate") == example.transect.slate and tab.is_disabled("Undo")
+  for _ in 0..3 { tab.click("Redo") }
+  expect totals(tab) == "1 0 0 0 0"
+}
+
+test "Undo can't erase what another tab has done" {
+  (first, second) = (open_tab("/"), open_tab("/"))
+  first.click("Pair with 217")
+  second.click("Pair with 263")
+  expect first.is_disabled("Undo") and totals(first) == "10 3 5 1 1"
+}
