@@ -22,6 +22,17 @@ pub fn Spot.across(self, link: Link) -> Spot {
   }
 }
 
+// `other` is a row of the other list.
+pub fn Spot.link_to(self, other: Spot) -> Link {
+  (colony, sighting) = if @side == :register {
+    (@index, other.index)
+  } else {
+    (other.index, @index)
+  }
+
+  Link { colony, sighting }
+}
+
 // A readable row, with its `position` on last year's tape.
 pub data Placed { spot: Spot, coral: Coral, position: Int }
 

@@ -22,6 +22,14 @@ pub fn open_links(laid: Board) -> List<Link> {
   laid.candidates.map(it => it.link).filter(link => is_free(laid, link))
 }
 
+// The other list's unpaired rows that aren't among a row's candidates, nearest first.
+pub fn not_offered(laid: Board, subject: Placed) -> List<Placed> {
+  offered = ranked(laid, subject.spot).map(it => subject.spot.across(it.link))
+  others = laid.tracks.placed(if subject.spot.side == :slate { :register } else { :slate })
+  free = others.filter(it => laid.link_at(it.spot) is none and not offered.has(it.spot))
+  free.sorted_by(it => (it.position - subject.position).abs())
+}
+
 // The sightings that wait for a decision, in their order along last year's tape.
 pub fn queue(laid: Board) -> List<Placed> {
   waiting = laid.tracks.placed(:slate).filter(it => standing(laid, it.spot) == :doubtful)

@@ -6,6 +6,7 @@ import ../rules/length { in_centimeters, in_meters }
 import ../rules/pairing { Link }
 import ../rules/survey { Side }
 import ../session
+import ./by_hand { ByHand }
 import ./card { Card, Tag }
 import ./reasons
 
@@ -33,6 +34,7 @@ pub view Inspector(subject: Placed) {
         <Candidates subject={spot}/>
       }
     </div>
+    if standing.status == :unpaired { <ByHand subject={subject} on.pair={pair(value)}/> }
   </div>
 }
 
