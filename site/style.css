@@ -48,3 +48,7 @@
 .masthead h1 { display: flex; gap: 0.6rem; align-items: center; margin: 0; font-size: 1.4rem }
 .masthead h1 svg { color: var(--clear); filter: drop-shadow(0 0 6px var(--clear)) }
 .masthead p { margin: 0 }
+
+@media print {
+  .screen-only, [role=tablist] { display: none }
+}

@@ -12,6 +12,7 @@ import ./views/commands { HistoryButtons }
 import ./views/lists { Lists }
 import ./views/matches { Matches }
 import ./views/panel { Panel }
+import ./views/search { Search }
 
 view Page() {
   var keys = shortcuts.Listener()
@@ -36,7 +37,7 @@ view Masthead() {
       <h1><Icon name={icons.radar}/>"Coral Tag Matcher"</h1>
       <p>"Account for last year's colonies before your last dive."</p>
     </hgroup>
-    <div class="row">
+    <div class="row screen-only">
       if is_example { <span class="badge wide-only">"Example"</span> }
       <HistoryButtons/>
       <button class.primary={is_example} on.click={lists.start_over(Survey {})}>
@@ -60,6 +61,7 @@ view Workbench() {
     match stages.current {
       :lists => <Lists/>
       :matches => <Matches/>
+      :route => <Search/>
     }
   </tabs.Panel>
 }

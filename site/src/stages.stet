@@ -5,6 +5,7 @@ import ./session
 pub table Stage | label: Str {
   lists         | "Lists"
   matches       | "Matches"
+  route         | "Search route"
 }
 
 pub var current = if session.entered.is_blank() { Stage.lists } else { Stage.matches }

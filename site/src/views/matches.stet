@@ -2,6 +2,7 @@
 import icons { Icon }
 import ../rules/length
 import ../session
+import ../stages
 import ./card { Tag }
 import ./inspector { Inspector }
 import ./reasons
@@ -40,5 +41,6 @@ view AllDecided() {
     <Icon name={icons.circle_check}/>
     <h2>"Nothing is waiting for your call"</h2>
     <p>"Pick any coral on the tracks to see its reasoning, or to undo its match."</p>
+    <button class="primary" on.click={stages.open(:route)}>"See the search route"</button>
   </div>
 }

@@ -13,7 +13,7 @@ type Meters = Decimal(2)
 type TapeMeters = Meters where 1 <= it <= 1000, "Give a length from 1 to 1000 meters."
 
 pub view Panel() {
-  <section class="panel" aria-label="Transect">
+  <section class="panel screen-only" aria-label="Transect">
     <header>
       <Totals/>
       <TapeControls/>

@@ -61,6 +61,10 @@ text {
 .echo.selected text { fill: #03141b }
 .line.selected { stroke-width: 3; opacity: 1 }
 
+.swim { stroke: var(--foreground); stroke-width: 1.5; stroke-dasharray: 6 6 }
+.arrow, .waypoint circle { fill: var(--foreground) }
+.waypoint text { fill: var(--background); font-size: 11px }
+
 .sweep {
   position: absolute;
   inset: 0 100% 0 -20%;
@@ -72,6 +76,7 @@ text {
 @media (prefers-reduced-motion: no-preference) {
   .sweep { animation: sweep 9s linear infinite }
   .selected .ping { animation: ping 1.8s ease-out infinite; pointer-events: none }
+  .swim { animation: swim 0.8s linear infinite }
   .echo, .stem { transition: transform 0.7s ease-in-out }
   .line { transition: d 0.7s ease-in-out; animation: appear 0.7s ease-in }
 }
@@ -79,3 +84,4 @@ text {
 @keyframes sweep { to { transform: translateX(600%) } }
 @keyframes appear { from { opacity: 0 } }
 @keyframes ping { from { scale: 0.7 } to { scale: 1.7; opacity: 0 } }
+@keyframes swim { to { stroke-dashoffset: -12 } }

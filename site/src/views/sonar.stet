@@ -8,8 +8,11 @@ import ../session
 import ../stages
 import ./plot { Blip, Plot }
 import ./reasons
+import ./search
 
 const most_zoom = 8.0
+
+live highlighted = if stages.current == :matches { session.subject?.spot } else { none }
 
 pub view Sonar() {
   var zoom = 1.0
@@ -36,6 +39,7 @@ pub view Sonar() {
           />
         }
         for side in Side.all { <Track drawn={@drawn} side={side}/> }
+        if stages.current == :route { <Swim drawn={@drawn}/> }
       </svg>
     </div>
     if session.entered.is_blank() {
@@ -69,7 +73,7 @@ view Line(drawn: Plot, link: Link, kind: doubts.Standing) {
 
   <path
     class="line"
-    class.selected={session.subject?.spot.is_in(link) else false}
+    class.selected={@highlighted?.is_in(link) else false}
     data-standing={kind}
     d={drawn.curve(colony, sighting)}
   />
@@ -111,7 +115,7 @@ view Echo(blip: Blip, y: F64) {
 
   <g
     class="echo"
-    class.selected={session.subject?.spot == spot}
+    class.selected={@highlighted == spot}
     role="button"
     aria-label="Look at {reasons.name(blip.placed)}"
     on.click={stages.inspect(spot)}
@@ -133,4 +137,21 @@ view Echo(blip: Blip, y: F64) {
     />
     <text y={blip.label_y()}>{coral.tag}</text>
   </g>
+}
+
+// The search route runs between the tracks, with each stop's number under its colony.
+view Swim(drawn: Plot) {
+  xs = search.stops.map(stop => drawn.scale.x(stop.colony.position))
+  step = if search.heading == :up { 8.0 } else { -8.0 }
+  from = (xs.first() else return) - 5.0 * step
+  to = (xs.last() else return) + 5.0 * step
+  y = drawn.middle_y()
+
+  <path class="swim" d="M{from} {y} H{to}"/>
+  <path class="arrow" d="M{to + step} {y} l{-step} -5 v10 z"/>
+  for index, x in xs key index {
+    <g class="waypoint" transform="translate({x} {y})">
+      <circle r="10"/><text>"{index + 1}"</text>
+    </g>
+  }
 }

@@ -1,0 +1,73 @@
+// Puts the search route into words. Every mark is one on today's tape, which is the one in the
+// water.
+import ../rules/board { Board }
+import ../rules/doubts
+import ../rules/length { in_centimeters, in_meters }
+import ../rules/route { Landmark, Stop }
+
+pub fn mark(laid: Board, stop: Stop) -> Text {
+  in_meters(laid.tracks.tape.convert(stop.colony.position))
+}
+
+pub fn look_for(stop: Stop) -> Text {
+  coral = stop.colony.coral
+  width = "{in_centimeters(coral.width)} wide"
+  if coral.note.is_empty() { width } else { "{width}, {coral.note}" }
+}
+
+pub fn before(stop: Stop) -> Text {
+  from_landmark(stop, stop.before else return "No paired colony before it", "past")
+}
+
+pub fn after(stop: Stop) -> Text {
+  from_landmark(stop, stop.after else return "No paired colony after it", "before")
+}
+
+fn from_landmark(stop: Stop, landmark: Landmark, relation: Str) -> Text {
+  (known, seen) = (landmark.colony.coral, landmark.sighting.coral)
+  gap = (stop.colony.position - landmark.colony.position).abs()
+  offset = if gap == 0 { "Level with" } else { "{in_meters(gap)} {relation}" }
+  alias = if seen.tag == known.tag { "" } else { " as {seen.tag}" }
+  is_in_place = board.weigh(landmark.colony, landmark.sighting).evidence.is_in_place()
+  place = if is_in_place { known.tag } else { "where {known.tag} was" }
+  "{offset} {place} (seen{alias} at {in_meters(seen.distance)})"
+}
+
+pub fn is_undecided(laid: Board, stop: Stop) -> Bool {
+  doubts.standing(laid, stop.colony.spot) == :doubtful
+}
+
+// The ways in which unreadable rows may have made the route wrong.
+pub fn cautions(laid: Board) -> List<Text> {
+  var found = List<Text>()
+  in_register = doubts.count(laid, :register, :unreadable)
+  on_slate = doubts.count(laid, :slate, :unreadable)
+  if in_register > 0 {
+    found.push(
+      "The route leaves out {in_register.with_noun("unreadable row", "unreadable rows")} of the register."
+    )
+  }
+
+  if on_slate > 0 {
+    found.push(
+      "Mending the slate's {on_slate.with_noun("unreadable row", "unreadable rows")} may shorten the route."
+    )
+  }
+
+  found
+}
+
+pub fn as_text(laid: Board, stops: [Stop]) -> Text {
+  var lines: List<Text> = ["Search route, by the marks on today's tape"]
+  lines.extend(cautions(laid))
+  for index, stop in stops {
+    doubt = if is_undecided(laid, stop) { " (maybe seen already)" } else { "" }
+    lines.push(
+      "{index + 1}. At {mark(laid, stop)}: {stop.colony.coral.tag}, {look_for(stop)}{doubt}"
+    )
+    lines.push("   {before(stop)}")
+    lines.push("   {after(stop)}")
+  }
+
+  lines.join("\n")
+}

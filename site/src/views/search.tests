@@ -1,0 +1,69 @@
+import test_tabs { css, open_tab }
+import ./helpers { open_with }
+
+with test_tabs
+
+test "the route has every unpaired colony, between its paired neighbors" {
+  tab = open_tab("/")
+  tab.click("Search route")
+  expect tab.texts(css("h2")) == ["10 colonies to find over 20.1 m"]
+  expect tab.texts(css(".stop .tag")).join(" ") == "138 211 217 263 305 326 358 371 415 433"
+  expect tab.texts(css(".look-for"))[0] == "41 cm wide, Platygyra brain coral"
+  expect tab.texts(css(".neighbors p"))[..2]
+    == ["1.5 m past 123 (seen as ?23 at 4.5 m)", "1.7 m before 152 (seen at 7.9 m)"]
+  expect tab.texts(css(".caution"))
+    == ["Mending the slate's 1 unreadable row may shorten the route."]
+  expect tab.texts(css(".waypoint[transform='translate(277 155)']")) == ["1"]
+
+  expect tab.count(css(".stop button")) == 6
+  tab.click("Maybe seen: colony 263 at 13.7 m")
+  expect tab.is_visible("Pair with 268")
+}
+
+test "her decisions shorten the route, and a neighbor that has moved says so" {
+  tab = open_tab("/")
+  for choice in [
+    "Pair with 217", "Pair with 263", "Rule out 326", "Rule out 358", "Pair with 371",
+    "Pair with 358",
+  ] {
+    tab.click(choice)
+  }
+
+  tab.click("See the search route")
+  expect tab.texts(css(".stop .tag")).join(" ") == "138 211 305 326 415 433"
+  expect tab.texts(css(".neighbors p"))[3] == "0.6 m before 217 (seen as 21? at 9.9 m)"
+  expect tab.texts(css(".neighbors p"))[7] == "1.6 m before where 358 was (seen at 22.4 m)"
+}
+
+test "on a reversed tape, the route goes by the marks that she'll see" {
+  tab = open_with("11 2 9\n22 5 9\n33 11 9\n44 19 9", "33 9 9\n11 18 9")
+  tab.click("Reverse today's tape")
+  tab.click("Search route")
+  tab.click("Copy")
+  expect tab.copied() == """
+    Search route, by the marks on today's tape
+    1. At 1.0 m: 44, 9 cm wide
+       No paired colony before it
+       8.0 m before 33 (seen at 9.0 m)
+    2. At 15.0 m: 22, 9 cm wide
+       6.0 m past 33 (seen at 9.0 m)
+       3.0 m before 11 (seen at 18.0 m)
+    """
+
+  tab.click("From the far end")
+  expect tab.texts(css(".tape-mark")) == ["15.0 m", "1.0 m"]
+  expect tab.texts(css(".neighbors p"))[0] == "3.0 m past 11 (seen at 18.0 m)"
+}
+
+test "an empty route owns up to a register row that it couldn't read" {
+  tab = open_with("11 2 9\n22 five 9", "11 2 9")
+  tab.click("Search route")
+  expect tab.texts(css("h2")) == ["Every colony on the track is accounted for"]
+  expect tab.texts(css(".caution")) == ["The route leaves out 1 unreadable row of the register."]
+}
+
+test "with no register there's nothing to look for" {
+  tab = open_with("", "")
+  tab.click("Search route")
+  expect tab.texts(css("h2")) == ["There are no colonies to look for"]
+}
