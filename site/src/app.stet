@@ -9,6 +9,7 @@ import ./rules/survey { Survey }
 import ./session
 import ./stages { Stage }
 import ./views/commands { HistoryButtons }
+import ./views/every_row { EveryRow }
 import ./views/lists { Lists }
 import ./views/matches { Matches }
 import ./views/panel { Panel }
@@ -62,6 +63,7 @@ view Workbench() {
       :lists => <Lists/>
       :matches => <Matches/>
       :route => <Search/>
+      :rows => <EveryRow/>
     }
   </tabs.Panel>
 }

@@ -6,6 +6,7 @@ pub table Stage | label: Str {
   lists         | "Lists"
   matches       | "Matches"
   route         | "Search route"
+  rows          | "Every row"
 }
 
 pub var current = if session.entered.is_blank() { Stage.lists } else { Stage.matches }

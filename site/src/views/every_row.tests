@@ -1,0 +1,55 @@
+import csv
+import test_tabs { BrowserTab, css }
+import ./helpers { open_with, totals }
+
+with test_tabs
+
+const register = "#a12;3,40;25 CM;<b>pale</b>\n520 8 40"
+const slate = "520 8\n900 1 5\nA?2,3.5m,027"
+
+fn open_table() -> BrowserTab {
+  tab = open_with(register, slate)
+  tab.click("Every row")
+  tab
+}
+
+test "every row is listed, and undoing a match leaves both exactly as written" {
+  tab = open_table()
+  written = "{register}\n{slate}"
+  expect tab.texts(css(".own")).join("\n") == written
+  expect tab.texts(css(".state")) == ["paired", "unpaired", "unreadable", "unpaired", "paired"]
+  expect tab.texts(css(".partner"))[0] == "A?2,3.5m,027"
+
+  tab.click(each("Undo match of register line 1", "Undo match of slate line 3"))
+  expect tab.texts(css(".state")) == ["unpaired", "unpaired", "unreadable", "unpaired", "unpaired"]
+  expect tab.texts(css(".own")).join("\n") == written
+  tab.click("Lists")
+  expect tab.value("Last year's register") == register and tab.value("Today's slate") == slate
+}
+
+test "a row opens for a closer look" {
+  tab = open_table()
+  tab.click("Open register line 2")
+  expect tab.texts(css("h2")) == ["520 Not seen today, so it's on the search route"]
+}
+
+test "Mend goes to the end of the unreadable line" {
+  tab = open_table()
+  tab.click("Mend slate line 1")
+  for key in ["space", "4", "1"] { tab.press(key) }
+  expect totals(tab) == "2 0 0 1 0"
+}
+
+test "the download accounts for every row" {
+  tab = open_table()
+  tab.click("Download CSV")
+  sheet = tab.downloads()[0].body.utf8_lossy()
+  expect csv.rows(sheet, ',').map(cells => cells.join("|")) == [
+    "List|Line|As written|Status|Detail|Paired with",
+    "Register|1|#a12;3,40;25 CM;<b>pale</b>|paired|Clear match|A?2,3.5m,027",
+    "Register|2|520 8 40|unpaired|Not seen today|",
+    "Slate|1|520 8|unreadable|It needs a tag, a distance and a width.|",
+    "Slate|2|900 1 5|unpaired|No colony left that fits|",
+    "Slate|3|A?2,3.5m,027|paired|Clear match|#a12;3,40;25 CM;<b>pale</b>",
+  ]
+}
