@@ -54,3 +54,12 @@ test "a match that's undone stays apart, whoever made it" {
   decide(edit entered, 0, 0, :reopened)
   expect pairs(entered).is_empty()
 }
+
+test "a partial tag in the right place waits if the whole tag was read somewhere else" {
+  expect pairs(Survey { register: "358 5 30", slate: "3?8 5 30\n358 12 30" }).is_empty()
+}
+
+test "a prefix that every tag shares isn't enough to join" {
+  expect pairs(Survey { register: "CR-12 5 30", slate: "CR-?? 5 30" }).is_empty()
+  expect pairs(Survey { register: "CR-12 5 30", slate: "CR-1? 5 30" }) == ["CR-12=CR-1?"]
+}

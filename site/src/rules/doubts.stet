@@ -70,6 +70,7 @@ pub type Hold =
   | behind(Link)
   | tied(Link)
   | narrowly_ahead(Link)
+  | read_elsewhere(Link)
   | weak(Weakness)
   | reopened
   | rival_gone
@@ -78,11 +79,9 @@ pub fn hold_on(laid: Board, candidate: Candidate) -> Hold {
   rivals = laid.candidates.filter(it => candidate.is_rivaled_by(it) and is_free(laid, it.link))
   if rivals.max_by(it => it.score) is some(rival) {
     if rival.score == candidate.score { return :tied(rival.link) }
-    return if rival.score > candidate.score {
-      :behind(rival.link)
-    } else {
-      :narrowly_ahead(rival.link)
-    }
+    if rival.score > candidate.score { return :behind(rival.link) }
+    is_close = rival.score > candidate.score - pairing.clear_lead
+    return if is_close { :narrowly_ahead(rival.link) } else { :read_elsewhere(rival.link) }
   }
 
   if candidate.evidence.weakness() is some(weakness) { return :weak(weakness) }

@@ -41,6 +41,11 @@ test "a narrow lead waits" {
     == [:narrowly_ahead(Link { colony: 0, sighting: 0 }), :behind(Link { colony: 1, sighting: 0 })]
 }
 
+test "a whole tag that turned up elsewhere is given as the reason" {
+  laid = board.reconcile(Survey { register: "358 5 30", slate: "3?8 5 30\n358 12 30" })
+  expect holds(laid, 0) == [:read_elsewhere(Link { colony: 0, sighting: 1 })]
+}
+
 // These are crowded and alike, so that ties and rivals are common.
 type Choice = Int where 0 <= it <= 3
 data Sample { name: Choice, place: Choice, size: Choice }

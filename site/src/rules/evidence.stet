@@ -57,7 +57,7 @@ pub type Weakness = wrong_digit | few_digits | out_of_place | odd_size
 // What keeps the pair from joining by itself, even if it has no rival.
 pub fn Evidence.weakness(self) -> Weakness? {
   if @tags.count(:differs) > 0 { return :wrong_digit }
-  if @tags.count(:agrees) < @tags.count(:hidden) { return :few_digits }
+  if @tags.count(:hidden) > 1 or @tags.count(:agrees) == 0 { return :few_digits }
   if not @is_in_place() { return :out_of_place }
   if not @is_likely_size() { return :odd_size }
   none

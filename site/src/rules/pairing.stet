@@ -22,9 +22,12 @@ pub fn Candidate.new(link: Link, take evidence: Evidence) -> Candidate {
   Candidate { link, score: evidence.score(), evidence }
 }
 
-// Whether `other` wants one of the same rows, and is too good to pass over.
+// Whether `other` wants one of the same rows, and is too good to pass over. A tag that was read in
+// full always is, wherever it turned up.
 pub fn Candidate.is_rivaled_by(self, other: Candidate) -> Bool {
-  other.link != @link and other.link.shares_row(@link) and other.score > @score - clear_lead
+  other.link != @link
+    and other.link.shares_row(@link)
+    and (other.score > @score - clear_lead or other.evidence.tags.is_exact())
 }
 
 pub fn Candidate.is_clear(self, candidates: [Candidate]) -> Bool {

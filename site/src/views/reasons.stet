@@ -45,6 +45,8 @@ pub fn hold(laid: Board, candidate: Candidate) -> Text {
     :behind(other) => "It's a worse fit than {rival(laid, link, other)}."
     :tied(other) => "It's exactly as good a fit as {rival(laid, link, other)}."
     :narrowly_ahead(other) => "It's only just ahead of {rival(laid, link, other)}."
+    :read_elsewhere(other) =>
+      "It scores higher, but every digit agrees for {rival(laid, link, other)}."
     :weak(:wrong_digit) => "One digit is different. Could it have been misread?"
     :weak(:few_digits) => "Too little of the tag is legible to be sure."
     :weak(:out_of_place) =>
