@@ -12,6 +12,7 @@ import ./views/commands { HistoryButtons }
 import ./views/every_row { EveryRow }
 import ./views/lists { Lists }
 import ./views/matches { Matches }
+import ./views/method { Method }
 import ./views/panel { Panel }
 import ./views/search { Search }
 
@@ -40,6 +41,7 @@ view Masthead() {
     </hgroup>
     <div class="row screen-only">
       if is_example { <span class="badge wide-only">"Example"</span> }
+      <Method/>
       <HistoryButtons/>
       <button class.primary={is_example} on.click={lists.start_over(Survey {})}>
         if is_example { "Paste your own lists" } else { "New transect" }

@@ -1,0 +1,55 @@
+// Explains the tolerances, with the same constants that the matching uses.
+import icons { Icon }
+import widgets/dialog
+import ../rules/evidence
+import ../rules/length { in_centimeters, in_meters }
+import ../rules/pairing
+
+pub view Method() {
+  var is_open = false
+
+  <button
+    class="ghost icon"
+    aria-label="How it matches"
+    title="How it matches"
+    on.click={@is_open = true}
+  >
+    <Icon name={icons.info}/>
+  </button>
+  if @is_open {
+    <dialog.Dialog aria-label="How it matches" on.close={@is_open = false}>
+      <div class="stack">
+        <Tolerances/>
+        <button on.click={@is_open = false}>"Close"</button>
+      </div>
+    </dialog.Dialog>
+  }
+}
+
+view Tolerances() {
+  <h2>"How it matches"</h2>
+  <p>
+    "A pair scores up to {evidence.most_digit_points} points for legible digits, "
+    "{evidence.most_position_points} for position and {evidence.most_size_points} for size. "
+    "It joins by itself only if all of these hold:"
+  </p>
+  <ul>
+    <li>"At most one digit is hidden, and the rest agree."</li>
+    <li>"It's within {in_meters(evidence.tape_slack)} of last year's place."</li>
+    <li>
+      "It has grown by at most {evidence.most_growth_percent}%, "
+      "shrunk by at most {evidence.most_shrinkage_percent}%, "
+      "or changed by at most {in_centimeters(evidence.width_slack)}."
+    </li>
+    <li>
+      "It's {pairing.clear_lead} points ahead of every rival, and no rival has the whole tag."
+    </li>
+  </ul>
+  <p>
+    "Anything else waits for you. You're offered a whole tag at any distance, a partial one "
+    "within {in_meters(evidence.reach)}, and one with a wrong digit if its place and size both fit."
+  </p>
+  <p class="muted">
+    "Your lists and decisions are saved in this browser, and aren't sent anywhere."
+  </p>
+}
