@@ -47,6 +47,7 @@
 .masthead { justify-content: space-between; row-gap: 0.75rem }
 .masthead h1 { display: flex; gap: 0.6rem; align-items: center; margin: 0; font-size: 1.4rem }
 .masthead h1 svg { color: var(--clear); filter: drop-shadow(0 0 6px var(--clear)) }
+.masthead .row { --gap: 0.25rem }
 .masthead p { margin: 0 }
 
 @media print {

@@ -17,3 +17,9 @@ pub fn inspect(spot: Spot) {
   session.select(spot)
   @current = :matches
 }
+
+// For a button on another tab, which is about to go and take the focus with it.
+pub fn go_to(spot: Spot) {
+  inspect(spot)
+  Window.focus("subject")
+}

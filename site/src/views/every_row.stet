@@ -9,10 +9,10 @@ import ../stages
 
 pub view EveryRow() {
   live columns = [
-    data_table.column("written", "As written"),
+    data_table.column("written", "As written", width: 310),
     data_table.column("spot.side", "List", filter: true, width: 100),
     data_table.column("line", "Line", width: 80, searchable: false),
-    data_table.column("status", "Status", filter: true, width: 125),
+    data_table.column("status", "Status", filter: true, width: 160),
     data_table.column("detail", "Detail", cell_class: "wrap"),
     data_table.column("partner", "Paired with"),
     data_table.actions_column("Actions", width: 180),
@@ -66,7 +66,7 @@ view Actions(entry: Entry) {
     <button
       class="ghost small"
       aria-label="Open {name_of(entry)}"
-      on.click={stages.inspect(entry.spot)}
+      on.click={stages.go_to(entry.spot)}
     >
       "Open"
     </button>

@@ -30,6 +30,7 @@ test "every row is listed, and undoing a match leaves both exactly as written" {
 test "a row opens for a closer look" {
   tab = open_table()
   tab.click("Open register line 2")
+  expect tab.is_focused(css("#subject"))
   expect tab.texts(css("h2")) == ["520 Not seen today, so it's on the search route"]
 }
 

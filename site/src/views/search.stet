@@ -76,7 +76,7 @@ view StopRow(number: Int, stop: Stop) {
         <button
           class="link"
           aria-label="Maybe seen: {reasons.name(stop.colony)}"
-          on.click={stages.inspect(stop.colony.spot)}
+          on.click={stages.go_to(stop.colony.spot)}
         >
           "Maybe seen"
         </button>

@@ -1,4 +1,5 @@
 // Draws the two lists as tracks, with a line for each pair and each open candidate.
+import page
 import extra/zoomable/buttons
 import ../rules/doubts
 import ../rules/length { meter }
@@ -18,10 +19,16 @@ pub view Sonar() {
   var zoom = 1.0
   live drawn = Plot(session.laid.tracks, @zoom)
 
+  task follow_subject {
+    restart on @highlighted, @zoom
+    await next_draw()
+    scroll_to_subject()
+  }
+
   width = @drawn.scale.width
 
   <div class="sonar">
-    <div class="scroller" role="group" aria-label="The two tracks" tabindex="0">
+    <div class="scroller" id="tracks" role="group" aria-label="The two tracks" tabindex="0">
       <svg
         viewBox="0 0 {width} {@drawn.height()}"
         style.width="{100.0 * width / plot.panel_width}%"
@@ -57,6 +64,17 @@ pub view Sonar() {
       on.zoom={@zoom = (@zoom * value).clamp(1.0, most_zoom)}
     />
   </div>
+}
+
+// This only scrolls sideways, so the page stays where she has put it.
+fn scroll_to_subject() {
+  frame = page.rect("#tracks") else return
+  drawing = page.rect("#tracks > svg") else return
+  label = page.rect(".echo.selected rect") else return
+  if label.x < frame.x + label.width or label.x + 2.0 * label.width > frame.x + frame.width {
+    left = label.x - drawing.x - (frame.width - label.width) / 2.0
+    Window.scroll("tracks", left.round().to_int() else 0, 0)
+  }
 }
 
 // Range rings spread from last year's zero.
