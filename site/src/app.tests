@@ -1,4 +1,5 @@
-import test_tabs { css, open_tab }
+import test_tabs { css, open_tab, wait }
+import ./views/helpers { open_with, totals }
 
 with test_tabs
 
@@ -24,4 +25,26 @@ test "random use never breaks the page" {
   tab = open_tab("/")
   tab.click(each("Lists", "Matches", "Search route", "Every row"))
   tab.run_random_steps(60)
+}
+
+// Colonies are 30 cm apart, with tags in sequence. Of each ten, one is missed and one is overgrown.
+test "a transect of three hundred colonies is reconciled" {
+  set_time_limit(120s)
+  var register = "", slate = ""
+  for n in 0..300 {
+    register += "{100 + n} {30 * n}cm 40\n"
+    if n % 10 != 0 {
+      slate += "{if n % 10 == 5 { "???" } else { "{100 + n}" }} {30 * n}cm 42\n"
+    }
+  }
+
+  tab = open_with(register, slate)
+  expect totals(tab) == "240 30 0 0 0"
+  tab.click("Matches")
+  for colony in [105, 115, 125] {
+    tab.click("Pair with {colony}")
+    wait(1s)
+  }
+
+  expect totals(tab) == "243 27 3 0 0"
 }
