@@ -91,3 +91,20 @@ pub fn Plot.curve(self, colony: Placed, sighting: Placed) -> Text {
   (top, middle, bottom) = (@track_y(:register), @middle_y(), @track_y(:slate))
   "M{from} {top} C{from} {middle} {to} {middle} {to} {bottom}"
 }
+
+// Where an arrow key goes: to the next coral along the track, or the nearest on the other one.
+pub fn next_for_key(tracks: Tracks, from: Placed, key: Str) -> Placed? {
+  track = tracks.placed(from.spot.side).sorted_by(it => it.position)
+  at = try track.find(from)
+  match key {
+    "ArrowLeft" => track.get(at - 1)
+    "ArrowRight" => track.get(at + 1)
+    "ArrowUp" => nearest(tracks.placed(:register), from)
+    "ArrowDown" => nearest(tracks.placed(:slate), from)
+    else => none
+  }
+}
+
+fn nearest(track: [Placed], to: Placed) -> Placed? {
+  track.min_by(it => (it.position - to.position).abs())
+}

@@ -53,7 +53,8 @@ text {
 .echo rect { fill: #03141b; stroke: color-mix(in srgb, var(--tint) 45%, transparent) }
 .echo text { fill: var(--tint) }
 
-.echo { cursor: pointer }
+.echo { cursor: pointer; outline: none }
+.echo:focus-visible rect { stroke: var(--foreground); stroke-width: 2.5 }
 .echo:hover rect { stroke: var(--tint) }
 .ping { fill: transparent }
 .selected .ping { stroke: var(--tint) }

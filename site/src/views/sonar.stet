@@ -28,7 +28,14 @@ pub view Sonar() {
   width = @drawn.scale.width
 
   <div class="sonar">
-    <div class="scroller" id="tracks" role="group" aria-label="The two tracks" tabindex="0">
+    <div
+      class="scroller"
+      id="tracks"
+      role="group"
+      aria-label="The two tracks"
+      tabindex="0"
+      on.keydown={move_by_key(event)}
+    >
       <svg
         viewBox="0 0 {width} {@drawn.height()}"
         style.width="{100.0 * width / plot.panel_width}%"
@@ -64,6 +71,21 @@ pub view Sonar() {
       on.zoom={@zoom = (@zoom * value).clamp(1.0, most_zoom)}
     />
   </div>
+}
+
+fn move_by_key(pressed: KeyEvent) {
+  if not pressed.key.starts_with("Arrow") or pressed.alt or pressed.meta { return }
+  pressed.prevent_default()
+  tracks = session.laid.tracks
+  next = if session.subject is some(from) {
+    plot.next_for_key(tracks, from, pressed.key)
+  } else {
+    tracks.placed(:register).first()
+  }
+
+  spot = next?.spot else return
+  stages.inspect(spot)
+  Window.focus("echo-{spot.side.name}-{spot.index}")
 }
 
 // This only scrolls sideways, so the page stays where she has put it.
@@ -134,9 +156,12 @@ view Echo(blip: Blip, y: F64) {
   <g
     class="echo"
     class.selected={@highlighted == spot}
+    id="echo-{spot.side.name}-{spot.index}"
     role="button"
+    tabindex="-1"
     aria-label="Look at {reasons.name(blip.placed)}"
     on.click={stages.inspect(spot)}
+    on.keydown.enter={stages.go_to(spot)}
     data-standing={standing}
     transform="translate({blip.x} {y})"
   >

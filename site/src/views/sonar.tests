@@ -31,3 +31,11 @@ test "zooming in stretches the tape" {
   tab.click("Zoom in")
   expect tab.texts(css(".mark[x='2344']")) == ["30 m", "30 m"]
 }
+
+test "the arrow keys move along a track and across to the other" {
+  tab = open_tab("/")
+  tab.press_in("The two tracks", "right")
+  expect tab.is_focused("Look at sighting 240 at 12.2 m")
+  for key in ["up", "left"] { tab.press(key) }
+  expect tab.texts(css("h2")) == ["217 Did you see this colony?"]
+}
