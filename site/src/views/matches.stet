@@ -13,6 +13,10 @@ pub view Matches() {
     <div class="subject" id="subject" tabindex="-1">
       if session.subject is some(subject) {
         <Inspector key={subject.spot} subject={subject}/>
+      } else if session.entered.is_blank() {
+        <p class="empty">
+          "Paste your register and your slate under Lists, and their matches appear here."
+        </p>
       } else {
         <AllDecided/>
       }

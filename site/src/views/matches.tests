@@ -67,3 +67,9 @@ test "the queue can be worked to its end" {
   expect tab.is_visible("Nothing is waiting for your call")
   expect totals(tab) == "13 0 5 1 1"
 }
+
+test "with no lists, it says where to begin" {
+  tab = helpers.open_with("", "")
+  tab.click("Matches")
+  expect tab.has_text(css(".empty"), "Paste your register and your slate")
+}

@@ -1,5 +1,6 @@
 // The sonar's frame: the totals, which also serve as its legend, and the controls for the tape.
 import icons { Icon }
+import widgets/toasts
 import ../rules/board
 import ../rules/doubts { Standing }
 import ../rules/length { Length, centimeter }
@@ -64,11 +65,22 @@ view TapeControls() {
         type="checkbox"
         role="switch"
         checked={session.entered.is_reversed}
-        on.change={session.set_reversed(checked)}
+        on.change={flip(checked)}
       />
       "Reverse today's tape"
     </label>
   </div>
+}
+
+// Her decisions outlast the switch, though she made them with the sightings in other places.
+fn flip(is_reversed: Bool) {
+  session.set_reversed(is_reversed)
+  if session.laid.confirmed.size + session.laid.ruled_out.size > 0 {
+    toasts.show(
+      "Your earlier decisions still stand. Check that they fit this way around.",
+      kind: :warning,
+    )
+  }
 }
 
 view TapeAdvice() {
@@ -79,7 +91,8 @@ view TapeAdvice() {
   today = session.laid.tracks.tape
   farthest = tape.farthest_of(rows.corals_in(session.laid.tracks.slate))
 
-  if @otherwise > @now {
+  // One more match could be chance.
+  if @otherwise > @now + 1 {
     <p class="advice" role="status">
       <Icon name={icons.arrow_left_right}/>
       "The tape may run the other way. Flipping the switch gives {@otherwise.with_noun("clear match", "clear matches")} instead of {@now}."

@@ -36,3 +36,11 @@ test "a tape that's too short is pointed out until its length is cleared" {
   tab.press("enter")
   expect not tab.is_visible(warning)
 }
+
+test "a decision outlasts the switch, with a reminder to check it" {
+  tab = open_tab("/")
+  tab.click("Pair with 217")
+  tab.click("Reverse today's tape")
+  expect tab.texts(css(".echo[data-standing=chosen] text")) == ["217", "21?"]
+  expect tab.has_text(css(".toasts"), "Your earlier decisions still stand.")
+}
