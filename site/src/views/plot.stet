@@ -8,7 +8,6 @@ pub const panel_width = 1200.0
 pub const label_height = 22.0
 
 const margin = 56.0
-const room_per_blip = 26.0
 const ruler_height = 30.0
 const lane_height = 26.0
 const most_lanes = 5
@@ -39,18 +38,23 @@ pub fn Plot.new(tracks: Tracks, zoom: F64) -> Plot {
   scale = Scale {
     from: min(0, positions.min() else 0),
     to: max(1, (positions.max() else 0).ceil_div(5 * meter)) * 5 * meter,
-    width: zoom * max(panel_width, room_per_blip * F64(max(colonies.size, sightings.size))),
+    width: zoom * max(panel_width, max(room_for(colonies), room_for(sightings))),
   }
 
   Plot { scale, register: arrange(colonies, scale), slate: arrange(sightings, scale) }
 }
+
+fn label_width_of(placed: Placed) -> F64 { 14.0 + 8.0 * F64(placed.coral.tag.size) }
+
+// Corals grow in clumps, so a track needs more room than its labels would take end to end.
+fn room_for(track: [Placed]) -> F64 { 1.4 * track.sum(label_width_of) }
 
 // The blips keep their list's order, so that they slide and aren't redrawn when the tape reverses.
 fn arrange(track: [Placed], scale: Scale) -> List<Blip> {
   var blips = List<Blip>(), lane_ends = [-margin; most_lanes]
   for placed in track.sorted_by(it => it.position) {
     x = scale.x(placed.position)
-    label_width = 14.0 + 8.0 * F64(placed.coral.tag.size)
+    label_width = label_width_of(placed)
     room = max(x - label_width / 2.0 - 2.0, lane_ends.min() else 0.0)
     lane = lane_ends.find_where(end => end <= room) else panic("the emptiest lane qualifies")
     lane_ends[lane] = x + label_width / 2.0

@@ -11,3 +11,8 @@ test "a sighting beyond the end of a reversed tape is still on the panel" {
   drawn = plot_of(Survey { slate: "1 0 9\n2 25 9", is_reversed: true, tape_length: 20_000 })
   expect drawn.slate.map(blip => blip.x) == [1144.0, 56.0]
 }
+
+test "a crowded transect is stretched until its labels fit" {
+  register = List.filled_by(100, n => "CR-{100 + n} {30 * n}cm 9").join("\n")
+  expect plot_of(Survey { register }).register.all(blip => blip.lane == 0)
+}
