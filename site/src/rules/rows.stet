@@ -9,6 +9,7 @@ pub table Problem | message: Str {
   heading         | "It has no numbers, so it looks like a heading or a remark."
   too_short       | "It needs a tag, a distance and a width."
   bad_tag         | "The tag should be up to 12 digits, letters or question marks."
+  split_tag       | "The tag seems to have a space in it. Write it as one word."
   bad_distance    | "The distance should be a number of meters, from 0 to 1000."
   bad_width       | "The width should be a number of centimeters, above 0."
   unclear_commas  | "Its commas could be decimal marks. Write decimals with a point."
@@ -48,11 +49,12 @@ pub fn read_rows(list: Str) -> List<Row> {
 }
 
 fn read_line(line: Str) -> Reading {
-  if not line.bytes.any(c => c.is_digit() or c == '?') { return :unreadable(:heading) }
+  if not has_digit(line) { return :unreadable(:heading) }
   separator = separator_of(line)
   cells = split_cells(line, separator)
   if cells.size < 3 { return :unreadable(:too_short) }
   if separator == ',' and may_have_decimal_commas(cells) { return :unreadable(:unclear_commas) }
+  if separator is none and may_have_split_tag(cells) { return :unreadable(:split_tag) }
 
   name = tag.parse(cells[0]) else return :unreadable(:bad_tag)
   distance = length.parse(cells[1], :meters) else return :unreadable(:bad_distance)
@@ -100,3 +102,11 @@ fn may_have_decimal_commas(cells: [Text]) -> Bool {
   [_, distance, width, extra, ..] = cells else return false
   not distance.has('.') and not width.has('.') and length.parse(extra, :centimeters) is not none
 }
+
+// "A 12 3.4 25" is likelier to be tag A12 than tag A at 12 m.
+fn may_have_split_tag(cells: [Text]) -> Bool {
+  [name, _, _, extra, ..] = cells else return false
+  not has_digit(name) and length.parse(extra, :centimeters) is not none
+}
+
+fn has_digit(text: Str) -> Bool { text.bytes.any(c => c.is_digit() or c == '?') }

@@ -31,6 +31,7 @@ test "a row that can't be read says why" {
 
 test "a row is never guessed at" {
   expect read_line("412,3,4,25") == :unreadable(:unclear_commas)
+  expect read_line("A 12 3.4 25") == :unreadable(:split_tag)
   expect read_line("412\t\t25\t12") == :unreadable(:bad_distance)
   expect read_line("\t3\t25\t12") == :unreadable(:bad_tag)
 }
