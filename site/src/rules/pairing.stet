@@ -75,7 +75,17 @@ pub fn pair_up(candidates: [Candidate], confirmed: [Link], withheld: [Link]) -> 
   }
 
   var pairing = Pairing {}
-  for link in confirmed { pairing.join(link) }
+  for at, link in confirmed {
+    invariant every joined in pairing.links { confirmed.has(joined) }
+    invariant every done in confirmed[..at] { pairing.links.any(it => it.shares_row(done)) }
+
+    pairing.join(link)
+  }
+
+  prove every link in confirmed {
+    pairing.links.has(link) or confirmed.any(other => other != link and other.shares_row(link))
+  }
+
   for candidate in candidates {
     if candidate.is_clear(candidates) and not withheld.has(candidate.link) {
       pairing.join(candidate.link)
