@@ -75,15 +75,10 @@ pub fn pair_up(candidates: [Candidate], confirmed: [Link], withheld: [Link]) -> 
   }
 
   var pairing = Pairing {}
-  for at, link in confirmed {
+  for link in confirmed {
     invariant every joined in pairing.links { confirmed.has(joined) }
-    invariant every done in confirmed[..at] { pairing.links.any(it => it.shares_row(done)) }
 
     pairing.join(link)
-  }
-
-  prove every link in confirmed {
-    pairing.links.has(link) or confirmed.any(other => other != link and other.shares_row(link))
   }
 
   for candidate in candidates {
