@@ -54,6 +54,8 @@ test "a double click makes one decision" {
 test "a clear match that's undone waits until it's paired again" {
   tab = open_tab("/")
   tab.click("Look at sighting 1?7 at 3.0 m")
+  expect tab.texts(css(".candidate h3")) == ["Clear match · 2.9 m"]
+  expect tab.texts(css(".points")) == ["33/50", "28/30", "15/20"]
   tab.click("Undo match")
   expect totals(tab) == "7 6 4 1 1"
   expect tab.texts(css(".hold")) == ["You reopened this pair, so it waits for you."]

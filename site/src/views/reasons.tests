@@ -1,3 +1,4 @@
+import ../rules/survey { Survey }
 import ../rules/tag
 
 test "the evidence is spelled out" {
@@ -9,4 +10,19 @@ test "the evidence is spelled out" {
 
   same = Evidence { tags: tag.compare("412", "?"), gap: 0, old_width: 300, new_width: 300 }
   expect [digits(same), position(same), size(same)] == ["None legible", "Same spot", "Still 30 cm"]
+}
+
+// Why the first sighting on `slate` hasn't joined colony 412.
+fn reason_for(slate: Str) -> Text {
+  laid = board.reconcile(Survey { register: "412 5 30", slate })
+  hold(laid, laid.candidates[0])
+}
+
+test "each kind of doubt has its own reason" {
+  expect reason_for("417 5 30") == "One digit is different. Could it have been misread?"
+  expect reason_for("412 9 30") == "It's more than 0.5 m out of place. Could it have moved?"
+  expect reason_for("412 5 90") == "That's an unusual change in size for one year."
+  expect reason_for("41? 5 30\n4?2 5.2 30") == "It's only just ahead of sighting 4?2 at 5.2 m."
+  expect reason_for("41? 5 30\n412 9 30")
+    == "It scores higher, but every digit agrees for sighting 412 at 9.0 m."
 }

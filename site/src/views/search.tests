@@ -14,6 +14,7 @@ test "the route has every unpaired colony, between its paired neighbors" {
   expect tab.texts(css(".caution"))
     == ["Mending the slate's 1 unreadable row may shorten the route."]
   expect tab.texts(css(".waypoint[transform='translate(277 155)']")) == ["1"]
+  expect tab.attribute(css(".swim"), "d") == "M237 155 H1046"
 
   expect tab.count(css(".stop button")) == 6
   tab.click("Maybe seen: colony 263 at 13.7 m")
