@@ -49,7 +49,7 @@ The rules are in site/src/rules. Most of the proofs are about calls that return,
 | The route is in swimming order, with neighbors | Each readable, unpaired colony has one stop, and the route never turns back. A stop's neighbors are the nearest paired colonies on each side. | Which way the swim runs, and the wording and distances of the directions. |
 | Reversing loses nothing | Converting a mark twice gives it back, and distances between marks are kept. | That it mirrors the marks, and the guess at the tape's length. |
 
-All that the page draws, saves and does at a click is only tested.
+All that the page draws, saves and does at a click is only tested. Printing has no test.
 
 ## Stet's parts
 

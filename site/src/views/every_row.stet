@@ -9,7 +9,7 @@ import ../stages
 
 pub view EveryRow() {
   live columns = [
-    data_table.column("written", "As written", width: 310),
+    data_table.column("written", "As written"),
     data_table.column("spot.side", "List", filter: true, width: 100),
     data_table.column("line", "Line", width: 80, searchable: false),
     data_table.column("status", "Status", filter: true, width: 160),

@@ -39,7 +39,7 @@ pub view Sonar() {
       <svg
         viewBox="0 0 {width} {@drawn.height()}"
         style.width="{100.0 * width / plot.panel_width}%"
-        style.min-width="{0.85 * width}px"
+        style.min-width="{0.78 * width}px"
       >
         <Backdrop drawn={@drawn}/>
         for link in doubts.open_links(session.laid) key (link.colony, link.sighting) {
