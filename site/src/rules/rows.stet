@@ -34,11 +34,26 @@ pub spec fn are_as_written(rows: [Row], list: Str) -> Bool {
   rows.map(row => row.id.text[..]) == list.lines().filter(line => not line.is_blank())
 }
 
+// Even identical lines have different ids, so a decision names just one row of each list.
+pub spec fn have_own_ids(rows: [Row]) -> Bool {
+  every later in 0..rows.size {
+    every earlier in 0..later { rows[earlier].id != rows[later].id }
+  }
+}
+
 pub fn read_rows(list: Str) -> List<Row> {
   claim are_as_written(result, list)
+  claim have_own_ids(result)
+
+  // A row is read from its own text, and its number is that of the line that it's on.
+  claim every row in result {
+    row.reading == read_line(row.id.text) and list.lines().get(row.line - 1) == row.id.text[..]
+  }
 
   var rows = List<Row>(), seen = Map<Text, Size>()
   for index, text in list.lines() {
+    invariant every row in rows { row.id.repeat < (seen.get(row.id.text) else 0) }
+
     if text.is_blank() { continue }
     repeat = seen.get(text) else 0
     seen[text] = repeat + 1
