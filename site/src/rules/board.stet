@@ -4,7 +4,7 @@ import ./pairing { Candidate, Link, Pairing }
 import ./rows { Coral, Row }
 import ./survey { Decision, Side, Survey, Verdict }
 import ./tag
-import ./tape { Tape }
+import ./tape { Position, Tape }
 
 // One row of either list.
 pub data Spot { side: Side, index: Size }
@@ -34,7 +34,7 @@ pub fn Spot.link_to(self, other: Spot) -> Link {
 }
 
 // A readable row, with its `position` on last year's tape.
-pub data Placed { spot: Spot, coral: Coral, position: Int }
+pub data Placed { spot: Spot, coral: Coral, position: Position }
 
 pub data Tracks { register: List<Row>, slate: List<Row>, tape: Tape }
 
@@ -46,8 +46,24 @@ pub fn Tracks.spots(self, side: Side) -> List<Spot> {
   List.filled_by(@rows(side).size, index => Spot { side, index })
 }
 
+pub spec fn Tracks.is_readable(self, spot: Spot) -> Bool {
+  spot.index < @rows(spot.side).size and @rows(spot.side)[spot.index].reading is :coral(_)
+}
+
+// Whether `placed` is what its row says. Only a sighting moves, and only on a reversed tape.
+pub spec fn Tracks.holds(self, placed: Placed) -> Bool {
+  (side, index, written) = (placed.spot.side, placed.spot.index, placed.coral.distance)
+  is_mirrored = side == :slate and @tape.is_reversed
+  index < @rows(side).size
+    and @rows(side)[index].reading == :coral(placed.coral)
+    and placed.position == if is_mirrored { @tape.length - written } else { written }
+}
+
 // It's none for a row that's unreadable, or that isn't there.
 pub fn Tracks.place(self, spot: Spot) -> Placed? {
+  claim (result is not none) == @is_readable(spot)
+  claim if result is some(it) { it.spot == spot and @holds(it) }
+
   coral = try @rows(spot.side).get(spot.index)?.coral()
   position = if spot.side == :slate { @tape.convert(coral.distance) } else { coral.distance }
   Placed { spot, coral, position }
@@ -59,6 +75,12 @@ pub fn Tracks.placed(self, side: Side) -> List<Placed> {
     if @rows(side)[index].reading is :coral(coral) {
       result.any(it => it.spot == Spot { side, index } and it.coral == coral)
     }
+  }
+
+  // Each is there once, in its list's order, and at the place that its row gives.
+  claim every it in result { it.spot.side == side and @holds(it) }
+  claim every later in 0..result.size {
+    every earlier in 0..later { result[earlier].spot.index < result[later].spot.index }
   }
 
   var placed = List<Placed>()
@@ -128,6 +150,10 @@ pub fn reconcile(entered: Survey) -> Board {
   // Whatever has been decided or undone, and whichever way the tape runs.
   claim rows.are_as_written(result.tracks.register, entered.register)
   claim rows.are_as_written(result.tracks.slate, entered.slate)
+
+  // The tape is as she set it.
+  claim result.tracks.tape.is_reversed == entered.is_reversed
+  claim if entered.tape_length is some(given) { result.tracks.tape.length == given }
 
   tracks = lay_out(entered)
   candidates = tracks.candidates()

@@ -3,22 +3,35 @@ import ./length { Length, meter }
 import ./rows { Coral }
 import ./tag
 
-pub data Tape { length: Int, is_reversed: Bool }
+// A guess adds up two marks, so it can be twice as long as either.
+pub type TapeLength = Int where 0 <= it <= 2000 * meter
+
+// A place along either tape. One that's beyond the end of a reversed tape comes out below zero.
+pub type Position = Int where -1000 * meter <= it <= 2000 * meter
+
+pub data Tape { length: TapeLength, is_reversed: Bool }
 
 // Turns a mark on today's tape into one on last year's, or the other way around.
 pub fn Tape.convert(self, mark: Int) -> Int {
+  // Reversed, a mark is as far from one end as it was from the other. Otherwise it stays put.
+  claim if @is_reversed { mark + result == @length } else { result == mark }
+
   if @is_reversed { @length - mark } else { mark }
 }
 
 pub proof fn reversing_loses_nothing(tape: Tape, a: Length, b: Length) {
-  require 0 <= tape.length <= 2000 * meter
   claim tape.convert(tape.convert(a)) == a
   claim (tape.convert(a) - tape.convert(b)).abs() == (a - b).abs()
 }
 
+pub proof fn only_reversing_changes_the_order(tape: Tape, a: Length, b: Length) {
+  require a < b
+  claim (tape.convert(a) > tape.convert(b)) == tape.is_reversed
+}
+
 // Works out how long the tape is, supposing that it's reversed. The tags say, if enough of them
 // agree. Otherwise it's the farthest row, rounded up to five meters.
-pub fn guess_length(colonies: [Coral], sightings: [Coral]) -> Int {
+pub fn guess_length(colonies: [Coral], sightings: [Coral]) -> TapeLength {
   farthest = max(farthest_of(colonies), farthest_of(sightings))
   length_from_tags(colonies, sightings) else (max(1, farthest.ceil_div(5 * meter)) * 5 * meter)
 }
