@@ -36,7 +36,12 @@ pub fn Spot.link_to(self, other: Spot) -> Link {
 // A readable row, with its `position` on last year's tape.
 pub data Placed { spot: Spot, coral: Coral, position: Position }
 
-pub data Tracks { register: List<Row>, slate: List<Row>, tape: Tape }
+pub type Tracks {
+  pub readonly register: List<Row>,
+  pub readonly slate: List<Row>,
+  pub readonly tape: Tape,
+}
+  claim rows.have_own_ids(@register) and rows.have_own_ids(@slate)
 
 pub fn Tracks.rows(self, side: Side) -> [Row] {
   if side == :register { @register } else { @slate }
@@ -91,6 +96,11 @@ pub fn Tracks.placed(self, side: Side) -> List<Placed> {
   placed
 }
 
+pub spec fn Tracks.has_ends(self, link: Link) -> Bool {
+  @is_readable(Spot { side: :register, index: link.colony })
+    and @is_readable(Spot { side: :slate, index: link.sighting })
+}
+
 // Returns the colony and then the sighting.
 pub fn Tracks.ends(self, link: Link) -> (Placed, Placed) {
   colony = @place(Spot { side: :register, index: link.colony })
@@ -125,6 +135,12 @@ fn Tracks.candidates(self) -> List<Candidate> {
 
 // A decision about a row that's been edited away lies dormant until the row comes back.
 fn Tracks.decided(self, decisions: [Decision], verdict: Verdict) -> List<Link> {
+  // A decision reaches the two rows that it was made about, and no others.
+  claim every link in result { @has_ends(link) and decisions.has(@decision(link, verdict)) }
+  claim every link: Link {
+    if @has_ends(link) and decisions.has(@decision(link, verdict)) { result.has(link) }
+  }
+
   decisions.filter(decision => decision.verdict == verdict).filter_map(decision => Link {
     colony: try @register.find_where(row => row.id == decision.colony and row.reading is :coral(_)),
     sighting: try @slate.find_where(
@@ -134,6 +150,11 @@ fn Tracks.decided(self, decisions: [Decision], verdict: Verdict) -> List<Link> {
 }
 
 pub fn Tracks.decision(self, link: Link, verdict: Verdict) -> Decision {
+  // It names just the link's rows, even if others say the same.
+  claim every index, row in @register { (row.id == result.colony) == (index == link.colony) }
+  claim every index, row in @slate { (row.id == result.sighting) == (index == link.sighting) }
+  claim result.verdict == verdict
+
   Decision { colony: @register[link.colony].id, sighting: @slate[link.sighting].id, verdict }
 }
 

@@ -22,6 +22,13 @@ test "a row that was pasted twice is a tie" {
   expect pairs(Survey { register: "411 5 30", slate: "411 5 30\n411 5 30" }).is_empty()
 }
 
+test "a decision about a row that was pasted twice reaches only that copy" {
+  var entered = Survey { register: "411 5 30", slate: "411 5 30\n411 5 30" }
+  sighting = each(0, 1)
+  decide(edit entered, 0, sighting, :confirmed)
+  expect reconcile(entered).pairing.links == [Link { colony: 0, sighting }]
+}
+
 test "a reversed slate pairs up once the tape is reversed" {
   backward = Survey { register: "411 2 30\n522 11 30", slate: "522 9 30\n411 18 30" }
   expect pairs(backward).is_empty()

@@ -34,9 +34,32 @@ pub fn Survey.set_list(edit self, side: Side, text: Str) {
   if side == :register { @register = text } else { @slate = text }
 }
 
+// No pair has two verdicts, and no row is confirmed with two partners. A survey starts with no
+// decisions, and `decide` keeps this true.
+pub spec fn are_consistent(decisions: [Decision]) -> Bool {
+  every a in decisions {
+    every b in decisions { a == b or not clash(a, b) }
+  }
+}
+
+pub spec fn clash(a: Decision, b: Decision) -> Bool {
+  (a.colony == b.colony and a.sighting == b.sighting)
+    or (a.verdict == :confirmed
+      and b.verdict == :confirmed
+      and (a.colony == b.colony or a.sighting == b.sighting))
+}
+
 pub fn Survey.decide(edit self, decision: Decision) {
   claim identical(self, Survey { ..old self, decisions: @decisions })
   claim @decisions.has(decision)
+
+  // It drops just the earlier decisions that clash with it, and adds no others.
+  claim every earlier in old @decisions { clash(earlier, decision) or @decisions.has(earlier) }
+  claim every kept in @decisions {
+    kept == decision or ((old @decisions).has(kept) and not clash(kept, decision))
+  }
+
+  claim if are_consistent(old @decisions) { are_consistent(@decisions) }
 
   @decisions.retain(earlier => not decision.replaces(earlier))
   @decisions.push(decision)
