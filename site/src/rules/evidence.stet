@@ -1,5 +1,7 @@
 // Weighs how well a sighting fits a colony. All the tolerances are here.
-import ./length { Length, centimeter, meter }
+must not panic
+
+import ./length { Width, centimeter, meter }
 import ./tag
 
 // A perfect fit scores 100.
@@ -17,9 +19,13 @@ pub const most_shrinkage_percent = 20
 pub const width_slack = 3 * centimeter
 
 // `gap` is how far apart the two are along the tape.
-pub data Evidence { tags: tag.Comparison, gap: Size, old_width: Length, new_width: Length }
+pub data Evidence { tags: tag.Comparison, gap: Size, old_width: Width, new_width: Width }
 
-pub fn Evidence.score(self) -> Int { @digit_points() + @position_points() + @size_points() }
+pub fn Evidence.score(self) -> Int {
+  claim 0 <= result <= 100
+
+  @digit_points() + @position_points() + @size_points()
+}
 
 pub fn Evidence.digit_points(self) -> Int {
   earned = most_digit_points * @tags.count(:agrees) / @tags.digits.size

@@ -1,5 +1,5 @@
 // Compares a sighting with colony 412, which was 40 cm wide.
-fn sighting(seen: Str, gap: Size = 0, width: Length = 400) -> Evidence {
+fn sighting(seen: tag.Tag, gap: Size = 0, width: Width = 400) -> Evidence {
   Evidence { tags: tag.compare("412", seen), gap, old_width: 400, new_width: width }
 }
 

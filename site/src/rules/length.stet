@@ -6,6 +6,8 @@ pub const meter = 1000
 // No survey tape is longer than a kilometer.
 pub type Length = Int where 0 <= it <= 1000 * meter
 
+pub type Width = Length where it > 0
+
 // A unit comes before any other whose symbol ends its own.
 pub table Unit | symbol: Str | size: Int {
   millimeters  | "mm"        | 1

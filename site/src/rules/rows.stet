@@ -1,9 +1,11 @@
 // Reads a pasted list. Every line that isn't blank becomes a row, whether or not it makes sense.
-import unicode
-import ./length { Length, Unit }
-import ./tag
+must not panic
 
-pub data Coral { tag: Text, distance: Length, width: Length, note: Text = "" }
+import unicode
+import ./length { Length, Unit, Width }
+import ./tag { Tag }
+
+pub data Coral { tag: Tag, distance: Length, width: Width, note: Text = "" }
 
 pub table Problem | message: Str {
   heading         | "It has no numbers, so it looks like a heading or a remark."

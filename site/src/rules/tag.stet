@@ -3,12 +3,14 @@
 const longest_tag = 12
 const tag_characters = ascii_set_where(c => c is 'A'..='Z' | '0'..='9' | '?' | '-' | '_')
 
+// A score is a share of a tag's digits, so there has to be one.
+pub type Tag = Text where it.size <= longest_tag and it.bytes.any(is_digit)
+
 // Returns the tag in capitals and without a leading "#", or none if the text can't be a tag.
-pub fn parse(text: Str) -> Text? {
+pub fn parse(text: Str) -> Tag? {
   tag = text.trim_prefix("#").upper_ascii()
-  if not (1 <= tag.size <= longest_tag) { return none }
-  if not tag.bytes.all(c => tag_characters.has(c)) or digits_of(tag).is_empty() { return none }
-  tag
+  if not tag.bytes.all(c => tag_characters.has(c)) { return none }
+  Tag.of(tag)
 }
 
 pub fn is_legible(tag: Str) -> Bool { not tag.has('?') }
@@ -16,18 +18,35 @@ pub fn is_legible(tag: Str) -> Bool { not tag.has('?') }
 // How two tags compare at one place. A letter counts as a digit.
 pub type Digit = agrees | hidden | differs
 
-pub data Comparison { digits: List<Digit> }
+pub data Comparison { digits: List<Digit> } where 1 <= digits.size <= longest_tag
 
 pub fn Comparison.count(self, kind: Digit) -> Size { @digits.count(digit => digit == kind) }
 
 pub fn Comparison.is_exact(self) -> Bool { @digits.all(digit => digit == :agrees) }
 
-pub fn compare(first: Str, second: Str) -> Comparison {
+pub fn compare(first: Tag, second: Tag) -> Comparison {
+  // Tags of one length are compared place by place, and a hidden digit counts neither way.
+  spec ours = digits_of(first)
+  spec theirs = digits_of(second)
+  claim if ours.size == theirs.size {
+    result.digits.size == ours.size and every at, digit in result.digits {
+      if ours[at] == '?' or theirs[at] == '?' {
+        digit == :hidden
+      } else if ours[at] == theirs[at] {
+        digit == :agrees
+      } else {
+        digit == :differs
+      }
+    }
+  }
+
   (a, b) = (digits_of(first), digits_of(second))
   if a.size >= b.size { compare_digits(a, b) } else { compare_digits(b, a) }
 }
 
 fn compare_digits(longer: [u8], shorter: [u8]) -> Comparison {
+  require 1 <= shorter.size <= longer.size <= longest_tag
+
   // Nobody can count the digits of a tag that's wholly overgrown, so it fits one of any length.
   if longer.all(c => c == '?') or shorter.all(c => c == '?') {
     return Comparison { digits: List.filled(longer.size, Digit.hidden) }
@@ -43,7 +62,9 @@ fn compare_digits(longer: [u8], shorter: [u8]) -> Comparison {
   if from_right.count(:differs) < from_left.count(:differs) { from_right } else { from_left }
 }
 
-fn line_up(longer: [u8], shorter: [u8], offset: Int) -> Comparison {
+fn line_up(longer: [u8], shorter: [u8], offset: Size) -> Comparison {
+  require 1 <= longer.size <= longest_tag
+
   Comparison {
     digits: List.filled_by(longer.size, at => compare_digit(longer[at], shorter.get(at - offset))),
   }
@@ -54,4 +75,6 @@ fn compare_digit(digit: u8, opposite: u8?) -> Digit {
   if digit == '?' or other == '?' { :hidden } else if digit == other { :agrees } else { :differs }
 }
 
-fn digits_of(tag: Str) -> List<u8> { tag.bytes.filter(c => c is not '-' | '_') }
+fn digits_of(tag: Str) -> List<u8> { tag.bytes.filter(is_digit) }
+
+fn is_digit(character: u8) -> Bool { character is not '-' | '_' }

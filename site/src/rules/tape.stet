@@ -1,4 +1,6 @@
 // Today's tape, which may have been laid from the wrong end.
+must not panic
+
 import ./length { Length, meter }
 import ./rows { Coral }
 import ./tag
@@ -12,7 +14,7 @@ pub type Position = Int where -1000 * meter <= it <= 2000 * meter
 pub data Tape { length: TapeLength, is_reversed: Bool }
 
 // Turns a mark on today's tape into one on last year's, or the other way around.
-pub fn Tape.convert(self, mark: Int) -> Int {
+pub fn Tape.convert(self, mark: Position) -> Int {
   // Reversed, a mark is as far from one end as it was from the other. Otherwise it stays put.
   claim if @is_reversed { mark + result == @length } else { result == mark }
 
