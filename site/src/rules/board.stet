@@ -103,12 +103,17 @@ pub spec fn Tracks.has_ends(self, link: Link) -> Bool {
 
 // Returns the colony and then the sighting.
 pub fn Tracks.ends(self, link: Link) -> (Placed, Placed) {
+  claim result.0.spot == Spot { side: :register, index: link.colony } and @holds(result.0)
+  claim result.1.spot == Spot { side: :slate, index: link.sighting } and @holds(result.1)
+
   colony = @place(Spot { side: :register, index: link.colony })
   sighting = @place(Spot { side: :slate, index: link.sighting })
   (colony else panic("a linked row is readable"), sighting else panic("a linked row is readable"))
 }
 
 pub fn weigh(colony: Placed, sighting: Placed) -> Candidate {
+  claim result.link == Link { colony: colony.spot.index, sighting: sighting.spot.index }
+
   Candidate(
     Link { colony: colony.spot.index, sighting: sighting.spot.index },
     Evidence {
@@ -120,7 +125,25 @@ pub fn weigh(colony: Placed, sighting: Placed) -> Candidate {
   )
 }
 
+// Whether `found` has every pair of rows that could be one colony, and nothing else.
+pub spec fn Tracks.has_candidates(self, found: [Candidate]) -> Bool {
+  (colonies, sightings) = (@placed(:register), @placed(:slate))
+  is_complete = every colony in colonies {
+    every sighting in sightings {
+      if weigh(colony, sighting).evidence.is_possible() { found.has(weigh(colony, sighting)) }
+    }
+  }
+
+  is_complete and every it in found {
+    @has_ends(it.link)
+      and it.evidence.is_possible()
+      and it == weigh(@ends(it.link).0, @ends(it.link).1)
+  }
+}
+
 fn Tracks.candidates(self) -> List<Candidate> {
+  claim @has_candidates(result)
+
   sightings = @placed(:slate)
   var found = List<Candidate>()
   for colony in @placed(:register) {
@@ -133,13 +156,24 @@ fn Tracks.candidates(self) -> List<Candidate> {
   found
 }
 
+// Whether `links` are just the pairs of readable rows on which she has given this verdict.
+pub spec fn Tracks.has_decided(
+  self,
+  links: [Link],
+  decisions: [Decision],
+  verdict: Verdict,
+) -> Bool {
+  is_complete = every link: Link {
+    if @has_ends(link) and decisions.has(@decision(link, verdict)) { links.has(link) }
+  }
+
+  is_complete
+    and every link in links { @has_ends(link) and decisions.has(@decision(link, verdict)) }
+}
+
 // A decision about a row that's been edited away lies dormant until the row comes back.
 fn Tracks.decided(self, decisions: [Decision], verdict: Verdict) -> List<Link> {
-  // A decision reaches the two rows that it was made about, and no others.
-  claim every link in result { @has_ends(link) and decisions.has(@decision(link, verdict)) }
-  claim every link: Link {
-    if @has_ends(link) and decisions.has(@decision(link, verdict)) { result.has(link) }
-  }
+  claim @has_decided(result, decisions, verdict)
 
   decisions.filter(decision => decision.verdict == verdict).filter_map(decision => Link {
     colony: try @register.find_where(row => row.id == decision.colony and row.reading is :coral(_)),
@@ -176,13 +210,106 @@ pub fn reconcile(entered: Survey) -> Board {
   claim result.tracks.tape.is_reversed == entered.is_reversed
   claim if entered.tape_length is some(given) { result.tracks.tape.length == given }
 
+  // No candidate is left out, and each decision reaches just the rows that it was made about.
+  claim result.tracks.has_candidates(result.candidates)
+  claim result.tracks.has_decided(result.confirmed, entered.decisions, :confirmed)
+  claim result.tracks.has_decided(result.reopened, entered.decisions, :reopened)
+  claim result.tracks.has_decided(result.ruled_out, entered.decisions, :ruled_out)
+
+  // A pair is either hers, or a clear match that she hasn't undone or ruled out.
+  claim every link in result.pairing.links { result.confirmed.has(link) or result.may_join(link) }
+
+  // Every such match is paired, unless she has confirmed another use of one of its rows.
+  claim every link: Link {
+    if result.may_join(link) {
+      result.pairing.links.has(link) or result.confirmed.any(other => other.shares_row(link))
+    }
+  }
+
+  // Whatever she confirms is paired.
+  claim if survey.are_consistent(entered.decisions) {
+    every link in result.confirmed { result.pairing.links.has(link) }
+  }
+
+  // Equally good candidates wait for her.
+  claim every link in result.pairing.links {
+    entered.decisions.has(result.tracks.decision(link, :confirmed))
+      or not result.tracks.is_guess(link)
+  }
+
   tracks = lay_out(entered)
   candidates = tracks.candidates()
   confirmed = tracks.decided(entered.decisions, :confirmed)
   reopened = tracks.decided(entered.decisions, :reopened)
   ruled_out = tracks.decided(entered.decisions, :ruled_out)
   pairs = pairing.pair_up(candidates, confirmed, reopened + ruled_out)
+  prove every it in candidates {
+    if it.is_clear(candidates) { not tracks.is_guess(it.link) }
+  } by {
+    clear_is_no_guess(tracks, candidates, it)
+  }
+
   Board { tracks, candidates, pairing: pairs, confirmed, reopened, ruled_out }
+}
+
+pub spec fn Board.may_join(self, link: Link) -> Bool {
+  @candidates.any(it => it.link == link and it.is_clear(@candidates))
+    and not (@reopened.has(link) or @ruled_out.has(link))
+}
+
+// A guess has a digit against it, or another row that could be its partner and fits as well. This
+// looks at the rows themselves, so it would see a rival that was left off the list of candidates.
+pub spec fn Tracks.is_guess(self, link: Link) -> Bool {
+  (colony, sighting) = @ends(link)
+  joined = weigh(colony, sighting).evidence
+  joined.tags.digits.has(:differs)
+    or any other in @placed(:register) {
+      other != colony and is_as_good(weigh(other, sighting).evidence, joined)
+    }
+    or any other in @placed(:slate) {
+      other != sighting and is_as_good(weigh(colony, other).evidence, joined)
+    }
+}
+
+spec fn is_as_good(rival: Evidence, joined: Evidence) -> Bool {
+  rival.is_possible() and rival.score() >= joined.score()
+}
+
+proof fn clear_is_no_guess(tracks: Tracks, candidates: [Candidate], joined: Candidate) {
+  require tracks.has_candidates(candidates), candidates.has(joined), joined.is_clear(candidates)
+  claim not tracks.is_guess(joined.link)
+
+  (colony, sighting) = tracks.ends(joined.link)
+  prove joined == weigh(colony, sighting)
+  prove tracks.placed(:register).has(colony)
+  prove tracks.placed(:slate).has(sighting)
+  prove not joined.evidence.tags.digits.has(:differs)
+  prove every other in tracks.placed(:register) {
+    if other != colony {
+      not is_as_good(weigh(other, sighting).evidence, joined.evidence)
+    }
+  } by {
+    prove other.spot.index != colony.spot.index
+    prove if weigh(other, sighting).evidence.is_possible() {
+      candidates.has(weigh(other, sighting))
+    }
+
+    prove if weigh(other, sighting).evidence.is_possible() {
+      not joined.is_rivaled_by(weigh(other, sighting))
+    }
+  }
+
+  prove every other in tracks.placed(:slate) {
+    if other != sighting {
+      not is_as_good(weigh(colony, other).evidence, joined.evidence)
+    }
+  } by {
+    prove other.spot.index != sighting.spot.index
+    prove if weigh(colony, other).evidence.is_possible() { candidates.has(weigh(colony, other)) }
+    prove if weigh(colony, other).evidence.is_possible() {
+      not joined.is_rivaled_by(weigh(colony, other))
+    }
+  }
 }
 
 fn lay_out(entered: Survey) -> Tracks {
