@@ -30,16 +30,22 @@ pub live subject = if @picked is some(spot) { @laid.tracks.place(spot) } else { 
 
 pub fn select(spot: Spot) { @picked = spot }
 
+// A button holds the link that it was drawn with, so this and `undo_match` check that it's current.
 pub fn decide(link: Link, verdict: Verdict) {
+  tracks = @laid.tracks
+  if not tracks.has_ends(link) { return }
   (spot, position) = @subject.map(it => (it.spot, it.position)) else return
-  record([@laid.tracks.decision(link, verdict)])
+  record([tracks.decision(link, verdict)])
 
   // Once a row is settled, she moves on to the next doubt along the tape.
   is_settled = verdict != :reopened and doubts.standing(@laid, spot) != :doubtful
   @picked = if is_settled { @queue.first_where(it => it.position >= position)?.spot } else { spot }
 }
 
-pub fn undo_match(link: Link) { record(@laid.undoing(link)) }
+pub fn undo_match(link: Link) {
+  current = @laid
+  if current.pairing.links.has(link) { record(current.undoing(link)) }
+}
 
 fn record(decisions: [Decision]) {
   var changed = copy @entered

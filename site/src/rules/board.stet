@@ -1,4 +1,6 @@
 // The two lists laid side by side. A Board is worked out afresh from the survey at each change.
+must not panic
+
 import ./evidence { Evidence }
 import ./pairing { Candidate, Link, Pairing }
 import ./rows { Coral, Row }
@@ -51,7 +53,7 @@ pub fn Tracks.spots(self, side: Side) -> List<Spot> {
   List.filled_by(@rows(side).size, index => Spot { side, index })
 }
 
-pub spec fn Tracks.is_readable(self, spot: Spot) -> Bool {
+pub fn Tracks.is_readable(self, spot: Spot) -> Bool {
   spot.index < @rows(spot.side).size and @rows(spot.side)[spot.index].reading is :coral(_)
 }
 
@@ -96,13 +98,14 @@ pub fn Tracks.placed(self, side: Side) -> List<Placed> {
   placed
 }
 
-pub spec fn Tracks.has_ends(self, link: Link) -> Bool {
+pub fn Tracks.has_ends(self, link: Link) -> Bool {
   @is_readable(Spot { side: :register, index: link.colony })
     and @is_readable(Spot { side: :slate, index: link.sighting })
 }
 
 // Returns the colony and then the sighting.
 pub fn Tracks.ends(self, link: Link) -> (Placed, Placed) {
+  proved require @has_ends(link)
   claim result.0.spot == Spot { side: :register, index: link.colony } and @holds(result.0)
   claim result.1.spot == Spot { side: :slate, index: link.sighting } and @holds(result.1)
 
@@ -184,6 +187,8 @@ fn Tracks.decided(self, decisions: [Decision], verdict: Verdict) -> List<Link> {
 }
 
 pub fn Tracks.decision(self, link: Link, verdict: Verdict) -> Decision {
+  proved require @has_ends(link)
+
   // It names just the link's rows, even if others say the same.
   claim every index, row in @register { (row.id == result.colony) == (index == link.colony) }
   claim every index, row in @slate { (row.id == result.sighting) == (index == link.sighting) }
@@ -192,14 +197,17 @@ pub fn Tracks.decision(self, link: Link, verdict: Verdict) -> Decision {
   Decision { colony: @register[link.colony].id, sighting: @slate[link.sighting].id, verdict }
 }
 
-pub data Board {
-  tracks: Tracks,
-  candidates: List<Candidate>,
-  pairing: Pairing,
-  confirmed: List<Link>,
-  reopened: List<Link>,
-  ruled_out: List<Link>,
+pub type Board {
+  pub readonly tracks: Tracks,
+  pub readonly candidates: List<Candidate>,
+  pub readonly pairing: Pairing,
+  pub readonly confirmed: List<Link>,
+  pub readonly reopened: List<Link>,
+  pub readonly ruled_out: List<Link>,
 }
+  // An unreadable row is never offered or paired.
+  claim every it in @candidates { @tracks.has_ends(it.link) }
+  claim every link in @pairing.links { @tracks.has_ends(link) }
 
 pub fn reconcile(entered: Survey) -> Board {
   // Whatever has been decided or undone, and whichever way the tape runs.
@@ -329,6 +337,8 @@ pub fn Board.clear_count(self) -> Size { @candidates.count(it => it.is_clear(@ca
 // The decisions that undo a match. The match may have stood in the way of a clear one, as after the
 // tape is reversed. That one is reopened too, or it would snatch a row that she has just freed.
 pub fn Board.undoing(self, link: Link) -> List<Decision> {
+  proved require @pairing.links.has(link)
+
   blocked = @candidates.filter(it => {
     it.link.shares_row(link) and it.is_clear(@candidates) and not @ruled_out.has(it.link)
   })

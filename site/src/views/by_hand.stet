@@ -1,12 +1,11 @@
 // Lets her pair a row with one that isn't offered, as when a colony has been given a new tag.
 import ../rules/board { Placed }
 import ../rules/doubts
-import ../rules/pairing { Link }
 import ../session
 import ./card { Card }
 import ./reasons
 
-pub view ByHand(subject: Placed, on.pair: Link) {
+pub view ByHand(subject: Placed, on.pair: (Placed, Placed)) {
   var choice: Int? = none
   live others = doubts.not_offered(session.laid, subject)
 
@@ -22,10 +21,9 @@ pub view ByHand(subject: Placed, on.pair: Link) {
       }
     </select>
     if @others.first_where(it => @choice == Int(it.spot.index)) is some(other) {
-      link = subject.spot.link_to(other.spot)
-      (colony, sighting) = session.laid.tracks.ends(link)
-      <Card subject={subject.spot} candidate={board.weigh(colony, sighting)} badge="Your pick">
-        <footer><button on.click={on.pair(link)}>"Pair with {other.coral.tag}"</button></footer>
+      ends = if subject.spot.side == :register { (subject, other) } else { (other, subject) }
+      <Card subject={subject.spot} ends={ends} badge="Your pick">
+        <footer><button on.click={on.pair(ends)}>"Pair with {other.coral.tag}"</button></footer>
       </Card>
     }
   </div>

@@ -1,14 +1,13 @@
 // One possible pair, with the reasoning behind its score.
-import ../rules/board { Spot }
+import ../rules/board { Placed, Spot }
 import ../rules/evidence
 import ../rules/length
-import ../rules/pairing { Candidate }
-import ../session
 import ./reasons
 
 // It shows the row at the other end from `subject`. Its children are its verdict and its buttons.
-pub view Card(subject: Spot, candidate: Candidate, badge: Str, children: view()) {
-  (colony, sighting) = session.laid.tracks.ends(candidate.link)
+pub view Card(subject: Spot, ends: (Placed, Placed), badge: Str, children: view()) {
+  (colony, sighting) = ends
+  candidate = board.weigh(colony, sighting)
   other = if subject.side == :slate { colony.coral } else { sighting.coral }
   weighed = candidate.evidence
 

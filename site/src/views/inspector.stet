@@ -3,7 +3,6 @@ import widgets/toasts
 import ../rules/board { Placed, Spot }
 import ../rules/doubts { Standing }
 import ../rules/length { in_centimeters, in_meters }
-import ../rules/pairing { Link }
 import ../rules/survey { Side }
 import ../session
 import ./by_hand { ByHand }
@@ -19,8 +18,9 @@ table question(side: Side, standing: Standing) -> Str {
 }
 
 pub view Inspector(subject: Placed) {
+  laid = session.laid
   spot = subject.spot
-  standing = doubts.standing(session.laid, spot)
+  standing = doubts.standing(laid, spot)
 
   <div class="inspector" data-standing={standing}>
     <header>
@@ -28,8 +28,10 @@ pub view Inspector(subject: Placed) {
       <p class="facts">{facts(subject)}</p>
     </header>
     <div class="cards">
-      if session.laid.link_at(spot) is some(link) {
-        <Match subject={spot} link={link} standing={standing}/>
+      if laid.link_at(spot) is some(link) {
+        <Card subject={spot} ends={laid.tracks.ends(link)} badge={standing.label}>
+          <footer><button on.click={session.undo_match(link)}>"Undo match"</button></footer>
+        </Card>
       } else {
         <Candidates subject={spot}/>
       }
@@ -47,26 +49,18 @@ fn facts(subject: Placed) -> Text {
   if coral.note.is_empty() { text } else { "{text}: “{coral.note}”" }
 }
 
-view Match(subject: Spot, link: Link, standing: Standing) {
-  (colony, sighting) = session.laid.tracks.ends(link)
-
-  <Card subject={subject} candidate={board.weigh(colony, sighting)} badge={standing.label}>
-    <footer>
-      <button on.click={session.undo_match(link)}>"Undo match"</button>
-    </footer>
-  </Card>
-}
-
 view Candidates(subject: Spot) {
-  live ranked = doubts.ranked(session.laid, subject)
+  laid = session.laid
+  ranked = doubts.ranked(laid, subject)
 
-  for candidate in @ranked key (candidate.link.colony, candidate.link.sighting) {
+  for candidate in ranked key (candidate.link.colony, candidate.link.sighting) {
     link = candidate.link
-    other = session.laid.tracks.place(subject.across(link)) else continue
-    <Card subject={subject} candidate={candidate} badge={reasons.rank(candidate, @ranked)}>
-      <p class="hold">{reasons.hold(session.laid, candidate)}</p>
+    other = laid.tracks.place(subject.across(link)) else continue
+    ends = laid.tracks.ends(link)
+    <Card subject={subject} ends={ends} badge={reasons.rank(candidate, ranked)}>
+      <p class="hold">{reasons.hold(laid, candidate)}</p>
       <footer>
-        <button class.primary={candidate.score == @ranked[0].score} on.click={pair(link)}>
+        <button class.primary={candidate.score == ranked[0].score} on.click={pair(ends)}>
           "Pair with {other.coral.tag}"
         </button>
         <button class="ghost" on.click={session.decide(link, :ruled_out)}>
@@ -78,9 +72,9 @@ view Candidates(subject: Spot) {
 }
 
 // The page moves on to the next doubt, so a toast says what was just done.
-fn pair(link: Link) {
-  (colony, sighting) = session.laid.tracks.ends(link)
-  session.decide(link, :confirmed)
+fn pair(ends: (Placed, Placed)) {
+  (colony, sighting) = ends
+  session.decide(colony.spot.link_to(sighting.spot), :confirmed)
   message = "Paired {reasons.name(colony)} with {reasons.name(sighting)}."
   toasts.show(message, kind: :success, duration: 3s)
 }

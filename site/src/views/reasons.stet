@@ -58,6 +58,8 @@ pub fn hold(laid: Board, candidate: Candidate) -> Text {
 }
 
 fn rival(laid: Board, link: Link, other: Link) -> Text {
+  proved require laid.tracks.has_ends(other)
+
   (colony, sighting) = laid.tracks.ends(other)
   name(if other.colony == link.colony { sighting } else { colony })
 }

@@ -1,9 +1,9 @@
 // Draws the two lists as tracks, with a line for each pair and each open candidate.
 import page
 import extra/zoomable/buttons
+import ../rules/board { Placed }
 import ../rules/doubts
 import ../rules/length { meter }
-import ../rules/pairing { Link }
 import ../rules/survey { Side }
 import ../session
 import ../stages
@@ -25,6 +25,7 @@ pub view Sonar() {
     scroll_to_subject()
   }
 
+  laid = session.laid
   width = @drawn.scale.width
 
   <div class="sonar">
@@ -42,14 +43,14 @@ pub view Sonar() {
         style.min-width="{0.78 * width}px"
       >
         <Backdrop drawn={@drawn}/>
-        for link in doubts.open_links(session.laid) key (link.colony, link.sighting) {
-          <Line drawn={@drawn} link={link} kind={:doubtful}/>
+        for link in doubts.open_links(laid) key (link.colony, link.sighting) {
+          <Line drawn={@drawn} ends={laid.tracks.ends(link)} kind={:doubtful}/>
         }
-        for link in session.laid.pairing.links key (link.colony, link.sighting) {
+        for link in laid.pairing.links key (link.colony, link.sighting) {
           <Line
             drawn={@drawn}
-            link={link}
-            kind={if session.laid.confirmed.has(link) { :chosen } else { :clear }}
+            ends={laid.tracks.ends(link)}
+            kind={if laid.confirmed.has(link) { :chosen } else { :clear }}
           />
         }
         for side in Side.all { <Track drawn={@drawn} side={side}/> }
@@ -108,12 +109,12 @@ view Backdrop(drawn: Plot) {
   }
 }
 
-view Line(drawn: Plot, link: Link, kind: doubts.Standing) {
-  (colony, sighting) = session.laid.tracks.ends(link)
+view Line(drawn: Plot, ends: (Placed, Placed), kind: doubts.Standing) {
+  (colony, sighting) = ends
 
   <path
     class="line"
-    class.selected={@highlighted?.is_in(link) else false}
+    class.selected={@highlighted == colony.spot or @highlighted == sighting.spot}
     data-standing={kind}
     d={drawn.curve(colony, sighting)}
   />
