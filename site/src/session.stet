@@ -6,7 +6,8 @@ import ./rules/doubts
 import ./rules/example
 import ./rules/length { Length }
 import ./rules/pairing { Link }
-import ./rules/survey { Decision, Side, Survey, Verdict }
+import ./rules/survey { Side, Survey, Verdict }
+import ./rules/undoing
 
 // Undo goes back to the row that she was looking at, too.
 data Snapshot { entered: Survey, picked: Spot? }
@@ -35,7 +36,9 @@ pub fn decide(link: Link, verdict: Verdict) {
   tracks = @laid.tracks
   if not tracks.has_ends(link) { return }
   (spot, position) = @subject.map(it => (it.spot, it.position)) else return
-  record([tracks.decision(link, verdict)])
+  var changed = copy @entered
+  changed.decide(tracks.decision(link, verdict))
+  commit(changed)
 
   // Once a row is settled, she moves on to the next doubt along the tape.
   is_settled = verdict != :reopened and doubts.standing(@laid, spot) != :doubtful
@@ -44,13 +47,7 @@ pub fn decide(link: Link, verdict: Verdict) {
 
 pub fn undo_match(link: Link) {
   current = @laid
-  if current.pairing.links.has(link) { record(current.undoing(link)) }
-}
-
-fn record(decisions: [Decision]) {
-  var changed = copy @entered
-  for decision in decisions { changed.decide(decision) }
-  commit(changed)
+  if current.pairing.links.has(link) { commit(undoing.undo_match(@entered, current, link)) }
 }
 
 pub fn set_list(side: Side, text: Str) {

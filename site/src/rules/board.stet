@@ -333,15 +333,3 @@ pub fn Board.link_at(self, spot: Spot) -> Link? {
 
 // How many matches would be clear if she had decided nothing.
 pub fn Board.clear_count(self) -> Size { @candidates.count(it => it.is_clear(@candidates)) }
-
-// The decisions that undo a match. The match may have stood in the way of a clear one, as after the
-// tape is reversed. That one is reopened too, or it would snatch a row that she has just freed.
-pub fn Board.undoing(self, link: Link) -> List<Decision> {
-  proved require @pairing.links.has(link)
-
-  blocked = @candidates.filter(it => {
-    it.link.shares_row(link) and it.is_clear(@candidates) and not @ruled_out.has(it.link)
-  })
-
-  (blocked.map(it => it.link) + [link]).map(it => @tracks.decision(it, :reopened))
-}

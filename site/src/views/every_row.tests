@@ -54,3 +54,15 @@ test "the download accounts for every row" {
     "Slate|3|A?2,3.5m,027|paired|Clear match|#a12;3,40;25 CM;<b>pale</b>",
   ]
 }
+
+test "undoing a match doesn't hand its rows to a clear match that it was blocking" {
+  tab = open_with("11 2 9\n22 18 9\n33 10 9", "11 18 9\n33 10 9")
+  tab.click("Matches")
+  tab.type("Pair by hand", "colony 22 at 18.0 m")
+  tab.click("Pair with 22")
+  tab.click("Reverse today's tape")
+  tab.click("Every row")
+  expect tab.texts(css(".state")) == ["unpaired", "paired", "paired", "paired", "paired"]
+  tab.click("Undo match of slate line 1")
+  expect tab.texts(css(".state")) == ["unpaired", "unpaired", "paired", "unpaired", "paired"]
+}
