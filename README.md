@@ -32,7 +32,7 @@ Where the brief was silent:
 
 - Settling one doubt never settles another. The last candidate left still waits for you.
 - A colony stays on the route, marked "Maybe seen", until it's paired. Both a clear match and one of yours count as a confirmed neighbor.
-- Decisions outlast the switch and edits to other rows. Editing a row sets aside the decisions about it.
+- Decisions outlast the switch and edits to other rows. Editing a row sets aside the decisions about it, even if it has an identical twin. If you replace a whole list, twins take their decisions in order from the top.
 - A heading shows as an unreadable row, and a blank line isn't a row. An unreadable row can't be on the route, which says so.
 - Neighbors go by last year's positions, and one that has moved is named as "where 358 was".
 

@@ -45,6 +45,17 @@ test "a decision follows its rows as the lists are edited" {
   expect pairs(entered).is_empty()
 }
 
+test "editing one of two identical rows doesn't hand its decision to the other" {
+  var entered = Survey { ..tie, slate: "41? 5.2 30\n41? 5.2 30" }
+  decide(edit entered, 0, 0, :confirmed)
+  decide(edit entered, 1, 1, :confirmed)
+  decided = copy entered
+  entered.set_list(:slate, "411 5.2 30\n41? 5.2 30")
+  expect pairs(entered) == ["412=41?", "411=411"]
+  entered.set_list(:slate, decided.slate)
+  expect entered == decided
+}
+
 test "a row that comes back doesn't overturn a later decision" {
   var entered = tie
   decide(edit entered, 1, 0, :confirmed)

@@ -1,6 +1,7 @@
 // All that the ecologist has entered. A decision sits beside the pasted text and never edits it,
 // which is why undoing a match can't alter a row.
 import json { Json }
+import ./edits { Edit }
 import ./length { Length }
 import ./rows { RowId }
 
@@ -31,11 +32,28 @@ pub fn Survey.list(self, side: Side) -> Str {
 }
 
 pub fn Survey.set_list(edit self, side: Side, text: Str) {
+  claim every other: Side {
+    @list(other) == if other == side { text } else { (old self).list(other) }
+  }
+
+  claim @decisions.map(it => it.verdict) == (old @decisions).map(it => it.verdict)
+  claim if are_consistent(old @decisions) { are_consistent(@decisions) }
+
+  change = Edit(@list(side), text)
+  @decisions = @decisions.map(decision => decision.following(change, side))
   if side == :register { @register = text } else { @slate = text }
 }
 
+fn Decision.following(self, change: Edit, side: Side) -> Decision {
+  if side == :register {
+    Decision { ..self, colony: change.follow(@colony) }
+  } else {
+    Decision { ..self, sighting: change.follow(@sighting) }
+  }
+}
+
 // No pair has two verdicts, and no row is confirmed with two partners. A survey starts with no
-// decisions, and `decide` keeps this true.
+// decisions, and `decide` and `set_list` keep this true.
 pub spec fn are_consistent(decisions: [Decision]) -> Bool {
   every a in decisions {
     every b in decisions { a == b or not clash(a, b) }

@@ -1,0 +1,55 @@
+// Follows a row through an edit to its list. Identical rows are told apart by counting from the
+// top, so adding or changing one renumbers those below it. Their decisions have to go with them.
+import ./rows { RowId }
+
+// The lines down to the end of an edit, `before` and `after` it, and the untouched ones `below`.
+pub type Edit { before: List<Str>, after: List<Str>, below: List<Str> }
+
+// If one of several identical lines that are side by side has come or gone, it's taken to be the
+// last.
+pub fn Edit.new(old_list: Str, new_list: Str) -> Edit {
+  before = old_list.lines()
+  after = new_list.lines()
+  above = shared_start(before, after)
+  below = shared_start(before[above..].reversed(), after[above..].reversed())
+  Edit {
+    before: before[..before.size - below],
+    after: after[..after.size - below],
+    below: after[after.size - below..],
+  }
+}
+
+fn shared_start(a: [Str], b: [Str]) -> Size {
+  shortest = min(a.size, b.size)
+  for at in 0..shortest {
+    if a[at] != b[at] { return at }
+  }
+
+  shortest
+}
+
+// The id of a row that's been edited away goes after the copies that are left, where no row has it.
+// It comes back from there if the row does.
+pub fn Edit.follow(self, id: RowId) -> RowId {
+  had = @before.count(line => line == id.text)
+  has = @after.count(line => line == id.text)
+  below = @below.count(line => line == id.text)
+  RowId { ..id, repeat: renumber(id.repeat, had, has, below) }
+}
+
+// There were `had` copies down to the end of the edit, and now there are `has`.
+fn renumber(repeat: Size, had: Size, has: Size, below: Size) -> Size {
+  proved require max(had, has) + below <= Size.largest()
+
+  // A copy that's below the edit keeps its place among those, and one that's gone names no row.
+  claim if had <= repeat < had + below { result - has == repeat - had }
+  claim if has <= repeat < had { result >= has + below }
+
+  if repeat < min(had, has) or repeat >= max(had, has) + below { return repeat }
+  if repeat < had { return repeat + below }
+  if repeat < had + below { repeat - had + has } else { repeat - below }
+}
+
+pub proof fn ids_stay_apart(change: Edit, a: RowId, b: RowId) {
+  claim (change.follow(a) == change.follow(b)) == (a == b)
+}
