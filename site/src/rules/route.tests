@@ -1,7 +1,7 @@
 import ./survey { Survey }
 
 fn stops(register: Str, slate: Str, heading: Heading) -> List<Text> {
-  plan(board.reconcile(Survey { register, slate }), heading).map(stop => {
+  plan(board.reconcile(Survey { register, slate }), heading == :down).map(stop => {
     (before, after) = (stop.before?.colony.coral.tag, stop.after?.colony.coral.tag)
     "{before else "-"} {stop.colony.coral.tag} {after else "-"}"
   })

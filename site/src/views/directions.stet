@@ -5,9 +5,7 @@ import ../rules/doubts
 import ../rules/length { in_centimeters, in_meters }
 import ../rules/route { Landmark, Stop }
 
-pub fn mark(laid: Board, stop: Stop) -> Text {
-  in_meters(laid.tracks.tape.convert(stop.colony.position))
-}
+pub fn mark(stop: Stop) -> Text { in_meters(stop.mark) }
 
 pub fn look_for(stop: Stop) -> Text {
   coral = stop.colony.coral
@@ -62,9 +60,7 @@ pub fn as_text(laid: Board, stops: [Stop]) -> Text {
   lines.extend(cautions(laid))
   for index, stop in stops {
     doubt = if is_undecided(laid, stop) { " (maybe seen already)" } else { "" }
-    lines.push(
-      "{index + 1}. At {mark(laid, stop)}: {stop.colony.coral.tag}, {look_for(stop)}{doubt}"
-    )
+    lines.push("{index + 1}. At {mark(stop)}: {stop.colony.coral.tag}, {look_for(stop)}{doubt}")
     lines.push("   {before(stop)}")
     lines.push("   {after(stop)}")
   }

@@ -13,7 +13,7 @@ import ./reasons
 var starts_at_far_end = false
 
 pub live heading = route.heading_for(session.entered.is_reversed, @starts_at_far_end)
-pub live stops = route.plan(session.laid, @heading)
+pub live stops = route.plan(session.laid, @starts_at_far_end)
 
 pub view Search() {
   <div class="search">
@@ -68,7 +68,7 @@ action copy_route() {
 view StopRow(number: Int, stop: Stop) {
   <li class="stop" data-standing={doubts.standing(session.laid, stop.colony.spot)}>
     <span class="order">"{number}"</span>
-    <b class="tape-mark">{directions.mark(session.laid, stop)}</b>
+    <b class="tape-mark">{directions.mark(stop)}</b>
     <div class="target">
       <Tag text={stop.colony.coral.tag}/>
       <span class="look-for">{directions.look_for(stop)}</span>
