@@ -9,7 +9,19 @@ pub fn ranked(laid: Board, spot: Spot) -> List<Candidate> {
   claim is_permutation(result, laid.candidates.filter(it => is_open(laid, spot, it.link)))
   claim every at in 1..result.size { result[at - 1].score >= result[at].score }
 
+  // A candidate is offered for as long as both its rows are free and she hasn't ruled it out.
+  claim every it in laid.candidates {
+    own = if spot.side == :register { it.link.colony } else { it.link.sighting }
+    result.has(it) == (own == spot.index and is_waiting(laid, it.link))
+  }
+
   laid.candidates.filter(it => is_open(laid, spot, it.link)).sorted_by(it => -it.score)
+}
+
+spec fn is_waiting(laid: Board, link: Link) -> Bool {
+  not laid.ruled_out.has(link) and every taken in laid.pairing.links {
+    taken.colony != link.colony and taken.sighting != link.sighting
+  }
 }
 
 fn is_open(laid: Board, spot: Spot, link: Link) -> Bool { spot.is_in(link) and is_free(laid, link) }
@@ -32,6 +44,13 @@ pub fn not_offered(laid: Board, subject: Placed) -> List<Placed> {
 
 // The sightings that wait for a decision, in their order along last year's tape.
 pub fn queue(laid: Board) -> List<Placed> {
+  // No doubt is left off it.
+  claim every it in laid.candidates {
+    if is_waiting(laid, it.link) {
+      result.any(seen => seen.spot == Spot { side: :slate, index: it.link.sighting })
+    }
+  }
+
   waiting = laid.tracks.placed(:slate).filter(it => standing(laid, it.spot) == :doubtful)
   waiting.sorted_by(it => it.position)
 }

@@ -51,6 +51,9 @@ pub fn Evidence.is_likely_size(self) -> Bool {
 // Whether the pair is worth offering. A whole tag is, wherever it turns up, since colonies get
 // knocked loose. A tag with a wrong digit is only if everything else fits.
 pub fn Evidence.is_possible(self) -> Bool {
+  // A pair that's good enough to join is always a candidate, and so counts as a rival.
+  claim if @weakness() is none or @tags.is_exact() { result }
+
   match @tags.count(:differs) {
     0 => @tags.is_exact() or @gap <= reach
     1 => @is_in_place() and @is_likely_size()

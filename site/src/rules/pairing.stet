@@ -31,6 +31,15 @@ pub fn Candidate.is_rivaled_by(self, other: Candidate) -> Bool {
 }
 
 pub fn Candidate.is_clear(self, candidates: [Candidate]) -> Bool {
+  // A good fit that's far ahead of its rivals doesn't wait, unless one of them has the whole tag.
+  claim if @evidence.weakness() is none {
+    result == every other in candidates {
+      if (other.link.colony == @link.colony) != (other.link.sighting == @link.sighting) {
+        @score - other.score >= clear_lead and not other.evidence.tags.is_exact()
+      }
+    }
+  }
+
   @evidence.weakness() is none and not candidates.any(other => @is_rivaled_by(other))
 }
 
