@@ -1,7 +1,10 @@
 // Works out where everything goes on the sonar panel, in the units of its drawing.
+must not panic
+
 import ../rules/board { Placed, Tracks }
 import ../rules/length { meter }
 import ../rules/survey { Side }
+import ../rules/tape { Position, Tape }
 
 // A plot of this width just fills the panel, and a wider one scrolls.
 pub const panel_width = 1200.0
@@ -17,14 +20,14 @@ const track_spacing = 96.0
 // A label that would overlap another goes in a `lane` that's farther from the track.
 pub data Blip { placed: Placed, x: F64, radius: F64, label_width: F64, lane: Size }
 
-pub data Scale { from: Int, to: Int, width: F64 }
+pub data Scale { from: Position, to: Position, width: F64 } where from < to
 
 pub fn Scale.x(self, position: Int) -> F64 {
-  (margin + (@width - 2.0 * margin) * F64(position - @from) / F64(@to - @from)).round()
+  (margin + (@width - 2.0 * margin) * (F64(position) - F64(@from)) / F64(@to - @from)).round()
 }
 
 // The round marks from zero to `last` that have room for their labels.
-pub fn Scale.marks(self, last: Int) -> List<Int> {
+pub fn Scale.marks(self, last: Position) -> List<Position> {
   steps = [1, 2, 5, 10, 25, 50, 100].map(meters => meters * meter)
   step = steps.first_where(it => @x(it) - @x(0) >= 80.0) else (250 * meter)
   List.filled_by(max(0, last) / step + 1, count => count * step)
@@ -55,14 +58,37 @@ fn arrange(track: [Placed], scale: Scale) -> List<Blip> {
   for placed in track.sorted_by(it => it.position) {
     x = scale.x(placed.position)
     label_width = label_width_of(placed)
-    room = max(x - label_width / 2.0 - 2.0, lane_ends.min() else 0.0)
-    lane = lane_ends.find_where(end => end <= room) else panic("the emptiest lane qualifies")
+    lane = lane_for(x - label_width / 2.0 - 2.0, lane_ends)
     lane_ends[lane] = x + label_width / 2.0
     radius = (3.0 + F64(placed.coral.width) / 40.0).clamp(5.0, 24.0)
     blips.push(Blip { placed, x, radius, label_width, lane })
   }
 
   blips.sorted_by(blip => blip.placed.spot.index)
+}
+
+// The first lane that has room for a label which starts at `left`, or else the emptiest.
+fn lane_for(left: F64, lane_ends: [F64; most_lanes]) -> Size {
+  var emptiest = 0
+  for lane, end in lane_ends {
+    if end <= left { return lane }
+    if end < lane_ends[emptiest] { emptiest = lane }
+  }
+
+  emptiest
+}
+
+pub data Tick { key mark: Int, x: F64 }
+
+// Each track has the marks of its own tape, so today's count backward when it's reversed.
+pub fn Plot.ticks(self, side: Side, today: Tape) -> List<Tick> {
+  if side == :register or not today.is_reversed {
+    return @scale.marks(@scale.to).map(mark => Tick { mark, x: @scale.x(mark) })
+  }
+
+  farthest = @slate.map(blip => blip.placed.coral.distance).max() else 0
+  @scale.marks(max(today.length, farthest))
+    .map(mark => Tick { mark, x: @scale.x(today.convert(mark)) })
 }
 
 pub fn Plot.blips(self, side: Side) -> [Blip] {

@@ -16,3 +16,15 @@ test "a crowded transect is stretched until its labels fit" {
   register = List.filled_by(100, n => "CR-{100 + n} {30 * n}cm 9").join("\n")
   expect plot_of(Survey { register }).register.all(blip => blip.lane == 0)
 }
+
+test "when every lane is full, a label goes in the one that it overlaps least" {
+  register = "111 10 9\n222 10 9\n3 10 9\n444 10 9\n555 10 9\n666 10 9\n777 10 9"
+  expect plot_of(Survey { register }).register.map(blip => blip.lane) == [0, 1, 2, 3, 4, 2, 0]
+}
+
+test "a reversed tape's marks run backward, as far as its last sighting" {
+  entered = Survey { slate: "1 0 9\n2 1000 9", is_reversed: true, tape_length: 500_000 }
+  ticks = plot_of(entered).ticks(:slate, board.reconcile(entered).tracks.tape)
+  expect ticks.first() == Tick { mark: 0, x: 1144.0 }
+  expect ticks.last() == Tick { mark: 1000 * meter, x: 56.0 }
+}

@@ -134,18 +134,14 @@ view Track(drawn: Plot, side: Side) {
   </g>
 }
 
-// Each track has the marks of its own tape, so today's count backward when it's reversed.
 view Ruler(drawn: Plot, side: Side) {
-  tape = session.laid.tracks.tape
-  is_backward = side == :slate and tape.is_reversed
-  last = if is_backward { tape.length - drawn.scale.from } else { drawn.scale.to }
   y = drawn.track_y(side)
 
-  for mark in drawn.scale.marks(last) {
-    x = drawn.scale.x(if is_backward { tape.convert(mark) } else { mark })
+  for tick in drawn.ticks(side, session.laid.tracks.tape) {
+    x = tick.x
     <line class="tape" x1={x} x2={x} y1={y - 6.0} y2={y + 6.0}/>
     <text class="mark" x={x} y={if side == :register { 16.0 } else { drawn.height() - 14.0 }}>
-      "{mark / meter} m"
+      "{tick.mark / meter} m"
     </text>
   }
 }
