@@ -1,4 +1,6 @@
 // Reconciles last year's tagged coral colonies with today's dive notes.
+must only panic explicitly
+
 import icons { Icon }
 import widgets/dialog
 import widgets/shortcuts

@@ -26,6 +26,9 @@ pub live queue = doubts.queue(@laid)
 pub live can_undo = @history.can_undo()
 pub live can_redo = @history.can_redo()
 
+// The proofs about undoing a match rely on this.
+tested claim survey.are_consistent(@entered.decisions)
+
 // The row that's being looked at is the one that she picked, or else the first doubt.
 pub live subject = if @picked is some(spot) { @laid.tracks.place(spot) } else { @queue.first() }
 

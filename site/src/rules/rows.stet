@@ -23,7 +23,7 @@ pub type Reading = coral(Coral) | unreadable(Problem)
 // `repeat` counts the identical rows above it.
 pub data RowId { text: Text, repeat: Size = 0 }
 
-pub data Row { id: RowId, line: Int, reading: Reading }
+pub data Row { id: RowId, line: Size, reading: Reading }
 
 pub fn Row.coral(self) -> Coral? {
   if @reading is :coral(coral) { coral } else { none }

@@ -54,13 +54,12 @@ fn Decision.following(self, change: Edit, side: Side) -> Decision {
 
 // No pair has two verdicts, and no row is confirmed with two partners. A survey starts with no
 // decisions, and `decide` and `set_list` keep this true.
-pub spec fn are_consistent(decisions: [Decision]) -> Bool {
-  every a in decisions {
-    every b in decisions { a == b or not clash(a, b) }
-  }
+pub fn are_consistent(decisions: [Decision]) -> Bool {
+  decisions.all(a => decisions.all(b => a == b or not clash(a, b)))
 }
 
-pub spec fn clash(a: Decision, b: Decision) -> Bool {
+// This is for claims, so it's kept apart from `replaces`, which it checks.
+fn clash(a: Decision, b: Decision) -> Bool {
   (a.colony == b.colony and a.sighting == b.sighting)
     or (a.verdict == :confirmed
       and b.verdict == :confirmed

@@ -48,7 +48,7 @@ view Clue(label: Str, text: Str, points: Int, most: Int) {
   <dt>{label}</dt>
   <dd class="clue">{text}</dd>
   <dd class="points">
-    "{points}/{most}"<span class="bar" style.width="{100 * points / most}%"></span>
+    "{points}/{most}"<span class="bar" style.width="{100.0 * F64(points) / F64(most)}%"></span>
   </dd>
 }
 

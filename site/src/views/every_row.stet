@@ -78,8 +78,9 @@ fn mend(entry: Entry) {
   side = entry.spot.side
   stages.open(:lists)
   Window.focus("list-{side.name}")
-  Window.place_caret(
-    "list-{side.name}",
-    session.entered.list(side).lines()[..entry.line].join("\n"),
-  )
+
+  // The entry is as it was last drawn, and another tab may have shortened the list since.
+  list = session.entered.list(side)
+  lines = list.lines()
+  Window.place_caret("list-{side.name}", lines[..entry.line.clamp(0, lines.size)].join("\n"))
 }

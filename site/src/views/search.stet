@@ -30,7 +30,8 @@ pub view Search() {
 
 view Summary() {
   first = @stops.first() else return
-  span = (@stops[@stops.size - 1].colony.position - first.colony.position).abs()
+  last = @stops.last() else return
+  span = (last.colony.position - first.colony.position).abs()
 
   <header>
     <hgroup>
