@@ -51,5 +51,6 @@
 .masthead p { margin: 0 }
 
 @media print {
+  :root { color-scheme: light }
   .screen-only, [role=tablist] { display: none }
 }

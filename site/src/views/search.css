@@ -7,7 +7,7 @@ h2, p { margin: 0 }
 .stops { margin: 0; padding: 0; list-style: none }
 .stop {
   display: grid;
-  grid-template-columns: 1.75rem 5.5rem 1fr minmax(0, 0.8fr);
+  grid-template-columns: 1.75rem minmax(5.5rem, max-content) 1fr minmax(0, 0.8fr);
   gap: 0.4rem 1rem;
   align-items: center;
   margin: 0;

@@ -1,4 +1,4 @@
-import test_tabs { css, open_tab }
+import test_tabs { BrowserTab, css, open_tab }
 import ./helpers { open_with }
 
 with test_tabs
@@ -67,4 +67,57 @@ test "with no register there's nothing to look for" {
   tab = open_with("", "")
   tab.click("Search route")
   expect tab.texts(css("h2")) == ["There are no colonies to look for"]
+}
+
+// This is about the width of A4 or Letter paper inside its margins.
+fn put_on_paper(tab: BrowserTab) {
+  tab.resize(700, 1000)
+  tab.set_printing(true)
+}
+
+test "the printout has the whole route, from the end that she chose, and no controls" {
+  tab = open_with(
+    "11 2 9\n22 5 14 under a ledge\n33 11 9\n44 19 9\n55 five 9",
+    "33 9 9\n11 18 9\n?? 1.2 9\n66 smudge 9",
+  )
+  tab.click("Reverse today's tape")
+  tab.click("Search route")
+  tab.click("From the far end")
+  tab.click("Copy")
+  screen_only: List<Text> = [
+    css(".sonar"), "Lists", "Undo", "From 0 m", "Print", "Copied the route.",
+  ]
+  expect screen_only.filter(it => tab.is_visible(it)) == screen_only
+
+  put_on_paper(tab)
+  expect screen_only.filter(it => tab.is_visible(it)) == []
+  expect tab.texts(css("h2")) == ["2 colonies to find over 14.0 m"]
+  expect tab.texts(css(".caution")) == [
+    "The route leaves out 1 unreadable row of the register.",
+    "Mending the slate's 1 unreadable row may shorten the route.",
+  ]
+  expect tab.texts(css(".order")) == ["1", "2"]
+  expect tab.texts(css(".tape-mark")) == ["15.0 m", "1.0 m"]
+  expect tab.texts(css(".stop .tag")) == ["22", "44"]
+  expect tab.texts(css(".look-for")) == ["14 cm wide, under a ledge", "9 cm wide"]
+  expect tab.texts(css(".stop:last-child button")) == ["Maybe seen"]
+  expect tab.texts(css(".neighbors p")) == [
+    "3.0 m past 11 (seen at 18.0 m)",
+    "6.0 m before 33 (seen at 9.0 m)",
+    "8.0 m past 33 (seen at 9.0 m)",
+    "No paired colony after it",
+  ]
+}
+
+test "a long route with long tags, marks and notes is printed with nothing cut off" {
+  note = "Acropora".repeat(12)
+  register = List.filled_by(40, n => "REEF-A-{10_000 + n} {960 + n}.125 30 {note}").join("\n")
+  tab = open_with(register, "REEF-A-1000? 960.125 30")
+  tab.click("Search route")
+  put_on_paper(tab)
+  expect not tab.overflows_horizontally(css("html"))
+  (sheet, rows) = (tab.bounding_box(css("main")), tab.bounding_boxes(css(".stop")))
+  expect rows.size == 39
+  expect rows[38].y + rows[38].height <= sheet.y + sheet.height
+  expect not tab.overflows_horizontally(css(".stop:last-child .tape-mark"))
 }
