@@ -56,6 +56,13 @@ test "editing one of two identical rows doesn't hand its decision to the other" 
   expect entered == decided
 }
 
+test "a copy of a colony that's pasted higher up doesn't take its decision" {
+  var entered = tie
+  decide(edit entered, 1, 0, :confirmed)
+  entered.set_list(:register, "412 5.4 30\n{tie.register}")
+  expect reconcile(entered).pairing.links == [Link { colony: 2, sighting: 0 }]
+}
+
 test "a row that comes back doesn't overturn a later decision" {
   var entered = tie
   decide(edit entered, 1, 0, :confirmed)
