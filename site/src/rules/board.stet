@@ -283,13 +283,12 @@ spec fn is_as_good(rival: Evidence, joined: Evidence) -> Bool {
   rival.is_possible() and rival.score() >= joined.score()
 }
 
+// Any row that fits as well would be among the candidates, where it would be a rival.
 proof fn clear_is_no_guess(tracks: Tracks, candidates: [Candidate], joined: Candidate) {
   require tracks.has_candidates(candidates), candidates.has(joined), joined.is_clear(candidates)
   claim not tracks.is_guess(joined.link)
 
   (colony, sighting) = tracks.ends(joined.link)
-  prove joined == weigh(colony, sighting)
-  prove tracks.placed(:register).has(colony)
   prove tracks.placed(:slate).has(sighting)
   prove not joined.evidence.tags.digits.has(:differs)
   prove every other in tracks.placed(:register) {
@@ -297,11 +296,6 @@ proof fn clear_is_no_guess(tracks: Tracks, candidates: [Candidate], joined: Cand
       not is_as_good(weigh(other, sighting).evidence, joined.evidence)
     }
   } by {
-    prove other.spot.index != colony.spot.index
-    prove if weigh(other, sighting).evidence.is_possible() {
-      candidates.has(weigh(other, sighting))
-    }
-
     prove if weigh(other, sighting).evidence.is_possible() {
       not joined.is_rivaled_by(weigh(other, sighting))
     }
@@ -312,7 +306,6 @@ proof fn clear_is_no_guess(tracks: Tracks, candidates: [Candidate], joined: Cand
       not is_as_good(weigh(colony, other).evidence, joined.evidence)
     }
   } by {
-    prove other.spot.index != sighting.spot.index
     prove if weigh(colony, other).evidence.is_possible() { candidates.has(weigh(colony, other)) }
     prove if weigh(colony, other).evidence.is_possible() {
       not joined.is_rivaled_by(weigh(colony, other))

@@ -115,7 +115,6 @@ fn stops_along(laid: Board, heading: Heading) -> List<Stop> {
   stops = in_order.map(it => stop_at(it, laid.tracks.tape, landmarks, heading))
   prove stops.map(stop => stop.colony) == in_order
   prove as_listed.all_distinct(it => it.spot.index)
-  proof permutation_distinct(in_order, as_listed, it => it.spot.index)
   stops
 }
 

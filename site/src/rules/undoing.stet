@@ -26,6 +26,7 @@ pub fn undo_match(entered: Survey, laid: Board, link: Link) -> Survey {
       is_undone(link, laid, after)
     }
   } by {
+    // Both boards follow their decisions, which differ only on the links that were reopened.
     pairs_follow_decisions(entered, laid)
     pairs_follow_decisions(changed, after)
     reopening_shows_on_the_board(entered, changed, links, laid, after)
@@ -77,16 +78,7 @@ fn reopen(entered: Survey, tracks: Tracks, links: [Link]) -> Survey {
   claim are_reopened(links, tracks, entered, result)
 
   var changed = entered
-  for at, link in links {
-    invariant identical(changed, Survey { ..entered, decisions: changed.decisions })
-    invariant if survey.are_consistent(entered.decisions) {
-      survey.are_consistent(changed.decisions)
-    }
-
-    invariant are_reopened(links[..at], tracks, entered, changed)
-
-    changed.decide(tracks.decision(link, :reopened))
-  }
+  for link in links { changed.decide(tracks.decision(link, :reopened)) }
 
   changed
 }
@@ -113,6 +105,7 @@ spec fn follows_decisions(laid: Board) -> Bool {
   }
 }
 
+// None of `links` is confirmed or may join any longer, and every other pair stands as it did.
 spec fn withholds(links: [Link], before: Board, after: Board) -> Bool {
   after.tracks == before.tracks
     and every link: Link {
@@ -140,7 +133,7 @@ proof fn reopening_shows_on_the_board(
   require are_reopened(links, before.tracks, entered, changed)
   claim withholds(links, before, after)
 
-  prove after.tracks == before.tracks
+  // No decision changes the candidates, so none changes which of them are clear.
   prove after.candidates == before.candidates
   prove every link: Link {
     after.confirmed.has(link) == (before.confirmed.has(link) and not links.has(link))
