@@ -38,18 +38,24 @@ Where the brief was silent:
 
 ## Its rules, and how they're checked
 
-The rules are in site/src/rules. Most of the proofs are about calls that return, and don't rule out a panic.
+The rules are in site/src/rules. Their claims are on the functions that the page calls: `reconcile`, `Survey.decide`, `undo_match`, `ranked`, `queue`, `plan` and `entries`.
 
 | Rule | Proved | Only tested |
 |-|-|-|
-| Each colony pairs with at most one sighting | No colony or sighting is ever in two pairs. | |
-| Equally good candidates wait | A pair that you didn't confirm outscores every other candidate for either row, and has no digit that was found to differ. A clear match does join, unless a decision of yours is in its way. Open candidates are listed best first. | Comparing tags, scoring, the tolerances, finding the candidates, and finding the rows that a decision is about. |
-| Every row stays visible | Each line that isn't blank becomes a row, in order and byte for byte. Each list's account has one entry for each row, with that text and its status. | Reading the cells, and drawing the table and the CSV file. |
-| Undoing a match restores both rows as written | Recording a decision never changes either list, and the rows are as written whatever has been decided. | That undoing frees just those two rows. |
-| The route is in swimming order, with neighbors | Each readable, unpaired colony has one stop, and the route never turns back. A stop's neighbors are the nearest paired colonies on each side. | Which way the swim runs, and the wording and distances of the directions. |
-| Reversing loses nothing | Converting a mark twice gives it back, and distances between marks are kept. | That it mirrors the marks, and the guess at the tape's length. |
+| Each colony pairs with at most one sighting | No colony or sighting is ever in two pairs, and an unreadable row is in none. | |
+| Equally good candidates wait | Every two rows that are within the tolerances are a candidate. A pair that you didn't confirm outscores every other candidate for either row, and has no digit that was found to differ. A clear match does join, unless a decision of yours is in its way. Every candidate whose rows are free is offered, best first, until you rule it out. Tags of one length are compared digit by digit. | Scoring, the tolerances, skipping a tag's dashes, and comparing tags of different lengths. |
+| Every row stays visible | Each line that isn't blank becomes a row, in order and byte for byte. The account behind the table and the CSV file has one entry for each row, with its text, line number and status. Two paired rows name each other, and an unpaired row names none. | Reading the cells, drawing the table, and writing the CSV file, where an apostrophe goes before anything that a spreadsheet would run as a formula. |
+| A decision reaches only its own rows | A decision names one row of each list, even among identical lines. It changes neither list, and replaces only your earlier verdict on that pair, or your earlier choice of partner for either row. What you confirm is paired.† | That decisions stay with their rows as a list is edited. |
+| Undoing a match restores both rows as written | Undoing changes neither list. Both rows end up unpaired, and no other pair comes or goes.† | The Undo and Redo buttons. |
+| The route is in swimming order, with neighbors | Each readable, unpaired colony has one stop, and nothing else has any. A stop's mark is where the register puts it on today's tape, and the marks run in order from the end that you chose. Its neighbors are the nearest paired colonies on each side, each with its own sighting. | The wording of the directions, and their distances to the neighbors. |
+| One switch reverses today's track | Switched on, it puts each sighting as far from one end of the tape as it was written from the other, by the length that you gave, if any. Switched off, it moves none, and it never moves a colony. Distances are kept, and converting a mark twice gives it back. | The guess at the tape's length. |
+| Nothing panics | Reading, matching, undoing, the route, the account and the sonar's layout can't panic. No index, sum or range in the views' own code can fail, and they only look up a pair whose rows are readable. | Stet's parts, such as the table, the dialog and the toasts. |
 
-All that the page draws, saves and does at a click is only tested. Printing has no test.
+† These suppose that the saved decisions don't contradict each other, as two partners for one row would. It's proved that deciding, undoing and editing a list keep that true. That the page changes them in no other way is tested after each event of the page tests. It isn't checked when saved work is loaded, so it could be broken by editing the browser's storage by hand.
+
+The proofs don't cover running out of memory or time, and those about the views rely on Stet's experimental model of a page. All that the page draws, saves and does at a click is only tested.
+
+The printed route is tested with the print styles, at the width of a sheet. The tests read back each stop and caution, and check that the controls are left out and nothing is cut off. They can't see its colors, its page breaks, or that Print opens the browser's dialog, so those have no check.
 
 ## Stet's parts
 

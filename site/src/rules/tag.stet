@@ -3,7 +3,7 @@
 const longest_tag = 12
 const tag_characters = ascii_set_where(c => c is 'A'..='Z' | '0'..='9' | '?' | '-' | '_')
 
-// A score is a share of a tag's digits, so there has to be one.
+// A score is a share of a tag's digits, so it needs at least one, hidden or not.
 pub type Tag = Text where it.size <= longest_tag and it.bytes.any(is_digit)
 
 // Returns the tag in capitals and without a leading "#", or none if the text can't be a tag.
