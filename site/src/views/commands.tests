@@ -39,3 +39,13 @@ test "Undo can't erase what another tab has done" {
   second.click("Pair with 263")
   expect first.is_disabled("Undo") and totals(first) == "10 3 5 1 1"
 }
+
+test "Undo brings back a slate that she typed over by accident" {
+  tab = helpers.open_with("411 5 30", "411 5 30\n520 8 40")
+  tab.click("Search route")
+  tab.click("Lists")
+  tab.press_in("Today's slate", "ctrl+a")
+  tab.press("x")
+  tab.click("Undo")
+  expect tab.value("Today's slate") == "411 5 30\n520 8 40"
+}
