@@ -49,3 +49,31 @@ test "Undo brings back a slate that she typed over by accident" {
   tab.click("Undo")
   expect tab.value("Today's slate") == "411 5 30\n520 8 40"
 }
+
+type Stroke = type_one | paste_two | backspace | clear | type_over
+
+// Each stroke writes letters of its own, so a letter that's lost can't be mistaken for another.
+test "Undo can reach all that she ever wrote in a list" (strokes: [Stroke; 6]) {
+  set_time_limit(120s)
+  tab = helpers.open_with("", "z")
+  var written = "z"
+  for at, stroke in strokes {
+    (letter, pair) = ("abcdef"[at..at + 1], "ghijklmnopqr"[2 * at..2 * at + 2])
+    if stroke is :clear | :type_over { tab.press("ctrl+a") }
+    match stroke {
+      :type_one | :type_over => tab.press(letter)
+      :paste_two => tab.paste("Today's slate", pair)
+      :backspace | :clear => tab.press("backspace")
+    }
+
+    written += tab.value("Today's slate")
+  }
+
+  var reached = ""
+  while not tab.is_disabled("Undo") {
+    reached += tab.value("Today's slate")
+    tab.click("Undo")
+  }
+
+  expect written.bytes.all(letter => reached.bytes.has(letter))
+}
