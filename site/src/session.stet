@@ -3,6 +3,7 @@ import storage
 import extra/undo
 import ./rules/board { Spot }
 import ./rules/doubts
+import ./rules/edits
 import ./rules/example
 import ./rules/length { Length }
 import ./rules/pairing { Link }
@@ -15,8 +16,8 @@ data Snapshot { entered: Survey, picked: Spot? }
 var picked: Spot? = none
 var history = undo.History<Snapshot>.new(max_steps: 200)
 
-// The list that the latest change was typed into. More typing there is part of the same step.
-var typing_in: Side? = none
+// The list that the latest change was typed into, and what it did there.
+var typing: (Side, edits.Effect)? = none
 
 live store = storage.slot("survey", example.transect, area: :unsent, on.outside_change: forget())
 
@@ -57,10 +58,20 @@ pub fn set_list(side: Side, text: Str) {
   if text == @entered.list(side) { return }
   var changed = copy @entered
   changed.set_list(side, text)
-  if @typing_in == side { @store.set(changed) } else { commit(changed) }
+
+  // A run of typing is one step, and so is a run of erasing. Anything else that takes text out
+  // starts a new one, or Undo couldn't bring that text back.
+  effect = edits.effect(@entered.list(side), text)
+  is_same_step = match effect {
+    :adds => @typing?.0 == side
+    :erases => @typing == (side, effect)
+    :overwrites => false
+  }
+
+  if is_same_step { @store.set(changed) } else { commit(changed) }
 
   // The rows may have moved, so the one that was picked is let go.
-  (@typing_in, @picked) = (side, none)
+  (@typing, @picked) = ((side, effect), none)
 }
 
 pub fn replace_survey(fresh: Survey) {
@@ -91,12 +102,12 @@ pub fn step_forward() {
 fn snapshot() -> Snapshot { Snapshot { entered: @entered, picked: @picked } }
 
 fn restore(state: Snapshot) {
-  (@picked, @typing_in) = (state.picked, none)
+  (@picked, @typing) = (state.picked, none)
   @store.set(state.entered)
 }
 
 // Another tab has changed the survey, and an Undo here would erase its work.
 fn forget() {
   @history.clear()
-  (@picked, @typing_in) = (none, none)
+  (@picked, @typing) = (none, none)
 }

@@ -19,7 +19,7 @@ pub fn Edit.new(old_list: Str, new_list: Str) -> Edit {
   }
 }
 
-fn shared_start(a: [Str], b: [Str]) -> Size {
+fn shared_start<T: Equal>(a: [T], b: [T]) -> Size {
   shortest = min(a.size, b.size)
   for at in 0..shortest {
     if a[at] != b[at] { return at }
@@ -52,4 +52,16 @@ fn renumber(repeat: Size, had: Size, has: Size, below: Size) -> Size {
 
 pub proof fn ids_stay_apart(change: Edit, a: RowId, b: RowId) {
   claim (change.follow(a) == change.follow(b)) == (a == b)
+}
+
+pub type Effect = adds | erases | overwrites
+
+pub fn effect(before: Str, after: Str) -> Effect {
+  if is_kept(before, after) { :adds } else if is_kept(after, before) { :erases } else { :overwrites }
+}
+
+// Whether `whole` is `part` with something put in at one place.
+fn is_kept(part: [u8], whole: [u8]) -> Bool {
+  start = shared_start(part, whole)
+  whole[start..].ends_with(part[start..])
 }

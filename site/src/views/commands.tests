@@ -1,4 +1,4 @@
-import test_tabs { css, open_tab }
+import test_tabs { BrowserTab, css, open_tab }
 import ../rules/example
 import ./helpers { totals }
 
@@ -33,6 +33,13 @@ test "a burst of typing in one list is one step" {
   expect totals(tab) == "1 0 0 0 0"
 }
 
+test "a run of erasing is one step" {
+  tab = helpers.open_with("", "412 3 25 pale")
+  for _ in 0..5 { tab.press("backspace") }
+  tab.click("Undo")
+  expect tab.value("Today's slate") == "412 3 25 pale"
+}
+
 test "Undo can't erase what another tab has done" {
   (first, second) = (open_tab("/"), open_tab("/"))
   first.click("Pair with 217")
@@ -52,28 +59,34 @@ test "Undo brings back a slate that she typed over by accident" {
 
 type Stroke = type_one | paste_two | backspace | clear | type_over
 
+fn Stroke.make(self, tab: BrowserTab, letters: Str) {
+  if self is :clear | :type_over { tab.press("ctrl+a") }
+  match self {
+    :type_one | :type_over => tab.press(letters[..1])
+    :paste_two => tab.paste("Today's slate", letters)
+    :backspace | :clear => tab.press("backspace")
+  }
+}
+
 // Each stroke writes letters of its own, so a letter that's lost can't be mistaken for another.
-test "Undo can reach all that she ever wrote in a list" (strokes: [Stroke; 6]) {
+test "Undo can reach all that she ever wrote in a list, whichever stroke follows which" {
   set_time_limit(120s)
-  tab = helpers.open_with("", "z")
-  var written = "z"
-  for at, stroke in strokes {
-    (letter, pair) = ("abcdef"[at..at + 1], "ghijklmnopqr"[2 * at..2 * at + 2])
-    if stroke is :clear | :type_over { tab.press("ctrl+a") }
-    match stroke {
-      :type_one | :type_over => tab.press(letter)
-      :paste_two => tab.paste("Today's slate", pair)
-      :backspace | :clear => tab.press("backspace")
+  first = each(Stroke.all)
+  tab = helpers.open_with("", "")
+  tab.reload()
+  for second in Stroke.all {
+    var written = "xyz", reached = ""
+    tab.paste("Today's slate", written)
+    for (stroke, letters) in [(first, "ab"), (second, "cd")] {
+      stroke.make(tab, letters)
+      written += tab.value("Today's slate")
     }
 
-    written += tab.value("Today's slate")
-  }
+    while not tab.is_disabled("Undo") {
+      reached += tab.value("Today's slate")
+      tab.click("Undo")
+    }
 
-  var reached = ""
-  while not tab.is_disabled("Undo") {
-    reached += tab.value("Today's slate")
-    tab.click("Undo")
+    expect written.bytes.all(letter => reached.bytes.has(letter))
   }
-
-  expect written.bytes.all(letter => reached.bytes.has(letter))
 }
