@@ -88,3 +88,8 @@ test "a prefix that every tag shares isn't enough to join" {
   expect pairs(Survey { register: "CR-12 5 30", slate: "CR-?? 5 30" }).is_empty()
   expect pairs(Survey { register: "CR-12 5 30", slate: "CR-1? 5 30" }) == ["CR-12=CR-1?"]
 }
+
+test "a tie still waits when a spreadsheet has dropped the zero that growth hides" {
+  first = each("042", "42")
+  expect pairs(Survey { register: "{first} 5.0 30\n142 5.4 30", slate: "?42 5.2 30" }) == []
+}
