@@ -57,7 +57,13 @@ pub proof fn ids_stay_apart(change: Edit, a: RowId, b: RowId) {
 pub type Effect = adds | erases | overwrites
 
 pub fn effect(before: Str, after: Str) -> Effect {
-  if is_kept(before, after) { :adds } else if is_kept(after, before) { :erases } else { :overwrites }
+  if is_kept(before, after) {
+    :adds
+  } else if is_kept(after, before) {
+    :erases
+  } else {
+    :overwrites
+  }
 }
 
 // Whether `whole` is `part` with something put in at one place.
