@@ -40,8 +40,19 @@ pub fn compare(first: Tag, second: Tag) -> Comparison {
     }
   }
 
+  // Whatever their lengths, nothing is held against two readings of what could be one tag.
+  claim if could_be_one_tag(ours, theirs) { not result.digits.has(:differs) }
+
   (a, b) = (digits_of(first), digits_of(second))
   if a.size >= b.size { compare_digits(a, b) } else { compare_digits(b, a) }
+}
+
+// Counting from the right, with any dropped zeros put back, no two legible digits disagree.
+spec fn could_be_one_tag(ours: [u8], theirs: [u8]) -> Bool {
+  every place in 1..=max(ours.size, theirs.size) {
+    (a, b) = (ours.get(ours.size - place) else '0', theirs.get(theirs.size - place) else '0')
+    a == b or a == '?' or b == '?'
+  }
 }
 
 fn compare_digits(longer: [u8], shorter: [u8]) -> Comparison {
