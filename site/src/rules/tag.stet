@@ -67,9 +67,16 @@ fn compare_digits(longer: [u8], shorter: [u8]) -> Comparison {
   zeros = longer.find_where(c => c != '0') else longer.size
   trimmed = longer[min(zeros, longer.size - shorter.size)..]
 
+  // Growth may hide those zeros too.
+  extra = trimmed.size - shorter.size
+  if trimmed[..extra].all(c => c is '0' | '?') {
+    padded = line_up(trimmed, List.filled(extra, u8('0')) + shorter, 0)
+    if not padded.digits.has(:differs) { return padded }
+  }
+
   // If a digit was left out, it may have been at either end.
   from_left = line_up(trimmed, shorter, 0)
-  from_right = line_up(trimmed, shorter, trimmed.size - shorter.size)
+  from_right = line_up(trimmed, shorter, extra)
   if from_right.count(:differs) < from_left.count(:differs) { from_right } else { from_left }
 }
 

@@ -19,6 +19,11 @@ test "dashes and dropped zeros make no difference" {
   expect not compare("420", "42").is_exact()
 }
 
+test "a dropped zero that's overgrown is still a hidden digit" {
+  expect compare("42", "?42") == compare("042", "?42")
+  expect compare("7", "??7").digits == [:hidden, :hidden, :agrees]
+}
+
 test "a digit that was left out at either end is one difference" {
   expect compare("412", "41").digits == [:agrees, :agrees, :differs]
   expect compare("412", "12").digits == [:differs, :agrees, :agrees]
