@@ -93,3 +93,14 @@ test "a tie still waits when a spreadsheet has dropped the zero that growth hide
   first = each("042", "42")
   expect pairs(Survey { register: "{first} 5.0 30\n142 5.4 30", slate: "?42 5.2 30" }) == []
 }
+
+test "a tie still waits on a reversed tape of 25.5 m" {
+  register = "100 2 30\n200 10 30\n411 5 30\n412 5.8 30"
+  slate = "100 23.5 30\n200 15.5 30\n41? 20.1 30"
+  expect pairs(Survey { register, slate, is_reversed: true }) == ["100=100", "200=200"]
+}
+
+test "the switch works when the two lists spell their tags differently" {
+  entered = Survey { register: "42 12 30\nA-7 20 30", slate: "042 38 30\nA7 30 30" }
+  expect pairs(Survey { ..entered, is_reversed: true }) == ["42=042", "A-7=A7"]
+}
