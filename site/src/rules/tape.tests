@@ -16,3 +16,29 @@ test "without tags that agree, the farthest row is rounded up" {
   expect guess_length(colonies, corals("?? 2 9\n?? 2 9")) == 25_000
   expect guess_length([], []) == 5000
 }
+
+type Decimeters = Int where 0 <= it <= 500
+type Spelling = bare | zeros | dashed
+
+fn Spelling.write(self, number: Int) -> Text {
+  match self {
+    :bare => "1{number}"
+    :zeros => "001{number}"
+    :dashed => "1-{number}"
+  }
+}
+
+// Each colony is at its `mark`, and the tape goes on for `beyond` after the last.
+test "two whole tags give the length of any tape to 10 cm, however they're spelled" (
+  seen: [(Decimeters, Spelling, Spelling); 2],
+  beyond: Decimeters,
+) {
+  whole = max(seen[0].0, seen[1].0) + beyond
+  var register = "", slate = ""
+  for number, (mark, last_year, today) in seen {
+    register += "{last_year.write(number)} {10 * mark}cm 9\n"
+    slate += "{today.write(number)} {10 * (whole - mark)}cm 9\n"
+  }
+
+  expect (guess_length(corals(register), corals(slate)) - 100 * whole).abs() <= 100
+}
