@@ -15,6 +15,12 @@ pub fn parse(text: Str) -> Tag? {
 
 pub fn is_legible(tag: Str) -> Bool { not tag.has('?') }
 
+// What a tag says, without its dashes or the zeros that a spreadsheet drops.
+pub fn bare(tag: Str) -> List<u8> {
+  digits = digits_of(tag)
+  digits[leading_zeros(digits)..]
+}
+
 // How two tags compare at one place. A letter counts as a digit.
 pub type Digit = agrees | hidden | differs
 
@@ -64,8 +70,7 @@ fn compare_digits(longer: [u8], shorter: [u8]) -> Comparison {
   }
 
   // A spreadsheet turns 042 into 42.
-  zeros = longer.find_where(c => c != '0') else longer.size
-  trimmed = longer[min(zeros, longer.size - shorter.size)..]
+  trimmed = longer[min(leading_zeros(longer), longer.size - shorter.size)..]
 
   // Growth may hide those zeros too.
   extra = trimmed.size - shorter.size
@@ -92,6 +97,8 @@ fn compare_digit(digit: u8, opposite: u8?) -> Digit {
   other = opposite else return :differs
   if digit == '?' or other == '?' { :hidden } else if digit == other { :agrees } else { :differs }
 }
+
+fn leading_zeros(digits: [u8]) -> Size { digits.find_where(c => c != '0') else digits.size }
 
 fn digits_of(tag: Str) -> List<u8> { tag.bytes.filter(is_digit) }
 

@@ -1,7 +1,7 @@
 // Today's tape, which may have been laid from the wrong end.
 must not panic
 
-import ./length { Length, meter }
+import ./length { Length, centimeter, meter }
 import ./rows { Coral }
 import ./tag
 
@@ -40,13 +40,26 @@ pub fn guess_length(colonies: [Coral], sightings: [Coral]) -> TapeLength {
 
 pub fn farthest_of(corals: [Coral]) -> Int { corals.map(coral => coral.distance).max() else 0 }
 
-// On a reversed tape, a colony's two marks add up to the tape's length.
-fn length_from_tags(colonies: [Coral], sightings: [Coral]) -> Int? {
-  last_year = Map.of(colonies, colony => (colony.tag, colony.distance))
-  legible = sightings.filter(sighting => tag.is_legible(sighting.tag))
-  sums = legible.filter_map(seen => (try last_year.get(seen.tag)) + seen.distance).sorted()
-  middle = try sums.get(sums.size / 2)
-  agreeing = sums.count(sum => (sum - middle).abs() <= meter / 2)
-  if agreeing < 2 or 2 * agreeing <= sums.size { return none }
-  (middle + meter / 2) / meter * meter
+fn length_from_tags(colonies: [Coral], sightings: [Coral]) -> TapeLength? {
+  lengths = lengths_by_tag(colonies, sightings).sorted()
+  middle = try lengths.get(lengths.size / 2)
+  agreeing = lengths.filter(it => (it - middle).abs() <= meter / 2)
+  if agreeing.size < 2 or 2 * agreeing.size <= lengths.size { return none }
+
+  // Most transects are whole meters long, but rounding any farther could settle a tie.
+  median = (agreeing[(agreeing.size - 1) / 2] + agreeing[agreeing.size / 2]) / 2
+  whole = (median + meter / 2) / meter * meter
+  if (whole - median).abs() <= 10 * centimeter { whole } else { median }
+}
+
+// On a reversed tape, a colony's two marks add up to the tape's length. A tag that's registered in
+// two places can't say which is its own.
+fn lengths_by_tag(colonies: [Coral], sightings: [Coral]) -> List<TapeLength> {
+  last_year = colonies.map(colony => (tag.bare(colony.tag), colony.distance))
+  sightings.filter(seen => tag.is_legible(seen.tag)).filter_map(seen => {
+    name = tag.bare(seen.tag)
+    marks = last_year.filter(it => it.0 == name).map(it => it.1)
+    mark = try marks.first()
+    if marks.all(it => it == mark) { TapeLength(mark + seen.distance) } else { none }
+  })
 }

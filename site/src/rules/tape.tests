@@ -17,6 +17,15 @@ test "without tags that agree, the farthest row is rounded up" {
   expect guess_length([], []) == 5000
 }
 
+test "tags that nearly agree meet in the middle" {
+  expect guess_length(corals("1 2 9\n2 10 9"), corals("1 27.8 9\n2 20.2 9")) == 30_000
+}
+
+test "a tag that's registered in two places has no say, whichever comes first" {
+  colonies = corals(each("1 2 9\n2 10 9\n2 14 9", "1 2 9\n2 14 9\n2 10 9"))
+  expect guess_length(colonies, corals("1 20 9\n2 12 9")) == 20_000
+}
+
 type Decimeters = Int where 0 <= it <= 500
 type Spelling = bare | zeros | dashed
 

@@ -48,13 +48,15 @@ view TapeControls() {
   live given: TapeMeters? =
     TapeMeters.of(Meters.units((session.entered.tape_length else 0) / centimeter))
 
+  guess = F64(session.laid.tracks.tape.length) / F64(length.meter)
+
   <div class="controls">
     if session.entered.is_reversed {
       <label class="tape-length">
         "Tape length (m)"
         <input
           inputmode="decimal"
-          placeholder="{session.laid.tracks.tape.length / length.meter} (guess)"
+          placeholder="{guess.to_fixed(2).without_trailing_zeros()} (guess)"
           value={@given}
           on.change={session.set_tape_length(value.map(it => Length(it.units * centimeter)))}
         />

@@ -1,4 +1,5 @@
 import test_tabs { css, open_tab }
+import ./helpers
 
 with test_tabs
 
@@ -43,4 +44,10 @@ test "a decision outlasts the switch, with a reminder to check it" {
   tab.click("Reverse today's tape")
   expect tab.texts(css(".echo[data-standing=chosen] text")) == ["217", "21?"]
   expect tab.has_text(css(".toasts"), "Your earlier decisions still stand.")
+}
+
+test "a guess that isn't whole meters is shown as it is" {
+  tab = helpers.open_with("100 2 30\n200 10 30", "100 23.5 30\n200 15.5 30")
+  tab.click("Reverse today's tape")
+  expect tab.attribute("Tape length (m)", "placeholder") == "25.5 (guess)"
 }
