@@ -13,3 +13,25 @@ test "the route says when its marks rest on a blind guess at the tape's length" 
   expect cautions(board.reconcile(Survey { ..entered, tape_length: 50_000 })) == []
   expect cautions(board.reconcile(Survey { ..entered, is_reversed: false })) == []
 }
+
+type Meters = Int where 0 <= it <= 50
+type Today = legible | overgrown | missed
+
+test "on a reversed tape, each stop is where its colony lies, or the route warns her" (
+  colonies: [(Meters, Today); 4],
+  beyond: Meters,
+) {
+  whole = (colonies.map(it => it.0).max() else 0) + beyond
+  var entered = Survey { is_reversed: true }
+  for number, (at, today) in colonies {
+    entered.register += "1{number} {at} 9\n"
+    if today == :legible { entered.slate += "1{number} {whole - at} 9\n" }
+    if today == :overgrown { entered.slate += "?? {whole - at} 9\n" }
+  }
+
+  laid = board.reconcile(entered)
+  stops = route.plan(laid, false)
+  are_right = stops.all(stop => stop.mark + stop.colony.coral.distance == whole * length.meter)
+  expect are_right or not cautions(laid).is_empty()
+  if colonies.count(it => it.1 == :legible) >= 2 { expect cautions(laid) == [] }
+}
