@@ -315,9 +315,13 @@ proof fn clear_is_no_guess(tracks: Tracks, candidates: [Candidate], joined: Cand
 
 fn lay_out(entered: Survey) -> Tracks {
   (register, slate) = (rows.read_rows(entered.register), rows.read_rows(entered.slate))
-  guess = tape.guess_length(rows.corals_in(register), rows.corals_in(slate))
-  length = entered.tape_length.map(given => Int(given)) else guess
-  Tracks { register, slate, tape: Tape { length, is_reversed: entered.is_reversed } }
+  today = if entered.tape_length is some(length) {
+    Tape { length, is_reversed: entered.is_reversed }
+  } else {
+    tape.guess(rows.corals_in(register), rows.corals_in(slate), entered.is_reversed)
+  }
+
+  Tracks { register, slate, tape: today }
 }
 
 pub fn Board.link_at(self, spot: Spot) -> Link? {

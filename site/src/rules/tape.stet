@@ -11,7 +11,8 @@ pub type TapeLength = Int where 0 <= it <= 2000 * meter
 // A place along either tape. One that's beyond the end of a reversed tape comes out below zero.
 pub type Position = Int where -1000 * meter <= it <= 2000 * meter
 
-pub data Tape { length: TapeLength, is_reversed: Bool }
+// Its length `is_rough` if neither she nor the tags gave it.
+pub data Tape { length: TapeLength, is_reversed: Bool, is_rough: Bool = false }
 
 // Turns a mark on today's tape into one on last year's, or the other way around.
 pub fn Tape.convert(self, mark: Position) -> Int {
@@ -33,9 +34,10 @@ pub proof fn only_reversing_changes_the_order(tape: Tape, a: Length, b: Length) 
 
 // Works out how long the tape is, supposing that it's reversed. The tags say, if enough of them
 // agree. Otherwise it's the farthest row, rounded up to five meters.
-pub fn guess_length(colonies: [Coral], sightings: [Coral]) -> TapeLength {
+pub fn guess(colonies: [Coral], sightings: [Coral], is_reversed: Bool) -> Tape {
+  if length_from_tags(colonies, sightings) is some(length) { return Tape { length, is_reversed } }
   farthest = max(farthest_of(colonies), farthest_of(sightings))
-  length_from_tags(colonies, sightings) else (max(1, farthest.ceil_div(5 * meter)) * 5 * meter)
+  Tape { length: max(1, farthest.ceil_div(5 * meter)) * 5 * meter, is_reversed, is_rough: true }
 }
 
 pub fn farthest_of(corals: [Coral]) -> Int { corals.map(coral => coral.distance).max() else 0 }

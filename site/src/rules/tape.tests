@@ -1,5 +1,9 @@
 fn corals(list: Str) -> List<Coral> { rows.corals_in(rows.read_rows(list)) }
 
+fn guess_length(colonies: [Coral], sightings: [Coral]) -> Int {
+  guess(colonies, sightings, true).length
+}
+
 test "a reversed tape counts from its other end" {
   expect Tape { length: 30_000, is_reversed: true }.convert(4200) == 25_800
   expect Tape { length: 30_000, is_reversed: false }.convert(4200) == 4200

@@ -35,9 +35,16 @@ pub fn is_undecided(laid: Board, stop: Stop) -> Bool {
   doubts.standing(laid, stop.colony.spot) == :doubtful
 }
 
-// The ways in which unreadable rows may have made the route wrong.
+// The ways in which the route may be wrong.
 pub fn cautions(laid: Board) -> List<Text> {
   var found = List<Text>()
+  today = laid.tracks.tape
+  if today.is_reversed and today.is_rough {
+    found.push(
+      "The tags don't show how long the tape is, so these marks suppose {in_meters(today.length)} and may be far out. Enter its length."
+    )
+  }
+
   in_register = doubts.count(laid, :register, :unreadable)
   on_slate = doubts.count(laid, :slate, :unreadable)
   if in_register > 0 {
