@@ -50,3 +50,7 @@ test "any text can be pasted, and no two rows share an id" (lines: List<Text>) {
   rows = read_rows(lines.join("\n"))
   expect Set.of(rows.map(row => row.id)).size == rows.size
 }
+
+test "a row after a soft line break isn't swallowed as a note" {
+  expect read_rows("411 5 30\u{2028}520 8 40").map(row => row.coral()) == [none]
+}
