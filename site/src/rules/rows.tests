@@ -54,3 +54,11 @@ test "any text can be pasted, and no two rows share an id" (lines: List<Text>) {
 test "a row after a soft line break isn't swallowed as a note" {
   expect read_rows("411 5 30\u{2028}520 8 40").map(row => row.coral()) == [none]
 }
+
+test "whatever ends a line, the next row is read too, or she's told that it can't be" {
+  ending = each("\n", "\r\n", "\r", "\u{b}", "\u{c}", "\u{85}", "\u{2028}", "\u{2029}")
+  row = each("4?2 3.4 25", "4?2 3.4 25 pale").replace(" ", each(" ", "\t", ",", ";", "|"))
+  rows = read_rows("{row}{ending}{row}")
+  expect corals_in(rows).size == 2 or rows.any(it => it.reading is :unreadable(_))
+  expect corals_in(read_rows("{row}{ending}")) == corals_in(read_rows(row))
+}
