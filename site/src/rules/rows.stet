@@ -9,6 +9,7 @@ pub data Coral { tag: Tag, distance: Length, width: Width, note: Text = "" }
 
 pub table Problem | message: Str {
   heading         | "It has no numbers, so it looks like a heading or a remark."
+  run_together    | "It has a hidden line break, so it may be several rows. Retype the break."
   too_short       | "It needs a tag, a distance and a width."
   bad_tag         | "The tag should be up to 12 digits, letters or question marks."
   split_tag       | "The tag seems to have a space in it. Write it as one word."
@@ -67,6 +68,7 @@ pub fn read_rows(list: Str) -> List<Row> {
 
 fn read_line(line: Str) -> Reading {
   if not has_digit(line) { return :unreadable(:heading) }
+  if has_line_break(unicode.trim(line)) { return :unreadable(:run_together) }
   separator = separator_of(line)
   cells = split_cells(line, separator)
   if cells.size < 3 { return :unreadable(:too_short) }
@@ -124,6 +126,11 @@ fn may_have_decimal_commas(cells: [Text]) -> Bool {
 fn may_have_split_tag(cells: [Text]) -> Bool {
   [name, _, _, extra, ..] = cells else return false
   not has_digit(name) and length.parse(extra, :centimeters) is not none
+}
+
+// Word processors and notes apps have line breaks of their own, which a text field doesn't honor.
+fn has_line_break(text: Str) -> Bool {
+  text.char_list().any(c => c is '\r' | '\u{b}' | '\u{c}' | '\u{85}' | '\u{2028}' | '\u{2029}')
 }
 
 fn has_digit(text: Str) -> Bool { text.bytes.any(c => c.is_digit() or c == '?') }
