@@ -62,3 +62,13 @@ test "whatever ends a line, the next row is read too, or she's told that it can'
   expect corals_in(rows).size == 2 or rows.any(it => it.reading is :unreadable(_))
   expect corals_in(read_rows("{row}{ending}")) == corals_in(read_rows(row))
 }
+
+test "a width's unit and the note after it aren't mixed up" {
+  expect read_line(each("4?2 3.4 250 mm, pale", "4?2 3.4 0.25 m, pale"))
+    == :coral(Coral { ..plain, note: "pale" })
+  expect read_line("4?2 3.4 25 cm M cavernosa") == :coral(Coral { ..plain, note: "M cavernosa" })
+}
+
+test "an M that could be meters or a genus isn't guessed at" {
+  expect read_line(each("4?2 3.4 25 M cavernosa", "4?2 3.4 0.25 m. pale")) is :unreadable(_)
+}
