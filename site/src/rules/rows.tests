@@ -72,3 +72,14 @@ test "a width's unit and the note after it aren't mixed up" {
 test "an M that could be meters or a genus isn't guessed at" {
   expect read_line(each("4?2 3.4 25 M cavernosa", "4?2 3.4 0.25 m. pale")) is :unreadable(_)
 }
+
+test "a width is read as it's written, in any unit and before any note" {
+  width = each("25.5", "25,5", "25.5cm", "25.5 CM", "255mm", "255 mm", "0.255m", "0.255 m")
+  pause = each("", ",", ";")
+  note = each("", "pale", "M. cavernosa", "mostly dead", "5 cm scar")
+  reading = read_line("4?2 {each("3.4", "3.4 m", "3.4 M")} {width}{pause} {note}")
+
+  // A mark in the same word as the number may spoil it, but never changes it.
+  is_spoiled = reading == :unreadable(:bad_width) and not pause.is_empty() and not width.has(' ')
+  expect is_spoiled or reading == :coral(Coral { ..plain, width: 255, note })
+}
