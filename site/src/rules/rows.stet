@@ -15,6 +15,7 @@ pub table Problem | message: Str {
   split_tag       | "The tag seems to have a space in it. Write it as one word."
   bad_distance    | "The distance should be a number of meters, from 0 to 1000."
   bad_width       | "The width should be a number of centimeters, above 0."
+  unclear_unit    | "The M could be meters or start the note. Give the width's unit, as in 25cm."
   unclear_commas  | "Its commas could be decimal marks. Write decimals with a point."
 }
 
@@ -74,6 +75,7 @@ fn read_line(line: Str) -> Reading {
   if cells.size < 3 { return :unreadable(:too_short) }
   if separator == ',' and may_have_decimal_commas(cells) { return :unreadable(:unclear_commas) }
   if separator is none and may_have_split_tag(cells) { return :unreadable(:split_tag) }
+  if separator is none and has_unclear_unit(cells) { return :unreadable(:unclear_unit) }
 
   name = tag.parse(cells[0]) else return :unreadable(:bad_tag)
   distance = length.parse(cells[1], :meters) else return :unreadable(:bad_distance)
@@ -108,13 +110,31 @@ fn split_cells(line: Str, separator: Ascii?) -> List<Text> {
 // A unit stays with its number.
 fn split_at_spaces(line: Str) -> List<Text> {
   var cells = List<Text>()
-  for word in unicode.words(line) {
-    is_unit = Unit.all.any(unit => word.equals_no_case_ascii(unit.symbol))
-    if is_unit and cells.size is 2 | 3 { cells[cells.size - 1].add(word) } else { cells.push(word) }
+  words = unicode.words(line)
+  for at, word in words {
+    symbol = unicode.trim_where(word, c => c is ',' | ';' | '.')
+    is_unit = Unit.all.any(unit => symbol.equals_no_case_ascii(unit.symbol))
+    follows_number = cells.size is 2 | 3 and ends_in_digit(cells[cells.size - 1])
+    may_start_note = cells.size == 3 and (word == "M." or is_meters_or_genus(words[at..]))
+    if is_unit and follows_number and not may_start_note {
+      cells[cells.size - 1].add(symbol)
+    } else {
+      cells.push(word)
+    }
   }
 
   cells
 }
+
+// After a width, the M of "M cavernosa" is short for a genus, but that of "M pale" is meters.
+fn is_meters_or_genus(words: [Str]) -> Bool { words is ["M" | "m.", _, ..] }
+
+fn has_unclear_unit(cells: [Text]) -> Bool {
+  [_, _, width, ..] = cells else return false
+  ends_in_digit(width) and is_meters_or_genus(cells[3..].map(cell => cell[..]))
+}
+
+fn ends_in_digit(text: Str) -> Bool { text.bytes.last() is some('0'..='9') }
 
 // "412,3,4,25" could be 3.4 m and 25 cm, or 3 m and 4 cm with a fourth column.
 fn may_have_decimal_commas(cells: [Text]) -> Bool {
