@@ -83,3 +83,7 @@ test "a width is read as it's written, in any unit and before any note" {
   is_spoiled = reading == :unreadable(:bad_width) and not pause.is_empty() and not width.has(' ')
   expect is_spoiled or reading == :coral(Coral { ..plain, width: 255, note })
 }
+
+test "a spreadsheet's tag that has a space doesn't give the distance" {
+  expect read_line("T1 12\t3.4\t25") == :unreadable(:split_tag)
+}
