@@ -87,3 +87,15 @@ test "a width is read as it's written, in any unit and before any note" {
 test "a spreadsheet's tag that has a space doesn't give the distance" {
   expect read_line("T1 12\t3.4\t25") == :unreadable(:split_tag)
 }
+
+test "in a row with columns, the distance and the width only come from their own" {
+  name = each("412", "A 12", "T1 12", "4 12", "? 12", "4? 2", "# 12", "4 1 2", "Reef 2 14")
+  (distance, width) = (each(3000, 3400), each(250, 255))
+  (meters, centimeters) = (F64(distance) / 1000.0, F64(width) / 10.0)
+  cells: List<Text> = [name, bare(meters), bare(centimeters), each("", "pale", "8")]
+  reading = read_line(cells.join(each("\t", ",", ", ", ";", " | ")))
+  if reading is :coral(coral) { expect coral.distance == distance and coral.width == width }
+  if name == "412" { expect reading is :coral(_) | :unreadable(:unclear_commas) }
+}
+
+fn bare(number: F64) -> Text { number.to_fixed(1).without_trailing_zeros() }
