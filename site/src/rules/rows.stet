@@ -74,8 +74,10 @@ fn read_line(line: Str) -> Reading {
   cells = split_cells(line, separator)
   if cells.size < 3 { return :unreadable(:too_short) }
   if separator == ',' and may_have_decimal_commas(cells) { return :unreadable(:unclear_commas) }
-  if separator is none and may_have_split_tag(cells) { return :unreadable(:split_tag) }
-  if separator is none and has_unclear_unit(cells) { return :unreadable(:unclear_unit) }
+  if separator is none {
+    if may_have_split_tag(cells) or has_columns(line) { return :unreadable(:split_tag) }
+    if has_unclear_unit(cells) { return :unreadable(:unclear_unit) }
+  }
 
   name = tag.parse(cells[0]) else return :unreadable(:bad_tag)
   distance = length.parse(cells[1], :meters) else return :unreadable(:bad_distance)
@@ -146,6 +148,15 @@ fn may_have_decimal_commas(cells: [Text]) -> Bool {
 fn may_have_split_tag(cells: [Text]) -> Bool {
   [name, _, _, extra, ..] = cells else return false
   not has_digit(name) and length.parse(extra, :centimeters) is not none
+}
+
+// Whether a distance and a width follow the first column, whatever spaces that holds.
+fn has_columns(line: Str) -> Bool {
+  marks: [Ascii; 4] = ['\t', ',', ';', '|']
+  marks.any(mark => {
+    [_, distance, width, ..] = split_cells(line, mark) else return false
+    length.parse(distance, :meters) is not none and length.parse(width, :centimeters) is not none
+  })
 }
 
 // Word processors and notes apps have line breaks of their own, which a text field doesn't honor.
