@@ -104,3 +104,10 @@ test "the switch works when the two lists spell their tags differently" {
   entered = Survey { register: "42 12 30\nA-7 20 30", slate: "042 38 30\nA7 30 30" }
   expect pairs(Survey { ..entered, is_reversed: true }) == ["42=042", "A-7=A7"]
 }
+
+test "a pair that she ruled out doesn't join when she adds a note to say why" {
+  var entered = Survey { register: "411 5 30", slate: "41? 5 30" }
+  decide(edit entered, 0, 0, :ruled_out)
+  entered.set_list(:slate, "41? 5 30 wrong species")
+  expect pairs(entered) == []
+}
