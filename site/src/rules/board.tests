@@ -111,3 +111,37 @@ test "a pair that she ruled out doesn't join when she adds a note to say why" {
   entered.set_list(:slate, "41? 5 30 wrong species")
   expect pairs(entered) == []
 }
+
+type Choice = Int where 0 <= it <= 2
+
+const colonies: List<Text> = ["411 5 30", "412 5.4 30", "520 9 40"]
+const sightings: List<Text> = ["41? 5.2 30", "5?0 9 40", "41? 5.2 30"]
+
+fn outcome(entered: Survey) -> List<List<Link>> {
+  laid = reconcile(entered)
+  [laid.pairing.links, laid.confirmed, laid.reopened, laid.ruled_out]
+}
+
+// On its way, one of these notes is a unit, and another makes the row unreadable.
+test "no decision is lost or moved as she types a note, or pastes the register with notes" (
+  verdicts: List<(Choice, Choice, Verdict)>,
+  notes: [(Side, Choice, Choice); 3],
+) {
+  var entered = Survey { register: colonies.join("\n"), slate: sightings.join("\n") }
+  for (colony, sighting, verdict) in verdicts { decide(edit entered, colony, sighting, verdict) }
+
+  before = outcome(entered)
+  for (side, row, note) in notes {
+    var lines = entered.list(side).lines().map(line => Text(line))
+    for key in ["\t", " mostly dead", " M c"][note].char_list() {
+      lines[row].push_char(key)
+      entered.set_list(side, lines.join("\n"))
+    }
+
+    entered.set_list(side, lines.join("\n").replace("M c", "M. c"))
+    expect outcome(entered) == before
+  }
+
+  entered.set_list(:register, colonies.map(it => "{it} Porites".replace(" ", "\t")).join("\n"))
+  expect outcome(entered) == before
+}
