@@ -112,6 +112,25 @@ test "a pair that she ruled out doesn't join when she adds a note to say why" {
   expect pairs(entered) == []
 }
 
+test "a decision is set aside when its row's tag, distance or width changes" {
+  var entered = tie
+  decide(edit entered, 1, 0, :confirmed)
+  entered.set_list(:slate, each("4?? 5.2 30", "41? 5.21 30", "41? 5.2 31"))
+  expect pairs(entered) == []
+}
+
+test "a decision doesn't pass to another row that differs only in its note" {
+  var entered = Survey { ..tie, slate: "41? 5.2 30 pink\n41? 5.2 30 brown" }
+  decide(edit entered, 0, 0, :confirmed)
+  if each(true, false) {
+    entered.set_list(:slate, "41? 5.2 30 brown")
+    expect pairs(entered) == []
+  }
+
+  entered.set_list(:slate, each("41? 5.2 30 dark brown", "41?,5.2,30,brown\n41?,5.2,30,pink"))
+  expect pairs(entered) == []
+}
+
 type Choice = Int where 0 <= it <= 2
 
 const colonies: List<Text> = ["411 5 30", "412 5.4 30", "520 9 40"]

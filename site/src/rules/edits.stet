@@ -1,6 +1,6 @@
 // Follows a row through an edit to its list. Identical rows are told apart by counting from the
 // top, so adding or changing one renumbers those below it. Their decisions have to go with them.
-import ./rows { RowId }
+import ./rows { Coral, RowId }
 
 // The lines down to the end of an edit, `before` and `after` it, and the untouched ones `below`.
 pub type Edit { before: List<Str>, after: List<Str>, below: List<Str> }
@@ -52,6 +52,44 @@ fn renumber(repeat: Size, had: Size, has: Size, below: Size) -> Size {
 
 pub proof fn ids_stay_apart(change: Edit, a: RowId, b: RowId) {
   claim (change.follow(a) == change.follow(b)) == (a == b)
+}
+
+// A row that has new text, but the same tag, distance and width.
+pub data Rewording { from: RowId, to: RowId }
+
+// The two ids change places, so that no two rows' decisions are ever merged.
+pub fn Rewording.follow(self, id: RowId) -> RowId {
+  if id == @from { @to } else if id == @to { @from } else { id }
+}
+
+// Finds which of the `decided` rows have been reworded. Their ids, and those of the rows `before`,
+// have already followed the edit. If there's any doubt which row became which, neither is followed.
+pub fn rewordings(decided: Set<RowId>, before: Set<RowId>, after: Set<RowId>) -> List<Rewording> {
+  (gone, come) = (only_in(before, after), only_in(after, before))
+  set_aside = only_in(decided, after)
+  set_aside.filter_map(((from, coral)) => {
+    [to] = alike(come, coral) else return none
+
+    // A row may have been set aside a few keys ago, when a half-typed note looked like a unit.
+    sources = alike(if alike(gone, coral).is_empty() { set_aside } else { gone }, coral)
+    if sources == [from] and not decided.has(to) { Rewording { from, to } } else { none }
+  })
+}
+
+// The readable rows that are among `ids` but not `others`, without their notes.
+fn only_in(ids: Set<RowId>, others: Set<RowId>) -> List<(RowId, Coral)> {
+  var found = List<(RowId, Coral)>()
+  for id in ids {
+    if not others.has(id) and rows.read_line(id.text) is :coral(coral) {
+      found.push((id, Coral { ..coral, note: "" }))
+    }
+  }
+
+  found
+}
+
+fn alike(among: [(RowId, Coral)], coral: Coral) -> List<RowId> {
+  among.filter(it => it.1 == coral).map(it => it.0)
 }
 
 pub type Effect = adds | erases | overwrites

@@ -67,7 +67,7 @@ pub fn read_rows(list: Str) -> List<Row> {
   rows
 }
 
-fn read_line(line: Str) -> Reading {
+pub fn read_line(line: Str) -> Reading {
   if not has_digit(line) { return :unreadable(:heading) }
   if has_line_break(unicode.trim(line)) { return :unreadable(:run_together) }
   separator = separator_of(line)

@@ -40,15 +40,30 @@ pub fn Survey.set_list(edit self, side: Side, text: Str) {
   claim if are_consistent(old @decisions) { are_consistent(@decisions) }
 
   change = Edit(@list(side), text)
-  @decisions = @decisions.map(decision => decision.following(change, side))
+  before = Set.of(rows.read_rows(@list(side)).map(row => change.follow(row.id)))
+  after = Set.of(rows.read_rows(text).map(row => row.id))
+  @decisions = @decisions.map(it => it.with_row(side, change.follow(it.row(side))))
+
+  // A decision is about a coral, so it outlasts a change to the row's note or spacing.
+  decided = Set.of(@decisions.map(it => it.row(side)))
+  for reworded in edits.rewordings(decided, before, after) {
+    invariant if are_consistent(old @decisions) { are_consistent(@decisions) }
+
+    @decisions = @decisions.map(it => it.with_row(side, reworded.follow(it.row(side))))
+  }
+
   if side == :register { @register = text } else { @slate = text }
 }
 
-fn Decision.following(self, change: Edit, side: Side) -> Decision {
+fn Decision.row(self, side: Side) -> RowId {
+  if side == :register { @colony } else { @sighting }
+}
+
+fn Decision.with_row(self, side: Side, id: RowId) -> Decision {
   if side == :register {
-    Decision { ..self, colony: change.follow(@colony) }
+    Decision { ..self, colony: id }
   } else {
-    Decision { ..self, sighting: change.follow(@sighting) }
+    Decision { ..self, sighting: id }
   }
 }
 
