@@ -117,6 +117,9 @@ pub fn Tracks.ends(self, link: Link) -> (Placed, Placed) {
 pub fn weigh(colony: Placed, sighting: Placed) -> Candidate {
   claim result.link == Link { colony: colony.spot.index, sighting: sighting.spot.index }
 
+  // The gap is measured along one tape, so the switch reaches the matching too.
+  claim result.evidence.gap == (sighting.position - colony.position).abs()
+
   Candidate(
     Link { colony: colony.spot.index, sighting: sighting.spot.index },
     Evidence {

@@ -71,6 +71,10 @@ pub fn standing(laid: Board, spot: Spot) -> Standing {
   claim (result.status == :unreadable) == not is_readable
   claim (result.status == :paired) == (is_readable and laid.pairing.links.any(it => spot.is_in(it)))
 
+  // No row is given up as missing or extra while it has a candidate, and none waits without one.
+  claim (result == :doubtful)
+    == any it in laid.candidates { spot.is_in(it.link) and is_waiting(laid, it.link) }
+
   if laid.tracks.place(spot) is none { return :unreadable }
   if laid.link_at(spot) is some(link) {
     return if laid.confirmed.has(link) { :chosen } else { :clear }

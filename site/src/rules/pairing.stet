@@ -40,6 +40,15 @@ pub fn Candidate.is_clear(self, candidates: [Candidate]) -> Bool {
     }
   }
 
+  // A pair that's outside the tolerances always waits, even with no rival.
+  claim if result {
+    @evidence.tags.count(:differs) == 0
+      and @evidence.tags.count(:hidden) <= 1
+      and @evidence.tags.count(:agrees) >= 1
+      and @evidence.gap <= evidence.tape_slack
+      and @evidence.is_likely_size()
+  }
+
   @evidence.weakness() is none and not candidates.any(other => @is_rivaled_by(other))
 }
 

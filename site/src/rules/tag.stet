@@ -49,6 +49,11 @@ pub fn compare(first: Tag, second: Tag) -> Comparison {
   // Whatever their lengths, nothing is held against two readings of what could be one tag.
   claim if could_be_one_tag(ours, theirs) { not result.digits.has(:differs) }
 
+  // Two that can't be one tag always differ somewhere, unless one of them is wholly overgrown.
+  claim if not result.digits.has(:differs) {
+    could_be_one_tag(ours, theirs) or ours.all(c => c == '?') or theirs.all(c => c == '?')
+  }
+
   (a, b) = (digits_of(first), digits_of(second))
   if a.size >= b.size { compare_digits(a, b) } else { compare_digits(b, a) }
 }
@@ -87,6 +92,13 @@ fn compare_digits(longer: [u8], shorter: [u8]) -> Comparison {
 
 fn line_up(longer: [u8], shorter: [u8], offset: Size) -> Comparison {
   require 1 <= longer.size <= longest_tag
+
+  // With no difference, every digit has one opposite it, and the two could be the same.
+  claim if not result.digits.has(:differs) {
+    offset == 0 and shorter.size >= longer.size and every at in 0..longer.size {
+      longer[at] == shorter[at] or longer[at] == '?' or shorter[at] == '?'
+    }
+  }
 
   Comparison {
     digits: List.filled_by(longer.size, at => compare_digit(longer[at], shorter.get(at - offset))),
