@@ -7,12 +7,19 @@ Reconciles last year's tagged coral colonies with today's dive notes, and turns 
     stet test           # needs Chromium
     stet release        # writes the site to site/dist
 
+## Questions for the owner
+
+1. **Do dashes in a tag matter?** They're ignored, so `A-12` is `A12`, but `1-12` can also join `11-2` if place and size fit. Only zeros at the very start are ignored, so `A-012` isn't offered for `A-12`. Tags could be compared part by part instead.
+2. **Should a row that can be read two ways be refused?** `4 12 3.4 25` is read as tag 4 at 12 m, `412, 3,4` as 3 m and 4 cm, and the title `Transect 3 2026` as a colony. Refusing these would also refuse a fourth column of numbers, plain rows of whole numbers, and tags that are all letters.
+3. **Should the switch ask for the tape's length when the tags don't give it?** It guesses, and the route warns of that, but partial tags can still join on the guess.
+4. **What should damaged saved work do?** If it can't be read, the example opens with nothing said. If it gives a row two partners, undoing one match brings up the other. The page writes neither. It could warn, or repair them on loading.
+
 ## Using it
 
 It opens on an invented transect that has a tie, a misread digit, a buried tag, a broken colony, one that has rolled away, a stranger and a smudge.
 
-1. **Lists.** Paste the register and the slate. A line is a tag, a distance in meters, a width in centimeters and any note, as in `4?2 3.5 27 pale edge`. Each `?` is a hidden digit. Spaces, tabs, commas or semicolons can separate the cells.
-2. **The sonar** joins clear matches with solid lines, and candidates with dotted ones. Pick any coral, by pointer or arrow keys, to see its reasoning. If the tape was laid from the wrong end, switch on *Reverse today's tape*. Its length is guessed from the lists unless you give it.
+1. **Lists.** Paste the register and the slate. A line is a tag, a distance in meters, a width in centimeters and any note, as in `4?2 3.5 27 pale edge`. Each `?` is a hidden digit. Spaces, tabs, commas or semicolons can separate the cells. A number may have its own unit of mm, cm or m, in the same cell. Any other word after the width starts the note.
+2. **The sonar** joins clear matches with solid lines, and candidates with dotted ones. Pick any coral, by pointer or arrow keys, to see its reasoning. If the tape was laid from the wrong end, switch on *Reverse today's tape*. Unless you give its length, that's worked out from two or more whole tags that agree. Without those it's the farthest row, rounded up to 5 m, and the route warns that its marks may be far out.
 3. **Matches.** Pair or rule out each doubtful sighting's candidates. You can also pair any two free rows by hand, and undo any match.
 4. **Search route.** Copy or print the stops, which go by the marks on today's tape. Add what you find to the slate.
 5. **Every row** accounts for each pasted line, and downloads as CSV.
@@ -32,9 +39,13 @@ Where the brief was silent:
 
 - Settling one doubt never settles another. The last candidate left still waits for you.
 - A colony stays on the route, marked "Maybe seen", until it's paired. Both a clear match and one of yours count as a confirmed neighbor.
-- Decisions outlast the switch and edits to other rows. Editing a row sets aside the decisions about it, even if it has an identical twin. If you replace a whole list, twins take their decisions in order from the top.
-- A heading shows as an unreadable row, and a blank line isn't a row. An unreadable row can't be on the route, which says so.
+- Decisions outlast the switch, edits to other rows, and changes to a row's note or spacing. Changing its tag, distance or width sets them aside, until a row with those three appears again. So does rewording two rows at once that have the same three.
+- If you replace a whole list, or delete one of two identical lines that are side by side, twins take their decisions in order from the top.
+- Undo takes back a run of typing, or a run of erasing, as one step. It keeps 200 steps, until the page is reloaded or another tab makes a change.
+- A tag's leading zeros may be dropped or hidden, so `42` fits both `042` and `?42`.
+- A heading with no numbers shows as an unreadable row, and a blank line isn't a row. A line with a word processor's soft break in it is one unreadable row. An unreadable row can't be on the route, which says so.
 - Neighbors go by last year's positions, and one that has moved is named as "where 358 was".
+- A colony that lies beyond the zero of a reversed tape has a negative mark.
 
 ## Its rules, and how they're checked
 
@@ -43,12 +54,12 @@ The rules are in site/src/rules. Their claims are on the functions that the page
 | Rule | Proved | Only tested |
 |-|-|-|
 | Each colony pairs with at most one sighting | No colony or sighting is ever in two pairs, and an unreadable row is in none. | |
-| Equally good candidates wait | Every two rows that are within the tolerances are a candidate. A pair that you didn't confirm outscores every other candidate for either row, and has no digit that was found to differ. A clear match does join, unless a decision of yours is in its way. Every candidate whose rows are free is offered, best first, until you rule it out. Tags of one length are compared digit by digit. | Scoring, the tolerances, skipping a tag's dashes, and comparing tags of different lengths. |
-| Every row stays visible | Each line that isn't blank becomes a row, in order and byte for byte. The account behind the table and the CSV file has one entry for each row, with its text, line number and status. Two paired rows name each other, and an unpaired row names none. | Reading the cells, drawing the table, and writing the CSV file, where an apostrophe goes before anything that a spreadsheet would run as a formula. |
+| Equally good candidates wait | Every two rows that are within the tolerances are a candidate. A pair that you didn't confirm outscores every other candidate for either row, has no digit that differs and at most one hidden, and is within the tolerances for place and size. A clear match does join, unless a decision of yours is in its way. Every candidate whose rows are free is offered, best first, until you rule it out, and a row counts as waiting just when it has one. Two tags differ just when a legible digit does, counting from the right with dropped zeros put back, unless one is wholly overgrown. | Scoring, the tolerances themselves, skipping a tag's dashes, and how many digits are counted as hidden or wrong in tags of different lengths. |
+| Every row stays visible | Each line that isn't blank becomes a row, in order and byte for byte. The account behind the table and the CSV file has one entry for each row, with its text, line number and status. Two paired rows name each other, and an unpaired row names none. | Reading the cells, noticing a soft line break, drawing the table, and writing the CSV file, where an apostrophe goes before anything that a spreadsheet would run as a formula. |
 | A decision reaches only its own rows | A decision names one row of each list, even among identical lines. It changes neither list, and replaces only your earlier verdict on that pair, or your earlier choice of partner for either row. What you confirm is paired.† | That decisions stay with their rows as a list is edited. |
 | Undoing a match restores both rows as written | Undoing changes neither list. Both rows end up unpaired, and no other pair comes or goes.† | The Undo and Redo buttons. |
 | The route is in swimming order, with neighbors | Each readable, unpaired colony has one stop, and nothing else has any. A stop's mark is where the register puts it on today's tape, and the marks run in order from the end that you chose. Its neighbors are the nearest paired colonies on each side, each with its own sighting. | The wording of the directions, and their distances to the neighbors. |
-| One switch reverses today's track | Switched on, it puts each sighting as far from one end of the tape as it was written from the other, by the length that you gave, if any. Switched off, it moves none, and it never moves a colony. Distances are kept, and converting a mark twice gives it back. | The guess at the tape's length. |
+| One switch reverses today's track | Switched on, it puts each sighting as far from one end of the tape as it was written from the other, by the length that you gave, if any. Switched off, it moves none, and it never moves a colony. Distances are kept, and converting a mark twice gives it back. Pairs are weighed by these places. | The guess at the tape's length, and the route's warning about it. |
 | Nothing panics | Reading, matching, undoing, the route, the account and the sonar's layout can't panic. No index, sum or range in the views' own code can fail, and they only look up a pair whose rows are readable. | Stet's parts, such as the table, the dialog and the toasts. |
 
 † These suppose that the saved decisions don't contradict each other, as two partners for one row would. It's proved that deciding, undoing and editing a list keep that true. That the page changes them in no other way is tested after each event of the page tests. It isn't checked when saved work is loaded, so it could be broken by editing the browser's storage by hand.
