@@ -92,6 +92,7 @@ fn alike(among: [(RowId, Coral)], coral: Coral) -> List<RowId> {
   among.filter(it => it.1 == coral).map(it => it.0)
 }
 
+// What an edit does to the text that was there, which decides where Undo stops.
 pub type Effect = adds | erases | overwrites
 
 pub fn effect(before: Str, after: Str) -> Effect {
