@@ -164,3 +164,11 @@ test "no decision is lost or moved as she types a note, or pastes the register w
   entered.set_list(:register, colonies.map(it => "{it} Porites".replace(" ", "\t")).join("\n"))
   expect outcome(entered) == before
 }
+
+test "a tie still waits when one of its tags has a zero after a dash" {
+  expect pairs(Survey { register: "A-012 5 30\nA-13 5.4 30", slate: "A-1? 5.2 30" }) == []
+}
+
+test "a tag joins without the zero after its dash" {
+  expect pairs(Survey { register: "A-012 5 30", slate: "A-12 5 30" }) == ["A-012=A-12"]
+}
