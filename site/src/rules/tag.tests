@@ -33,3 +33,72 @@ test "the order of the two tags doesn't matter" (a: u16, b: u16) {
   (first, second) = ("{a}".replace("1", "?"), "{b}".replace("2", "?"))
   expect compare(first, second) == compare(second, first)
 }
+
+// The spaces in `shape` are where its two numbers start.
+fn with_zeros(shape: Str) -> List<Tag> {
+  [start, middle, end] = shape.split(' ').list() else panic("a shape has two spaces")
+  zeros = ["", "0", "00"]
+  zeros.flat_map(first => zeros.map(second => Tag("{start}{first}{middle}{second}{end}")))
+}
+
+fn with_one_hidden(tag: Tag) -> List<Tag> {
+  places = List.filled_by(tag.size, at => at).filter(at => tag[at] is not '-' | '_')
+  places.map(at => Tag("{tag[..at]}?{tag[at + 1..]}"))
+}
+
+test "a tag fits itself, however its zeros are written and whichever digit is hidden" {
+  spellings = with_zeros(each("T 1- 7", " 3_ 20", "A- 10- 2", "B 4C 102", " 5A 0", " 1- 2-A"))
+  for registered in spellings {
+    for seen in spellings {
+      expect compare(registered, seen).is_exact()
+      for overgrown in with_one_hidden(seen) {
+        expect compare(registered, overgrown).digits.filter(it => it != :agrees) == [:hidden]
+      }
+    }
+  }
+}
+
+// Every tag of up to `size` of these characters, with no dash at either end.
+fn small_tags(size: Int) -> List<Tag> {
+  var found = List<Text>(), latest: List<Text> = ["A", "0", "1"]
+  for _ in 0..size {
+    found.extend(latest)
+    latest = latest.flat_map(tag => ["A", "0", "1", "-"].map(next => "{tag}{next}"))
+  }
+
+  found.filter(tag => not tag.ends_with("-")).map(tag => Tag(tag))
+}
+
+// A slow model: all that `tag` can become as zeros are dropped from its start, or a number's.
+fn with_fewer_zeros(tag: Str) -> List<Text> {
+  var found: List<Text> = [tag]
+  for at in 0..tag.size - 1 {
+    starts_number = at == 0 or (not tag[at - 1].is_digit() and tag[at + 1].is_digit())
+    if starts_number and tag[at] == '0' {
+      found.extend(with_fewer_zeros("{tag[..at]}{tag[at + 1..]}"))
+    }
+  }
+
+  found
+}
+
+fn undashed_spellings(tag: Str) -> List<Text> {
+  with_fewer_zeros(tag).flat_map(it => with_fewer_zeros(it.replace("-", "")))
+}
+
+test "two legible tags are the same just when dropping zeros and dashes makes them so" {
+  tags = small_tags(4).map(tag => (tag, undashed_spellings(tag)))
+  (first, ours) = each(tags)
+  expect tags.filter(it => compare(first, it.0).is_exact()).map(it => it.0)
+    == tags.filter(it => it.1.any(spelling => ours.has(spelling))).map(it => it.0)
+}
+
+test "a tag with a hidden digit only fits one that it could turn out to be" {
+  tags = small_tags(4)
+  for overgrown in with_one_hidden(each(tags.filter(tag => tag.size > 1))) {
+    for other in tags.filter(tag => compare(overgrown, tag).count(:differs) == 0) {
+      cleaned = ["A", "0", "1"].map(digit => Tag(overgrown.replace("?", digit)))
+      expect cleaned.any(tag => compare(tag, other).count(:differs) == 0)
+    }
+  }
+}

@@ -46,11 +46,12 @@ test "two whole tags give the length of any tape to 10 cm, however they're spell
   seen: [(Decimeters, Spelling, Spelling); 2],
   beyond: Decimeters,
 ) {
+  prefix = each("", "B", "A-", "A_")
   whole = max(seen[0].0, seen[1].0) + beyond
   var register = "", slate = ""
   for number, (mark, last_year, today) in seen {
-    register += "{last_year.write(number)} {10 * mark}cm 9\n"
-    slate += "{today.write(number)} {10 * (whole - mark)}cm 9\n"
+    register += "{prefix}{last_year.write(number)} {10 * mark}cm 9\n"
+    slate += "{prefix}{today.write(number)} {10 * (whole - mark)}cm 9\n"
   }
 
   expect (guess_length(corals(register), corals(slate)) - 100 * whole).abs() <= 100
