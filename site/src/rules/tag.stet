@@ -1,5 +1,7 @@
 // Tags, and how two of them compare when growth hides some of their digits.
 
+import ./zeros
+
 const longest_tag = 12
 const tag_characters = ascii_set_where(c => c is 'A'..='Z' | '0'..='9' | '?' | '-' | '_')
 
@@ -15,11 +17,8 @@ pub fn parse(text: Str) -> Tag? {
 
 pub fn is_legible(tag: Str) -> Bool { not tag.has('?') }
 
-// What a tag says, without its dashes or the zeros that a spreadsheet drops.
-pub fn bare(tag: Str) -> List<u8> {
-  digits = digits_of(tag)
-  digits[leading_zeros(digits)..]
-}
+// What's the same in every spelling of a tag. It's quicker to compare than the tags are.
+pub fn outline(tag: Str) -> List<u8> { tag.bytes.filter(c => is_digit(c) and c != '0') }
 
 // How two tags compare at one place. A letter counts as a digit.
 pub type Digit = agrees | hidden | differs
@@ -31,10 +30,13 @@ pub fn Comparison.count(self, kind: Digit) -> Size { @digits.count(digit => digi
 pub fn Comparison.is_exact(self) -> Bool { @digits.all(digit => digit == :agrees) }
 
 pub fn compare(first: Tag, second: Tag) -> Comparison {
-  // Tags of one length are compared place by place, and a hidden digit counts neither way.
   spec ours = digits_of(first)
   spec theirs = digits_of(second)
-  claim if ours.size == theirs.size {
+  spec are_numbers = is_number(first) and is_number(second)
+
+  // Tags of one length are compared place by place, unless that fails and they could have zeros
+  // inside. A hidden digit counts neither way.
+  claim if ours.size == theirs.size and (are_numbers or could_be_one_tag(ours, theirs)) {
     result.digits.size == ours.size and every at, digit in result.digits {
       if ours[at] == '?' or theirs[at] == '?' {
         digit == :hidden
@@ -49,13 +51,30 @@ pub fn compare(first: Tag, second: Tag) -> Comparison {
   // Whatever their lengths, nothing is held against two readings of what could be one tag.
   claim if could_be_one_tag(ours, theirs) { not result.digits.has(:differs) }
 
-  // Two that can't be one tag always differ somewhere, unless one of them is wholly overgrown.
-  claim if not result.digits.has(:differs) {
+  // Two numbers that can't be one tag always differ somewhere, unless one is wholly overgrown.
+  claim if are_numbers and not result.digits.has(:differs) {
     could_be_one_tag(ours, theirs) or ours.all(c => c == '?') or theirs.all(c => c == '?')
   }
 
   (a, b) = (digits_of(first), digits_of(second))
-  if a.size >= b.size { compare_digits(a, b) } else { compare_digits(b, a) }
+
+  // Nobody can count the digits of a tag that's wholly overgrown, so it fits one of any length.
+  if a.all(c => c == '?') or b.all(c => c == '?') {
+    return Comparison { digits: List.filled(max(a.size, b.size), Digit.hidden) }
+  }
+
+  as_written = compare_digits(a, b)
+  if not as_written.digits.has(:differs) or (is_number(first) and is_number(second)) {
+    return as_written
+  }
+
+  if zeros.fit(first, second) is some(digits) { return Comparison { digits } }
+  without_zeros = compare_digits(bare(first), bare(second))
+  if 0 < without_zeros.count(:differs) < as_written.count(:differs) {
+    without_zeros
+  } else {
+    as_written
+  }
 }
 
 // Counting from the right, with any dropped zeros put back, no two legible digits disagree.
@@ -66,13 +85,10 @@ spec fn could_be_one_tag(ours: [u8], theirs: [u8]) -> Bool {
   }
 }
 
-fn compare_digits(longer: [u8], shorter: [u8]) -> Comparison {
-  require 1 <= shorter.size <= longer.size <= longest_tag
+fn compare_digits(a: [u8], b: [u8]) -> Comparison {
+  require 1 <= a.size <= longest_tag, 1 <= b.size <= longest_tag
 
-  // Nobody can count the digits of a tag that's wholly overgrown, so it fits one of any length.
-  if longer.all(c => c == '?') or shorter.all(c => c == '?') {
-    return Comparison { digits: List.filled(longer.size, Digit.hidden) }
-  }
+  (longer, shorter) = if a.size >= b.size { (a, b) } else { (b, a) }
 
   // A spreadsheet turns 042 into 42.
   trimmed = longer[min(leading_zeros(longer), longer.size - shorter.size)..]
@@ -105,7 +121,7 @@ fn line_up(longer: [u8], shorter: [u8], offset: Size) -> Comparison {
   }
 }
 
-fn compare_digit(digit: u8, opposite: u8?) -> Digit {
+pub fn compare_digit(digit: u8, opposite: u8?) -> Digit {
   other = opposite else return :differs
   if digit == '?' or other == '?' { :hidden } else if digit == other { :agrees } else { :differs }
 }
@@ -114,4 +130,21 @@ fn leading_zeros(digits: [u8]) -> Size { digits.find_where(c => c != '0') else d
 
 fn digits_of(tag: Str) -> List<u8> { tag.bytes.filter(is_digit) }
 
-fn is_digit(character: u8) -> Bool { character is not '-' | '_' }
+// A tag's digits, without the zeros at the start of its numbers.
+fn bare(tag: Tag) -> List<u8> {
+  claim 1 <= result.size <= tag.size
+
+  var kept = List<u8>(), is_at_start = true
+  for at, character in tag.bytes {
+    is_spare = character == '0' and is_at_start and tag.bytes.get(at + 1) is some('0'..='9' | '?')
+    if is_spare { continue }
+    if is_digit(character) { kept.push(character) }
+    is_at_start = character is not '0'..='9' | '?'
+  }
+
+  kept
+}
+
+fn is_number(tag: Str) -> Bool { tag.bytes.all(c => c is '0'..='9' | '?') }
+
+pub fn is_digit(character: u8) -> Bool { character is not '-' | '_' }

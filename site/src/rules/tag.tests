@@ -102,3 +102,7 @@ test "a tag with a hidden digit only fits one that it could turn out to be" {
     }
   }
 }
+
+test "a misread digit is one difference, with or without the zeros" {
+  expect compare("A-012", each("A-13", "A-013", "A-0013", "A-112", "B12")).count(:differs) == 1
+}

@@ -57,10 +57,11 @@ fn length_from_tags(colonies: [Coral], sightings: [Coral]) -> TapeLength? {
 // On a reversed tape, a colony's two marks add up to the tape's length. A tag that's registered in
 // two places can't say which is its own.
 fn lengths_by_tag(colonies: [Coral], sightings: [Coral]) -> List<TapeLength> {
-  last_year = colonies.map(colony => (tag.bare(colony.tag), colony.distance))
+  last_year = colonies.map(colony => (tag.outline(colony.tag), colony))
   sightings.filter(seen => tag.is_legible(seen.tag)).filter_map(seen => {
-    name = tag.bare(seen.tag)
-    marks = last_year.filter(it => it.0 == name).map(it => it.1)
+    outline = tag.outline(seen.tag)
+    same = last_year.filter(it => it.0 == outline and tag.compare(it.1.tag, seen.tag).is_exact())
+    marks = same.map(it => it.1.distance)
     mark = try marks.first()
     if marks.all(it => it == mark) { TapeLength(mark + seen.distance) } else { none }
   })

@@ -1,5 +1,5 @@
 import test_tabs { css, open_tab }
-import ./helpers { totals }
+import ./helpers { echoes, stops, totals }
 
 with test_tabs
 
@@ -74,4 +74,22 @@ test "with no lists, it says where to begin" {
   tab = helpers.open_with("", "")
   tab.click("Matches")
   expect tab.has_text(css(".empty"), "Paste your register and your slate")
+}
+
+test "tags join without the zeros that start their numbers, and are shown as written" {
+  register = "A-012 5 30\nT1-007 9 40\nB007 14 20\nC-102 20 30"
+  slate = "A-12 5 30\nT1-7 9 40\nB7 14 20\nC-12 20 30"
+  tab = helpers.open_with(register, slate)
+  expect echoes(tab, "clear") == "A-012 T1-007 B007 A-12 T1-7 B7"
+  expect stops(tab) == ["C-102 at 20.0 m"]
+  tab.click("Every row")
+  expect tab.texts(css(".own")).join("\n") == "{register}\n{slate}"
+}
+
+test "two colonies tie, though only one has a zero after its dash" {
+  tab = helpers.open_with("A-012 5 30\nA-13 5.4 30", "A-1? 5.2 30")
+  tab.click("Matches")
+  expect tab.texts(css(".candidate h3")) == ["Tied #1 · 5.0 m", "Tied #1 · 5.4 m"]
+  expect stops(tab) == ["A-012 at 5.0 m", "A-13 at 5.4 m"]
+  expect tab.texts(css(".stop button")) == ["Maybe seen", "Maybe seen"]
 }

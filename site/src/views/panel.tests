@@ -1,5 +1,5 @@
 import test_tabs { css, open_tab }
-import ./helpers
+import ./helpers { echoes, stops }
 
 with test_tabs
 
@@ -50,4 +50,12 @@ test "a guess that isn't whole meters is shown as it is" {
   tab = helpers.open_with("100 2 30\n200 10 30", "100 23.5 30\n200 15.5 30")
   tab.click("Reverse today's tape")
   expect tab.attribute("Tape length (m)", "placeholder") == "25.5 (guess)"
+}
+
+test "tags that have lost their zeros still give the tape's length" {
+  tab = helpers.open_with("A-011 12 30\nA-022 20 40\nA-033 31 20", "A-11 38 30\nA-22 30 40")
+  tab.click("Reverse today's tape")
+  expect echoes(tab, "clear") == "A-011 A-022 A-11 A-22"
+  expect stops(tab) == ["A-033 at 19.0 m"]
+  expect tab.count(css(".advice, .caution")) == 0
 }
