@@ -172,3 +172,12 @@ test "a tie still waits when one of its tags has a zero after a dash" {
 test "a tag joins without the zero after its dash" {
   expect pairs(Survey { register: "A-012 5 30", slate: "A-12 5 30" }) == ["A-012=A-12"]
 }
+
+test "a tie still waits when only one colony has the zeros that the sighting has" {
+  (register, slate) = each(
+    ("B007 5 30\nB8 5.4 30", "B00? 5.2 30"),
+    ("0042 5 30\n43 5.4 30", "004? 5.2 30"),
+    ("3-07 5 30\n3-8 5.4 30", "30? 5.2 30"),
+  )
+  expect pairs(Survey { register, slate }) == []
+}
