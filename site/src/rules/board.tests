@@ -181,3 +181,16 @@ test "a tie still waits when only one colony has the zeros that the sighting has
   )
   expect pairs(Survey { register, slate }) == []
 }
+
+// Two rows of one list lie on either side of a row of the other, and each fits but for one digit.
+test "equally good candidates wait, however their tags' zeros are written" {
+  (prefix, lone_prefix) = each(("", ""), ("B", "B"), ("A-", "A"), ("T1-", "T1_"), ("3-", "3"))
+  (left, right, lone) = each(("7", "8", "?"), ("12", "13", "1?"), ("?07", "0?", "7"))
+  zeros = ["", "0", "000"]
+  both = "{prefix}{each(zeros)}{left} 5 30\n{prefix}{each(zeros)}{right} 5.4 30"
+  for padding in zeros {
+    one = "{lone_prefix}{padding}{lone} 5.2 30"
+    expect pairs(Survey { register: both, slate: one }) == []
+    expect pairs(Survey { register: one, slate: both }) == []
+  }
+}

@@ -49,6 +49,18 @@ pub fn Candidate.is_clear(self, candidates: [Candidate]) -> Bool {
       and @evidence.is_likely_size()
   }
 
+  // Digits that agree may only be zeros, so having more of them never settles a tie.
+  claim if result {
+    every other in candidates {
+      if other.link != @link and other.link.shares_row(@link) {
+        other.evidence.tags.count(:differs) > 0
+          or other.evidence.tags.count(:hidden) > @evidence.tags.count(:hidden)
+          or other.evidence.gap > @evidence.gap
+          or other.evidence.size_points() < @evidence.size_points()
+      }
+    }
+  }
+
   @evidence.weakness() is none and not candidates.any(other => @is_rivaled_by(other))
 }
 
