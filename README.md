@@ -31,7 +31,7 @@ A pair scores up to 50 points for legible digits, 30 for position and 20 for siz
 - at most one digit is hidden, and the rest agree;
 - it's within 0.5 m of last year's place;
 - it has grown by at most 35%, shrunk by at most 20%, or changed by at most 3 cm; and
-- it's 10 points ahead of every rival for either row, and no rival has the whole tag.
+- it's 10 points ahead of every rival for either row, and no rival has the whole tag. If a rival has no wrong digit and no more hidden ones, place and size alone have to give that lead, since zeros earn points only where they're written.
 
 A whole tag is offered at any distance, a partial one within 2 m, and one with a single wrong digit if its place and size both fit. These tolerances are a judgment, and haven't been tried on field data.
 
@@ -43,6 +43,7 @@ Where the brief was silent:
 - If you replace a whole list, or delete one of two identical lines that are side by side, twins take their decisions in order from the top.
 - Undo takes back a run of typing, or a run of erasing, as one step. It keeps 200 steps, until the page is reloaded or another tab makes a change.
 - The zeros at the start of any number in a tag may be dropped or hidden, so `42` fits both `042` and `?42`, and `A-12` both `A-012` and `A-?12`. Other zeros count, so `A-102` isn't `A-12`, and `A-0` isn't `A`.
+- `3-7` may or may not be `307`, so that pair is offered within 2 m and counts as a rival, but never joins by itself.
 - A heading with no numbers shows as an unreadable row, and a blank line isn't a row. A line with a word processor's soft break in it is one unreadable row. An unreadable row can't be on the route, which says so.
 - Neighbors go by last year's positions, and one that has moved is named as "where 358 was".
 - A colony that lies beyond the zero of a reversed tape has a negative mark.

@@ -194,3 +194,7 @@ test "equally good candidates wait, however their tags' zeros are written" {
     expect pairs(Survey { register: one, slate: both }) == []
   }
 }
+
+test "a tag whose zeros alone are legible still joins if its place settles it" {
+  expect pairs(Survey { register: "007 5 30\n8 6 30", slate: "00? 5 30" }) == ["007=00?"]
+}

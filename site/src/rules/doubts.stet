@@ -94,6 +94,7 @@ pub type Hold =
   | tied(Link)
   | narrowly_ahead(Link)
   | read_elsewhere(Link)
+  | ahead_by_zeros(Link)
   | weak(Weakness)
   | reopened
   | rival_gone
@@ -103,8 +104,9 @@ pub fn hold_on(laid: Board, candidate: Candidate) -> Hold {
   if rivals.max_by(it => it.score) is some(rival) {
     if rival.score == candidate.score { return :tied(rival.link) }
     if rival.score > candidate.score { return :behind(rival.link) }
-    is_close = rival.score > candidate.score - pairing.clear_lead
-    return if is_close { :narrowly_ahead(rival.link) } else { :read_elsewhere(rival.link) }
+    if rival.score > candidate.score - pairing.clear_lead { return :narrowly_ahead(rival.link) }
+    if rival.evidence.tags.is_exact() { return :read_elsewhere(rival.link) }
+    return :ahead_by_zeros(rival.link)
   }
 
   if candidate.evidence.weakness() is some(weakness) { return :weak(weakness) }

@@ -24,8 +24,10 @@ pub data Evidence { tags: tag.Comparison, gap: Size, old_width: Width, new_width
 pub fn Evidence.score(self) -> Int {
   claim 0 <= result <= 100
 
-  @digit_points() + @position_points() + @size_points()
+  @digit_points() + @measured_points()
 }
+
+pub fn Evidence.measured_points(self) -> Int { @position_points() + @size_points() }
 
 pub fn Evidence.digit_points(self) -> Int {
   earned = most_digit_points * @tags.count(:agrees) / @tags.digits.size
@@ -61,11 +63,12 @@ pub fn Evidence.is_possible(self) -> Bool {
   }
 }
 
-pub type Weakness = wrong_digit | few_digits | out_of_place | odd_size
+pub type Weakness = wrong_digit | stray_zero | few_digits | out_of_place | odd_size
 
 // What keeps the pair from joining by itself, even if it has no rival.
 pub fn Evidence.weakness(self) -> Weakness? {
   if @tags.count(:differs) > 0 { return :wrong_digit }
+  if @tags.count(:stray_zero) > 0 { return :stray_zero }
   if @tags.count(:hidden) > 1 or @tags.count(:agrees) == 0 { return :few_digits }
   if not @is_in_place() { return :out_of_place }
   if not @is_likely_size() { return :odd_size }

@@ -23,19 +23,31 @@ pub fn Candidate.new(link: Link, take evidence: Evidence) -> Candidate {
 }
 
 // Whether `other` wants one of the same rows, and is too good to pass over. A tag that was read in
-// full always is, wherever it turned up.
+// full always is, wherever it turned up. One that fits as well can only be beaten on place and
+// size, since its digits' points depend on how its zeros are written.
 pub fn Candidate.is_rivaled_by(self, other: Candidate) -> Bool {
   other.link != @link
     and other.link.shares_row(@link)
-    and (other.score > @score - clear_lead or other.evidence.tags.is_exact())
+    and (other.score > @score - clear_lead
+      or other.evidence.tags.is_exact()
+      or (other.evidence.tags.fits_as_well_as(@evidence.tags)
+        and other.evidence.measured_points() > @evidence.measured_points() - clear_lead))
 }
 
 pub fn Candidate.is_clear(self, candidates: [Candidate]) -> Bool {
-  // A good fit that's far ahead of its rivals doesn't wait, unless one of them has the whole tag.
+  // A good fit that's far ahead of its rivals doesn't wait, unless one of them has the whole tag,
+  // or is close on place and size with no wrong digit and no more that are hidden.
   claim if @evidence.weakness() is none {
     result == every other in candidates {
       if (other.link.colony == @link.colony) != (other.link.sighting == @link.sighting) {
-        @score - other.score >= clear_lead and not other.evidence.tags.is_exact()
+        tags = other.evidence.tags
+        lead = @score - other.score
+        lead_in_digits = @evidence.digit_points() - other.evidence.digit_points()
+        is_worse_tag =
+          tags.count(:differs) > 0 or tags.count(:hidden) > @evidence.tags.count(:hidden)
+        lead >= clear_lead
+          and not tags.is_exact()
+          and (is_worse_tag or lead - lead_in_digits >= clear_lead)
       }
     }
   }
@@ -43,6 +55,7 @@ pub fn Candidate.is_clear(self, candidates: [Candidate]) -> Bool {
   // A pair that's outside the tolerances always waits, even with no rival.
   claim if result {
     @evidence.tags.count(:differs) == 0
+      and @evidence.tags.count(:stray_zero) == 0
       and @evidence.tags.count(:hidden) <= 1
       and @evidence.tags.count(:agrees) >= 1
       and @evidence.gap <= evidence.tape_slack

@@ -20,14 +20,19 @@ pub fn is_legible(tag: Str) -> Bool { not tag.has('?') }
 // What's the same in every spelling of a tag. It's quicker to compare than the tags are.
 pub fn outline(tag: Str) -> List<u8> { tag.bytes.filter(c => is_digit(c) and c != '0') }
 
-// How two tags compare at one place. A letter counts as a digit.
-pub type Digit = agrees | hidden | differs
+// How two tags compare at one place. A letter counts as a digit. The zero of 307 is stray against
+// 3-7, which may or may not be short for 3-07.
+pub type Digit = agrees | hidden | stray_zero | differs
 
 pub data Comparison { digits: List<Digit> } where 1 <= digits.size <= longest_tag
 
 pub fn Comparison.count(self, kind: Digit) -> Size { @digits.count(digit => digit == kind) }
 
 pub fn Comparison.is_exact(self) -> Bool { @digits.all(digit => digit == :agrees) }
+
+pub fn Comparison.fits_as_well_as(self, other: Comparison) -> Bool {
+  @count(:differs) == 0 and @count(:hidden) <= other.count(:hidden)
+}
 
 pub fn compare(first: Tag, second: Tag) -> Comparison {
   spec ours = digits_of(first)

@@ -4,10 +4,10 @@ import ./tag { Digit }
 
 // Returns none if a digit differs, whichever zeros are passed over.
 pub fn fit(first: Str, second: Str) -> List<Digit>? {
-  var attempts = List<Attempt>()
+  var attempts = List<Attempt>(), fits = List<List<Digit>>()
   attempts.push(Attempt { ours: Cursor(first, :tag_start), theirs: Cursor(second, :tag_start) })
   while attempts.pop() is some(attempt) {
-    if attempt.ours.rest.is_empty() and attempt.theirs.rest.is_empty() { return attempt.digits }
+    if attempt.ours.rest.is_empty() and attempt.theirs.rest.is_empty() { fits.push(attempt.digits) }
 
     // The last is tried first, so zeros that both tags have count as agreeing.
     swapped = Attempt { ..attempt, ours: attempt.theirs, theirs: attempt.ours }
@@ -15,7 +15,7 @@ pub fn fit(first: Str, second: Str) -> List<Digit>? {
     attempts.extend(choices.filter_map(it => it.past_digit()))
   }
 
-  none
+  fits.min_by(digits => digits.count(digit => digit != :agrees))
 }
 
 // Zeros that have been passed over don't count, so the 7 of A-007 can be at its number's start.
@@ -64,7 +64,8 @@ fn Attempt.past_zeros(self) -> List<Attempt> {
 fn Attempt.past_zero(self) -> Attempt? {
   counted: List<Digit> = match try @ours.rest.first() {
     '0' if @ours.place != :inside => []
-    '?' if @ours.place != :inside => [:hidden]
+    '0' if @theirs.place != :inside => [:stray_zero]
+    '?' if @ours.place != :inside or @theirs.place != :inside => [:hidden]
     else => return none
   }
 

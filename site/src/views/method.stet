@@ -44,6 +44,9 @@ view Tolerances() {
     <li>
       "It's {pairing.clear_lead} points ahead of every rival, and no rival has the whole tag."
     </li>
+    <li>
+      "Place and size alone give that lead, if a rival's tag fits as well apart from its zeros."
+    </li>
   </ul>
   <p>
     "Anything else waits for you. You're offered a whole tag at any distance, a partial one "

@@ -16,6 +16,7 @@ pub fn digits(weighed: Evidence) -> Text {
   if tags.count(:hidden) == tags.digits.size { return "None legible" }
   var text = "{tags.count(:agrees)} of {tags.digits.size} agree"
   if tags.count(:hidden) > 0 { text += ", {tags.count(:hidden)} hidden" }
+  if tags.count(:stray_zero) > 0 { text += ", {tags.count(:stray_zero)} perhaps dropped" }
   if tags.count(:differs) > 0 { text += ", {tags.count(:differs)} different" }
   text
 }
@@ -47,7 +48,10 @@ pub fn hold(laid: Board, candidate: Candidate) -> Text {
     :narrowly_ahead(other) => "It's only just ahead of {rival(laid, link, other)}."
     :read_elsewhere(other) =>
       "It scores higher, but every digit agrees for {rival(laid, link, other)}."
+    :ahead_by_zeros(other) =>
+      "It scores higher than {rival(laid, link, other)}, but mostly for how its zeros are written."
     :weak(:wrong_digit) => "One digit is different. Could it have been misread?"
+    :weak(:stray_zero) => "One tag has a zero where the other has a dash. Could they be the same?"
     :weak(:few_digits) => "Too little of the tag is legible to be sure."
     :weak(:out_of_place) =>
       "It's more than {in_meters(evidence.tape_slack)} out of place. Could it have moved?"

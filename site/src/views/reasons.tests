@@ -26,3 +26,15 @@ test "each kind of doubt has its own reason" {
   expect reason_for("41? 5 30\n412 9 30")
     == "It scores higher, but every digit agrees for sighting 412 at 9.0 m."
 }
+
+test "a doubt about zeros has its own reason" {
+  tie = board.reconcile(Survey { register: "007 5 30\n8 5.4 30", slate: "00? 5.2 30" })
+  expect hold(tie, tie.candidates[0])
+    == "It scores higher than colony 8 at 5.4 m, but mostly for how its zeros are written."
+
+  stray = board.reconcile(Survey { register: "3-7 5 30", slate: "307 5 30" })
+  expect stray.pairing.links == []
+  expect digits(stray.candidates[0].evidence) == "2 of 3 agree, 1 perhaps dropped"
+  expect hold(stray, stray.candidates[0])
+    == "One tag has a zero where the other has a dash. Could they be the same?"
+}
