@@ -198,3 +198,7 @@ test "equally good candidates wait, however their tags' zeros are written" {
 test "a tag whose zeros alone are legible still joins if its place settles it" {
   expect pairs(Survey { register: "007 5 30\n8 6 30", slate: "00? 5 30" }) == ["007=00?"]
 }
+
+test "two tags whose dashes are in different places don't join" {
+  expect pairs(Survey { register: "1-12 5 30", slate: "11-2 5 30" }) == []
+}
