@@ -86,11 +86,35 @@ fn undashed_spellings(tag: Str) -> List<Text> {
   with_fewer_zeros(tag).flat_map(it => with_fewer_zeros(it.replace("-", "")))
 }
 
-test "two legible tags are the same just when dropping zeros and dashes makes them so" {
-  tags = small_tags(4).map(tag => (tag, undashed_spellings(tag)))
-  (first, ours) = each(tags)
-  expect tags.filter(it => compare(first, it.0).is_exact()).map(it => it.0)
-    == tags.filter(it => it.1.any(spelling => ours.has(spelling))).map(it => it.0)
+// The spellings of each of a legible tag's parts, which end at a dash between two numerals.
+fn spellings_by_part(tag: Str) -> List<List<Text>> {
+  var parts: List<Text> = [""]
+  for piece in tag.split('-').list().filter(it => not it.is_empty()) {
+    if piece[0].is_digit() and parts[parts.size - 1].bytes.last() is some('0'..='9') {
+      parts.push("")
+    }
+
+    parts[parts.size - 1].add(piece)
+  }
+
+  parts.map(part => with_fewer_zeros(part))
+}
+
+fn share_a_spelling(ours: [Text], theirs: [Text]) -> Bool { ours.any(it => theirs.has(it)) }
+
+test "legible tags are the same just when their parts are, and one digit out if only dashes differ" {
+  tags = small_tags(4) + small_tags(5).filter(tag => tag.bytes.count(c => c == '-') == 2)
+  models = tags.map(tag => (tag, undashed_spellings(tag), spellings_by_part(tag)))
+  (first, our_spellings, ours) = models[each(0..models.size)]
+  for (second, their_spellings, theirs) in models {
+    agree_undashed = share_a_spelling(our_spellings, their_spellings)
+    parts_agree = min(ours.size, theirs.size) == 1
+      or (ours.size == theirs.size
+        and List.filled_by(ours.size, at => share_a_spelling(ours[at], theirs[at])).all(it => it))
+    found = compare(first, second)
+    expect (first, second, found.is_exact()) == (first, second, agree_undashed and parts_agree)
+    if agree_undashed and not parts_agree { expect found.count(:differs) == 1 }
+  }
 }
 
 test "a tag with a hidden digit only fits one that it could turn out to be" {
