@@ -9,7 +9,6 @@ Reconciles last year's tagged coral colonies with today's dive notes, and turns 
 
 ## Questions for the owner
 
-1. **Do dashes in a tag matter?** They're ignored, so `A-12` is `A12`, but `1-12` can also join `11-2` if place and size fit. Tags could be compared part by part instead.
 2. **Should a row that can be read two ways be refused?** `4 12 3.4 25` is read as tag 4 at 12 m, `412, 3,4` as 3 m and 4 cm, and the title `Transect 3 2026` as a colony. Refusing these would also refuse a fourth column of numbers, plain rows of whole numbers, and tags that are all letters.
 3. **Should the switch ask for the tape's length when the tags don't give it?** It guesses, and the route warns of that, but partial tags can still join on the guess.
 4. **What should damaged saved work do?** If it can't be read, the example opens with nothing said. If it gives a row two partners, undoing one match brings up the other. The page writes neither. It could warn, or repair them on loading.
@@ -43,6 +42,7 @@ Where the brief was silent:
 - If you replace a whole list, or delete one of two identical lines that are side by side, twins take their decisions in order from the top.
 - Undo takes back a run of typing, or a run of erasing, as one step. It keeps 200 steps, until the page is reloaded or another tab makes a change.
 - The zeros at the start of any number in a tag may be dropped or hidden, so `42` fits both `042` and `?42`, and `A-12` both `A-012` and `A-?12`. Other zeros count, so `A-102` isn't `A-12`, and `A-0` isn't `A`.
+- If both tags have a dash or underscore between two digits, they're compared part by part. Two that only agree without their dashes, as `11-2` and `1-12` do, have one wrong digit. Any other dash is ignored, so `234` is `2-34` and `A56` is `A-56`. Here `?` counts as a digit, and a letter doesn't.
 - `3-7` may or may not be `307`, so that pair is offered within 2 m and counts as a rival, but never joins by itself.
 - A heading with no numbers shows as an unreadable row, and a blank line isn't a row. A line with a word processor's soft break in it is one unreadable row. An unreadable row can't be on the route, which says so.
 - Neighbors go by last year's positions, and one that has moved is named as "where 358 was".

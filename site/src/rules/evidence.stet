@@ -63,11 +63,14 @@ pub fn Evidence.is_possible(self) -> Bool {
   }
 }
 
-pub type Weakness = wrong_digit | stray_zero | few_digits | out_of_place | odd_size
+pub type Weakness = wrong_dash | wrong_digit | stray_zero | few_digits | out_of_place | odd_size
 
 // What keeps the pair from joining by itself, even if it has no rival.
 pub fn Evidence.weakness(self) -> Weakness? {
-  if @tags.count(:differs) > 0 { return :wrong_digit }
+  if @tags.count(:differs) > 0 {
+    return if @tags.dashes_differ { :wrong_dash } else { :wrong_digit }
+  }
+
   if @tags.count(:stray_zero) > 0 { return :stray_zero }
   if @tags.count(:hidden) > 1 or @tags.count(:agrees) == 0 { return :few_digits }
   if not @is_in_place() { return :out_of_place }

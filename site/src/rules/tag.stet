@@ -24,7 +24,8 @@ pub fn outline(tag: Str) -> List<u8> { tag.bytes.filter(c => is_digit(c) and c !
 // 3-7, which may or may not be short for 3-07.
 pub type Digit = agrees | hidden | stray_zero | differs
 
-pub data Comparison { digits: List<Digit> } where 1 <= digits.size <= longest_tag
+// If only the `dashes_differ`, one of the digits is counted as wrong for it.
+pub data Comparison { digits: List<Digit>, dashes_differ: Bool = false } where 1 <= digits.size
 
 pub fn Comparison.count(self, kind: Digit) -> Size { @digits.count(digit => digit == kind) }
 
@@ -34,14 +35,25 @@ pub fn Comparison.fits_as_well_as(self, other: Comparison) -> Bool {
   @count(:differs) == 0 and @count(:hidden) <= other.count(:hidden)
 }
 
+// Counts a digit as wrong, unless one is already.
+pub fn Comparison.with_a_wrong_digit(self) -> Comparison {
+  claim result.digits.has(:differs)
+
+  var digits = @digits
+  if not @digits.has(:differs) { digits[@digits.find(:agrees) else 0] = :differs }
+  Comparison { ..self, digits }
+}
+
 pub fn compare(first: Tag, second: Tag) -> Comparison {
   spec ours = digits_of(first)
   spec theirs = digits_of(second)
   spec are_numbers = is_number(first) and is_number(second)
+  spec are_in_parts = parts_of(first).size > 1 and parts_of(second).size > 1
+  spec fit_as_written = could_be_one_tag(ours, theirs) and not are_in_parts
 
-  // Tags of one length are compared place by place, unless that fails and they could have zeros
-  // inside. A hidden digit counts neither way.
-  claim if ours.size == theirs.size and (are_numbers or could_be_one_tag(ours, theirs)) {
+  // Tags of one length are compared place by place, if they're numbers or fit that way.
+  // A hidden digit counts neither way.
+  claim if ours.size == theirs.size and (are_numbers or fit_as_written) {
     result.digits.size == ours.size and every at, digit in result.digits {
       if ours[at] == '?' or theirs[at] == '?' {
         digit == :hidden
@@ -54,7 +66,7 @@ pub fn compare(first: Tag, second: Tag) -> Comparison {
   }
 
   // Whatever their lengths, nothing is held against two readings of what could be one tag.
-  claim if could_be_one_tag(ours, theirs) { not result.digits.has(:differs) }
+  claim if fit_as_written { not result.digits.has(:differs) }
 
   // Two numbers that can't be one tag always differ somewhere, unless one is wholly overgrown.
   claim if are_numbers and not result.digits.has(:differs) {
@@ -68,18 +80,13 @@ pub fn compare(first: Tag, second: Tag) -> Comparison {
     return Comparison { digits: List.filled(max(a.size, b.size), Digit.hidden) }
   }
 
-  as_written = compare_digits(a, b)
-  if not as_written.digits.has(:differs) or (is_number(first) and is_number(second)) {
-    return as_written
-  }
+  if is_number(first) and is_number(second) { return compare_digits(a, b) }
+  (our_parts, their_parts) = (parts_of(first), parts_of(second))
+  if our_parts.size == 1 or their_parts.size == 1 { return compare_undashed(first, second) }
+  if zeros.fit(first, second, by_parts: true) is some(fitted) { return fitted }
 
-  if zeros.fit(first, second) is some(digits) { return Comparison { digits } }
-  without_zeros = compare_digits(bare(first), bare(second))
-  if 0 < without_zeros.count(:differs) < as_written.count(:differs) {
-    without_zeros
-  } else {
-    as_written
-  }
+  // They can't be one tag, even if their parts fit as tags of their own, as with 1-? and 1-0A.
+  compare_parts(our_parts, their_parts).with_a_wrong_digit()
 }
 
 // Counting from the right, with any dropped zeros put back, no two legible digits disagree.
@@ -88,6 +95,47 @@ spec fn could_be_one_tag(ours: [u8], theirs: [u8]) -> Bool {
     (a, b) = (ours.get(ours.size - place) else '0', theirs.get(theirs.size - place) else '0')
     a == b or a == '?' or b == '?'
   }
+}
+
+// If a part was left out, it may have been at either end.
+fn compare_parts(a: [Part], b: [Part]) -> Comparison {
+  require a.size >= 1, b.size >= 1
+
+  (longer, shorter) = if a.size >= b.size { (a, b) } else { (b, a) }
+  from_left = line_up_parts(longer, shorter, 0)
+  if a.size == b.size { return from_left }
+  closer(from_left, line_up_parts(longer, shorter, longer.size - shorter.size))
+}
+
+fn line_up_parts(longer: [Part], shorter: [Part], offset: Size) -> Comparison {
+  require longer.size >= 1
+
+  var digits = List<Digit>()
+  for at, part in longer {
+    digits.extend(match shorter.get(at - offset) {
+      some(opposite) => compare_undashed(part.digits, opposite.digits).digits
+      none => List.filled(part.digits.size, Digit.differs)
+    })
+  }
+
+  Comparison { digits }
+}
+
+fn compare_undashed(first: [u8], second: [u8]) -> Comparison {
+  proved require first.size <= longest_tag, first.any(is_digit)
+  proved require second.size <= longest_tag, second.any(is_digit)
+
+  as_written = compare_digits(digits_of(first), digits_of(second))
+  if not as_written.digits.has(:differs) { return as_written }
+  if zeros.fit(first, second) is some(fitted) { return fitted }
+
+  // A digit is wrong, but the others may only seem so because zeros have pushed them along.
+  without_zeros = compare_digits(bare(first), bare(second))
+  if without_zeros.digits.has(:differs) { closer(as_written, without_zeros) } else { as_written }
+}
+
+fn closer(take first: Comparison, take second: Comparison) -> Comparison {
+  if second.count(:differs) < first.count(:differs) { second } else { first }
 }
 
 fn compare_digits(a: [u8], b: [u8]) -> Comparison {
@@ -106,9 +154,7 @@ fn compare_digits(a: [u8], b: [u8]) -> Comparison {
   }
 
   // If a digit was left out, it may have been at either end.
-  from_left = line_up(trimmed, shorter, 0)
-  from_right = line_up(trimmed, shorter, extra)
-  if from_right.count(:differs) < from_left.count(:differs) { from_right } else { from_left }
+  closer(line_up(trimmed, shorter, 0), line_up(trimmed, shorter, extra))
 }
 
 fn line_up(longer: [u8], shorter: [u8], offset: Size) -> Comparison {
@@ -133,23 +179,46 @@ pub fn compare_digit(digit: u8, opposite: u8?) -> Digit {
 
 fn leading_zeros(digits: [u8]) -> Size { digits.find_where(c => c != '0') else digits.size }
 
-fn digits_of(tag: Str) -> List<u8> { tag.bytes.filter(is_digit) }
+fn digits_of(tag: [u8]) -> List<u8> { tag.filter(is_digit) }
+
+type Part { digits: List<u8> }
+  claim @digits.size <= longest_tag and @digits.any(is_digit)
+
+// Only a dash between two numerals ends a part, so A-1-12 has the parts A1 and 12.
+fn parts_of(tag: Tag) -> List<Part> {
+  var parts = List<Part>(), part = List<u8>(), follows_dash = false
+  for character in tag.bytes {
+    if follows_dash and is_numeral(part.last()) and is_numeral(character) {
+      parts.push(Part { digits: part })
+      part = []
+    }
+
+    follows_dash = not is_digit(character)
+    if not follows_dash { part.push(character) }
+  }
+
+  parts.push(Part { digits: part })
+  parts
+}
 
 // A tag's digits, without the zeros at the start of its numbers.
-fn bare(tag: Tag) -> List<u8> {
+fn bare(tag: [u8]) -> List<u8> {
+  proved require tag.any(is_digit)
   claim 1 <= result.size <= tag.size
 
   var kept = List<u8>(), is_at_start = true
-  for at, character in tag.bytes {
-    is_spare = character == '0' and is_at_start and tag.bytes.get(at + 1) is some('0'..='9' | '?')
-    if is_spare { continue }
+  for at, character in tag {
+    if character == '0' and is_at_start and is_numeral(tag.get(at + 1)) { continue }
     if is_digit(character) { kept.push(character) }
-    is_at_start = character is not '0'..='9' | '?'
+    is_at_start = not is_numeral(character)
   }
 
   kept
 }
 
-fn is_number(tag: Str) -> Bool { tag.bytes.all(c => c is '0'..='9' | '?') }
+fn is_number(tag: Str) -> Bool { tag.bytes.all(c => is_numeral(c)) }
+
+// A hidden digit may be one.
+pub fn is_numeral(character: u8?) -> Bool { character is some('0'..='9' | '?') }
 
 pub fn is_digit(character: u8) -> Bool { character is not '-' | '_' }

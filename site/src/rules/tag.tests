@@ -105,14 +105,14 @@ fn share_a_spelling(ours: [Text], theirs: [Text]) -> Bool { ours.any(it => their
 test "legible tags are the same just when their parts are, and one digit out if only dashes differ" {
   tags = small_tags(4) + small_tags(5).filter(tag => tag.bytes.count(c => c == '-') == 2)
   models = tags.map(tag => (tag, undashed_spellings(tag), spellings_by_part(tag)))
-  (first, our_spellings, ours) = models[each(0..models.size)]
+  (first, our_spellings, ours) = each(models)
   for (second, their_spellings, theirs) in models {
     agree_undashed = share_a_spelling(our_spellings, their_spellings)
     parts_agree = min(ours.size, theirs.size) == 1
       or (ours.size == theirs.size
         and List.filled_by(ours.size, at => share_a_spelling(ours[at], theirs[at])).all(it => it))
     found = compare(first, second)
-    expect (first, second, found.is_exact()) == (first, second, agree_undashed and parts_agree)
+    expect found.is_exact() == (agree_undashed and parts_agree)
     if agree_undashed and not parts_agree { expect found.count(:differs) == 1 }
   }
 }
@@ -129,4 +129,31 @@ test "a tag with a hidden digit only fits one that it could turn out to be" {
 
 test "a misread digit is one difference, with or without the zeros" {
   expect compare("A-012", each("A-13", "A-013", "A-0013", "A-112", "B12")).count(:differs) == 1
+}
+
+test "tags that both have parts count their wrong digits part by part" {
+  expect compare("1-12", each("1-13", "01_013", "2-12", "1-2", "1-12-3", "4-1-12")).count(:differs)
+    == 1
+  expect compare("1-12", each("11-3", "1-1-3", "100-12", "2-13")).count(:differs) > 1
+  expect not compare("1-12", "1-13").dashes_differ
+}
+
+test "a dash in another place is one wrong digit, with hidden digits and dropped zeros too" {
+  found = compare("1-12", each("11-2", "11_2", "1-1-2", "11-?", "?1-2", "011-02"))
+  expect found.dashes_differ and found.count(:differs) == 1
+}
+
+test "a dash beside a letter is ignored, even if the letter is hidden" {
+  expect compare(each("A-1-12", "A1-12"), each("A-1-12", "?-1-12", "?1-12")).count(:differs) == 0
+  expect compare("A-112", "A1-12").is_exact()
+}
+
+test "the order of two tags doesn't matter when they have letters and dashes" {
+  tags = small_tags(4)
+  for first in with_one_hidden(each(tags)) {
+    for second in tags {
+      (forward, backward) = (compare(first, second), compare(second, first))
+      expect Digit.all.map(it => forward.count(it)) == Digit.all.map(it => backward.count(it))
+    }
+  }
 }

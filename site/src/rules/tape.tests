@@ -56,3 +56,9 @@ test "two whole tags give the length of any tape to 10 cm, however they're spell
 
   expect (guess_length(corals(register), corals(slate)) - 100 * whole).abs() <= 100
 }
+
+test "tags that only agree without their dashes don't give the length" {
+  colonies = corals("1-12 12 9\n2-34 20 9")
+  expect guess(colonies, corals("11-2 38 9\n23-4 30 9"), true).is_rough
+  expect guess_length(colonies, corals("112 38 9\n2-034 30 9")) == 50_000
+}

@@ -93,3 +93,17 @@ test "two colonies tie, though only one has a zero after its dash" {
   expect stops(tab) == ["A-012 at 5.0 m", "A-13 at 5.4 m"]
   expect tab.texts(css(".stop button")) == ["Maybe seen", "Maybe seen"]
 }
+
+test "a tag whose dash is in another place waits, and says why" {
+  tab = helpers.open_with(
+    "1-12 5 30\n2-34 9 40\nA-56 14 20\n3-07 20 25",
+    "11-2 5 30\n234 9 40\nA56 14 20\n3-7 20 25",
+  )
+  expect echoes(tab, "clear") == "2-34 A-56 3-07 234 A56 3-7"
+  tab.click("Matches")
+  expect tab.texts(css(".queue .tag")) == ["11-2"] and tab.texts(css(".candidate .tag")) == ["1-12"]
+  expect tab.texts(css(".clue"))[0] == "Agree only without the dashes"
+  expect tab.texts(css(".points"))[0] == "13/50"
+  expect tab.texts(css(".hold"))
+    == ["The dashes are in different places, which counts as one wrong digit."]
+}

@@ -14,6 +14,7 @@ pub fn name(placed: Placed) -> Text {
 pub fn digits(weighed: Evidence) -> Text {
   tags = weighed.tags
   if tags.count(:hidden) == tags.digits.size { return "None legible" }
+  if tags.dashes_differ { return "Agree only without the dashes" }
   var text = "{tags.count(:agrees)} of {tags.digits.size} agree"
   if tags.count(:hidden) > 0 { text += ", {tags.count(:hidden)} hidden" }
   if tags.count(:stray_zero) > 0 { text += ", {tags.count(:stray_zero)} perhaps dropped" }
@@ -50,6 +51,7 @@ pub fn hold(laid: Board, candidate: Candidate) -> Text {
       "It scores higher, but every digit agrees for {rival(laid, link, other)}."
     :ahead_by_zeros(other) =>
       "It scores higher than {rival(laid, link, other)}, but mostly for how its zeros are written."
+    :weak(:wrong_dash) => "The dashes are in different places, which counts as one wrong digit."
     :weak(:wrong_digit) => "One digit is different. Could it have been misread?"
     :weak(:stray_zero) => "One tag has a zero where the other has a dash. Could they be the same?"
     :weak(:few_digits) => "Too little of the tag is legible to be sure."
