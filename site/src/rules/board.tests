@@ -202,3 +202,8 @@ test "a tag whose zeros alone are legible still joins if its place settles it" {
 test "two tags whose dashes are in different places don't join" {
   expect pairs(Survey { register: "1-12 5 30", slate: "11-2 5 30" }) == []
 }
+
+test "a partial tag doesn't join on a blind guess at the tape's length" {
+  register = "411 12 30\n412 2 30\n633 38 20"
+  expect pairs(Survey { register, slate: "41? 38 30", is_reversed: true }) == []
+}
