@@ -248,6 +248,15 @@ pub fn reconcile(entered: Survey) -> Board {
       or not result.tracks.is_guess(link)
   }
 
+  // On a reversed tape, only her own pairs stand until she or the tags have given its length.
+  spec colonies = rows.corals_in(result.tracks.register)
+  spec sightings = rows.corals_in(result.tracks.slate)
+  spec lacks_length =
+    entered.tape_length is none and tape.length_from_tags(colonies, sightings) is none
+  claim if entered.is_reversed and lacks_length {
+    every link in result.pairing.links { result.confirmed.has(link) }
+  }
+
   tracks = lay_out(entered)
   candidates = tracks.candidates()
   confirmed = tracks.decided(entered.decisions, :confirmed)

@@ -42,7 +42,7 @@ pub fn guess(colonies: [Coral], sightings: [Coral], is_reversed: Bool) -> Tape {
 
 pub fn farthest_of(corals: [Coral]) -> Int { corals.map(coral => coral.distance).max() else 0 }
 
-fn length_from_tags(colonies: [Coral], sightings: [Coral]) -> TapeLength? {
+pub fn length_from_tags(colonies: [Coral], sightings: [Coral]) -> TapeLength? {
   lengths = lengths_by_tag(colonies, sightings).sorted()
   middle = try lengths.get(lengths.size / 2)
   agreeing = lengths.filter(it => (it - middle).abs() <= meter / 2)

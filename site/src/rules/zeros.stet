@@ -2,11 +2,16 @@
 // can hide a letter too, and with it where a number starts, so this tries each way of doing it.
 import ./tag { Comparison, Digit }
 
-// Returns none if a digit differs, whichever zeros are passed over. Dashes only have to be in the same
-// places if the tags go `by_parts`.
+// Returns none if a digit differs, whichever zeros are passed over. Dashes only have to be in the
+// same places if the tags go `by_parts`.
 pub fn fit(first: [u8], second: [u8], by_parts: Bool = false) -> Comparison? {
   var attempts = List<Attempt>(), fits = List<Attempt>()
-  attempts.push(Attempt { ours: Cursor(first, :tag_start), theirs: Cursor(second, :tag_start), by_parts })
+  attempts.push(Attempt {
+    ours: Cursor(first, :tag_start),
+    theirs: Cursor(second, :tag_start),
+    by_parts,
+  })
+
   while attempts.pop() is some(attempt) {
     if attempt.ours.rest.is_empty() and attempt.theirs.rest.is_empty() { fits.push(attempt) }
 
@@ -38,7 +43,13 @@ fn Cursor.new(text: [u8], place: Place) -> Cursor {
 fn Cursor.is_in_number(self) -> Bool { tag.is_numeral(@rest.first()) }
 
 // `digits` and `dashes_differ` say how the two tags compare so far.
-type Attempt { ours: Cursor, theirs: Cursor, by_parts: Bool, digits: List<Digit> = [], dashes_differ: Bool = false }
+type Attempt {
+  ours: Cursor,
+  theirs: Cursor,
+  by_parts: Bool,
+  digits: List<Digit> = [],
+  dashes_differ: Bool = false,
+}
 
 // Takes a digit from each tag, unless they differ.
 fn Attempt.past_digit(self) -> Attempt? {
