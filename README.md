@@ -10,7 +10,6 @@ Reconciles last year's tagged coral colonies with today's dive notes, and turns 
 ## Questions for the owner
 
 2. **Should a row that can be read two ways be refused?** `4 12 3.4 25` is read as tag 4 at 12 m, `412, 3,4` as 3 m and 4 cm, and the title `Transect 3 2026` as a colony. Refusing these would also refuse a fourth column of numbers, plain rows of whole numbers, and tags that are all letters.
-3. **Should the switch ask for the tape's length when the tags don't give it?** It guesses, and the route warns of that, but partial tags can still join on the guess.
 4. **What should damaged saved work do?** If it can't be read, the example opens with nothing said. If it gives a row two partners, undoing one match brings up the other. The page writes neither. It could warn, or repair them on loading.
 
 ## Using it
@@ -18,7 +17,7 @@ Reconciles last year's tagged coral colonies with today's dive notes, and turns 
 It opens on an invented transect that has a tie, a misread digit, a buried tag, a broken colony, one that has rolled away, a stranger and a smudge.
 
 1. **Lists.** Paste the register and the slate. A line is a tag, a distance in meters, a width in centimeters and any note, as in `4?2 3.5 27 pale edge`. Each `?` is a hidden digit. Spaces, tabs, commas or semicolons can separate the cells. A number may have its own unit of mm, cm or m, in the same cell. Any other word after the width starts the note.
-2. **The sonar** joins clear matches with solid lines, and candidates with dotted ones. Pick any coral, by pointer or arrow keys, to see its reasoning. If the tape was laid from the wrong end, switch on *Reverse today's tape*. Unless you give its length, that's worked out from two or more whole tags that agree. Without those it's the farthest row, rounded up to 5 m, and the route warns that its marks may be far out.
+2. **The sonar** joins clear matches with solid lines, and candidates with dotted ones. Pick any coral, by pointer or arrow keys, to see its reasoning. If the tape was laid from the wrong end, switch on *Reverse today's tape*. Unless you give its length, that's worked out from two or more whole tags that agree. Without those it's a blind guess, of the farthest row rounded up to 5 m. Then nothing joins by itself, a message by the switch asks for the length, and the route warns that its marks may be far out. Your own pairs stay, and candidates are offered by the guess, so the right one may be missing.
 3. **Matches.** Pair or rule out each doubtful sighting's candidates. You can also pair any two free rows by hand, and undo any match.
 4. **Search route.** Copy or print the stops, which go by the marks on today's tape. Add what you find to the slate.
 5. **Every row** accounts for each pasted line, and downloads as CSV.
@@ -29,7 +28,8 @@ A pair scores up to 50 points for legible digits, 30 for position and 20 for siz
 
 - at most one digit is hidden, and the rest agree;
 - it's within 0.5 m of last year's place;
-- it has grown by at most 35%, shrunk by at most 20%, or changed by at most 3 cm; and
+- it has grown by at most 35%, shrunk by at most 20%, or changed by at most 3 cm;
+- the tape isn't reversed, or you or the tags have given its length; and
 - it's 10 points ahead of every rival for either row, and no rival has the whole tag. If a rival has no wrong digit and no more hidden ones, place and size alone have to give that lead, since zeros earn points only where they're written.
 
 A whole tag is offered at any distance, a partial one within 2 m, and one with a single wrong digit if its place and size both fit. These tolerances are a judgment, and haven't been tried on field data.

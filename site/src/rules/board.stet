@@ -253,6 +253,7 @@ pub fn reconcile(entered: Survey) -> Board {
   spec sightings = rows.corals_in(result.tracks.slate)
   spec lacks_length =
     entered.tape_length is none and tape.length_from_tags(colonies, sightings) is none
+  claim result.tracks.tape.is_blind() == (entered.is_reversed and lacks_length)
   claim if entered.is_reversed and lacks_length {
     every link in result.pairing.links { result.confirmed.has(link) }
   }
@@ -262,7 +263,8 @@ pub fn reconcile(entered: Survey) -> Board {
   confirmed = tracks.decided(entered.decisions, :confirmed)
   reopened = tracks.decided(entered.decisions, :reopened)
   ruled_out = tracks.decided(entered.decisions, :ruled_out)
-  pairs = pairing.pair_up(candidates, confirmed, reopened + ruled_out)
+  joinable: [Candidate] = if tracks.tape.is_blind() { [] } else { candidates }
+  pairs = pairing.pair_up(joinable, confirmed, reopened + ruled_out)
   prove every it in candidates {
     if it.is_clear(candidates) { not tracks.is_guess(it.link) }
   } by {
@@ -274,7 +276,7 @@ pub fn reconcile(entered: Survey) -> Board {
 
 pub spec fn Board.may_join(self, link: Link) -> Bool {
   @candidates.any(it => it.link == link and it.is_clear(@candidates))
-    and not (@reopened.has(link) or @ruled_out.has(link))
+    and not (@reopened.has(link) or @ruled_out.has(link) or @tracks.tape.is_blind())
 }
 
 // A guess has a digit against it, or another row that could be its partner and fits as well. This
@@ -340,5 +342,5 @@ pub fn Board.link_at(self, spot: Spot) -> Link? {
   @pairing.links.first_where(link => spot.is_in(link))
 }
 
-// How many matches would be clear if she had decided nothing.
+// How many matches would be clear if she had decided nothing, and the tape's length were sure.
 pub fn Board.clear_count(self) -> Size { @candidates.count(it => it.is_clear(@candidates)) }

@@ -98,6 +98,7 @@ pub type Hold =
   | weak(Weakness)
   | reopened
   | rival_gone
+  | no_tape_length
 
 pub fn hold_on(laid: Board, candidate: Candidate) -> Hold {
   rivals = laid.candidates.filter(it => candidate.is_rivaled_by(it) and is_free(laid, it.link))
@@ -110,5 +111,6 @@ pub fn hold_on(laid: Board, candidate: Candidate) -> Hold {
   }
 
   if candidate.evidence.weakness() is some(weakness) { return :weak(weakness) }
-  if laid.reopened.has(candidate.link) { :reopened } else { :rival_gone }
+  if laid.reopened.has(candidate.link) { return :reopened }
+  if candidate.is_clear(laid.candidates) { :no_tape_length } else { :rival_gone }
 }

@@ -88,3 +88,12 @@ test "undoing a match frees its two rows, and no others" (
   expect after.tracks == tracks
   expect after.pairing.links == before.pairing.links[1..]
 }
+
+test "the tape's length is given as the reason only if there's no other" {
+  register = "411 2 30\n520 8 30\n631 12 30\n632 12.4 30"
+  slate = "411 18 30\n52? 12 90\n63? 7.8 30"
+  laid = board.reconcile(Survey { register, slate, is_reversed: true })
+  expect holds(laid, 0) == [:no_tape_length]
+  expect holds(laid, 1) == [:weak(:odd_size)]
+  expect holds(laid, 2) is [:tied(_), :tied(_)]
+}

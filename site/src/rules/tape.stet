@@ -14,6 +14,9 @@ pub type Position = Int where -1000 * meter <= it <= 2000 * meter
 // Its length `is_rough` if neither she nor the tags gave it.
 pub data Tape { length: TapeLength, is_reversed: Bool, is_rough: Bool = false }
 
+// Whether the sightings' places rest on a blind guess at the length.
+pub fn Tape.is_blind(self) -> Bool { @is_reversed and @is_rough }
+
 // Turns a mark on today's tape into one on last year's, or the other way around.
 pub fn Tape.convert(self, mark: Position) -> Int {
   // Reversed, a mark is as far from one end as it was from the other. Otherwise it stays put.

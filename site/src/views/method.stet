@@ -47,6 +47,7 @@ view Tolerances() {
     <li>
       "Place and size alone give that lead, if a rival's tag fits as well apart from its zeros."
     </li>
+    <li>"If the tape is reversed, you or the tags have given its length."</li>
   </ul>
   <p>
     "Anything else waits for you. You're offered a whole tag at any distance, a partial one "

@@ -93,11 +93,25 @@ view TapeAdvice() {
   today = session.laid.tracks.tape
   farthest = tape.farthest_of(rows.corals_in(session.laid.tracks.slate))
 
+  if today.is_blind() {
+    <p class="advice" role="status">
+      <Icon name={icons.ruler}/>
+      "Enter the tape's length. The tags don't give it, so nothing joins by itself until you do."
+    </p>
+  }
+
   // One more match could be chance.
   if @otherwise > @now + 1 {
+    joined = if today.is_blind() { 0 } else { @now }
+    turned = @flipped.tracks.tape
+    proviso = if turned.is_blind() {
+      ", if you then confirm that it's {length.in_meters(turned.length)} long"
+    } else {
+      ""
+    }
     <p class="advice" role="status">
       <Icon name={icons.arrow_left_right}/>
-      "The tape may run the other way. Flipping the switch gives {@otherwise.with_noun("clear match", "clear matches")} instead of {@now}."
+      "The tape may run the other way. Flipping the switch gives {@otherwise.with_noun("clear match", "clear matches")} instead of {joined}{proviso}."
     </p>
   }
   if today.is_reversed and farthest > today.length {

@@ -60,6 +60,7 @@ pub fn hold(laid: Board, candidate: Candidate) -> Text {
     :weak(:odd_size) => "That's an unusual change in size for one year."
     :reopened => "You reopened this pair, so it waits for you."
     :rival_gone => "It had a close rival, which is now paired or ruled out."
+    :no_tape_length => "It only waits for the tape's length, since its place rests on a guess."
   }
 }
 
