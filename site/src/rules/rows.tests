@@ -99,3 +99,7 @@ test "in a row with columns, the distance and the width only come from their own
 }
 
 fn bare(number: F64) -> Text { number.to_fixed(1).without_trailing_zeros() }
+
+test "the second half of a split tag isn't taken for the distance" {
+  expect read_line(each("T1 12\t3.4\t?", "4 12 3.4 25")) is :unreadable(_)
+}
