@@ -103,3 +103,22 @@ fn bare(number: F64) -> Text { number.to_fixed(1).without_trailing_zeros() }
 test "the second half of a split tag isn't taken for the distance" {
   expect read_line(each("T1 12\t3.4\t?", "4 12 3.4 25")) is :unreadable(_)
 }
+
+const split_tags = ["T1 12", "4 12", "4? 2", "A 12", "#4  012", " 4\u{a0}12"]
+
+test "a spreadsheet's tag of two words is refused, whatever the other cells hold" {
+  cells = ["", "3.4", "25", "?", "smudge", "3 m", "a, b; c"]
+  line = "{each(split_tags)}{each("", "B", ".5")}\t{each(cells)}\t{each(cells)}"
+  for ending in ["", "\t", "\tpale"] { expect read_line(line + ending) == :unreadable(:split_tag) }
+}
+
+test "a row of spaces whose tag is split is refused, and reads right once that's closed up" {
+  name = each(split_tags)
+  (distance, width) =
+    (each("3", "3.0", "3,0", "3 m", "300cm"), each("25", "25.0", "25 cm", "0.25m"))
+  rest = "{distance} {width}{each("", " pale", "\tpale", " 50% dead")}"
+  expect read_line("{name} {rest}") is :unreadable(_)
+  expect read_line("{name} {distance} {width}{each(",", ";")} pale") is :unreadable(_)
+  expect read_line("{unicode.words(name).join("")} {rest}")
+    is :coral(Coral { distance: 3000, width: 250, .. })
+}
