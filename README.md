@@ -9,7 +9,6 @@ Reconciles last year's tagged coral colonies with today's dive notes, and turns 
 
 ## Questions for the owner
 
-2. **Should a row that can be read two ways be refused?** `4 12 3.4 25` is read as tag 4 at 12 m, `412, 3,4` as 3 m and 4 cm, and the title `Transect 3 2026` as a colony. Refusing these would also refuse a fourth column of numbers, plain rows of whole numbers, and tags that are all letters.
 4. **What should damaged saved work do?** If it can't be read, the example opens with nothing said. If it gives a row two partners, undoing one match brings up the other. The page writes neither. It could warn, or repair them on loading.
 
 ## Using it
@@ -45,6 +44,8 @@ Where the brief was silent:
 - If both tags have a dash or underscore between two digits, they're compared part by part. Two that only agree without their dashes, as `11-2` and `1-12` do, have one wrong digit. Any other dash is ignored, so `234` is `2-34` and `A56` is `A-56`. Here `?` counts as a digit, and a letter doesn't.
 - `3-7` may or may not be `307`, so that pair is offered within 2 m and counts as a rival, but never joins by itself.
 - A heading with no numbers shows as an unreadable row, and a blank line isn't a row. A line with a word processor's soft break in it is one unreadable row. An unreadable row can't be on the route, which says so.
+- A row whose tag may have a space in it is unreadable. That's any line with two or more tabs whose first cell is two words. It's also a row of spaces whose second cell is only digits and whose fourth is a number, with or without a unit, as in `4 12 3.4 25` or `411 5 30 2 pieces`. Close up the tag, or write the distance as `5.0` or `5m`.
+- Some bad rows can't be told from good ones. `412, 3,4` is read as 3 m and 4 cm, and the title `Transect 3 2026` as a colony. So is a split tag with no number for its width, as in `4 12 3.4 ?`.
 - Neighbors go by last year's positions, and one that has moved is named as "where 358 was".
 - A colony that lies beyond the zero of a reversed tape has a negative mark.
 

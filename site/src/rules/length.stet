@@ -17,12 +17,18 @@ pub table Unit | symbol: Str | size: Int {
 
 // Reads a length such as "12.4", "12,4" or "35 cm". A bare number is in the `usual` unit.
 pub fn parse(text: Str, usual: Unit) -> Length? {
+  Length.of(try (try read_millimeters(text, usual)).round().to_int())
+}
+
+// Whether it's written as a length is, however large.
+pub fn is_number(text: Str) -> Bool { read_millimeters(text, :meters) is not none }
+
+fn read_millimeters(text: Str, usual: Unit) -> F64? {
   spelled = text.trim().lower_ascii().replace(",", ".")
   unit = Unit.all.first_where(it => spelled.ends_with(it.symbol)) else usual
   number = spelled.trim_suffix(unit.symbol).trim()
   if not number.bytes.all(c => c.is_digit() or c == '.') { return none }
-  millimeters = (try number.to_float()) * F64(unit.size)
-  Length.of(try millimeters.round().to_int())
+  (try number.to_float()) * F64(unit.size)
 }
 
 // Gives one decimal place, as a diver writes it, or more if the length has them.

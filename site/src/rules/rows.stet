@@ -13,6 +13,7 @@ pub table Problem | message: Str {
   too_short       | "It needs a tag, a distance and a width."
   bad_tag         | "The tag should be up to 12 digits, letters or question marks."
   split_tag       | "The tag seems to have a space in it. Write it as one word."
+  unclear_tag     | "The tag may have a space in it. Close it up, or else write the distance with a point or a unit, as in 12.0 or 12m."
   bad_distance    | "The distance should be a number of meters, from 0 to 1000."
   bad_width       | "The width should be a number of centimeters, above 0."
   unclear_unit    | "The M could be meters or start the note. Give the width's unit, as in 25cm."
@@ -70,12 +71,14 @@ pub fn read_rows(list: Str) -> List<Row> {
 pub fn read_line(line: Str) -> Reading {
   if not has_digit(line) { return :unreadable(:heading) }
   if has_line_break(unicode.trim(line)) { return :unreadable(:run_together) }
+  if starts_with_two_word_column(line) { return :unreadable(:split_tag) }
   separator = separator_of(line)
   cells = split_cells(line, separator)
   if cells.size < 3 { return :unreadable(:too_short) }
   if separator == ',' and may_have_decimal_commas(cells) { return :unreadable(:unclear_commas) }
   if separator is none {
     if may_have_split_tag(cells) or has_columns(line) { return :unreadable(:split_tag) }
+    if has_unclear_tag(cells) { return :unreadable(:unclear_tag) }
     if has_unclear_unit(cells) { return :unreadable(:unclear_unit) }
   }
 
@@ -114,7 +117,7 @@ fn split_at_spaces(line: Str) -> List<Text> {
   var cells = List<Text>()
   words = unicode.words(line)
   for at, word in words {
-    symbol = unicode.trim_where(word, c => c is ',' | ';' | '.')
+    symbol = without_punctuation(word)
     is_unit = Unit.all.any(unit => symbol.equals_no_case_ascii(unit.symbol))
     follows_number = cells.size is 2 | 3 and ends_in_digit(cells[cells.size - 1])
     may_start_note = cells.size == 3 and (word == "M." or is_meters_or_genus(words[at..]))
@@ -127,6 +130,8 @@ fn split_at_spaces(line: Str) -> List<Text> {
 
   cells
 }
+
+fn without_punctuation(word: Str) -> Str { unicode.trim_where(word, c => c is ',' | ';' | '.') }
 
 // After a width, the M of "M cavernosa" is short for a genus, but that of "M pale" is meters.
 fn is_meters_or_genus(words: [Str]) -> Bool { words is ["M" | "m.", _, ..] }
@@ -148,6 +153,16 @@ fn may_have_decimal_commas(cells: [Text]) -> Bool {
 fn may_have_split_tag(cells: [Text]) -> Bool {
   [name, _, _, extra, ..] = cells else return false
   not has_digit(name) and length.parse(extra, :centimeters) is not none
+}
+
+// "4 12 3.4 25" could be tag 412 at 3.4 m, or tag 4 at 12 m with a note.
+fn has_unclear_tag(cells: [Text]) -> Bool {
+  [_, second, _, fourth, ..] = cells else return false
+  second.bytes.all(c => c.is_digit()) and length.is_number(without_punctuation(fourth))
+}
+
+fn starts_with_two_word_column(line: Str) -> Bool {
+  split_cells(line, '\t') is [first, _, _, ..] and unicode.words(first).size == 2
 }
 
 // Whether a distance and a width follow the first column, whatever spaces that holds.

@@ -122,3 +122,19 @@ test "a row of spaces whose tag is split is refused, and reads right once that's
   expect read_line("{unicode.words(name).join("")} {rest}")
     is :coral(Coral { distance: 3000, width: 250, .. })
 }
+
+test "a note that starts with a number needs a distance that can't be half of a tag" {
+  expect read_line("411 5 30 {each("2", "2,5", ".5", "2cm", "20270108")}")
+    == :unreadable(:unclear_tag)
+  line = each(
+    "411 5.0 30 2 pieces",
+    "411 5m 30 2 pieces",
+    "411 5 m 30 2 pieces",
+    "411 5 m 30 cm",
+    "411 5 30 50% dead",
+    "411 5 30\tpale",
+    "411 5 30\tpale\t2",
+    "411\t5\t30\t2",
+  )
+  expect read_line(line) is :coral(Coral { tag: "411", distance: 5000, width: 300, .. })
+}

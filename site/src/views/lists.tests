@@ -58,3 +58,14 @@ test "two tabs that take turns keep each other's work" {
   expect [totals(first), totals(second)] == ["2 0 1 0 0", "2 0 1 0 0"]
   expect first.value("Last year's register") == second.value("Last year's register")
 }
+
+test "a row whose tag may be split says how to mend it, in either list" {
+  list = "T1 12\t3.4\t?\nT1 13\t3.9\t\nT1 14\t\t25\n4 12 3.4 25\n4? 2 3.4 25\n411 5 30 2 pieces"
+  tab = open_with(list, list)
+  split = "The tag seems to have a space in it. Write it as one word."
+  unclear = "The tag may have a space in it. Close it up, or else write the distance with a point or a unit, as in 12.0 or 12m."
+  reasons =
+    List.filled_by(6, at => "Line {at + 1} is unreadable. {if at < 3 { split } else { unclear }}")
+  expect tab.texts(css(".problems li")) == reasons + reasons
+  expect totals(tab) == "0 0 0 0 12"
+}
