@@ -9,7 +9,7 @@ Reconciles last year's tagged coral colonies with today's dive notes, and turns 
 
 ## Questions for the owner
 
-4. **What should damaged saved work do?** If it can't be read, the example opens with nothing said. If it gives a row two partners, undoing one match brings up the other. The page writes neither. It could warn, or repair them on loading.
+4. **What should damaged saved work do?** If it gives a row two partners, undoing one match brings up the other. The page writes neither. It could warn, or repair them on loading.
 
 ## Using it
 
@@ -39,6 +39,7 @@ Where the brief was silent:
 - A colony stays on the route, marked "Maybe seen", until it's paired. Both a clear match and one of yours count as a confirmed neighbor.
 - Decisions outlast the switch, edits to other rows, and changes to a row's note or spacing. Changing its tag, distance or width sets them aside, until a row with those three appears again. So does rewording two rows at once that have the same three.
 - If you replace a whole list, or delete one of two identical lines that are side by side, twins take their decisions in order from the top.
+- If saved work can't be read, the page says so and opens the example. The message stays, and what's saved is left alone, until you change something.
 - Undo takes back a run of typing, or a run of erasing, as one step. It keeps 200 steps, until the page is reloaded or another tab makes a change.
 - The zeros at the start of any number in a tag may be dropped or hidden, so `42` fits both `042` and `?42`, and `A-12` both `A-012` and `A-?12`. Other zeros count, so `A-102` isn't `A-12`, and `A-0` isn't `A`.
 - If both tags have a dash or underscore between two digits, they're compared part by part. Two that only agree without their dashes, as `11-2` and `1-12` do, have one wrong digit. Any other dash is ignored, so `234` is `2-34` and `A56` is `A-56`. Here `?` counts as a digit, and a letter doesn't.

@@ -11,6 +11,7 @@ import ./rules/survey { Survey }
 import ./session
 import ./stages { Stage }
 import ./views/commands { HistoryButtons }
+import ./views/damage { Damage }
 import ./views/every_row { EveryRow }
 import ./views/lists { Lists }
 import ./views/matches { Matches }
@@ -26,6 +27,7 @@ view Page() {
     on.keydown={if @keys.press(event, commands.all) is some(step) { commands.run(step) }}
   >
     <Masthead/>
+    <Damage/>
     <Panel/>
     <Workbench/>
     <dialog.ConfirmDialog/>

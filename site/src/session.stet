@@ -22,6 +22,7 @@ var typing: (Side, edits.Effect)? = none
 live store = storage.slot("survey", example.transect, area: :unsent, on.outside_change: forget())
 
 pub live entered = @store.value
+pub live is_unreadable = @store.is_unreadable
 pub live laid = board.reconcile(@entered)
 pub live queue = doubts.queue(@laid)
 pub live can_undo = @history.can_undo()

@@ -1,5 +1,6 @@
 import json
-import test_tabs { BrowserTab, css, open_tab }
+import test_tabs { BrowserTab, css, open_tab, wait }
+import ./views/helpers { totals }
 
 with test_tabs
 
@@ -17,4 +18,31 @@ fn cut_off() -> Text {
 
 test "saved work that's cut off doesn't pass in silence" {
   expect open_saved(cut_off()).has_text(css("main"), "couldn't be read")
+}
+
+const unreadable = "Your saved work couldn't be read, so this is the example. What's saved is left alone until you change something."
+
+test "unreadable work is left alone, and its message stays, until she changes something" {
+  damaged = each(cut_off(), "", "null", `{"register":5}`, `{"tape_length":-1}`)
+  tab = open_saved(damaged)
+  for look in ["Lists", "Every row", "Look at colony 358 at 19.4 m"] { tab.click(look) }
+  wait(2s)
+  expect tab.texts(css(".alert")) == [unreadable] and totals(tab) == "8 5 4 1 1"
+  tab.reload()
+  expect tab.texts(css(".alert")) == [unreadable] and tab.stored(:unsent, "survey") == damaged
+
+  tab.click("Paste your own lists")
+  tab.paste("Last year's register", "411 5 30")
+  tab.paste("Today's slate", "41? 5 30")
+  expect tab.texts(css(".alert")) == []
+  tab.reload()
+  expect tab.texts(css(".alert")) == [] and helpers.echoes(tab, "clear") == "411 41?"
+}
+
+test "a first visit has no message, until another tab saves something unreadable" {
+  tab = open_tab("/")
+  expect tab.texts(css(".alert")) == []
+  if each(true, false) { tab.click("Paste your own lists") }
+  tab.store(:unsent, "survey", cut_off())
+  expect tab.texts(css(".alert")) == [unreadable] and tab.stored(:unsent, "survey") == cut_off()
 }
