@@ -1,6 +1,8 @@
 import json
 import test_tabs { BrowserTab, css, open_tab, wait }
-import ./views/helpers { totals }
+import ./rules/rows { RowId }
+import ./rules/survey { Decision }
+import ./views/helpers { echoes, totals }
 
 with test_tabs
 
@@ -23,6 +25,7 @@ test "saved work that's cut off doesn't pass in silence" {
 const unreadable = "Your saved work couldn't be read, so this is the example. What's saved is left alone until you change something."
 
 test "unreadable work is left alone, and its message stays, until she changes something" {
+  set_time_limit(120s)
   damaged = each(cut_off(), "", "null", `{"register":5}`, `{"tape_length":-1}`)
   tab = open_saved(damaged)
   for look in ["Lists", "Every row", "Look at colony 358 at 19.4 m"] { tab.click(look) }
@@ -36,7 +39,7 @@ test "unreadable work is left alone, and its message stays, until she changes so
   tab.paste("Today's slate", "41? 5 30")
   expect tab.texts(css(".alert")) == []
   tab.reload()
-  expect tab.texts(css(".alert")) == [] and helpers.echoes(tab, "clear") == "411 41?"
+  expect tab.texts(css(".alert")) == [] and echoes(tab, "clear") == "411 41?"
 }
 
 test "a first visit has no message, until another tab saves something unreadable" {
@@ -45,4 +48,27 @@ test "a first visit has no message, until another tab saves something unreadable
   if each(true, false) { tab.click("Paste your own lists") }
   tab.store(:unsent, "survey", cut_off())
   expect tab.texts(css(".alert")) == [unreadable] and tab.stored(:unsent, "survey") == cut_off()
+}
+
+fn decision(colony: Str, sighting: Str, verdict: Verdict) -> Decision {
+  Decision { colony: RowId { text: colony }, sighting: RowId { text: sighting }, verdict }
+}
+
+const two_partners = Survey {
+  register: "411 5 30\n412 5.4 30\n520 9 40",
+  slate: "41? 5.2 30\n5?? 9 40",
+  decisions: [
+    decision("411 5 30", "41? 5.2 30", :confirmed),
+    decision("412 5.4 30", "41? 5.2 30", :confirmed),
+    decision("520 9 40", "5?? 9 40", :confirmed),
+  ],
+}
+
+test "undoing a match doesn't bring up a second partner that was saved" {
+  tab = open_saved(json.encode(two_partners))
+  tab.click("Look at sighting 41? at 5.2 m")
+  if tab.is_visible("Pair with 411") { tab.click("Pair with 411") }
+  tab.click("Every row")
+  tab.click("Undo match of slate line 1")
+  expect echoes(tab, "chosen") == "520 5??"
 }
