@@ -6,6 +6,7 @@ import ./rules/doubts
 import ./rules/edits
 import ./rules/example
 import ./rules/length { Length }
+import ./rules/loading
 import ./rules/pairing { Link }
 import ./rules/survey { Side, Survey, Verdict }
 import ./rules/undoing
@@ -21,7 +22,7 @@ var typing: (Side, edits.Effect)? = none
 
 live store = storage.slot("survey", example.transect, area: :unsent, on.outside_change: forget())
 
-pub live entered = @store.value
+pub live entered = loading.open(@store.value)
 pub live is_unreadable = @store.is_unreadable
 pub live laid = board.reconcile(@entered)
 pub live queue = doubts.queue(@laid)
