@@ -7,10 +7,6 @@ Reconciles last year's tagged coral colonies with today's dive notes, and turns 
     stet test           # needs Chromium
     stet release        # writes the site to site/dist
 
-## Questions for the owner
-
-4. **What should damaged saved work do?** If it gives a row two partners, undoing one match brings up the other. The page writes neither. It could warn, or repair them on loading.
-
 ## Using it
 
 It opens on an invented transect that has a tie, a misread digit, a buried tag, a broken colony, one that has rolled away, a stranger and a smudge.
@@ -40,6 +36,7 @@ Where the brief was silent:
 - Decisions outlast the switch, edits to other rows, and changes to a row's note or spacing. Changing its tag, distance or width sets them aside, until a row with those three appears again. So does rewording two rows at once that have the same three.
 - If you replace a whole list, or delete one of two identical lines that are side by side, twins take their decisions in order from the top.
 - If saved work can't be read, the page says so and opens the example. The message stays, and what's saved is left alone, until you change something.
+- If saved work gives a row two partners, or a pair two verdicts, each of those pairs waits for you again, and no clear match takes a row from one that you had paired. Both lists and your other decisions are kept, and the page says so until your next change. That goes for another tab's work too. A pair that you made by hand may not be offered, and damage that still reads as sound work can't be noticed.
 - Undo takes back a run of typing, or a run of erasing, as one step. It keeps 200 steps, until the page is reloaded or another tab makes a change.
 - The zeros at the start of any number in a tag may be dropped or hidden, so `42` fits both `042` and `?42`, and `A-12` both `A-012` and `A-?12`. Other zeros count, so `A-102` isn't `A-12`, and `A-0` isn't `A`.
 - If both tags have a dash or underscore between two digits, they're compared part by part. Two that only agree without their dashes, as `11-2` and `1-12` do, have one wrong digit. Any other dash is ignored, so `234` is `2-34` and `A56` is `A-56`. Here `?` counts as a digit, and a letter doesn't.

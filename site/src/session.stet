@@ -24,6 +24,7 @@ live store = storage.slot("survey", example.transect, area: :unsent, on.outside_
 
 pub live entered = loading.open(@store.value)
 pub live is_unreadable = @store.is_unreadable
+pub live had_contradictions = @entered.decisions != @store.value.decisions
 pub live laid = board.reconcile(@entered)
 pub live queue = doubts.queue(@laid)
 pub live can_undo = @history.can_undo()
@@ -31,6 +32,9 @@ pub live can_redo = @history.can_redo()
 
 // The proofs about undoing a match rely on this.
 tested claim survey.are_consistent(@entered.decisions)
+
+// What this tab saved never needs mending.
+tested claim if @can_undo or @can_redo { survey.are_consistent(@store.value.decisions) }
 
 // The row that's being looked at is the one that she picked, or else the first doubt.
 pub live subject = if @picked is some(spot) { @laid.tracks.place(spot) } else { @queue.first() }

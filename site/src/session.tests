@@ -72,3 +72,28 @@ test "undoing a match doesn't bring up a second partner that was saved" {
   tab.click("Undo match of slate line 1")
   expect echoes(tab, "chosen") == "520 5??"
 }
+
+test "decisions that contradict each other wait again, on opening or from another tab" {
+  tab = open_tab("/")
+  tab.click("Pair with 217")
+  tab.store(:unsent, "survey", json.encode(two_partners))
+  if each(true, false) { tab.reload() }
+  expect tab.has_text(css(".alert"), "need making again")
+  expect tab.texts(css(".candidate .tag")) == ["411", "412"] and echoes(tab, "chosen") == "520 5??"
+
+  wait(1s)
+  tab.click("Pair with 411")
+  tab.click("Look at sighting 41? at 5.2 m")
+  tab.click("Undo match")
+  expect echoes(tab, "doubtful") == "411 412 41?" and echoes(tab, "chosen") == "520 5??"
+  tab.reload()
+  expect echoes(tab, "doubtful") == "411 412 41?" and tab.texts(css(".alert")) == []
+}
+
+test "two tabs both tell of a contradiction, until one of them settles it" {
+  first = open_saved(json.encode(two_partners))
+  second = open_tab("/")
+  expect first.count(css(".alert")) == 1 and second.count(css(".alert")) == 1
+  second.click("Pair with 412")
+  expect first.count(css(".alert")) == 0 and echoes(first, "chosen") == "412 520 41? 5??"
+}

@@ -11,7 +11,26 @@ pub fn open(saved: Survey) -> Survey {
   claim identical(result, Survey { ..saved, decisions: result.decisions })
   claim if survey.are_consistent(saved.decisions) { result == saved }
 
-  saved
+  // A contradicted decision is reopened, the others are kept, and none is made for her.
+  claim every it in saved.decisions {
+    result.decisions.has(if saved.contradicts(it) { it.reopened() } else { it })
+  }
+
+  claim every it in result.decisions {
+    it.verdict == :reopened or (saved.decisions.has(it) and not saved.contradicts(it))
+  }
+
+  mended = saved.with_contradictions_reopened()
+  if mended == saved { return mended }
+
+  // As when a match is undone, a clear match mustn't snatch a row that's just been freed.
+  (before, after) = (board.reconcile(saved), board.reconcile(mended))
+  snatching = after.pairing.links.filter(link => {
+    not after.confirmed.has(link) and before.confirmed.any(it => it.shares_row(link))
+  })
+
+  held_back = snatching.map(link => after.tracks.decision(link, :reopened))
+  Survey { ..mended, decisions: mended.decisions + held_back }
 }
 
 pub proof fn undoing_frees_both_rows(saved: Survey, laid: Board, link: Link, after: Board) {

@@ -81,6 +81,22 @@ fn clash(a: Decision, b: Decision) -> Bool {
       and (a.colony == b.colony or a.sighting == b.sighting))
 }
 
+pub spec fn Survey.contradicts(self, decision: Decision) -> Bool {
+  @decisions.any(other => other != decision and clash(other, decision))
+}
+
+pub fn Survey.with_contradictions_reopened(self) -> Survey {
+  claim are_consistent(result.decisions)
+
+  decisions = @decisions.map(it => {
+    if @decisions.any(other => other.replaces(it) and other != it) { it.reopened() } else { it }
+  })
+
+  Survey { ..self, decisions }
+}
+
+pub fn Decision.reopened(self) -> Decision { Decision { ..self, verdict: :reopened } }
+
 pub fn Survey.decide(edit self, decision: Decision) {
   claim identical(self, Survey { ..old self, decisions: @decisions })
   claim @decisions.has(decision)
