@@ -140,20 +140,35 @@ pub spec fn Tracks.has_candidates(self, found: [Candidate]) -> Bool {
     }
   }
 
-  is_complete and every it in found {
-    @has_ends(it.link)
-      and it.evidence.is_possible()
-      and it == weigh(@ends(it.link).0, @ends(it.link).1)
-  }
+  is_complete and every it in found { @is_candidate(it) }
+}
+
+spec fn Tracks.is_candidate(self, it: Candidate) -> Bool {
+  @has_ends(it.link)
+    and it.evidence.is_possible()
+    and it == weigh(@ends(it.link).0, @ends(it.link).1)
 }
 
 fn Tracks.candidates(self) -> List<Candidate> {
   claim @has_candidates(result)
 
   sightings = @placed(:slate)
+  outlines = sightings.map(it => tag.outline(it.coral.tag))
   var found = List<Candidate>()
   for colony in @placed(:register) {
-    for sighting in sightings {
+    invariant every it in found { @is_candidate(it) }
+
+    outline = tag.outline(colony.coral.tag)
+    for at, sighting in sightings {
+      invariant every it in found { @is_candidate(it) }
+
+      // Most pairs are out of reach, where only a whole tag is worth weighing.
+      is_far = (colony.position - sighting.position).abs() > evidence.reach
+      if is_far and outlines[at] != outline {
+        prove not weigh(colony, sighting).evidence.is_possible()
+        continue
+      }
+
       candidate = weigh(colony, sighting)
       if candidate.evidence.is_possible() { found.push(candidate) }
     }

@@ -3,7 +3,7 @@ must not panic
 
 import ./board { Board }
 import ./pairing { Link }
-import ./survey { Survey }
+import ./survey { Survey, Verdict }
 import ./undoing { is_board_of }
 
 pub fn open(saved: Survey) -> Survey {
@@ -30,6 +30,18 @@ pub fn open(saved: Survey) -> Survey {
   })
 
   held_back = snatching.map(link => after.tracks.decision(link, :reopened))
+  prove every link in snatching {
+    every verdict: Verdict {
+      not mended.decisions.has(after.tracks.decision(link, verdict))
+    }
+  }
+
+  prove every added in held_back {
+    added.verdict == :reopened and every it in mended.decisions {
+      it.colony != added.colony or it.sighting != added.sighting
+    }
+  }
+
   Survey { ..mended, decisions: mended.decisions + held_back }
 }
 

@@ -1,5 +1,4 @@
 import ./doubts
-import ./survey { Verdict }
 
 type Choice = Int where 0 <= it <= 2
 

@@ -2,7 +2,7 @@
 
 import ./zeros
 
-const longest_tag = 12
+pub const longest_tag = 12
 const tag_characters = ascii_set_where(c => c is 'A'..='Z' | '0'..='9' | '?' | '-' | '_')
 
 // A score is a share of a tag's digits, so it needs at least one, hidden or not.
@@ -18,7 +18,7 @@ pub fn parse(text: Str) -> Tag? {
 pub fn is_legible(tag: Str) -> Bool { not tag.has('?') }
 
 // What's the same in every spelling of a tag. It's quicker to compare than the tags are.
-pub fn outline(tag: Str) -> List<u8> { tag.bytes.filter(c => is_digit(c) and c != '0') }
+pub fn outline(tag: [u8]) -> List<u8> { tag.filter(c => is_digit(c) and c != '0') }
 
 // How two tags compare at one place. A letter counts as a digit. The zero of 307 is stray against
 // 3-7, which may or may not be short for 3-07.
@@ -54,15 +54,7 @@ pub fn compare(first: Tag, second: Tag) -> Comparison {
   // Tags of one length are compared place by place, if they're numbers or fit that way.
   // A hidden digit counts neither way.
   claim if ours.size == theirs.size and (are_numbers or fit_as_written) {
-    result.digits.size == ours.size and every at, digit in result.digits {
-      if ours[at] == '?' or theirs[at] == '?' {
-        digit == :hidden
-      } else if ours[at] == theirs[at] {
-        digit == :agrees
-      } else {
-        digit == :differs
-      }
-    }
+    is_place_by_place(result.digits, ours, theirs)
   }
 
   // Whatever their lengths, nothing is held against two readings of what could be one tag.
@@ -73,6 +65,9 @@ pub fn compare(first: Tag, second: Tag) -> Comparison {
     could_be_one_tag(ours, theirs) or ours.all(c => c == '?') or theirs.all(c => c == '?')
   }
 
+  // Two tags that agree in full differ in nothing but zeros and dashes.
+  claim if result.is_exact() { outline(first) == outline(second) }
+
   (a, b) = (digits_of(first), digits_of(second))
 
   // Nobody can count the digits of a tag that's wholly overgrown, so it fits one of any length.
@@ -80,6 +75,8 @@ pub fn compare(first: Tag, second: Tag) -> Comparison {
     return Comparison { digits: List.filled(max(a.size, b.size), Digit.hidden) }
   }
 
+  proof dashes_leave_the_outline(first.bytes)
+  proof dashes_leave_the_outline(second.bytes)
   if is_number(first) and is_number(second) { return compare_digits(a, b) }
   (our_parts, their_parts) = (parts_of(first), parts_of(second))
   if our_parts.size == 1 or their_parts.size == 1 { return compare_undashed(first, second) }
@@ -87,6 +84,18 @@ pub fn compare(first: Tag, second: Tag) -> Comparison {
 
   // They can't be one tag, even if their parts fit as tags of their own, as with 1-? and 1-0A.
   compare_parts(our_parts, their_parts).with_a_wrong_digit()
+}
+
+spec fn is_place_by_place(digits: [Digit], ours: [u8], theirs: [u8]) -> Bool {
+  digits.size == ours.size and every at, digit in digits {
+    if ours[at] == '?' or theirs[at] == '?' {
+      digit == :hidden
+    } else if ours[at] == theirs[at] {
+      digit == :agrees
+    } else {
+      digit == :differs
+    }
+  }
 }
 
 // Counting from the right, with any dropped zeros put back, no two legible digits disagree.
@@ -99,7 +108,7 @@ spec fn could_be_one_tag(ours: [u8], theirs: [u8]) -> Bool {
 
 // If a part was left out, it may have been at either end.
 fn compare_parts(a: [Part], b: [Part]) -> Comparison {
-  require a.size >= 1, b.size >= 1
+  require 1 <= a.size <= longest_tag, 1 <= b.size <= longest_tag
 
   (longer, shorter) = if a.size >= b.size { (a, b) } else { (b, a) }
   from_left = line_up_parts(longer, shorter, 0)
@@ -108,10 +117,12 @@ fn compare_parts(a: [Part], b: [Part]) -> Comparison {
 }
 
 fn line_up_parts(longer: [Part], shorter: [Part], offset: Size) -> Comparison {
-  require longer.size >= 1
+  require 1 <= longer.size <= longest_tag
 
   var digits = List<Digit>()
   for at, part in longer {
+    invariant at <= digits.size <= 2 * longest_tag * at
+
     digits.extend(match shorter.get(at - offset) {
       some(opposite) => compare_undashed(part.digits, opposite.digits).digits
       none => List.filled(part.digits.size, Digit.differs)
@@ -124,7 +135,14 @@ fn line_up_parts(longer: [Part], shorter: [Part], offset: Size) -> Comparison {
 fn compare_undashed(first: [u8], second: [u8]) -> Comparison {
   proved require first.size <= longest_tag, first.any(is_digit)
   proved require second.size <= longest_tag, second.any(is_digit)
+  spec ours = digits_of(first)
+  spec theirs = digits_of(second)
+  claim if could_be_one_tag(ours, theirs) { result == compare_digits(ours, theirs) }
+  claim result.digits.size <= 2 * longest_tag
+  claim if result.is_exact() { outline(first) == outline(second) }
 
+  proof dashes_leave_the_outline(first)
+  proof dashes_leave_the_outline(second)
   as_written = compare_digits(digits_of(first), digits_of(second))
   if not as_written.digits.has(:differs) { return as_written }
   if zeros.fit(first, second) is some(fitted) { return fitted }
@@ -141,15 +159,22 @@ fn closer(take first: Comparison, take second: Comparison) -> Comparison {
 fn compare_digits(a: [u8], b: [u8]) -> Comparison {
   require 1 <= a.size <= longest_tag, 1 <= b.size <= longest_tag
 
+  claim if a.size == b.size { is_place_by_place(result.digits, a, b) }
+  claim result.digits.has(:differs) != could_be_one_tag(a, b)
+  claim if result.is_exact() { outline(a) == outline(b) }
+
   (longer, shorter) = if a.size >= b.size { (a, b) } else { (b, a) }
 
   // A spreadsheet turns 042 into 42.
   trimmed = longer[min(leading_zeros(longer), longer.size - shorter.size)..]
 
+  proof zeros_leave_the_outline(longer, longer.size - trimmed.size)
+
   // Growth may hide those zeros too.
   extra = trimmed.size - shorter.size
   if trimmed[..extra].all(c => c is '0' | '?') {
     padded = line_up(trimmed, List.filled(extra, u8('0')) + shorter, 0)
+    prove if padded.is_exact() { extra == 0 and trimmed == shorter }
     if not padded.digits.has(:differs) { return padded }
   }
 
@@ -167,9 +192,25 @@ fn line_up(longer: [u8], shorter: [u8], offset: Size) -> Comparison {
     }
   }
 
+  claim if result.is_exact() and shorter.size <= longer.size { longer == shorter }
+
   Comparison {
     digits: List.filled_by(longer.size, at => compare_digit(longer[at], shorter.get(at - offset))),
   }
+}
+
+proof fn dashes_leave_the_outline(tag: [u8]) {
+  claim outline(digits_of(tag)) == outline(tag)
+
+  if tag.size > 0 { dashes_leave_the_outline(tag[..tag.size - 1]) }
+}
+
+proof fn zeros_leave_the_outline(tag: [u8], count: Size) {
+  require count <= tag.size, every at in 0..count { tag[at] == '0' }
+  claim outline(tag[count..]) == outline(tag)
+
+  prove tag == tag[..count] + tag[count..]
+  prove outline(tag[..count]).size == 0
 }
 
 pub fn compare_digit(digit: u8, opposite: u8?) -> Digit {
@@ -186,8 +227,12 @@ type Part { digits: List<u8> }
 
 // Only a dash between two numerals ends a part, so A-1-12 has the parts A1 and 12.
 fn parts_of(tag: Tag) -> List<Part> {
+  claim 1 <= result.size <= longest_tag
+
   var parts = List<Part>(), part = List<u8>(), follows_dash = false
-  for character in tag.bytes {
+  for at, character in tag.bytes {
+    invariant parts.size + part.size <= at
+
     if follows_dash and is_numeral(part.last()) and is_numeral(character) {
       parts.push(Part { digits: part })
       part = []
@@ -203,11 +248,13 @@ fn parts_of(tag: Tag) -> List<Part> {
 
 // A tag's digits, without the zeros at the start of its numbers.
 fn bare(tag: [u8]) -> List<u8> {
-  proved require tag.any(is_digit)
+  proved require tag.size <= longest_tag, tag.any(is_digit)
   claim 1 <= result.size <= tag.size
 
   var kept = List<u8>(), is_at_start = true
   for at, character in tag {
+    invariant kept.size <= at and (kept.size >= 1 or tag[at..].any(is_digit))
+
     if character == '0' and is_at_start and is_numeral(tag.get(at + 1)) { continue }
     if is_digit(character) { kept.push(character) }
     is_at_start = not is_numeral(character)

@@ -1,27 +1,17 @@
 // Lines up two tags whose numbers may start with zeros that are written, dropped or hidden. Growth
 // can hide a letter too, and with it where a number starts, so this tries each way of doing it.
-import ./tag { Comparison, Digit }
+import ./tag { Comparison, Digit, outline }
 
 // Returns none if a digit differs, whichever zeros are passed over. Dashes only have to be in the
 // same places if the tags go `by_parts`.
 pub fn fit(first: [u8], second: [u8], by_parts: Bool = false) -> Comparison? {
-  var attempts = List<Attempt>(), fits = List<Attempt>()
-  attempts.push(Attempt {
-    ours: Cursor(first, :tag_start),
-    theirs: Cursor(second, :tag_start),
-    by_parts,
-  })
+  proved require first.size <= tag.longest_tag, second.size <= tag.longest_tag
+  proved require first.any(tag.is_digit)
+  claim if result is some(it) and it.is_exact() { outline(first) == outline(second) }
+  claim if result is some(it) { it.digits.size <= 2 * tag.longest_tag }
 
-  while attempts.pop() is some(attempt) {
-    if attempt.ours.rest.is_empty() and attempt.theirs.rest.is_empty() { fits.push(attempt) }
-
-    // The last is tried first, so zeros that both tags have count as agreeing.
-    swapped = Attempt { ..attempt, ours: attempt.theirs, theirs: attempt.ours }
-    choices = attempt.past_zeros() + swapped.past_zeros() + [attempt]
-    attempts.extend(choices.filter_map(it => it.past_digit()))
-  }
-
-  best = try fits.min_by(it => (it.dashes_differ, it.digits.count(digit => digit != :agrees)))
+  (ours, theirs) = (Cursor(first, :tag_start), Cursor(second, :tag_start))
+  best = try Attempt { ours, theirs, by_parts }.finish(first.size + second.size)
   found = Comparison { digits: best.digits, dashes_differ: best.dashes_differ }
   if found.dashes_differ { found.with_a_wrong_digit() } else { found }
 }
@@ -33,6 +23,8 @@ type Place = tag_start | number_start | inside
 type Cursor { rest: [u8], place: Place }
 
 fn Cursor.new(text: [u8], place: Place) -> Cursor {
+  claim outline(result.rest) == outline(text)
+
   dashes = text.find_where(tag.is_digit) else text.size
   Cursor {
     rest: text[dashes..],
@@ -50,9 +42,51 @@ type Attempt {
   digits: List<Digit> = [],
   dashes_differ: Bool = false,
 }
+  claim @digits.size + @ours.rest.size + @theirs.rest.size <= 2 * tag.longest_tag
+
+// Returns the best way to the end of both tags. Zeros that they both have count as agreeing.
+fn Attempt.finish(self, most_steps: Int) -> Attempt? {
+  require 0 <= most_steps <= 2 * tag.longest_tag, @left() <= most_steps
+  decreases most_steps
+  claim if result is some(it) { it.comes_from(self) and it.left() == 0 }
+  claim if result is some(it) and @digits.size + @left() >= 1 { it.digits.size >= 1 }
+
+  if @left() == 0 { return copy self }
+  var finished = List<Attempt>()
+  for step in @next_steps() {
+    if step.finish(most_steps - 1) is some(it) { finished.push(it) }
+  }
+
+  finished.min_by(
+    it => (it.dashes_differ, it.digits.count(digit => digit != :agrees), -it.digits.size)
+  )
+}
+
+fn Attempt.left(self) -> Int { @ours.rest.size + @theirs.rest.size }
+
+// A step never goes back, and can't turn two different outlines into a match.
+spec fn Attempt.comes_from(self, earlier: Attempt) -> Bool {
+  @left() <= earlier.left() and if @may_be_exact() { earlier.may_be_exact() }
+}
+
+spec fn Attempt.may_be_exact(self) -> Bool {
+  outline(@ours.rest) == outline(@theirs.rest) and every digit in @digits { digit == :agrees }
+}
+
+fn Attempt.next_steps(self) -> List<Attempt> {
+  claim every it in result {
+    it.comes_from(self) and it.left() < @left() and it.digits.size >= 1
+  }
+
+  swapped = Attempt { ..self, ours: @theirs, theirs: @ours }
+  choices = @past_zeros() + swapped.past_zeros() + [self]
+  choices.filter_map(it => it.past_digit())
+}
 
 // Takes a digit from each tag, unless they differ.
 fn Attempt.past_digit(self) -> Attempt? {
+  claim if result is some(it) { it.comes_from(self) and it.left() < @left() }
+
   (a, b) = (try @ours.rest.first(), try @theirs.rest.first())
   digit = tag.compare_digit(a, b)
   if digit == :differs { return none }
@@ -69,16 +103,23 @@ fn Attempt.past_digit(self) -> Attempt? {
 
 // Takes one zero from our tag alone, or two, and so on.
 fn Attempt.past_zeros(self) -> List<Attempt> {
-  var found = List<Attempt>(), next = @past_zero()
-  while next is some(attempt) {
-    found.push(attempt)
-    next = attempt.past_zero()
+  claim result.size <= @left()
+  claim every it in result { it.comes_from(self) }
+
+  var found = List<Attempt>(), latest = self
+  for _ in @ours.rest {
+    invariant latest.comes_from(self)
+
+    latest = latest.past_zero() else break
+    found.push(latest)
   }
 
   found
 }
 
 fn Attempt.past_zero(self) -> Attempt? {
+  claim if result is some(it) { it.comes_from(self) }
+
   is_at_their_dash = @theirs.place != :inside and not @by_parts
   counted: List<Digit> = match try @ours.rest.first() {
     '0' if @ours.place != :inside => []
