@@ -156,6 +156,7 @@ fn Tracks.candidates(self) -> List<Candidate> {
   outlines = sightings.map(it => tag.outline(it.coral.tag))
   var found = List<Candidate>()
   for colony in @placed(:register) {
+    // Without the steps in these loops, the claim needs a long search.
     invariant every it in found { @is_candidate(it) }
 
     outline = tag.outline(colony.coral.tag)

@@ -75,6 +75,7 @@ pub fn compare(first: Tag, second: Tag) -> Comparison {
     return Comparison { digits: List.filled(max(a.size, b.size), Digit.hidden) }
   }
 
+  // What holds of the digits' outlines holds of the tags'.
   proof dashes_leave_the_outline(first.bytes)
   proof dashes_leave_the_outline(second.bytes)
   if is_number(first) and is_number(second) { return compare_digits(a, b) }
@@ -121,8 +122,6 @@ fn line_up_parts(longer: [Part], shorter: [Part], offset: Size) -> Comparison {
 
   var digits = List<Digit>()
   for at, part in longer {
-    invariant at <= digits.size <= 2 * longest_tag * at
-
     digits.extend(match shorter.get(at - offset) {
       some(opposite) => compare_undashed(part.digits, opposite.digits).digits
       none => List.filled(part.digits.size, Digit.differs)
@@ -158,7 +157,6 @@ fn closer(take first: Comparison, take second: Comparison) -> Comparison {
 
 fn compare_digits(a: [u8], b: [u8]) -> Comparison {
   require 1 <= a.size <= longest_tag, 1 <= b.size <= longest_tag
-
   claim if a.size == b.size { is_place_by_place(result.digits, a, b) }
   claim result.digits.has(:differs) != could_be_one_tag(a, b)
   claim if result.is_exact() { outline(a) == outline(b) }
@@ -208,9 +206,6 @@ proof fn dashes_leave_the_outline(tag: [u8]) {
 proof fn zeros_leave_the_outline(tag: [u8], count: Size) {
   require count <= tag.size, every at in 0..count { tag[at] == '0' }
   claim outline(tag[count..]) == outline(tag)
-
-  prove tag == tag[..count] + tag[count..]
-  prove outline(tag[..count]).size == 0
 }
 
 pub fn compare_digit(digit: u8, opposite: u8?) -> Digit {
