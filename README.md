@@ -42,27 +42,29 @@ Where the brief was silent:
 - If both tags have a dash or underscore between two digits, they're compared part by part. Two that only agree without their dashes, as `11-2` and `1-12` do, have one wrong digit. Any other dash is ignored, so `234` is `2-34` and `A56` is `A-56`. Here `?` counts as a digit, and a letter doesn't.
 - `3-7` may or may not be `307`, so that pair is offered within 2 m and counts as a rival, but never joins by itself.
 - A heading with no numbers shows as an unreadable row, and a blank line isn't a row. A line with a word processor's soft break in it is one unreadable row. An unreadable row can't be on the route, which says so.
-- A row whose tag may have a space in it is unreadable. That's any line with two or more tabs whose first cell is two words. It's also a row of spaces whose second cell is only digits and whose fourth is a number, with or without a unit, as in `4 12 3.4 25` or `411 5 30 2 pieces`. Close up the tag, or write the distance as `5.0` or `5m`.
+- A row whose tag may have a space in it is unreadable. That's any line with two or more tabs whose first cell is two words. It's also a row of spaces whose second cell is only digits and whose fourth is a number, with or without a unit, as in `4 12 3.4 25` or `411 5 30 2 pieces`. Close up the tag, or write the distance as `5.0` or `5m`. If an earlier version of the page saved a decision about such a row, make it again once the row is mended.
 - Some bad rows can't be told from good ones. `412, 3,4` is read as 3 m and 4 cm, and the title `Transect 3 2026` as a colony. So is a split tag with no number for its width, as in `4 12 3.4 ?`.
 - Neighbors go by last year's positions, and one that has moved is named as "where 358 was".
 - A colony that lies beyond the zero of a reversed tape has a negative mark.
 
 ## Its rules, and how they're checked
 
-The rules are in site/src/rules. Their claims are on the functions that the page calls: `reconcile`, `Survey.decide`, `undo_match`, `ranked`, `queue`, `plan` and `entries`.
+The rules are in site/src/rules. Their claims are on the functions that the page calls: `loading.open`, `reconcile`, `Survey.decide`, `undo_match`, `ranked`, `queue`, `plan` and `entries`.
 
 | Rule | Proved | Only tested |
 |-|-|-|
 | Each colony pairs with at most one sighting | No colony or sighting is ever in two pairs, and an unreadable row is in none. | |
-| Equally good candidates wait | Every two rows that are within the tolerances are a candidate. A pair that you didn't confirm outscores every other candidate for either row, has no digit that differs and at most one hidden, and is within the tolerances for place and size. A clear match does join, unless a decision of yours is in its way. Every candidate whose rows are free is offered, best first, until you rule it out, and a row counts as waiting just when it has one. Two tags differ just when a legible digit does, counting from the right with dropped zeros put back, unless one is wholly overgrown. | Scoring, the tolerances themselves, skipping a tag's dashes, and how many digits are counted as hidden or wrong in tags of different lengths. |
+| Equally good candidates wait | Every two rows that are within the tolerances are a candidate. A pair that you didn't confirm outscores every other candidate for either row, has no digit that differs and at most one hidden, and is within the tolerances for place and size. It's also nearer in place or size than any rival that has no wrong digit and no more hidden ones. A clear match does join, unless a decision of yours is in its way or the tape's length is a blind guess. Every candidate whose rows are free is offered, best first, until you rule it out, and a row counts as waiting just when it has one. Two tags that are plain numbers differ just when a legible digit does, counting from the right with dropped zeros put back, unless one is wholly overgrown. Any two tags that agree in full differ in nothing but zeros and dashes. | Scoring, the tolerances themselves, which zeros and dashes count in a tag that isn't a plain number, and how many digits are counted as hidden or wrong in such tags or in those of different lengths. So it's only tested that a tie waits however its zeros are written. |
 | Every row stays visible | Each line that isn't blank becomes a row, in order and byte for byte. The account behind the table and the CSV file has one entry for each row, with its text, line number and status. Two paired rows name each other, and an unpaired row names none. | Reading the cells, noticing a soft line break, drawing the table, and writing the CSV file, where an apostrophe goes before anything that a spreadsheet would run as a formula. |
 | A decision reaches only its own rows | A decision names one row of each list, even among identical lines. It changes neither list, and replaces only your earlier verdict on that pair, or your earlier choice of partner for either row. What you confirm is paired.† | That decisions stay with their rows as a list is edited. |
 | Undoing a match restores both rows as written | Undoing changes neither list. Both rows end up unpaired, and no other pair comes or goes.† | The Undo and Redo buttons. |
 | The route is in swimming order, with neighbors | Each readable, unpaired colony has one stop, and nothing else has any. A stop's mark is where the register puts it on today's tape, and the marks run in order from the end that you chose. Its neighbors are the nearest paired colonies on each side, each with its own sighting. | The wording of the directions, and their distances to the neighbors. |
 | One switch reverses today's track | Switched on, it puts each sighting as far from one end of the tape as it was written from the other, by the length that you gave, if any. Switched off, it moves none, and it never moves a colony. Distances are kept, and converting a mark twice gives it back. Pairs are weighed by these places. | The guess at the tape's length, and the route's warning about it. |
+| Nothing joins on a blind guess | While the tape is reversed, you gave no length and none was found from the tags, every pair is one that you confirmed. | Finding the length from the tags, and the messages that ask for it. |
+| Damaged saved work is noticed | Opening it changes neither list, nor the tape. Each decision that another contradicts is reopened, every other is kept, and nothing is confirmed or ruled out for you. Sound work opens unchanged. | That no clear match takes a freed row and the other clear matches stay, noticing unreadable work and leaving it alone, and both messages. |
 | Nothing panics | Reading, matching, undoing, the route, the account and the sonar's layout can't panic. No index, sum or range in the views' own code can fail, and they only look up a pair whose rows are readable. | Stet's parts, such as the table, the dialog and the toasts. |
 
-† These suppose that the saved decisions don't contradict each other, as two partners for one row would. It's proved that deciding, undoing and editing a list keep that true. That the page changes them in no other way is tested after each event of the page tests. It isn't checked when saved work is loaded, so it could be broken by editing the browser's storage by hand.
+† These suppose that the decisions don't contradict each other, as two partners for one row would. It's proved that opening saved work makes that true, whatever was saved, and that deciding, undoing and editing a list keep it true. That the page gets and changes them in no other way is tested after each event of the page tests.
 
 The proofs don't cover running out of memory or time, and those about the views rely on Stet's experimental model of a page. All that the page draws, saves and does at a click is only tested.
 
