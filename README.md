@@ -12,9 +12,9 @@ Reconciles last year's tagged coral colonies with today's dive notes, and turns 
 It opens on an invented transect that has a tie, a misread digit, a buried tag, a broken colony, one that has rolled away, a stranger and a smudge.
 
 1. **Lists.** Paste the register and the slate. A line is a tag, a distance in meters, a width in centimeters and any note, as in `4?2 3.5 27 pale edge`. Each `?` is a hidden digit. Spaces, tabs, commas or semicolons can separate the cells. A number may have its own unit of mm, cm or m, in the same cell. Any other word after the width starts the note.
-2. **The sonar** joins clear matches with solid lines, and candidates with dotted ones. Pick any coral, by pointer or arrow keys, to see its reasoning. If the tape was laid from the wrong end, switch on *Reverse today's tape*. Unless you give its length, that's worked out from two or more whole tags that agree. Without those it's a blind guess, of the farthest row rounded up to 5 m. Then nothing joins by itself, a message by the switch asks for the length, and the route warns that its marks may be far out. Your own pairs stay, and candidates are offered by the guess, so the right one may be missing.
+2. **The sonar** joins clear matches with solid lines, and candidates with dotted ones. Pick any coral, by pointer or arrow keys, to see its reasoning. If the tape was laid from the wrong end, switch on *Reverse today's tape*. Unless you give its length, that's worked out from two or more whole tags that agree. Without those it's a blind guess, of the farthest row rounded up to 5 m. Then nothing joins by itself, a message by the switch asks for the length, and the route warns that its marks may be far out. Your own pairs stay, and candidates are offered by the guess, so the right one may be missing. If the tape started off its mark, sagged or went around a boulder, switch on *Line up by the tags*. Zoom out to see the whole tape, which leaves off the labels that then have no room.
 3. **Matches.** Pair or rule out each doubtful sighting's candidates. You can also pair any two free rows by hand, and undo any match.
-4. **Search route.** Copy or print the stops, which go by the marks on today's tape. Add what you find to the slate.
+4. **Search route.** Copy or print the stops, which go by the marks on today's tape. On the sonar, close stops share a label, such as 2–4. Add what you find to the slate.
 5. **Every row** accounts for each pasted line, and downloads as CSV.
 
 ## How it matches
@@ -24,7 +24,7 @@ A pair scores up to 50 points for legible digits, 30 for position and 20 for siz
 - at most one digit is hidden, and the rest agree;
 - it's within 0.5 m of last year's place;
 - it has grown by at most 35%, shrunk by at most 20%, or changed by at most 3 cm;
-- the tape isn't reversed, or you or the tags have given its length; and
+- the tape isn't reversed, or it's lined up, or you or the tags have given its length; and
 - it's 10 points ahead of every rival for either row, and no rival has the whole tag. If a rival has no wrong digit and no more hidden ones, place and size alone have to give that lead, since zeros earn points only where they're written.
 
 A whole tag is offered at any distance, a partial one within 2 m, and one with a single wrong digit if its place and size both fit. These tolerances are a judgment, and haven't been tried on field data.
@@ -33,7 +33,7 @@ Where the brief was silent:
 
 - Settling one doubt never settles another. The last candidate left still waits for you.
 - A colony stays on the route, marked "Maybe seen", until it's paired. Both a clear match and one of yours count as a confirmed neighbor.
-- Decisions outlast the switch, edits to other rows, and changes to a row's note or spacing. Changing its tag, distance or width sets them aside, until a row with those three appears again. So does rewording two rows at once that have the same three.
+- Decisions outlast both switches, edits to other rows, and changes to a row's note or spacing. Changing its tag, distance or width sets them aside, until a row with those three appears again. So does rewording two rows at once that have the same three.
 - If you replace a whole list, or delete one of two identical lines that are side by side, twins take their decisions in order from the top.
 - If saved work can't be read, the page says so and opens the example. The message stays, and what's saved is left alone, until you change something.
 - If saved work gives a row two partners, or a pair two verdicts, each of those pairs waits for you again, and no clear match takes a row from one that you had paired. Both lists and your other decisions are kept, and the page says so until your next change. That goes for another tab's work too. A pair that you made by hand may not be offered, and damage that still reads as sound work can't be noticed.
@@ -45,7 +45,36 @@ Where the brief was silent:
 - A row whose tag may have a space in it is unreadable. That's any line with two or more tabs whose first cell is two words. It's also a row of spaces whose second cell is only digits and whose fourth is a number, with or without a unit, as in `4 12 3.4 25` or `411 5 30 2 pieces`. Close up the tag, or write the distance as `5.0` or `5m`. If an earlier version of the page saved a decision about such a row, make it again once the row is mended.
 - Some bad rows can't be told from good ones. `412, 3,4` is read as 3 m and 4 cm, and the title `Transect 3 2026` as a colony. So is a split tag with no number for its width, as in `4 12 3.4 ?`.
 - Neighbors go by last year's positions, and one that has moved is named as "where 358 was".
-- A colony that lies beyond the zero of a reversed tape has a negative mark.
+- A colony that lies beyond the zero of a reversed or lined-up tape has a negative mark.
+
+## Lining up by the tags
+
+The switch starts off, also in older saved work, and is saved and undone like the reverse switch. It changes no row as written, and switching it off restores every pair, candidate and mark.
+
+The anchors come from the two lists, and your decisions play no part:
+
+1. Take each colony and sighting whose tags agree in full, where neither agrees in full with a second row of the other list. Their drift is the sighting's place, after any reversing, minus the colony's.
+2. In order of the colony's place and then of drift, keep those whose drift is within 0.5 m of the one just before or just after.
+3. The first one kept is an anchor, and so is each later one that's at least 1 m beyond the last anchor in both its places.
+
+With fewer than three, everything works as if the switch were off, and a message says why. Otherwise each anchor's sighting lands on its colony, a sighting between two anchors lands in proportion, and outside them the nearest one's drift applies, all to the nearest millimeter. Matching goes by these places, and the sonar draws them, with a diamond on each anchor. A reversed tape then needs no length, and giving one changes nothing.
+
+The route converts the other way, and shows its marks to 0.1 m. A stop outside the anchors says that its mark is less sure. Lining up never swaps two sightings or two stops.
+
+If another setting of the two switches gives at least two more clear matches, the page suggests the best, with the fewest flips on a tie.
+
+Its limits:
+
+- **Two neighbors that moved together can't be told from a shifted tape.** They can become anchors, join as clear matches, and pull the places and marks near them along.
+- **A `?` in a tag keeps it from being an anchor,** even if you pair it yourself.
+
+Where the ticket was silent:
+
+- A stop that's level with the first or last anchor isn't outside them. A mark that's halfway between two tenths is rounded away from zero.
+- Two sightings may land on the same millimeter. They keep their order along today's tape.
+- An anchor stays one if you undo its match or rule it out, or if its size is odd.
+- The advice counts clear matches as if you had decided nothing. If either switch alone does as well, it suggests the one for lining up.
+- A reversed tape whose length is a blind guess has no clear matches. If no other setting is worth suggesting, the page still says what reversing would give once you confirm the length. It doesn't then advise turning back.
 
 ## Its rules, and how they're checked
 
