@@ -1,6 +1,8 @@
-// Today's tape, which may have been laid from the wrong end.
+// Today's tape, which may have been laid from the wrong end, and may be lined up by the tags.
 must not panic
 
+import ./anchors { Anchors }
+import ./carrying
 import ./length { Length, centimeter, meter }
 import ./rows { Coral }
 import ./tag
@@ -11,13 +13,48 @@ pub type TapeLength = Int where 0 <= it <= 2000 * meter
 // A place along either tape. One that's beyond the end of a reversed tape comes out below zero.
 pub type Position = Int where -1000 * meter <= it <= 2000 * meter
 
-// Its length `is_rough` if neither she nor the tags gave it.
-pub data Tape { length: TapeLength, is_reversed: Bool, is_rough: Bool = false }
+// Its length `is_rough` if neither she nor the tags gave it. It has no `anchors` unless she has
+// asked to line it up.
+pub data Tape {
+  length: TapeLength,
+  is_reversed: Bool,
+  is_rough: Bool = false,
+  anchors: Anchors = Anchors(),
+}
+
+pub fn Tape.is_lined_up(self) -> Bool { @anchors.all.size >= anchors.fewest }
 
 // Whether the sightings' places rest on a blind guess at the length.
-pub fn Tape.is_blind(self) -> Bool { @is_reversed and @is_rough }
+pub fn Tape.is_blind(self) -> Bool { @is_reversed and @is_rough and not @is_lined_up() }
 
-// Turns a mark on today's tape into one on last year's, or the other way around.
+// Where a mark on today's tape lies on last year's.
+pub fn Tape.place_of(self, mark: Position) -> Int {
+  claim if 0 <= mark <= 1000 * meter { -1000 * meter <= result <= 2000 * meter }
+
+  if not @is_lined_up() { return @convert(mark) }
+  carrying.carry(@anchors, :to_last_year, anchors.turn(mark, @is_reversed))
+}
+
+// Where a place on last year's tape lies on today's.
+pub fn Tape.mark_of(self, place: Position) -> Int {
+  if not @is_lined_up() { return @convert(place) }
+  anchors.turn(carrying.carry(@anchors, :to_today, place), @is_reversed)
+}
+
+pub proof fn lining_up_swaps_nothing(tape: Tape, a: Length, b: Length) {
+  // `convert` gives the order with the switch off.
+  require tape.convert(a) <= tape.convert(b)
+  claim tape.place_of(a) <= tape.place_of(b)
+  claim tape.mark_of(a) <= tape.mark_of(b)
+}
+
+pub proof fn lining_up_needs_no_length(tape: Tape, other: Tape, at: Length) {
+  require tape.is_lined_up(), other.anchors == tape.anchors, other.is_reversed == tape.is_reversed
+  claim other.place_of(at) == tape.place_of(at) and other.mark_of(at) == tape.mark_of(at)
+  claim not other.is_blind()
+}
+
+// Turns a mark on today's tape into one on last year's, or the other way around, without lining up.
 pub fn Tape.convert(self, mark: Position) -> Int {
   // Reversed, a mark is as far from one end as it was from the other. Otherwise it stays put.
   claim if @is_reversed { mark + result == @length } else { result == mark }
