@@ -87,6 +87,8 @@ pub fn replace_survey(fresh: Survey) {
 
 pub fn set_reversed(is_reversed: Bool) { commit(Survey { ..@entered, is_reversed }) }
 
+pub fn set_lines_up(lines_up: Bool) { commit(Survey { ..@entered, lines_up }) }
+
 pub fn set_tape_length(tape_length: Length?) { commit(Survey { ..@entered, tape_length }) }
 
 fn commit(changed: Survey) {

@@ -97,3 +97,11 @@ test "two tabs both tell of a contradiction, until one of them settles it" {
   second.click("Pair with 412")
   expect first.count(css(".alert")) == 0 and echoes(first, "chosen") == "412 520 41? 5??"
 }
+
+const saved_before_lining_up = `{"register":"411 5 30\n412 5.4 30\n520 9 40","slate":"41? 5.2 30\n520 9 40","is_reversed":false,"tape_length":null,"decisions":[{"colony":{"text":"412 5.4 30","repeat":0},"sighting":{"text":"41? 5.2 30","repeat":0},"verdict":"confirmed"},{"colony":{"text":"520 9 40","repeat":0},"sighting":{"text":"520 9 40","repeat":0},"verdict":"ruled_out"}]}`
+
+test "work that was saved before there was lining up opens whole, with that switch off" {
+  tab = open_saved(saved_before_lining_up)
+  expect not tab.is_checked(helpers.line_up) and tab.texts(css(".alert")) == []
+  expect echoes(tab, "chosen") == "412 41?" and echoes(tab, "missing") == "411 520"
+}

@@ -1,6 +1,7 @@
 // The two lists laid side by side. A Board is worked out afresh from the survey at each change.
 must not panic
 
+import ./anchors { Anchors }
 import ./evidence { Evidence }
 import ./pairing { Candidate, Link, Pairing }
 import ./rows { Coral, Row }
@@ -57,13 +58,18 @@ pub fn Tracks.is_readable(self, spot: Spot) -> Bool {
   spot.index < @rows(spot.side).size and @rows(spot.side)[spot.index].reading is :coral(_)
 }
 
-// Whether `placed` is what its row says. Only a sighting moves, and only on a reversed tape.
+// Whether `placed` is what its row says. Only a sighting moves, and only on a tape that's reversed
+// or lined up.
 pub spec fn Tracks.holds(self, placed: Placed) -> Bool {
   (side, index, written) = (placed.spot.side, placed.spot.index, placed.coral.distance)
   is_mirrored = side == :slate and @tape.is_reversed
   index < @rows(side).size
     and @rows(side)[index].reading == :coral(placed.coral)
-    and placed.position == if is_mirrored { @tape.length - written } else { written }
+    and if side == :slate and @tape.is_lined_up() {
+      placed.position == @tape.place_of(written)
+    } else {
+      placed.position == if is_mirrored { @tape.length - written } else { written }
+    }
 }
 
 // It's none for a row that's unreadable, or that isn't there.
@@ -72,7 +78,7 @@ pub fn Tracks.place(self, spot: Spot) -> Placed? {
   claim if result is some(it) { it.spot == spot and @holds(it) }
 
   coral = try @rows(spot.side).get(spot.index)?.coral()
-  position = if spot.side == :slate { @tape.convert(coral.distance) } else { coral.distance }
+  position = if spot.side == :slate { @tape.place_of(coral.distance) } else { coral.distance }
   Placed { spot, coral, position }
 }
 
@@ -96,6 +102,16 @@ pub fn Tracks.placed(self, side: Side) -> List<Placed> {
   }
 
   placed
+}
+
+// A track in its order along last year's tape. Lining up can bring two sightings to the same
+// millimeter, so this goes by their places without it.
+pub fn Tracks.in_order(self, side: Side) -> List<Placed> {
+  claim is_permutation(result, @placed(side))
+
+  @placed(side).sorted_by(it => {
+    if side == :slate { @tape.convert(it.coral.distance) } else { it.coral.distance }
+  })
 }
 
 pub fn Tracks.has_ends(self, link: Link) -> Bool {
@@ -236,6 +252,12 @@ pub fn reconcile(entered: Survey) -> Board {
   // The tape is as she set it.
   claim result.tracks.tape.is_reversed == entered.is_reversed
   claim if entered.tape_length is some(given) { result.tracks.tape.length == given }
+  claim result.tracks.tape.anchors
+    == if entered.lines_up {
+      anchors.find(result.tracks.register, result.tracks.slate, entered.is_reversed)
+    } else {
+      Anchors()
+    }
 
   // No candidate is left out, and each decision reaches just the rows that it was made about.
   claim result.tracks.has_candidates(result.candidates)
@@ -264,11 +286,13 @@ pub fn reconcile(entered: Survey) -> Board {
       or not result.tracks.is_guess(link)
   }
 
-  // On a reversed tape, only her own pairs stand until she or the tags have given its length.
+  // On a reversed tape, only her own pairs stand until she or the tags have given its length,
+  // or it's lined up.
   spec colonies = rows.corals_in(result.tracks.register)
   spec sightings = rows.corals_in(result.tracks.slate)
-  spec lacks_length =
-    entered.tape_length is none and tape.length_from_tags(colonies, sightings) is none
+  spec lacks_length = entered.tape_length is none
+    and tape.length_from_tags(colonies, sightings) is none
+    and result.tracks.tape.anchors.all.size < 3
   claim result.tracks.tape.is_blind() == (entered.is_reversed and lacks_length)
   claim if entered.is_reversed and lacks_length {
     every link in result.pairing.links { result.confirmed.has(link) }
@@ -351,7 +375,13 @@ fn lay_out(entered: Survey) -> Tracks {
     tape.guess(rows.corals_in(register), rows.corals_in(slate), entered.is_reversed)
   }
 
-  Tracks { register, slate, tape: today }
+  found = if entered.lines_up {
+    anchors.find(register, slate, entered.is_reversed)
+  } else {
+    Anchors()
+  }
+
+  Tracks { register, slate, tape: Tape { ..today, anchors: found } }
 }
 
 pub fn Board.link_at(self, spot: Spot) -> Link? {

@@ -207,3 +207,11 @@ test "a partial tag doesn't join on a blind guess at the tape's length" {
   register = "411 12 30\n412 2 30\n633 38 20"
   expect pairs(Survey { register, slate: "41? 38 30", is_reversed: true }) == []
 }
+
+test "a tape that starts 0.6 m off and runs 2% long pairs up once it's lined up" {
+  register = List.filled_by(52, n => "{100 + n} {950 * n}mm 30").join("\n")
+  slate = List.filled_by(52, n => "{100 + n} {600 + 969 * n}mm 30").join("\n")
+  expect pairs(Survey { register, slate }).is_empty()
+  expect pairs(Survey { register, slate, lines_up: true })
+    == List.filled_by(52, n => "{100 + n}={100 + n}")
+}

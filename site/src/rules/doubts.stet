@@ -51,8 +51,7 @@ pub fn queue(laid: Board) -> List<Placed> {
     }
   }
 
-  waiting = laid.tracks.placed(:slate).filter(it => standing(laid, it.spot) == :doubtful)
-  waiting.sorted_by(it => it.position)
+  laid.tracks.in_order(:slate).filter(it => standing(laid, it.spot) == :doubtful)
 }
 
 pub type Status = paired | unpaired | unreadable

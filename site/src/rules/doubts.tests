@@ -97,3 +97,33 @@ test "the tape's length is given as the reason only if there's no other" {
   expect holds(laid, 1) == [:weak(:odd_size)]
   expect holds(laid, 2) is [:tied(_), :tied(_)]
 }
+
+test "two sightings that land on the same millimeter keep their order in the queue" {
+  register = "1 0 9\n2 1 9\n3 2 9"
+  slate = "1 0 9\n2 1.4 9\n3 2.8 9\n?? 2mm 9\n? 1mm 9\n4 90 9"
+  laid = board.reconcile(Survey { register: "{register}\n5 0 9", slate, lines_up: true })
+  expect queue(laid).map(it => "{it.coral.tag} at {it.position}") == ["? at 1", "?? at 1"]
+}
+
+test "on a lined-up tape, no decision moves a row or settles another doubt" (
+  colonies: [Sample; 2],
+  sightings: [Sample; 2],
+  verdicts: List<(Choice, Choice, Verdict)>,
+) {
+  // The first two rows of each list are anchors.
+  var entered = Survey {
+    register: "700 5 9\n800 9 9\n{write(colonies)}\n900 15 9",
+    slate: "700 5.2 9\n800 9.6 9\n{write(sightings)}\n900 16 9",
+    lines_up: true,
+  }
+
+  before = board.reconcile(entered)
+  expect before.tracks.tape.is_lined_up()
+  for (colony, sighting, verdict) in verdicts {
+    entered.decide(before.tracks.decision(Link { colony, sighting }, verdict))
+  }
+
+  after = board.reconcile(entered)
+  expect after.tracks == before.tracks and after.candidates == before.candidates
+  expect after.pairing.links.all(it => after.confirmed.has(it) or before.pairing.links.has(it))
+}

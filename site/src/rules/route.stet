@@ -42,7 +42,13 @@ pub fn plan(laid: Board, starts_at_far_end: Bool) -> List<Stop> {
   // A mark is where the colony lies on today's tape, and the marks run from the end that she chose.
   claim every stop in result {
     registered = stop.colony.coral.distance
-    stop.mark == if tracks.tape.is_reversed { tracks.tape.length - registered } else { registered }
+    stop.mark == if tracks.tape.is_lined_up() {
+      tracks.tape.mark_of(registered)
+    } else if tracks.tape.is_reversed {
+      tracks.tape.length - registered
+    } else {
+      registered
+    }
   }
 
   claim every at in 1..result.size {
@@ -149,7 +155,7 @@ fn stop_at(colony: Placed, today: Tape, landmarks: [Landmark], heading: Heading)
   ahead = landmarks.filter(it => heading.progress(it.colony) > heading.progress(colony))
   Stop {
     colony,
-    mark: today.convert(colony.position),
+    mark: today.mark_of(colony.position),
     before: passed.max_by(it => heading.progress(it.colony)),
     after: ahead.min_by(it => heading.progress(it.colony)),
   }

@@ -27,3 +27,29 @@ pub fn paste_over(tab: BrowserTab, field: Str, list: Str) {
   tab.type(field, "")
   tab.paste(field, list)
 }
+
+pub const line_up = "Line up by the tags"
+
+// Today's tape starts a meter early, and 41? is at `mark` on it.
+pub fn open_shifted(mark: Str) -> BrowserTab {
+  open_with(
+    "101 2 30\n202 10 40\n411 14 30\n412 15 30\n303 20 20",
+    "101 3 30\n202 11 40\n41? {mark} 30\n303 21 20",
+  )
+}
+
+// Today's tape goes around a boulder between 202 and 303.
+pub fn open_bent() -> BrowserTab {
+  open_with(
+    "101 0 30\n202 10 40\n550 15 25\n303 20 20\n770 25 50\n404 30 35\n660 40 25",
+    "101 0.2 30\n202 10.5 40\n303 22.5 20\n7?0 27.6 50\n404 32.7 35",
+  )
+}
+
+// Today's tape is reversed, and too bent for the tags to give its length.
+pub fn open_bent_backward() -> BrowserTab {
+  open_with(
+    "101 5 30\n202 15 40\n550 20 25\n303 25 20\n404 35 35",
+    "101 45 30\n202 34.6 40\n303 23 20\n404 12.6 35",
+  )
+}

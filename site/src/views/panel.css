@@ -25,14 +25,16 @@ header {
 .tape-length { display: flex; gap: 0.5rem; align-items: center }
 .tape-length input { width: 7.5rem }
 
-.advice {
+.anchors { --tint: var(--clear) }
+.advice, .too-few { --tint: var(--doubtful) }
+.advice, .anchors {
   display: flex;
   gap: 0.6rem;
   align-items: center;
   margin: 0;
   padding: 0.6rem 1rem;
-  background: color-mix(in srgb, var(--doubtful) 12%, transparent);
-  color: var(--doubtful);
+  background: color-mix(in srgb, var(--tint) 12%, transparent);
+  color: var(--tint);
 }
 
 @media (width < 40rem) {

@@ -1,6 +1,7 @@
 // The sonar's frame: the totals, which also serve as its legend, and the controls for the tape.
 import icons { Icon }
 import widgets/toasts
+import ../rules/anchors
 import ../rules/board
 import ../rules/doubts { Standing }
 import ../rules/length { Length, centimeter }
@@ -19,6 +20,7 @@ pub view Panel() {
       <Totals/>
       <TapeControls/>
     </header>
+    if session.entered.lines_up { <AnchorCount/> }
     <TapeAdvice/>
     <Sonar/>
   </section>
@@ -48,7 +50,8 @@ view TapeControls() {
   live given: TapeMeters? =
     TapeMeters.of(Meters.units((session.entered.tape_length else 0) / centimeter))
 
-  guess = F64(session.laid.tracks.tape.length) / F64(length.meter)
+  today = session.laid.tracks.tape
+  guess = (F64(today.length) / F64(length.meter)).to_fixed(2).without_trailing_zeros()
 
   <div class="controls">
     if session.entered.is_reversed {
@@ -56,7 +59,7 @@ view TapeControls() {
         "Tape length (m)"
         <input
           inputmode="decimal"
-          placeholder="{guess.to_fixed(2).without_trailing_zeros()} (guess)"
+          placeholder={if today.is_lined_up() { "Not needed" } else { "{guess} (guess)" }}
           value={@given}
           on.change={session.set_tape_length(value.map(it => Length(it.units * centimeter)))}
         />
@@ -71,7 +74,41 @@ view TapeControls() {
       />
       "Reverse today's tape"
     </label>
+    <label>
+      <input
+        type="checkbox"
+        role="switch"
+        checked={session.entered.lines_up}
+        on.change={session.set_lines_up(checked)}
+      />
+      "Line up by the tags"
+    </label>
   </div>
+}
+
+view AnchorCount() {
+  today = session.laid.tracks.tape
+  found = today.anchors.all.size
+  drifts = today.anchors.all.map(it => it.drift())
+
+  <p class="anchors" class.too-few={not today.is_lined_up()} role="status">
+    <Icon name={icons.diamond}/>
+    if not today.is_lined_up() {
+      "Too few anchors to line up: {found} of the {anchors.fewest} needed. "
+      "An anchor is a whole tag that's in each list once, drifts within "
+      "{length.in_meters(anchors.drift_slack)} of a neighboring one, and is at least "
+      "{length.in_meters(anchors.spacing)} past the last anchor."
+    } else if not today.is_reversed and drifts.min() is some(least) and drifts.max() is some(most) {
+      "Lined up by {found} anchors, {drift_range(least, most)}."
+    } else {
+      "Lined up by {found} anchors."
+    }
+  </p>
+}
+
+fn drift_range(least: Int, most: Int) -> Text {
+  if least == most { return "each with a drift of {length.in_meters(least)}" }
+  "with drifts from {length.in_meters(least)} to {length.in_meters(most)}"
 }
 
 // Her decisions outlast the switch, though she made them with the sightings in other places.
@@ -114,7 +151,7 @@ view TapeAdvice() {
       "The tape may run the other way. Flipping the switch gives {@otherwise.with_noun("clear match", "clear matches")} instead of {joined}{proviso}."
     </p>
   }
-  if today.is_reversed and farthest > today.length {
+  if today.is_reversed and not today.is_lined_up() and farthest > today.length {
     <p class="advice" role="status">
       <Icon name={icons.ruler}/>
       "The slate has a sighting at {length.in_meters(farthest)}, past the end of a {length.in_meters(today.length)} tape. Check the tape length."

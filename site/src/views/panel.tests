@@ -1,5 +1,5 @@
 import test_tabs { css, open_tab }
-import ./helpers { echoes, stops }
+import ./helpers { echoes, line_up, stops }
 
 with test_tabs
 
@@ -105,4 +105,92 @@ test "the advice to flip the switch doesn't promise matches that would wait for 
   tab.type("Tape length (m)", "20")
   tab.press("enter")
   expect helpers.totals(tab) == "2 0 0 0 0"
+}
+
+test "lining up pairs a shifted tape, and is undone and saved like the other switch" {
+  tab = helpers.open_shifted("15")
+  expect not tab.is_checked(line_up) and tab.count(css(".anchors")) == 0
+  expect echoes(tab, "clear") == "412 41?"
+  tab.click(line_up)
+  tab.click("Undo")
+  expect not tab.is_checked(line_up) and echoes(tab, "clear") == "412 41?"
+  tab.click(each(line_up, "Redo"))
+  if each(true, false) { tab.reload() }
+  expect tab.is_checked(line_up)
+  expect tab.texts(css(".anchors")) == ["Lined up by 3 anchors, each with a drift of 1.0 m."]
+  expect echoes(tab, "clear") == "101 202 411 303 101 202 41? 303"
+  expect stops(tab) == ["412 at 16.0 m"]
+  expect tab.texts(css(".neighbors p"))
+    == ["1.0 m past 411 (seen as 41? at 15.0 m)", "5.0 m before 303 (seen at 21.0 m)"]
+}
+
+test "a tie on a lined-up tape waits" {
+  tab = helpers.open_shifted("15.5")
+  tab.click(line_up)
+  tab.click("Matches")
+  expect tab.texts(css(".candidate h3")) == ["Tied #1 · 14.0 m", "Tied #1 · 15.0 m"]
+  expect stops(tab) == ["411 at 15.0 m", "412 at 16.0 m"]
+  expect tab.texts(css(".stop button")) == ["Maybe seen", "Maybe seen"]
+}
+
+test "a colony that has moved is no anchor, and one that she rules out still is" {
+  tab = helpers.open_with(
+    "101 2 30\n202 10 40\n358 14 24\n550 15 25\n303 20 20\n404 28 35",
+    "101 3 30\n202 11 40\n358 18 24\n303 21 20\n404 29 35",
+  )
+  four = "Lined up by 4 anchors, each with a drift of 1.0 m."
+  tab.click(line_up)
+  tab.click("Matches")
+  expect tab.texts(css(".anchors")) == [four] and tab.texts(css(".clue"))[1] == "3.0 m apart"
+  expect stops(tab) == ["358 at 15.0 m", "550 at 16.0 m"]
+
+  for step in ["Look at colony 202 at 10.0 m", "Undo match", "Rule out 202"] { tab.click(step) }
+  expect tab.texts(css(".anchors")) == [four] and echoes(tab, "clear") == "101 303 404 101 303 404"
+  expect stops(tab) == ["202 at 11.0 m", "358 at 15.0 m", "550 at 16.0 m"]
+}
+
+test "with two anchors it says why, and works as if the switch were off" {
+  slate = "101 2 30\n202 3 40\n303 18.5 20"
+  tab = helpers.open_with("550 0.4 25\n101 3 30\n202 4 40\n303 20 20", slate)
+  tab.click(line_up)
+  expect tab.texts(css(".anchors")) == ["Lined up by 3 anchors, with drifts from -1.5 m to -1.0 m."]
+  expect helpers.totals(tab) == "3 0 1 0 0" and stops(tab) == ["550 at -0.6 m"]
+
+  for changed in [
+    slate.replace("18.5", "18.49"),
+    slate.replace("202 3", "202 2.99"),
+    slate.replace("303", "3?3"),
+    "{slate}\n303 30 20",
+  ] {
+    tab.click("Lists")
+    helpers.paste_over(tab, "Today's slate", changed)
+    expect tab.has_text(css(".anchors"), "Too few anchors to line up: 2 of the 3 needed.")
+    expect echoes(tab, "clear") == "" and stops(tab)[0] == "550 at 0.4 m"
+  }
+}
+
+test "a reversed tape that's lined up needs no length, and ignores one" {
+  tab = helpers.open_bent_backward()
+  tab.click("Reverse today's tape")
+  expect echoes(tab, "clear") == "" and tab.is_visible(asks_for_length)
+  tab.type("Tape length (m)", each("", "60", "20"))
+  tab.press("enter")
+  tab.click(line_up)
+  expect tab.texts(css(".anchors")) == ["Lined up by 4 anchors."]
+  expect helpers.totals(tab) == "4 0 1 0 0" and stops(tab) == ["550 at 28.8 m"]
+  expect tab.count(css(".advice, .caution")) == 0
+  expect tab.attribute("Tape length (m)", "placeholder") == "Not needed"
+}
+
+test "switching lining up off again restores every stage, and her decisions outlast it" {
+  tab = open_tab("/")
+  for step in ["Pair with 217", "Rule out 263", each("Matches", "Search route", "Every row")] {
+    tab.click(step)
+  }
+
+  (before, saved) = (tab.screen(), tab.stored(:unsent, "survey"))
+  tab.click(line_up)
+  expect echoes(tab, "chosen") == "217 21?" and echoes(tab, "extra") == "268 590"
+  tab.click(line_up)
+  expect tab.screen() == before and tab.stored(:unsent, "survey") == saved
 }

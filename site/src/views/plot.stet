@@ -124,7 +124,7 @@ pub fn Plot.curve(self, colony: Placed, sighting: Placed) -> Text {
 
 // Where an arrow key goes: to the next coral along the track, or the nearest on the other one.
 pub fn next_for_key(tracks: Tracks, from: Placed, key: Str) -> Placed? {
-  track = tracks.placed(from.spot.side).sorted_by(it => it.position)
+  track = tracks.in_order(from.spot.side)
   at = try track.find(from)
   match key {
     "ArrowLeft" => track.get(at - 1)
