@@ -37,6 +37,14 @@ pub fn in_meters(length: Int) -> Text {
   "{(F64(length) / F64(meter)).to_fixed(places)} m"
 }
 
+// A half goes away from zero.
+pub fn to_nearest_tenth(length: Int) -> Int {
+  proved require length.abs() <= 10_000 * meter
+  claim result % 100 == 0 and (result - length).abs() <= 50
+
+  (length + if length < 0 { -50 } else { 50 }) / 100 * 100
+}
+
 pub fn in_centimeters(length: Int) -> Text {
   "{(F64(length) / F64(centimeter)).to_fixed(1).without_trailing_zeros()} cm"
 }

@@ -17,3 +17,8 @@ test "a length reads back as it's shown" (length: Length) {
   expect parse(in_meters(length), :centimeters) == length
   expect parse(in_centimeters(length), :meters) == length
 }
+
+test "a length is rounded to a tenth of a meter, and never to minus zero" {
+  expect [-650, -49, 49, 50, 16_449].map(it => in_meters(to_nearest_tenth(it)))
+    == ["-0.7 m", "0.0 m", "0.0 m", "0.1 m", "16.4 m"]
+}

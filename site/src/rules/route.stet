@@ -3,13 +3,13 @@ must not panic
 
 import ./board { Board, Placed }
 import ./pairing { Link }
-import ./tape { Tape }
+import ./tape { Position, Tape }
 
 // A paired colony, and the sighting that shows how its tag reads today.
 pub data Landmark { colony: Placed, sighting: Placed }
 
 // She passes `before`, finds the colony at `mark` on today's tape, and has gone too far at `after`.
-pub data Stop { colony: Placed, mark: Int, before: Landmark?, after: Landmark? }
+pub data Stop { colony: Placed, mark: Position, before: Landmark?, after: Landmark? }
 
 // Which way she swims along last year's tape.
 pub type Heading = up | down
@@ -155,7 +155,7 @@ fn stop_at(colony: Placed, today: Tape, landmarks: [Landmark], heading: Heading)
   ahead = landmarks.filter(it => heading.progress(it.colony) > heading.progress(colony))
   Stop {
     colony,
-    mark: today.mark_of(colony.position),
+    mark: today.mark_of(colony.coral.distance),
     before: passed.max_by(it => heading.progress(it.colony)),
     after: ahead.min_by(it => heading.progress(it.colony)),
   }

@@ -37,8 +37,19 @@ pub fn Tape.place_of(self, mark: Position) -> Int {
 
 // Where a place on last year's tape lies on today's.
 pub fn Tape.mark_of(self, place: Position) -> Int {
+  claim if 0 <= place <= 1000 * meter { -1000 * meter <= result <= 2000 * meter }
+
   if not @is_lined_up() { return @convert(place) }
   anchors.turn(carrying.carry(@anchors, :to_today, place), @is_reversed)
+}
+
+// Whether a place on last year's tape is lined up by anchors that are all on one side of it.
+pub fn Tape.is_outside_anchors(self, place: Position) -> Bool {
+  claim result == (@is_lined_up()
+    and (@anchors.all.all(it => it.colony < place) or @anchors.all.all(it => it.colony > place)))
+
+  all = @anchors.all
+  @is_lined_up() and (place < all[0].colony or place > all[all.size - 1].colony)
 }
 
 pub proof fn lining_up_swaps_nothing(tape: Tape, a: Length, b: Length) {

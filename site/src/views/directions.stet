@@ -5,7 +5,21 @@ import ../rules/doubts
 import ../rules/length { in_centimeters, in_meters }
 import ../rules/route { Landmark, Stop }
 
-pub fn mark(stop: Stop) -> Text { in_meters(stop.mark) }
+pub const less_sure = "Mark less sure: outside the anchors"
+
+pub fn basis(laid: Board) -> Text {
+  lined_up = if laid.tracks.tape.is_lined_up() { ", lined up by the tags" } else { "" }
+  "by the marks on today's tape{lined_up}"
+}
+
+pub fn mark(laid: Board, stop: Stop) -> Text {
+  is_estimate = laid.tracks.tape.is_lined_up()
+  in_meters(if is_estimate { length.to_nearest_tenth(stop.mark) } else { stop.mark })
+}
+
+pub fn is_less_sure(laid: Board, stop: Stop) -> Bool {
+  laid.tracks.tape.is_outside_anchors(stop.colony.position)
+}
 
 pub fn look_for(stop: Stop) -> Text {
   coral = stop.colony.coral
@@ -63,11 +77,13 @@ pub fn cautions(laid: Board) -> List<Text> {
 }
 
 pub fn as_text(laid: Board, stops: [Stop]) -> Text {
-  var lines: List<Text> = ["Search route, by the marks on today's tape"]
+  var lines: List<Text> = ["Search route, {basis(laid)}"]
   lines.extend(cautions(laid))
   for index, stop in stops {
     doubt = if is_undecided(laid, stop) { " (maybe seen already)" } else { "" }
-    lines.push("{index + 1}. At {mark(stop)}: {stop.colony.coral.tag}, {look_for(stop)}{doubt}")
+    target = "{stop.colony.coral.tag}, {look_for(stop)}"
+    lines.push("{index + 1}. At {mark(laid, stop)}: {target}{doubt}")
+    if is_less_sure(laid, stop) { lines.push("   {less_sure}") }
     lines.push("   {before(stop)}")
     lines.push("   {after(stop)}")
   }

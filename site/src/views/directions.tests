@@ -35,3 +35,23 @@ test "on a reversed tape, each stop is where its colony lies, or the route warns
   expect are_right or not cautions(laid).is_empty()
   if colonies.count(it => it.1 == :legible) >= 2 { expect cautions(laid) == [] }
 }
+
+fn marks(entered: Survey) -> List<Text> {
+  laid = board.reconcile(entered)
+  route.plan(laid, false)
+    .map(it => "{mark(laid, it)}{if is_less_sure(laid, it) { "?" } else { "" }}")
+}
+
+test "only a lined-up tape rounds its marks, and is less sure of those outside its anchors" {
+  missing = "550 0.4 25\n551 3 9\n552 12.345 9\n553 20 9\n554 20.001 9"
+  entered = Survey {
+    register: "101 3 30\n202 4 40\n303 20 20\n{missing}",
+    slate: "101 2 30\n202 3 40\n303 18.5 20",
+    lines_up: true,
+  }
+
+  expect marks(entered) == ["-0.6 m?", "2.0 m", "11.1 m", "18.5 m", "18.5 m?"]
+  too_few = Survey { ..entered, slate: "101 3 30\n202 4 40\n3?3 20 20" }
+  expect marks(too_few) == ["0.4 m", "3.0 m", "12.345 m", "20.0 m", "20.001 m"]
+  expect basis(board.reconcile(too_few)) == "by the marks on today's tape"
+}

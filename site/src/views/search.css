@@ -26,6 +26,7 @@ h2, p { margin: 0 }
 .tape-mark { font: 600 1.15rem var(--font-mono); text-align: end; white-space: nowrap }
 .target { display: flex; flex-wrap: wrap; gap: 0.25rem 0.75rem; align-items: center; overflow-wrap: anywhere }
 .target button { color: var(--tint); text-decoration: underline }
+.less-sure { flex-basis: 100%; color: var(--doubtful) }
 .neighbors p { display: flex; gap: 0.5rem; align-items: center; color: var(--muted-foreground) }
 
 @media screen and (width < 48rem) {

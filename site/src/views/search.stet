@@ -39,7 +39,7 @@ view Summary() {
         "{@stops.size.with_noun("colony", "colonies")} to find"
         if span > 0 { " over {length.in_meters(span)}" }
       </h2>
-      <p>"In swimming order, by the marks on today's tape."</p>
+      <p>"In swimming order, {directions.basis(session.laid)}."</p>
     </hgroup>
     <div class="row screen-only">
       <div class="segmented" role="group" aria-label="Where the swim starts">
@@ -69,7 +69,7 @@ action copy_route() {
 view StopRow(number: Int, stop: Stop) {
   <li class="stop" data-standing={doubts.standing(session.laid, stop.colony.spot)}>
     <span class="order">"{number}"</span>
-    <b class="tape-mark">{directions.mark(stop)}</b>
+    <b class="tape-mark">{directions.mark(session.laid, stop)}</b>
     <div class="target">
       <Tag text={stop.colony.coral.tag}/>
       <span class="look-for">{directions.look_for(stop)}</span>
@@ -81,6 +81,9 @@ view StopRow(number: Int, stop: Stop) {
         >
           "Maybe seen"
         </button>
+      }
+      if directions.is_less_sure(session.laid, stop) {
+        <small class="less-sure">{directions.less_sure}</small>
       }
     </div>
     <div class="neighbors">

@@ -121,3 +121,26 @@ test "a long route with long tags, marks and notes is printed with nothing cut o
   expect rows[38].y + rows[38].height <= sheet.y + sheet.height
   expect not tab.overflows_horizontally(css(".stop:last-child .tape-mark"))
 }
+
+test "a lined-up route says the same on the screen, when copied and on paper" {
+  tab = helpers.open_bent()
+  tab.click(helpers.line_up)
+  tab.click("Search route")
+  tab.click("Copy")
+  expect tab.copied() == """
+    Search route, by the marks on today's tape, lined up by the tags
+    1. At 16.5 m: 550, 25 cm wide
+       5.0 m past 202 (seen at 10.5 m)
+       5.0 m before 303 (seen at 22.5 m)
+    2. At 42.7 m: 660, 25 cm wide
+       Mark less sure: outside the anchors
+       10.0 m past 404 (seen at 32.7 m)
+       No paired colony after it
+    """
+
+  if each(true, false) { put_on_paper(tab) }
+  expect tab.is_visible("In swimming order, by the marks on today's tape, lined up by the tags.")
+  expect tab.texts(css(".tape-mark")) == ["16.5 m", "42.7 m"]
+  expect tab.texts(css(".stop:first-child .less-sure")) == []
+  expect tab.texts(css(".stop:last-child .less-sure")) == ["Mark less sure: outside the anchors"]
+}
