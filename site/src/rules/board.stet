@@ -114,6 +114,10 @@ pub fn Tracks.in_order(self, side: Side) -> List<Placed> {
   })
 }
 
+pub fn Tracks.is_anchor(self, spot: Spot) -> Bool {
+  @tape.is_lined_up() and @tape.anchors.all.any(it => spot.is_in(it.link))
+}
+
 pub fn Tracks.has_ends(self, link: Link) -> Bool {
   @is_readable(Spot { side: :register, index: link.colony })
     and @is_readable(Spot { side: :slate, index: link.sighting })

@@ -1,22 +1,22 @@
 // One possible pair, with the reasoning behind its score.
 import ../rules/board { Placed, Spot }
 import ../rules/evidence
-import ../rules/length
+import ../session
 import ./reasons
 
 // It shows the row at the other end from `subject`. Its children are its verdict and its buttons.
 pub view Card(subject: Spot, ends: (Placed, Placed), badge: Str, children: view()) {
   (colony, sighting) = ends
   candidate = board.weigh(colony, sighting)
-  other = if subject.side == :slate { colony.coral } else { sighting.coral }
+  other = if subject.side == :slate { colony } else { sighting }
   weighed = candidate.evidence
 
   <article class="candidate">
     <header>
-      <Tag text={other.tag}/>
+      <Tag text={other.coral.tag}/>
       <div>
-        <h3>"{badge} · {length.in_meters(other.distance)}"</h3>
-        <small>{other.note}</small>
+        <h3>"{badge} · {reasons.distance(session.laid, other)}"</h3>
+        <small>{other.coral.note}</small>
       </div>
       <p class="score"><b>"{candidate.score}"</b>"/100"</p>
     </header>

@@ -43,8 +43,8 @@ pub view Inspector(subject: Placed) {
 fn facts(subject: Placed) -> Text {
   coral = subject.coral
   var text = if subject.spot.side == :slate { "Seen today" } else { "Registered last year" }
-  text += " at {in_meters(coral.distance)}"
-  if subject.position != coral.distance { text += " (last year's {in_meters(subject.position)})" }
+  text += " at {reasons.distance(session.laid, subject)}"
+  if subject.position != coral.distance and not session.laid.tracks.tape.is_lined_up() { text += " (last year's {in_meters(subject.position)})" }
   text += ", {in_centimeters(coral.width)} wide"
   if coral.note.is_empty() { text } else { "{text}: “{coral.note}”" }
 }

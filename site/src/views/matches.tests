@@ -107,3 +107,17 @@ test "a tag whose dash is in another place waits, and says why" {
   expect tab.texts(css(".hold"))
     == ["The dashes are in different places, which counts as one wrong digit."]
 }
+
+test "a lined-up sighting's reasoning gives both its places, from either of its rows" {
+  tab = helpers.open_bent()
+  expect echoes(tab, "extra") == "7?0"
+  tab.click(helpers.line_up)
+  expect tab.is_visible("Lined up by 4 anchors, with drifts from 0.2 m to 2.7 m.")
+  expect totals(tab) == "5 0 2 0 0"
+  tab.click("Look at sighting 7?0 at 27.6 m")
+  expect tab.texts(css(".facts")) == ["Seen today at 27.6 m (lined up at 25.0 m), 50 cm wide"]
+  expect tab.texts(css(".clue"))[1] == "Same spot"
+  tab.click("Look at colony 770 at 25.0 m")
+  expect tab.texts(css(".facts")) == ["Registered last year at 25.0 m, 50 cm wide"]
+  expect tab.texts(css(".candidate h3")) == ["Clear match · 27.6 m (lined up at 25.0 m)"]
+}

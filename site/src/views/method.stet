@@ -1,6 +1,7 @@
 // Explains the tolerances, with the same constants that the matching uses.
 import icons { Icon }
 import widgets/dialog
+import ../rules/anchors
 import ../rules/evidence
 import ../rules/length { in_centimeters, in_meters }
 import ../rules/pairing
@@ -47,11 +48,16 @@ view Tolerances() {
     <li>
       "Place and size alone give that lead, if a rival's tag fits as well apart from its zeros."
     </li>
-    <li>"If the tape is reversed, you or the tags have given its length."</li>
+    <li>"If the tape is reversed, it's lined up, or you or the tags have given its length."</li>
   </ul>
   <p>
     "Anything else waits for you. You're offered a whole tag at any distance, a partial one "
     "within {in_meters(evidence.reach)}, and one with a wrong digit if its place and size both fit."
+  </p>
+  <p>
+    "Lining up takes {anchors.fewest} or more anchors, which are whole tags that drift like a "
+    "neighbor. Each lands on its colony, and the sightings between them land in proportion. "
+    "Two neighbors that moved together can't be told from a shifted tape."
   </p>
   <p class="muted">
     "Your lists and decisions are saved in this browser, and aren't sent anywhere."

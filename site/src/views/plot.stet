@@ -12,6 +12,7 @@ pub const label_height = 22.0
 
 const margin = 56.0
 const ruler_height = 30.0
+const mark_width = 44.0
 const lane_height = 26.0
 const most_lanes = 5
 const label_offset = 40.0
@@ -82,6 +83,7 @@ pub data Tick { key mark: Int, x: F64 }
 
 // Each track has the marks of its own tape, so today's count backward when it's reversed.
 pub fn Plot.ticks(self, side: Side, today: Tape) -> List<Tick> {
+  if side == :slate and today.is_lined_up() { return @scale.lined_up_ticks(today) }
   if side == :register or not today.is_reversed {
     return @scale.marks(@scale.to).map(mark => Tick { mark, x: @scale.x(mark) })
   }
@@ -89,6 +91,19 @@ pub fn Plot.ticks(self, side: Side, today: Tape) -> List<Tick> {
   farthest = @slate.map(blip => blip.placed.coral.distance).max() else 0
   @scale.marks(max(today.length, farthest))
     .map(mark => Tick { mark, x: @scale.x(today.convert(mark)) })
+}
+
+// Lining up can bring any stretch of today's tape onto the panel, and squeeze its marks together.
+fn Scale.lined_up_ticks(self, today: Tape) -> List<Tick> {
+  var ticks = List<Tick>()
+  for mark in @marks(1000 * meter) {
+    x = @x(today.place_of(mark))
+    is_crowded = ticks.last() is some(last) and (x - last.x).abs() < mark_width
+    is_on_panel = mark_width / 2.0 <= x <= @width - mark_width / 2.0
+    if is_on_panel and not is_crowded { ticks.push(Tick { mark, x }) }
+  }
+
+  ticks
 }
 
 pub fn Plot.blips(self, side: Side) -> [Blip] {

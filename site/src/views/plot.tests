@@ -28,3 +28,15 @@ test "a reversed tape's marks run backward, as far as its last sighting" {
   expect ticks.first() == Tick { mark: 0, x: 1144.0 }
   expect ticks.last() == Tick { mark: 1000 * meter, x: 56.0 }
 }
+
+fn lined_up_marks(slate: Str, is_reversed: Bool = false) -> List<Int> {
+  entered = Survey { register: "1 0 9\n2 9 9\n3 11 9\n4 20 9", slate, is_reversed, lines_up: true }
+  plot_of(entered).ticks(:slate, board.reconcile(entered).tracks.tape).map(it => it.mark / meter)
+}
+
+test "a lined-up ruler has just the marks that are on the panel and have room" {
+  expect lined_up_marks("1 120 9\n2 111 9\n3 109 9", is_reversed: true)
+    == List.filled_by(11, n => 100 + 2 * n)
+  expect lined_up_marks("1 0 9\n2 9 9\n3 19 9\n4 28 9")
+    == [0, 2, 4, 6, 8, 10, 14, 18, 20, 22, 24, 26, 28]
+}

@@ -11,6 +11,13 @@ pub fn name(placed: Placed) -> Text {
   "{kind} {placed.coral.tag} at {in_meters(placed.coral.distance)}"
 }
 
+// A row's distance as it's written, and where that lands if it's a sighting on a lined-up tape.
+pub fn distance(laid: Board, placed: Placed) -> Text {
+  written = in_meters(placed.coral.distance)
+  if placed.spot.side == :register or not laid.tracks.tape.is_lined_up() { return written }
+  "{written} (lined up at {in_meters(placed.position)})"
+}
+
 pub fn digits(weighed: Evidence) -> Text {
   tags = weighed.tags
   if tags.count(:hidden) == tags.digits.size { return "None legible" }

@@ -43,6 +43,7 @@ text {
 
 .stem { stroke: var(--tint); opacity: 0.35 }
 .core { fill: var(--tint) }
+.anchor .core { fill: var(--foreground) }
 .body {
   fill: color-mix(in srgb, var(--tint) 22%, transparent);
   stroke: var(--tint);

@@ -65,6 +65,7 @@ pub view Sonar() {
     <p class="caption bottom">
       {Side.slate.title}
       if session.entered.is_reversed { ", reversed" }
+      if laid.tracks.tape.is_lined_up() { ", lined up" }
     </p>
     <buttons.Buttons
       can_zoom_in={@zoom < most_zoom}
@@ -149,10 +150,12 @@ view Ruler(drawn: Plot, side: Side) {
 view Echo(blip: Blip, y: F64) {
   (spot, coral) = (blip.placed.spot, blip.placed.coral)
   standing = doubts.standing(session.laid, spot)
+  is_anchor = session.laid.tracks.is_anchor(spot)
 
   <g
     class="echo"
     class.selected={@highlighted == spot}
+    class.anchor={is_anchor}
     id="echo-{spot.side.name}-{spot.index}"
     role="button"
     tabindex="-1"
@@ -164,10 +167,15 @@ view Echo(blip: Blip, y: F64) {
   >
     <title>
       "{length.in_meters(coral.distance)}, {length.in_centimeters(coral.width)} wide. {standing.label}."
+      if is_anchor { " It's an anchor." }
     </title>
     <circle class="ping" r={blip.radius + 6.0}/>
     <circle class="body" r={blip.radius}/>
-    <circle class="core" r="2.5"/>
+    if is_anchor {
+      <path class="core" d="M0 -7 L7 0 L0 7 L-7 0 z"/>
+    } else {
+      <circle class="core" r="2.5"/>
+    }
     <rect
       x={-blip.label_width / 2.0}
       y={blip.label_y() - plot.label_height / 2.0}

@@ -1,4 +1,5 @@
 import test_tabs { css, open_tab }
+import ./helpers { echoes, line_up }
 
 with test_tabs
 
@@ -38,4 +39,24 @@ test "the arrow keys move along a track and across to the other" {
   expect tab.is_focused("Look at sighting 240 at 12.2 m")
   for key in ["up", "left"] { tab.press(key) }
   expect tab.texts(css("h2")) == ["217 Did you see this colony?"]
+}
+
+test "the example's anchors are marked, and lining it up changes none of its matches" {
+  tab = open_tab("/")
+  clear = echoes(tab, "clear")
+  expect tab.count(css(".anchor")) == 0
+  tab.click(line_up)
+  expect tab.texts(css(".anchor text")).join(" ") == "104 152 240 104 152 240"
+  expect tab.count(css("path.core")) == 6
+  expect echoes(tab, "clear") == clear and tab.texts(css(".queue .tag"))[0] == "21?"
+}
+
+// The 20 m run from x = 56 to x = 1144.
+test "today's track and its ruler are drawn lined up" {
+  tab = helpers.open_shifted("15")
+  tab.click(line_up)
+  expect tab.attribute("Look at sighting 202 at 11.0 m", "transform") == "translate(600 177)"
+  expect tab.texts(css(".mark[x='546']")) == ["10 m"]
+    and tab.texts(css(".mark[x='600']")) == ["10 m"]
+  expect tab.texts(css(".caption.bottom")) == ["Today's slate, lined up"]
 }
