@@ -379,13 +379,13 @@ fn lay_out(entered: Survey) -> Tracks {
     tape.guess(rows.corals_in(register), rows.corals_in(slate), entered.is_reversed)
   }
 
-  found = if entered.lines_up {
-    anchors.find(register, slate, entered.is_reversed)
-  } else {
-    Anchors()
-  }
+  Tracks { register, slate, tape: today }.switched(entered.is_reversed, entered.lines_up)
+}
 
-  Tracks { register, slate, tape: Tape { ..today, anchors: found } }
+// The same rows, with the two switches set this way.
+pub fn Tracks.switched(self, is_reversed: Bool, lines_up: Bool) -> Tracks {
+  found = if lines_up { anchors.find(@register, @slate, is_reversed) } else { Anchors() }
+  Tracks { ..self, tape: Tape { ..@tape, is_reversed, anchors: found } }
 }
 
 pub fn Board.link_at(self, spot: Spot) -> Link? {
@@ -393,4 +393,8 @@ pub fn Board.link_at(self, spot: Spot) -> Link? {
 }
 
 // How many matches would be clear if she had decided nothing, and the tape's length were sure.
-pub fn Board.clear_count(self) -> Size { @candidates.count(it => it.is_clear(@candidates)) }
+pub fn Board.clear_count(self) -> Size { count_clear(@candidates) }
+
+pub fn Tracks.clear_count(self) -> Size { count_clear(@candidates()) }
+
+fn count_clear(candidates: [Candidate]) -> Size { candidates.count(it => it.is_clear(candidates)) }

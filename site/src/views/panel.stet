@@ -1,12 +1,12 @@
 // The sonar's frame: the totals, which also serve as its legend, and the controls for the tape.
 import icons { Icon }
 import widgets/toasts
+import ../rules/advice { Advice }
 import ../rules/anchors
-import ../rules/board
 import ../rules/doubts { Standing }
 import ../rules/length { Length, centimeter }
 import ../rules/rows
-import ../rules/survey { Side, Survey }
+import ../rules/survey { Side }
 import ../rules/tape
 import ../session
 import ./sonar { Sonar }
@@ -123,9 +123,11 @@ fn flip(is_reversed: Bool) {
 }
 
 view TapeAdvice() {
-  live flipped =
-    board.reconcile(Survey { ..session.entered, is_reversed: not session.entered.is_reversed })
-  live (now, otherwise) = (session.laid.clear_count(), @flipped.clear_count())
+  // A decision changes none of these three, so it doesn't have the advice worked out again.
+  live tracks = session.laid.tracks
+  live lines_up = session.entered.lines_up
+  live clear_now = session.laid.clear_count()
+  live suggestion = advice.suggest(@tracks, @lines_up, @clear_now)
 
   today = session.laid.tracks.tape
   farthest = tape.farthest_of(rows.corals_in(session.laid.tracks.slate))
@@ -137,18 +139,9 @@ view TapeAdvice() {
     </p>
   }
 
-  // One more match could be chance.
-  if @otherwise > @now + 1 {
-    joined = if today.is_blind() { 0 } else { @now }
-    turned = @flipped.tracks.tape
-    proviso = if turned.is_blind() {
-      ", if you then confirm that it's {length.in_meters(turned.length)} long"
-    } else {
-      ""
-    }
+  if @suggestion is some(it) {
     <p class="advice" role="status">
-      <Icon name={icons.arrow_left_right}/>
-      "The tape may run the other way. Flipping the switch gives {@otherwise.with_noun("clear match", "clear matches")} instead of {joined}{proviso}."
+      <Icon name={icons.arrow_left_right}/>{in_words(it, @lines_up)}
     </p>
   }
   if today.is_reversed and not today.is_lined_up() and farthest > today.length {
@@ -157,4 +150,24 @@ view TapeAdvice() {
       "The slate has a sighting at {length.in_meters(farthest)}, past the end of a {length.in_meters(today.length)} tape. Check the tape length."
     </p>
   }
+}
+
+fn in_words(suggested: Advice, lines_up: Bool) -> Text {
+  (change, turned) = (suggested.change, suggested.gives.tape)
+  reversing = "{if turned.is_reversed { "on" } else { "off" }} “Reverse today's tape”"
+  lining_up = "{if lines_up { "off" } else { "on" }} “Line up by the tags”"
+  switches = match change {
+    :lining_up => lining_up
+    :reversing => reversing
+    :both => "{reversing} and {lining_up}"
+  }
+
+  var text = if change.flips_reversed { "The tape may run the other way. " } else { "" }
+  matches = suggested.gives.clear.with_noun("clear match", "clear matches")
+  text += "Switching {switches} gives {matches} instead of {suggested.instead_of}"
+  if turned.is_blind() {
+    text += ", if you then confirm that it's {length.in_meters(turned.length)} long"
+  }
+
+  "{text}."
 }

@@ -19,7 +19,7 @@ test "reversing a tape that was right is pointed out, and can be switched back" 
   tab.click("Reverse today's tape")
   expect tab.texts(css(".advice")) == [
     asks_for_length,
-    "The tape may run the other way. Flipping the switch gives 8 clear matches instead of 0.",
+    "The tape may run the other way. Switching off “Reverse today's tape” gives 8 clear matches instead of 0.",
   ]
   tab.click("Reverse today's tape")
   expect tab.screen() == before.replace("[Undo, disabled]", "[Undo]")
@@ -193,4 +193,24 @@ test "switching lining up off again restores every stage, and her decisions outl
   expect echoes(tab, "chosen") == "217 21?" and echoes(tab, "extra") == "268 590"
   tab.click(line_up)
   expect tab.screen() == before and tab.stored(:unsent, "survey") == saved
+}
+
+test "a shifted tape gets the advice to line it up" {
+  tab = helpers.open_shifted("15")
+  expect tab.texts(css(".advice"))
+    == ["Switching on “Line up by the tags” gives 4 clear matches instead of 1."]
+  tab.click(line_up)
+  expect tab.texts(css(".advice")) == []
+}
+
+test "the advice names just the switches that are still to flip" {
+  tab = helpers.open_bent_backward()
+  reverse = "The tape may run the other way. Switching on “Reverse today's tape”"
+  gain = "gives 4 clear matches instead of 0."
+  expect tab.texts(css(".advice")) == ["{reverse} and on “Line up by the tags” {gain}"]
+  tab.click(line_up)
+  expect tab.has_text(css(".anchors"), "Too few anchors to line up: 0 of")
+  expect tab.texts(css(".advice")) == ["{reverse} {gain}"]
+  for step in [line_up, "Reverse today's tape"] { tab.click(step) }
+  expect tab.texts(css(".advice")) == [asks_for_length, "Switching on “Line up by the tags” {gain}"]
 }
