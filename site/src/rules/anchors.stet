@@ -76,15 +76,15 @@ fn Anchor.is_beyond(self, latest: Anchor?) -> Bool {
   @colony - last.colony >= spacing and @sighting - last.sighting >= spacing
 }
 
-// A readable row, with the outline that saves comparing most tags.
-type Entry { index: Size, coral: Coral, outline: List<u8> }
-  claim @outline == tag.outline(@coral.tag)
+// A readable row, with the fingerprint that saves comparing most tags.
+type Entry { index: Size, coral: Coral, fingerprint: u16 }
+  claim @fingerprint == tag.fingerprint(@coral.tag)
 
 fn entries(list: [Row]) -> List<Entry> {
   var found = List<Entry>()
   for index, row in list {
     if row.reading is :coral(coral) {
-      found.push(Entry { index, coral, outline: tag.outline(coral.tag) })
+      found.push(Entry { index, coral, fingerprint: tag.fingerprint(coral.tag) })
     }
   }
 
@@ -92,7 +92,7 @@ fn entries(list: [Row]) -> List<Entry> {
 }
 
 fn agree(colony: Entry, sighting: Entry) -> Bool {
-  colony.outline == sighting.outline
+  colony.fingerprint == sighting.fingerprint
     and tag.compare(colony.coral.tag, sighting.coral.tag).is_exact()
 }
 

@@ -173,19 +173,19 @@ fn Tracks.candidates(self) -> List<Candidate> {
   claim @has_candidates(result)
 
   sightings = @placed(:slate)
-  outlines = sightings.map(it => tag.outline(it.coral.tag))
+  fingerprints = sightings.map(it => tag.fingerprint(it.coral.tag))
   var found = List<Candidate>()
   for colony in @placed(:register) {
     // Without the steps in these loops, the claim needs a long search.
     invariant every it in found { @is_candidate(it) }
 
-    outline = tag.outline(colony.coral.tag)
+    fingerprint = tag.fingerprint(colony.coral.tag)
     for at, sighting in sightings {
       invariant every it in found { @is_candidate(it) }
 
       // Most pairs are out of reach, where only a whole tag is worth weighing.
       is_far = (colony.position - sighting.position).abs() > evidence.reach
-      if is_far and outlines[at] != outline {
+      if is_far and fingerprints[at] != fingerprint {
         prove not weigh(colony, sighting).evidence.is_possible()
         continue
       }

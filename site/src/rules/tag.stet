@@ -17,8 +17,18 @@ pub fn parse(text: Str) -> Tag? {
 
 pub fn is_legible(tag: Str) -> Bool { not tag.has('?') }
 
-// What's the same in every spelling of a tag. It's quicker to compare than the tags are.
+// What's the same in every spelling of a tag.
 pub fn outline(tag: [u8]) -> List<u8> { tag.filter(c => is_digit(c) and c != '0') }
+
+// Two tags that agree in full have the same one. It's much quicker to compare than they are.
+pub fn fingerprint(tag: [u8]) -> u16 { checksum(outline(tag)) }
+
+fn checksum(bytes: [u8]) -> u16 {
+  var sum: u16 = 0
+  for byte in bytes { sum = sum *% 31 +% u16(byte) }
+
+  sum
+}
 
 // How two tags compare at one place. A letter counts as a digit. The zero of 307 is stray against
 // 3-7, which may or may not be short for 3-07.

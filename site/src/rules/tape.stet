@@ -45,8 +45,9 @@ pub fn Tape.mark_of(self, place: Position) -> Int {
 
 // Whether a place on last year's tape is lined up by anchors that are all on one side of it.
 pub fn Tape.is_outside_anchors(self, place: Position) -> Bool {
-  claim result == (@is_lined_up()
-    and (@anchors.all.all(it => it.colony < place) or @anchors.all.all(it => it.colony > place)))
+  claim result
+    == (@is_lined_up()
+      and (@anchors.all.all(it => it.colony < place) or @anchors.all.all(it => it.colony > place)))
 
   all = @anchors.all
   @is_lined_up() and (place < all[0].colony or place > all[all.size - 1].colony)
@@ -108,10 +109,11 @@ pub fn length_from_tags(colonies: [Coral], sightings: [Coral]) -> TapeLength? {
 // On a reversed tape, a colony's two marks add up to the tape's length. A tag that's registered in
 // two places can't say which is its own.
 fn lengths_by_tag(colonies: [Coral], sightings: [Coral]) -> List<TapeLength> {
-  last_year = colonies.map(colony => (tag.outline(colony.tag), colony))
+  last_year = colonies.map(colony => (tag.fingerprint(colony.tag), colony))
   sightings.filter(seen => tag.is_legible(seen.tag)).filter_map(seen => {
-    outline = tag.outline(seen.tag)
-    same = last_year.filter(it => it.0 == outline and tag.compare(it.1.tag, seen.tag).is_exact())
+    fingerprint = tag.fingerprint(seen.tag)
+    same =
+      last_year.filter(it => it.0 == fingerprint and tag.compare(it.1.tag, seen.tag).is_exact())
     marks = same.map(it => it.1.distance)
     mark = try marks.first()
     if marks.all(it => it == mark) { TapeLength(mark + seen.distance) } else { none }
