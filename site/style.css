@@ -41,7 +41,7 @@
   padding: 1rem clamp(0.75rem, 2vw, 1.5rem) 4rem;
 }
 
-[role=tabpanel] { margin: 0; padding: 0 }
+[role=tabpanel] { position: relative; margin: 0; padding: 0 }
 
 .masthead, .masthead hgroup { display: flex; flex-wrap: wrap; gap: 0.25rem 1rem; align-items: center }
 .masthead { justify-content: space-between; row-gap: 0.75rem }

@@ -48,3 +48,33 @@ test "a transect of three hundred colonies is reconciled" {
 
   expect totals(tab) == "243 27 3 0 0"
 }
+
+test "after three quick pairings, nothing covers the buttons that she needs next" {
+  set_time_limit(120s)
+  (width, height) = each((1280, 720), (360, 740))
+  tab = open_tab("/")
+  tab.resize(width, height)
+  for colony in ["217", "263", "326"] {
+    wait(600ms)
+    tab.click("Pair with {colony}")
+  }
+
+  expect tab.is_visible("Paired colony 326 at 17.8 m with sighting ??? at 17.9 m.")
+  for next in [
+    "Search route",
+    "From the far end",
+    "Every row",
+    "Undo match of register line 1",
+    "Open register line 2",
+  ] {
+    (buttons, notices) =
+      (tab.bounding_boxes(css("button:not(.toast button)")), css(".toast, .notice"))
+    if tab.count(notices) > 0 {
+      expect not tab.bounding_boxes(notices).any(notice => buttons.any(it => it.overlaps(notice)))
+    }
+
+    tab.click(next)
+  }
+
+  expect totals(tab) == "10 3 5 1 1" and tab.texts(css("h2")) == ["117 Paired"]
+}

@@ -1,5 +1,4 @@
 // All that's known about one row, and what can be done with it.
-import widgets/toasts
 import ../rules/board { Placed, Spot }
 import ../rules/doubts { Standing }
 import ../rules/length { in_centimeters, in_meters }
@@ -7,6 +6,7 @@ import ../rules/survey { Side }
 import ../session
 import ./by_hand { ByHand }
 import ./card { Card, Tag }
+import ./notice
 import ./reasons
 
 table question(side: Side, standing: Standing) -> Str {
@@ -71,10 +71,9 @@ view Candidates(subject: Spot) {
   }
 }
 
-// The page moves on to the next doubt, so a toast says what was just done.
+// The page moves on to the next doubt, so a notice says what was just done.
 fn pair(ends: (Placed, Placed)) {
   (colony, sighting) = ends
   session.decide(colony.spot.link_to(sighting.spot), :confirmed)
-  message = "Paired {reasons.name(colony)} with {reasons.name(sighting)}."
-  toasts.show(message, kind: :success, duration: 3s)
+  notice.show("Paired {reasons.name(colony)} with {reasons.name(sighting)}.")
 }

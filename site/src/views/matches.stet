@@ -5,9 +5,11 @@ import ../session
 import ../stages
 import ./card { Tag }
 import ./inspector { Inspector }
+import ./notice { Notice }
 import ./reasons
 
 pub view Matches() {
+  <Notice/>
   <div class="matches">
     if not session.queue.is_empty() { <Queue/> }
     <div class="subject" id="subject" tabindex="-1">

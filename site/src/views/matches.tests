@@ -1,4 +1,4 @@
-import test_tabs { css, open_tab }
+import test_tabs { css, open_tab, wait }
 import ./helpers { echoes, stops, totals }
 
 with test_tabs
@@ -120,4 +120,16 @@ test "a lined-up sighting's reasoning gives both its places, from either of its 
   tab.click("Look at colony 770 at 25.0 m")
   expect tab.texts(css(".facts")) == ["Registered last year at 25.0 m, 50 cm wide"]
   expect tab.texts(css(".candidate h3")) == ["Clear match · 27.6 m (lined up at 25.0 m)"]
+}
+
+test "the latest pairing is told for three seconds" {
+  tab = open_tab("/")
+  for colony in ["217", "263"] {
+    tab.click("Pair with {colony}")
+    wait(2s)
+  }
+
+  expect tab.texts(css(".notice")) == ["Paired colony 263 at 13.7 m with sighting 268 at 13.8 m."]
+  wait(2s)
+  expect not tab.has_text(css("main"), "Paired colony")
 }
