@@ -130,6 +130,39 @@ pub fn Blip.label_y(self) -> F64 {
   if @placed.spot.side == :register { -distance } else { distance }
 }
 
+// The label of the stops from number `first` to number `last`, which lie at `from` and `to`.
+pub type Waypoint { first: Int, last: Int, from: F64, to: F64 }
+
+pub fn Waypoint.text(self) -> Text {
+  if @first == @last { "{@first}" } else { "{@first}–{@last}" }
+}
+
+pub fn Waypoint.x(self) -> F64 { (@from + @to) / 2.0 }
+
+pub fn Waypoint.width(self) -> F64 { max(20.0, 6.0 + 7.0 * F64(@text().char_count())) }
+
+fn Waypoint.touches(self, other: Waypoint) -> Bool {
+  (@x() - other.x()).abs() < (@width() + other.width()) / 2.0 + 1.0
+}
+
+// `xs` are in swimming order. Stops whose labels would touch share one.
+pub fn waypoints(xs: [F64]) -> List<Waypoint> {
+  var labels = List<Waypoint>()
+  for index, x in xs {
+    var label = Waypoint { first: index + 1, last: index + 1, from: x, to: x }
+
+    // A shared label is wider, so it may reach the one before that too.
+    while labels.last() is some(earlier) and earlier.touches(label) {
+      label = Waypoint { ..label, first: earlier.first, from: earlier.from }
+      _ = labels.pop()
+    }
+
+    labels.push(label)
+  }
+
+  labels
+}
+
 // An SVG path from a colony down to a sighting.
 pub fn Plot.curve(self, colony: Placed, sighting: Placed) -> Text {
   (from, to) = (@scale.x(colony.position), @scale.x(sighting.position))

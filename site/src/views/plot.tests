@@ -40,3 +40,13 @@ test "a lined-up ruler has just the marks that are on the panel and have room" {
   expect lined_up_marks("1 0 9\n2 9 9\n3 19 9\n4 28 9")
     == [0, 2, 4, 6, 8, 10, 14, 18, 20, 22, 24, 26, 28]
 }
+
+test "every stop is in one label, and no label covers another" (gaps: List<u8>) {
+  step = each(0.25, -0.25)
+  labels = waypoints(List.filled_by(gaps.size, at => step * F64(gaps[..at].sum(it => Int(it)))))
+  expect labels.flat_map(it => List.filled_by(it.last - it.first + 1, n => it.first + n))
+    == List.filled_by(gaps.size, at => at + 1)
+  for at, label in labels {
+    expect labels[..at].all(it => 2.0 * (it.x() - label.x()).abs() > it.width() + label.width())
+  }
+}

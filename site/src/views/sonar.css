@@ -64,7 +64,7 @@ text {
 .line.selected { stroke-width: 3; opacity: 1 }
 
 .swim { stroke: var(--foreground); stroke-width: 1.5; stroke-dasharray: 6 6 }
-.arrow, .waypoint circle { fill: var(--foreground) }
+.arrow, .waypoint rect { fill: var(--foreground) }
 .waypoint text { fill: var(--background); font-size: 11px }
 
 .sweep {

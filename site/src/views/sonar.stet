@@ -197,9 +197,10 @@ view Swim(drawn: Plot) {
 
   <path class="swim" d="M{from} {y} H{to}"/>
   <path class="arrow" d="M{to + step} {y} l{-step} -5 v10 z"/>
-  for index, x in xs key index {
-    <g class="waypoint" transform="translate({x} {y})">
-      <circle r="10"/><text>"{index + 1}"</text>
+  for index, label in plot.waypoints(xs) key index {
+    <g class="waypoint" transform="translate({label.x()} {y})">
+      <rect x={-label.width() / 2.0} y="-10" width={label.width()} height="20" rx="10"/>
+      <text>{label.text()}</text>
     </g>
   }
 }

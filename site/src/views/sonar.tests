@@ -60,3 +60,15 @@ test "today's track and its ruler are drawn lined up" {
     and tab.texts(css(".mark[x='600']")) == ["10 m"]
   expect tab.texts(css(".caption.bottom")) == ["Today's slate, lined up"]
 }
+
+test "close stops share a label, from either end, on a desktop and on a phone" {
+  set_time_limit(120s)
+  tab = helpers.open_with("1 11.9 9\n2 12 9\n3 12.1 9\n4 13.5 9\n5 50 9", "")
+  tab.resize(each(1280, 360), 740)
+  tab.click("Search route")
+  expect tab.texts(css(".waypoint")) == ["1–3", "4", "5"]
+  boxes = tab.bounding_boxes(css(".waypoint"))
+  expect not boxes[0].overlaps(boxes[1])
+  tab.click("From the far end")
+  expect tab.texts(css(".waypoint")) == ["1", "2", "3–5"]
+}
