@@ -10,6 +10,9 @@ import ../rules/tape { Position, Tape }
 pub const panel_width = 1200.0
 pub const label_height = 22.0
 
+// On a narrow screen, a unit isn't drawn any smaller than this.
+pub const least_pixels = 0.78
+
 const margin = 56.0
 const ruler_height = 30.0
 const mark_width = 44.0
@@ -19,7 +22,14 @@ const label_offset = 40.0
 const track_spacing = 96.0
 
 // A label that would overlap another goes in a `lane` that's farther from the track.
-pub data Blip { placed: Placed, x: F64, radius: F64, label_width: F64, lane: Size }
+pub data Blip {
+  placed: Placed,
+  x: F64,
+  radius: F64,
+  label_width: F64,
+  lane: Size,
+  is_labeled: Bool,
+}
 
 pub data Scale { from: Position, to: Position, width: F64 } where from < to
 
@@ -34,18 +44,30 @@ pub fn Scale.marks(self, last: Position) -> List<Position> {
   List.filled_by(max(0, last) / step + 1, count => count * step)
 }
 
-pub data Plot { scale: Scale, register: List<Blip>, slate: List<Blip> }
+// At a `zoom` of 1, it fills the panel or is as wide as its labels need.
+pub data Plot { scale: Scale, zoom: F64, register: List<Blip>, slate: List<Blip> }
 
-pub fn Plot.new(tracks: Tracks, zoom: F64) -> Plot {
+// The width of a plot that just fills a frame of this many pixels.
+pub fn width_to_fill(pixels: F64) -> F64 { min(panel_width, (pixels / least_pixels).floor()) }
+
+// It zooms out no farther than to `least_width`.
+pub fn Plot.new(tracks: Tracks, zoom: F64, least_width: F64 = panel_width) -> Plot {
   (colonies, sightings) = (tracks.placed(:register), tracks.placed(:slate))
   positions = (colonies + sightings).map(it => it.position)
+  roomy = max(panel_width, max(room_for(colonies), room_for(sightings)))
   scale = Scale {
     from: min(0, positions.min() else 0),
     to: max(1, (positions.max() else 0).ceil_div(5 * meter)) * 5 * meter,
-    width: zoom * max(panel_width, max(room_for(colonies), room_for(sightings))),
+    width: max(least_width, zoom * roomy),
   }
 
-  Plot { scale, register: arrange(colonies, scale), slate: arrange(sightings, scale) }
+  is_squeezed = scale.width < roomy
+  Plot {
+    scale,
+    zoom: scale.width / roomy,
+    register: arrange(colonies, scale, is_squeezed),
+    slate: arrange(sightings, scale, is_squeezed),
+  }
 }
 
 fn label_width_of(placed: Placed) -> F64 { 14.0 + 8.0 * F64(placed.coral.tag.size) }
@@ -54,15 +76,18 @@ fn label_width_of(placed: Placed) -> F64 { 14.0 + 8.0 * F64(placed.coral.tag.siz
 fn room_for(track: [Placed]) -> F64 { 1.4 * track.sum(label_width_of) }
 
 // The blips keep their list's order, so that they slide and aren't redrawn when the tape reverses.
-fn arrange(track: [Placed], scale: Scale) -> List<Blip> {
+// If the plot `is_squeezed`, a label that would cover another is left off.
+fn arrange(track: [Placed], scale: Scale, is_squeezed: Bool) -> List<Blip> {
   var blips = List<Blip>(), lane_ends = [-margin; most_lanes]
   for placed in track.sorted_by(it => it.position) {
     x = scale.x(placed.position)
     label_width = label_width_of(placed)
-    lane = lane_for(x - label_width / 2.0 - 2.0, lane_ends)
-    lane_ends[lane] = x + label_width / 2.0
+    left = x - label_width / 2.0 - 2.0
+    lane = lane_for(left, lane_ends)
+    is_labeled = not is_squeezed or lane_ends[lane] <= left
+    if is_labeled { lane_ends[lane] = x + label_width / 2.0 }
     radius = (3.0 + F64(placed.coral.width) / 40.0).clamp(5.0, 24.0)
-    blips.push(Blip { placed, x, radius, label_width, lane })
+    blips.push(Blip { placed, x, radius, label_width, lane, is_labeled })
   }
 
   blips.sorted_by(blip => blip.placed.spot.index)

@@ -50,3 +50,10 @@ test "every stop is in one label, and no label covers another" (gaps: List<u8>) 
     expect labels[..at].all(it => 2.0 * (it.x() - label.x()).abs() > it.width() + label.width())
   }
 }
+
+test "zoomed out, a label that has no room is left off" {
+  tracks = board.reconcile(Survey { register: "111 10 9\n".repeat(6) + "222 20 9" }).tracks
+  expect Plot(tracks, 1.0, least_width: 400.0).register.all(it => it.is_labeled)
+  expect Plot(tracks, 0.0, least_width: 400.0).register.map(it => it.is_labeled)
+    == [true, true, true, true, true, false, true]
+}

@@ -26,7 +26,7 @@ text {
   text-transform: uppercase;
 }
 .caption.top { top: 0.6rem }
-.caption.bottom { bottom: 1rem }
+.caption.bottom { right: 8rem; bottom: 1.4rem; translate: 0 50% }
 .silence { position: absolute; inset: 0 0 0.8rem; display: grid; place-items: center; margin: 0; color: var(--muted-foreground) }
 
 .ring { fill: none; stroke: #4fe3d01a }

@@ -17,7 +17,17 @@ live highlighted = if stages.current == :matches { session.subject?.spot } else 
 
 pub view Sonar() {
   var zoom = 1.0
-  live drawn = Plot(session.laid.tracks, @zoom)
+  var least_width = plot.panel_width
+  live drawn = Plot(session.laid.tracks, @zoom, least_width: @least_width)
+
+  task measure_frame {
+    await next_draw()
+    await page.watch_rect("#tracks", found => {
+      if found is some(frame) and frame.width > 0.0 {
+        @least_width = plot.width_to_fill(frame.width)
+      }
+    })
+  }
 
   task follow_subject {
     restart on @highlighted, @zoom
@@ -40,7 +50,7 @@ pub view Sonar() {
       <svg
         viewBox="0 0 {width} {@drawn.height()}"
         style.width="{100.0 * width / plot.panel_width}%"
-        style.min-width="{0.78 * width}px"
+        style.min-width="{plot.least_pixels * width}px"
       >
         <Backdrop drawn={@drawn}/>
         for link in doubts.open_links(laid) key (link.colony, link.sighting) {
@@ -69,8 +79,8 @@ pub view Sonar() {
     </p>
     <buttons.Buttons
       can_zoom_in={@zoom < most_zoom}
-      can_zoom_out={@zoom > 1.0}
-      on.zoom={@zoom = (@zoom * value).clamp(1.0, most_zoom)}
+      can_zoom_out={width > @least_width}
+      on.zoom={@zoom = min(most_zoom, @drawn.zoom * value)}
     />
   </div>
 }
@@ -94,7 +104,7 @@ fn move_by_key(pressed: KeyEvent) {
 fn scroll_to_subject() {
   frame = page.rect("#tracks") else return
   drawing = page.rect("#tracks > svg") else return
-  label = page.rect(".echo.selected rect") else return
+  label = page.rect(".echo.selected") else return
   if label.x < frame.x + label.width or label.x + 2.0 * label.width > frame.x + frame.width {
     left = label.x - drawing.x - (frame.width - label.width) / 2.0
     Window.scroll("tracks", left.round().to_int() else 0, 0)
@@ -129,7 +139,9 @@ view Track(drawn: Plot, side: Side) {
     <Ruler drawn={drawn} side={side}/>
     // The stems come first, so that none is drawn over a label.
     for blip in drawn.blips(side) key blip.placed.spot.index {
-      <line class="stem" transform="translate({blip.x} {y})" y2={blip.label_y()}/>
+      if blip.is_labeled {
+        <line class="stem" transform="translate({blip.x} {y})" y2={blip.label_y()}/>
+      }
     }
     for blip in drawn.blips(side) key blip.placed.spot.index { <Echo blip={blip} y={y}/> }
   </g>
@@ -176,14 +188,16 @@ view Echo(blip: Blip, y: F64) {
     } else {
       <circle class="core" r="2.5"/>
     }
-    <rect
-      x={-blip.label_width / 2.0}
-      y={blip.label_y() - plot.label_height / 2.0}
-      width={blip.label_width}
-      height={plot.label_height}
-      rx="5"
-    />
-    <text y={blip.label_y()}>{coral.tag}</text>
+    if blip.is_labeled {
+      <rect
+        x={-blip.label_width / 2.0}
+        y={blip.label_y() - plot.label_height / 2.0}
+        width={blip.label_width}
+        height={plot.label_height}
+        rx="5"
+      />
+      <text y={blip.label_y()}>{coral.tag}</text>
+    }
   </g>
 }
 

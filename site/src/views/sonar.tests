@@ -1,4 +1,4 @@
-import test_tabs { css, open_tab }
+import test_tabs { BrowserTab, css, open_tab, wait }
 import ./helpers { echoes, line_up }
 
 with test_tabs
@@ -71,4 +71,31 @@ test "close stops share a label, from either end, on a desktop and on a phone" {
   expect not boxes[0].overlaps(boxes[1])
   tab.click("From the far end")
   expect tab.texts(css(".waypoint")) == ["1", "2", "3–5"]
+}
+
+fn is_all_in_view(tab: BrowserTab) -> Bool {
+  wait(1s)  // The corals slide to their places.
+  frame = tab.bounding_box("The two tracks")
+  drawn = tab.bounding_boxes(css(".echo .body, .mark"))
+  drawn.all(it => frame.x <= it.x and it.x + it.width <= frame.x + frame.width)
+}
+
+test "a crowded transect zooms out until both its ends are in view, on a desktop and on a phone" {
+  set_time_limit(120s)
+  list = List.filled_by(60, n => "{100 + n} {50_000 * n / 59}mm 30").join("\n")
+  tab = helpers.open_with(list, list)
+  tab.resize(each(1280, 360), 740)
+  expect not is_all_in_view(tab)
+  for _ in 0..4 {
+    if tab.is_enabled("Zoom out") { tab.click("Zoom out") }
+  }
+
+  expect is_all_in_view(tab) and tab.is_disabled("Zoom out") and tab.count(css(".echo")) == 120
+  expect tab.count(css(".mark", text: "50 m")) == 2
+  for _ in 0..3 { tab.click("Zoom in") }
+  expect not is_all_in_view(tab) and tab.count(css(".echo text")) == 120
+  tab.click("Show all")
+  expect is_all_in_view(tab)
+  tab.resize(320, 740)
+  expect is_all_in_view(tab)
 }
