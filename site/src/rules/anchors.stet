@@ -42,6 +42,8 @@ pub fn find(register: [Row], slate: [Row], is_reversed: Bool) -> Anchors {
   matches = sole_matches(register, slate, is_reversed).sorted_by(it => (it.colony, it.drift()))
   var all = List<Anchor>()
   for at, it in matches {
+    invariant every kept in all { matches.has(kept) }
+
     is_steady = it.drifts_with(matches.get(at - 1)) or it.drifts_with(matches.get(at + 1))
     if is_steady and it.is_beyond(all.last()) { all.push(it) }
   }
@@ -81,6 +83,14 @@ type Entry { index: Size, coral: Coral, fingerprint: u16 }
   claim @fingerprint == tag.fingerprint(@coral.tag)
 
 fn entries(list: [Row]) -> List<Entry> {
+  claim every it in result {
+    it.index < list.size and list[it.index].reading == :coral(it.coral)
+  }
+
+  claim every index, row in list {
+    if row.reading is :coral(_) { result.any(it => it.index == index) }
+  }
+
   var found = List<Entry>()
   for index, row in list {
     if row.reading is :coral(coral) {
@@ -92,11 +102,15 @@ fn entries(list: [Row]) -> List<Entry> {
 }
 
 fn agree(colony: Entry, sighting: Entry) -> Bool {
+  claim result == tag.compare(colony.coral.tag, sighting.coral.tag).is_exact()
+
   colony.fingerprint == sighting.fingerprint
     and tag.compare(colony.coral.tag, sighting.coral.tag).is_exact()
 }
 
 fn sole_matches(register: [Row], slate: [Row], is_reversed: Bool) -> List<Anchor> {
+  claim every it in result { is_sole_match(it, register, slate, is_reversed) }
+
   (colonies, sightings) = (entries(register), entries(slate))
   colonies.filter_map(colony => {
     sighting = try sightings.first_where(it => agree(colony, it))

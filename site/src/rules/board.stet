@@ -318,6 +318,27 @@ pub fn reconcile(entered: Survey) -> Board {
   Board { tracks, candidates, pairing: pairs, confirmed, reopened, ruled_out }
 }
 
+pub proof fn decisions_settle_no_other_doubt(entered: Survey, undecided: Survey) {
+  require identical(undecided, Survey { ..entered, decisions: [] })
+  require reconcile(entered) returns _, reconcile(undecided) returns _
+
+  // They change no anchor, place or candidate, and every pair but hers would join without them.
+  claim reconcile(entered).tracks == reconcile(undecided).tracks
+  claim reconcile(entered).candidates == reconcile(undecided).candidates
+  claim every link in reconcile(entered).pairing.links {
+    reconcile(entered).confirmed.has(link) or reconcile(undecided).pairing.links.has(link)
+  }
+}
+
+pub proof fn anchors_land_on_their_colonies(entered: Survey, tracks: Tracks, it: anchors.Anchor) {
+  require reconcile(entered) returns _, tracks == reconcile(entered).tracks
+  require tracks.tape.is_lined_up(), tracks.tape.anchors.all.has(it)
+  claim tracks.has_ends(it.link)
+  claim tracks.ends(it.link).1.position == tracks.ends(it.link).0.position
+  claim tracks.tape.mark_of(tracks.ends(it.link).0.position)
+    == tracks.ends(it.link).1.coral.distance
+}
+
 pub spec fn Board.may_join(self, link: Link) -> Bool {
   @candidates.any(it => it.link == link and it.is_clear(@candidates))
     and not (@reopened.has(link) or @ruled_out.has(link) or @tracks.tape.is_blind())

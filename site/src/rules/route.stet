@@ -42,13 +42,14 @@ pub fn plan(laid: Board, starts_at_far_end: Bool) -> List<Stop> {
   // A mark is where the colony lies on today's tape, and the marks run from the end that she chose.
   claim every stop in result {
     registered = stop.colony.coral.distance
-    stop.mark == if tracks.tape.is_lined_up() {
-      tracks.tape.mark_of(registered)
-    } else if tracks.tape.is_reversed {
-      tracks.tape.length - registered
-    } else {
-      registered
-    }
+    stop.mark
+      == if tracks.tape.is_lined_up() {
+        tracks.tape.mark_of(registered)
+      } else if tracks.tape.is_reversed {
+        tracks.tape.length - registered
+      } else {
+        registered
+      }
   }
 
   claim every at in 1..result.size {
@@ -72,7 +73,20 @@ pub fn plan(laid: Board, starts_at_far_end: Bool) -> List<Stop> {
     every link in laid.pairing.links { stop.has_neighbor_as_near(tracks.ends(link).0, swim) }
   }
 
-  stops_along(laid, heading_for(laid.tracks.tape.is_reversed, starts_at_far_end))
+  stops = stops_along(laid, heading_for(laid.tracks.tape.is_reversed, starts_at_far_end))
+  prove every at in 1..stops.size {
+    (earlier, later) = (stops[at - 1].mark, stops[at].mark)
+    if starts_at_far_end { earlier >= later } else { earlier <= later }
+  } by {
+    (a, b) = (stops[at - 1].colony.coral.distance, stops[at].colony.coral.distance)
+    if starts_at_far_end {
+      tape.lining_up_swaps_nothing(tracks.tape, b, a)
+    } else {
+      tape.lining_up_swaps_nothing(tracks.tape, a, b)
+    }
+  }
+
+  stops
 }
 
 spec fn is_pair(laid: Board, landmark: Landmark) -> Bool {

@@ -19,7 +19,7 @@ pub data Survey {
   register: Text = "",
   slate: Text = "",
   is_reversed: Bool = false,
-  lines_up: Bool = false,  // This is the switch, which does nothing without enough anchors.
+  lines_up: Bool = false,       // This is the switch, which does nothing without enough anchors.
   tape_length: Length? = none,  // It's worked out from the lists unless she gives it.
   decisions: List<Decision> = [],
 }

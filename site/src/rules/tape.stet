@@ -58,6 +58,12 @@ pub proof fn lining_up_swaps_nothing(tape: Tape, a: Length, b: Length) {
   require tape.convert(a) <= tape.convert(b)
   claim tape.place_of(a) <= tape.place_of(b)
   claim tape.mark_of(a) <= tape.mark_of(b)
+
+  if tape.is_lined_up() {
+    (from, to) = (anchors.turn(a, tape.is_reversed), anchors.turn(b, tape.is_reversed))
+    carrying.keeps_order(tape.anchors, :to_last_year, from, to)
+    carrying.keeps_order(tape.anchors, :to_today, min(a, b), max(a, b))
+  }
 }
 
 pub proof fn lining_up_needs_no_length(tape: Tape, other: Tape, at: Length) {

@@ -44,7 +44,10 @@ fn facts(subject: Placed) -> Text {
   coral = subject.coral
   var text = if subject.spot.side == :slate { "Seen today" } else { "Registered last year" }
   text += " at {reasons.distance(session.laid, subject)}"
-  if subject.position != coral.distance and not session.laid.tracks.tape.is_lined_up() { text += " (last year's {in_meters(subject.position)})" }
+  if subject.position != coral.distance and not session.laid.tracks.tape.is_lined_up() {
+    text += " (last year's {in_meters(subject.position)})"
+  }
+
   text += ", {in_centimeters(coral.width)} wide"
   if coral.note.is_empty() { text } else { "{text}: “{coral.note}”" }
 }
