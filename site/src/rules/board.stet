@@ -318,15 +318,15 @@ pub fn reconcile(entered: Survey) -> Board {
   Board { tracks, candidates, pairing: pairs, confirmed, reopened, ruled_out }
 }
 
-pub proof fn decisions_settle_no_other_doubt(entered: Survey, undecided: Survey) {
-  require identical(undecided, Survey { ..entered, decisions: [] })
-  require reconcile(entered) returns _, reconcile(undecided) returns _
+pub proof fn decisions_settle_no_other_doubt(entered: Survey, laid: Board, undecided: Board) {
+  require reconcile(entered) returns _, laid == reconcile(entered)
+  require reconcile(Survey { ..entered, decisions: [] }) returns _
+  require undecided == reconcile(Survey { ..entered, decisions: [] })
 
   // They change no anchor, place or candidate, and every pair but hers would join without them.
-  claim reconcile(entered).tracks == reconcile(undecided).tracks
-  claim reconcile(entered).candidates == reconcile(undecided).candidates
-  claim every link in reconcile(entered).pairing.links {
-    reconcile(entered).confirmed.has(link) or reconcile(undecided).pairing.links.has(link)
+  claim laid.tracks == undecided.tracks and laid.candidates == undecided.candidates
+  claim every link in laid.pairing.links {
+    laid.confirmed.has(link) or undecided.pairing.links.has(link)
   }
 }
 

@@ -1,5 +1,6 @@
 // Tags, and how two of them compare when growth hides some of their digits.
 
+import ./spelling
 import ./zeros
 
 pub const longest_tag = 12
@@ -58,7 +59,7 @@ pub fn compare(first: Tag, second: Tag) -> Comparison {
   spec ours = digits_of(first)
   spec theirs = digits_of(second)
   spec are_numbers = is_number(first) and is_number(second)
-  spec are_in_parts = parts_of(first).size > 1 and parts_of(second).size > 1
+  spec are_in_parts = spelling.has_parts(first) and spelling.has_parts(second)
   spec fit_as_written = could_be_one_tag(ours, theirs) and not are_in_parts
 
   // Tags of one length are compared place by place, if they're numbers or fit that way.
@@ -73,6 +74,14 @@ pub fn compare(first: Tag, second: Tag) -> Comparison {
   // Two numbers that can't be one tag always differ somewhere, unless one is wholly overgrown.
   claim if are_numbers and not result.digits.has(:differs) {
     could_be_one_tag(ours, theirs) or ours.all(c => c == '?') or theirs.all(c => c == '?')
+  }
+
+  // So do any two tags, by the rules for the zeros and parts of those with letters or dashes.
+  claim if not result.digits.has(:differs) {
+    fit_as_written
+      or spelling.could_be_same(first, second, are_in_parts)
+      or ours.all(c => c == '?')
+      or theirs.all(c => c == '?')
   }
 
   // Two tags that agree in full differ in nothing but zeros and dashes.
@@ -233,10 +242,14 @@ type Part { digits: List<u8> }
 // Only a dash between two numerals ends a part, so A-1-12 has the parts A1 and 12.
 fn parts_of(tag: Tag) -> List<Part> {
   claim 1 <= result.size <= longest_tag
+  claim (result.size > 1) == spelling.has_parts(tag)
 
   var parts = List<Part>(), part = List<u8>(), follows_dash = false
   for at, character in tag.bytes {
     invariant parts.size + part.size <= at
+    invariant (parts.size > 0) == any earlier in 0..at { spelling.starts_part(tag, earlier) }
+    invariant is_numeral(part.last()) == spelling.follows_numeral(tag, at)
+    invariant follows_dash == (at > 0 and not is_digit(tag[at - 1]))
 
     if follows_dash and is_numeral(part.last()) and is_numeral(character) {
       parts.push(Part { digits: part })

@@ -157,3 +157,15 @@ test "the order of two tags doesn't matter when they have letters and dashes" {
     }
   }
 }
+
+// Otherwise the claim on `compare` could hold just because its rule lets too much through.
+test "the rule for what could be one tag allows no two that have a digit counted wrong" {
+  tags = small_tags(4) + small_tags(5).filter(tag => tag.bytes.count(c => c == '-') == 2)
+  legible = each(tags)
+  for first in with_one_hidden(legible) + [legible] {
+    for second in tags.filter(it => compare(first, it).digits.has(:differs)) {
+      by_parts = parts_of(first).size > 1 and parts_of(second).size > 1
+      claim not spelling.could_be_same(first, second, by_parts)
+    }
+  }
+}

@@ -1,5 +1,6 @@
 // Lines up two tags whose numbers may start with zeros that are written, dropped or hidden. Growth
 // can hide a letter too, and with it where a number starts, so this tries each way of doing it.
+import ./spelling { Rest }
 import ./tag { Comparison, Digit, outline }
 
 // Returns none if a digit differs, whichever zeros are passed over. Dashes only have to be in the
@@ -8,6 +9,10 @@ pub fn fit(first: [u8], second: [u8], by_parts: Bool = false) -> Comparison? {
   proved require first.size <= tag.longest_tag, second.size <= tag.longest_tag
   proved require first.any(tag.is_digit)
   claim if result is some(it) and it.is_exact() { outline(first) == outline(second) }
+  claim if result is some(it) and not it.digits.has(:differs) {
+    spelling.could_be_same(first, second, by_parts)
+  }
+
   claim if result is some(it) { it.digits.size <= 2 * tag.longest_tag }
 
   (ours, theirs) = (Cursor(first, :tag_start), Cursor(second, :tag_start))
@@ -32,6 +37,8 @@ fn Cursor.new(text: [u8], place: Place) -> Cursor {
   }
 }
 
+spec fn Cursor.unread(self) -> Rest { Rest { text: @rest, starts_number: @place != :inside } }
+
 fn Cursor.is_in_number(self) -> Bool { tag.is_numeral(@rest.first()) }
 
 // `digits` and `dashes_differ` say how the two tags compare so far.
@@ -43,6 +50,7 @@ type Attempt {
   dashes_differ: Bool = false,
 }
   claim @digits.size + @ours.rest.size + @theirs.rest.size <= 2 * tag.longest_tag
+  claim (@ours.place == :tag_start) == (@theirs.place == :tag_start)
 
 // Returns the best way to the end of both tags. Zeros that they both have count as agreeing.
 fn Attempt.finish(self, most_steps: Int) -> Attempt? {
@@ -64,9 +72,19 @@ fn Attempt.finish(self, most_steps: Int) -> Attempt? {
 
 fn Attempt.left(self) -> Int { @ours.rest.size + @theirs.rest.size }
 
-// A step never goes back, and can't turn two different outlines into a match.
+// A step never goes back, and can't turn two different outlines or tags into a match.
 spec fn Attempt.comes_from(self, earlier: Attempt) -> Bool {
-  @left() <= earlier.left() and if @may_be_exact() { earlier.may_be_exact() }
+  @left() <= earlier.left()
+    and (if @may_be_exact() { earlier.may_be_exact() })
+    and (if @may_fit() { earlier.may_fit() })
+}
+
+// It's said both ways around, since a step may swap the tags.
+spec fn Attempt.may_fit(self) -> Bool {
+  (a, b, is_tag_start) = (@ours.unread(), @theirs.unread(), @ours.place == :tag_start)
+  not @dashes_differ
+    and spelling.could_end_alike(a, b, is_tag_start, @by_parts)
+    and spelling.could_end_alike(b, a, is_tag_start, @by_parts)
 }
 
 spec fn Attempt.may_be_exact(self) -> Bool {
