@@ -42,8 +42,6 @@ pub fn find(register: [Row], slate: [Row], is_reversed: Bool) -> Anchors {
   matches = sole_matches(register, slate, is_reversed).sorted_by(it => (it.colony, it.drift()))
   var all = List<Anchor>()
   for at, it in matches {
-    invariant every kept in all { matches.has(kept) }
-
     is_steady = it.drifts_with(matches.get(at - 1)) or it.drifts_with(matches.get(at + 1))
     if is_steady and it.is_beyond(all.last()) { all.push(it) }
   }

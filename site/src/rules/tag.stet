@@ -247,6 +247,8 @@ fn parts_of(tag: Tag) -> List<Part> {
   var parts = List<Part>(), part = List<u8>(), follows_dash = false
   for at, character in tag.bytes {
     invariant parts.size + part.size <= at
+
+    // A part has been ended just when another has started.
     invariant (parts.size > 0) == any earlier in 0..at { spelling.starts_part(tag, earlier) }
     invariant is_numeral(part.last()) == spelling.follows_numeral(tag, at)
     invariant follows_dash == (at > 0 and not is_digit(tag[at - 1]))
