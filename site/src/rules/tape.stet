@@ -29,6 +29,8 @@ pub fn Tape.is_blind(self) -> Bool { @is_reversed and @is_rough and not @is_line
 
 // Where a mark on today's tape lies on last year's.
 pub fn Tape.place_of(self, mark: Position) -> Int {
+  spec along = if @is_reversed { 1000 * meter - mark } else { mark }
+  claim if @is_lined_up() { result == carrying.carry(@anchors, :to_last_year, along) }
   claim if 0 <= mark <= 1000 * meter { -1000 * meter <= result <= 2000 * meter }
 
   if not @is_lined_up() { return @convert(mark) }
@@ -37,6 +39,11 @@ pub fn Tape.place_of(self, mark: Position) -> Int {
 
 // Where a place on last year's tape lies on today's.
 pub fn Tape.mark_of(self, place: Position) -> Int {
+  claim if @is_lined_up() {
+    along = if @is_reversed { 1000 * meter - result } else { result }
+    along == carrying.carry(@anchors, :to_today, place)
+  }
+
   claim if 0 <= place <= 1000 * meter { -1000 * meter <= result <= 2000 * meter }
 
   if not @is_lined_up() { return @convert(place) }
