@@ -179,9 +179,14 @@ fn Tracks.candidates(self) -> List<Candidate> {
     // Without the steps in these loops, the claim needs a long search.
     invariant every it in found { @is_candidate(it) }
 
+    spec earlier = found
     fingerprint = tag.fingerprint(colony.coral.tag)
     for at, sighting in sightings {
       invariant every it in found { @is_candidate(it) }
+      invariant every it in earlier { found.has(it) }
+      invariant every it in sightings[..at] {
+        if weigh(colony, it).evidence.is_possible() { found.has(weigh(colony, it)) }
+      }
 
       // Most pairs are out of reach, where only a whole tag is worth weighing.
       is_far = (colony.position - sighting.position).abs() > evidence.reach
