@@ -11,7 +11,7 @@ Reconciles last year's tagged coral colonies with today's dive notes, and turns 
 
 It opens on an invented transect that has a tie, a misread digit, a buried tag, a broken colony, one that has rolled away, a stranger and a smudge.
 
-1. **Lists.** Paste the register and the slate. A line is a tag, a distance in meters, a width in centimeters and any note, as in `4?2 3.5 27 pale edge`. Each `?` is a hidden digit. Spaces, tabs, commas or semicolons can separate the cells. A number may have its own unit of mm, cm or m, in the same cell. Any other word after the width starts the note.
+1. **Lists.** Paste the register and the slate. A line is a tag, a distance in meters, a width in centimeters and any note, as in `4?2 3.5 27 pale edge`. Each `?` in a tag is a hidden digit, and a width of `?` wasn't measured. Spaces, tabs, commas or semicolons can separate the cells. A number may have its own unit of mm, cm or m, in the same cell. Any other word after the width starts the note.
 2. **The sonar** joins clear matches with solid lines, and candidates with dotted ones. Pick any coral, by pointer or arrow keys, to see its reasoning. If the tape was laid from the wrong end, switch on *Reverse today's tape*. Unless you give its length, that's worked out from two or more whole tags that agree. Without those it's a blind guess, of the farthest row rounded up to 5 m. Then nothing joins by itself, a message by the switch asks for the length, and the route warns that its marks may be far out. Your own pairs stay, and candidates are offered by the guess, so the right one may be missing. If the tape started off its mark, sagged or went around a boulder, switch on *Line up by the tags*. Zoom out to see the whole tape, which leaves off the labels that then have no room.
 3. **Matches.** Pair or rule out each doubtful sighting's candidates. You can also pair any two free rows by hand, and undo any match.
 4. **Search route.** Copy or print the stops, which go by the marks on today's tape. On the sonar, close stops share a label, such as 2–4. Add what you find to the slate.
@@ -23,9 +23,9 @@ A pair scores up to 50 points for legible digits, 30 for position and 20 for siz
 
 - at most one digit is hidden, and the rest agree;
 - it's within 0.5 m of last year's place;
-- it has grown by at most 35%, shrunk by at most 20%, or changed by at most 3 cm;
+- it has grown by at most 35%, shrunk by at most 20%, or changed by at most 3 cm, unless its size wasn't measured;
 - the tape isn't reversed, or it's lined up, or you or the tags have given its length; and
-- it's 10 points ahead of every rival for either row, and no rival has the whole tag. If a rival has no wrong digit and no more hidden ones, place and size alone have to give that lead, since zeros earn points only where they're written.
+- it's 10 points ahead of every rival for either row, and no rival has the whole tag. If a rival has no wrong digit and no more hidden ones, place and size alone have to give that lead, since zeros earn points only where they're written. If a rival's size wasn't measured, points for size don't count toward the lead.
 
 A whole tag is offered at any distance, a partial one within 2 m, and one with a single wrong digit if its place and size both fit. These tolerances are a judgment, and haven't been tried on field data.
 
@@ -43,9 +43,21 @@ Where the brief was silent:
 - `3-7` may or may not be `307`, so that pair is offered within 2 m and counts as a rival, but never joins by itself.
 - A heading with no numbers shows as an unreadable row, and a blank line isn't a row. A line with a word processor's soft break in it is one unreadable row. An unreadable row can't be on the route, which says so.
 - A row whose tag may have a space in it is unreadable. That's any line with two or more tabs whose first cell is two words. It's also a row of spaces whose second cell is only digits and whose fourth is a number, with or without a unit, as in `4 12 3.4 25` or `411 5 30 2 pieces`. Close up the tag, or write the distance as `5.0` or `5m`. If an earlier version of the page saved a decision about such a row, make it again once the row is mended.
-- Some bad rows can't be told from good ones. `412, 3,4` is read as 3 m and 4 cm, and the title `Transect 3 2026` as a colony. So is a split tag with no number for its width, as in `4 12 3.4 ?`.
+- Some bad rows can't be told from good ones. `412, 3,4` is read as 3 m and 4 cm, and the title `Transect 3 2026` as a colony. A `?` after two numbers is a note, so a split tag in `4 12 3.4 ?` gives a width of 3.4 cm, and a decimal comma in `412,3,4,?` one of 4 cm.
 - Neighbors go by last year's positions, and one that has moved is named as "where 358 was".
 - A colony that lies beyond the zero of a reversed or lined-up tape has a negative mark.
+
+## A width that wasn't measured
+
+In either list, a width that's only question marks means "not measured", as in `411 5.1 ? under a ledge`. Such a row can be paired, or be an anchor, a neighbor or a stop. A width such as `2?`, an empty or absent width, and a `?` in a distance are unreadable.
+
+If either row of a pair lacks a width, the pair gets no points for size, and its size never counts as odd. The page says "width unknown" wherever it would say how wide the coral is, and the sonar draws a square with a question mark in place of a circle. Filling in a width is a change of width.
+
+Where the ticket was silent:
+
+- **A missing width never settles a tie.** With `411 5 30` and `412 5.4 ?` in the register, `41? 5.2 30` scores 80 and 60. It waits, since 412 is only behind for not having been measured, and both candidates say so.
+- Changing `?` to `??` isn't a change of width. A comma may follow it, as in `411 5.1 ?, pale`, but it takes no unit.
+- The rules against misreading a row treat `?` like any other width. So `411 5 ? 2 pieces` needs its distance written as `5.0` or `5m`, and `T1 12, 3, ?` has a split tag.
 
 ## Lining up by the tags
 
@@ -59,7 +71,7 @@ The anchors come from the two lists, and your decisions play no part:
 
 With fewer than three, everything works as if the switch were off, and a message says why. Otherwise each anchor's sighting lands on its colony, a sighting between two anchors lands in proportion, and outside them the nearest one's drift applies, all to the nearest millimeter. Matching goes by these places, and the sonar draws them, with a diamond on each anchor. A reversed tape then needs no length, and giving one changes nothing.
 
-The route converts the other way, and shows its marks to 0.1 m. A stop outside the anchors says that its mark is less sure. Lining up never swaps two sightings or two stops.
+The route converts the other way, and shows its marks to 0.1 m. Its heading gives the distance between the first and last, as they're shown. A stop outside the anchors says that its mark is less sure. Lining up never swaps two sightings or two stops.
 
 If another setting of the two switches gives at least two more clear matches, the page suggests the best, with the fewest flips on a tie.
 
