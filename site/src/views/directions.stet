@@ -12,9 +12,16 @@ pub fn basis(laid: Board) -> Text {
   "by the marks on today's tape{lined_up}"
 }
 
-pub fn mark(laid: Board, stop: Stop) -> Text {
+pub fn mark(laid: Board, stop: Stop) -> Text { in_meters(shown_mark(laid, stop)) }
+
+fn shown_mark(laid: Board, stop: Stop) -> Int {
   is_estimate = laid.tracks.tape.is_lined_up()
-  in_meters(if is_estimate { length.to_nearest_tenth(stop.mark) } else { stop.mark })
+  if is_estimate { length.to_nearest_tenth(stop.mark) } else { stop.mark }
+}
+
+// The distance between two stops' marks, as they're shown.
+pub fn span(laid: Board, first: Stop, last: Stop) -> Int {
+  (shown_mark(laid, last) - shown_mark(laid, first)).abs()
 }
 
 pub fn is_less_sure(laid: Board, stop: Stop) -> Bool {

@@ -31,7 +31,7 @@ pub view Search() {
 view Summary() {
   first = @stops.first() else return
   last = @stops.last() else return
-  span = (last.colony.position - first.colony.position).abs()
+  span = directions.span(session.laid, first, last)
 
   <header>
     <hgroup>

@@ -144,3 +144,25 @@ test "a lined-up route says the same on the screen, when copied and on paper" {
   expect tab.texts(css(".stop:first-child .less-sure")) == []
   expect tab.texts(css(".stop:last-child .less-sure")) == ["Mark less sure: outside the anchors"]
 }
+
+test "a lined-up route's length is that between its first and last marks, from either end" {
+  tab = open_with(
+    "101 0 30\n202 10 40\n550 15 25\n303 20 20\n404 30 35\n660 40 25",
+    "101 0.2 30\n202 10.5 40\n303 22.5 20\n404 32.7 35",
+  )
+  tab.click(helpers.line_up)
+  expect helpers.stops(tab) == ["550 at 16.5 m", "660 at 42.7 m"]
+  expect tab.texts(css("h2")) == ["2 colonies to find over 26.2 m"]
+  tab.click("From the far end")
+  expect tab.texts(css("h2")) == ["2 colonies to find over 26.2 m"]
+}
+
+test "the route's length goes by its marks after they're rounded" {
+  seen = "101 0 30\n202 10 40\n303 20 20"
+  tab = open_with("{seen}\n550 5.04 25\n660 7.06 25", seen)
+  expect helpers.stops(tab) == ["550 at 5.04 m", "660 at 7.06 m"]
+  expect tab.texts(css("h2")) == ["2 colonies to find over 2.02 m"]
+  tab.click(helpers.line_up)
+  expect helpers.stops(tab) == ["550 at 5.0 m", "660 at 7.1 m"]
+  expect tab.texts(css("h2")) == ["2 colonies to find over 2.1 m"]
+}
