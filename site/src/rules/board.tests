@@ -215,3 +215,12 @@ test "a tape that starts 0.6 m off and runs 2% long pairs up once it's lined up"
   expect pairs(Survey { register, slate, lines_up: true })
     == List.filled_by(52, n => "{100 + n}={100 + n}")
 }
+
+test "filling in a width sets a decision aside, but another question mark or a note doesn't" {
+  var entered = Survey { ..tie, slate: "41? 5.2 ?" }
+  decide(edit entered, 1, 0, :confirmed)
+  entered.set_list(:slate, "41? 5.2 30")
+  expect pairs(entered) == []
+  entered.set_list(:slate, each("41? 5.2 ?", "41? 5.2 ??", "41? 5.2 ? in the surge"))
+  expect pairs(entered) == ["412=41?"]
+}

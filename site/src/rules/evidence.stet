@@ -19,7 +19,7 @@ pub const most_shrinkage_percent = 20
 pub const width_slack = 3 * centimeter
 
 // `gap` is how far apart the two are along the tape.
-pub data Evidence { tags: tag.Comparison, gap: Size, old_width: Width, new_width: Width }
+pub data Evidence { tags: tag.Comparison, gap: Size, old_width: Width?, new_width: Width? }
 
 pub fn Evidence.score(self) -> Int {
   claim 0 <= result <= 100
@@ -38,16 +38,19 @@ pub fn Evidence.position_points(self) -> Int { most_position_points * max(0, rea
 
 // The points run out when one width is half the other.
 pub fn Evidence.size_points(self) -> Int {
-  (smaller, larger) = (min(@old_width, @new_width), max(@old_width, @new_width))
+  (some(before), some(now)) = (@old_width, @new_width) else return 0
+  (smaller, larger) = (min(before, now), max(before, now))
   most_size_points * max(0, 2 * smaller - larger) / larger
 }
 
 pub fn Evidence.is_in_place(self) -> Bool { @gap <= tape_slack }
 
+// A size that wasn't measured is never odd.
 pub fn Evidence.is_likely_size(self) -> Bool {
-  growth = @new_width - @old_width
+  (some(before), some(now)) = (@old_width, @new_width) else return true
+  growth = now - before
   growth.abs() <= width_slack
-    or -most_shrinkage_percent * @old_width <= 100 * growth <= most_growth_percent * @old_width
+    or -most_shrinkage_percent * before <= 100 * growth <= most_growth_percent * before
 }
 
 // Whether the pair is worth offering. A whole tag is, wherever it turns up, since colonies get

@@ -41,3 +41,13 @@ test "three centimeters is never an odd change, even for a small colony" {
   expect Evidence { ..sighting("412", width: 70), old_width: 40 }.is_likely_size()
   expect not Evidence { ..sighting("412", width: 71), old_width: 40 }.is_likely_size()
 }
+
+test "a pair that lacks either width gets no points for size, and its size isn't odd" {
+  widths: [(Width?, Width?); 3] = [(400, none), (none, 400), (none, none)]
+  for (old_width, new_width) in widths {
+    whole = Evidence { ..sighting("412"), old_width, new_width }
+    expect whole.score() == 80 and whole.weakness() is none
+    expect Evidence { ..sighting("417", gap: 500), old_width, new_width }.is_possible()
+    expect not Evidence { ..sighting("417", gap: 501), old_width, new_width }.is_possible()
+  }
+}

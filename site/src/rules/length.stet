@@ -48,3 +48,7 @@ pub fn to_nearest_tenth(length: Int) -> Int {
 pub fn in_centimeters(length: Int) -> Text {
   "{(F64(length) / F64(centimeter)).to_fixed(1).without_trailing_zeros()} cm"
 }
+
+pub fn how_wide(width: Width?) -> Text {
+  if width is some(measured) { "{in_centimeters(measured)} wide" } else { "width unknown" }
+}

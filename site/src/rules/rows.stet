@@ -5,7 +5,8 @@ import unicode
 import ./length { Length, Unit, Width }
 import ./tag { Tag }
 
-pub data Coral { tag: Tag, distance: Length, width: Width, note: Text = "" }
+// It has no `width` if that wasn't measured.
+pub data Coral { tag: Tag, distance: Length, width: Width?, note: Text = "" }
 
 pub table Problem | message: Str {
   heading         | "It has no numbers, so it looks like a heading or a remark."
@@ -15,7 +16,7 @@ pub table Problem | message: Str {
   split_tag       | "The tag seems to have a space in it. Write it as one word."
   unclear_tag     | "The tag may have a space in it. Close it up, or else write the distance with a point or a unit, as in 12.0 or 12m."
   bad_distance    | "The distance should be a number of meters, from 0 to 1000."
-  bad_width       | "The width should be a number of centimeters, above 0."
+  bad_width       | "The width should be a number of centimeters, above 0. Write ? if you couldn't measure it."
   unclear_unit    | "The M could be meters or start the note. Give the width's unit, as in 25cm."
   unclear_commas  | "Its commas could be decimal marks. Write decimals with a point."
 }
@@ -84,12 +85,20 @@ pub fn read_line(line: Str) -> Reading {
 
   name = tag.parse(cells[0]) else return :unreadable(:bad_tag)
   distance = length.parse(cells[1], :meters) else return :unreadable(:bad_distance)
-  width = length.parse(cells[2], :centimeters) else return :unreadable(:bad_width)
-  if width == 0 { return :unreadable(:bad_width) }
+  width = parse_width(cells[2])
+  if width is none and not is_unmeasured(cells[2]) { return :unreadable(:bad_width) }
 
   note =
     cells[3..].filter(cell => not cell.is_empty()).join(if separator is none { " " } else { ", " })
   :coral(Coral { tag: name, distance, width, note })
+}
+
+fn parse_width(cell: Str) -> Width? { Width.of(try length.parse(cell, :centimeters)) }
+
+// A comma may set off the note, as it may after a number.
+fn is_unmeasured(cell: Str) -> Bool {
+  marks = cell.trim_suffix(",")
+  not marks.is_empty() and marks.bytes.all(c => c == '?')
 }
 
 // What follows the tag separates all the cells, so a note or a decimal can hold other marks. It's
@@ -170,7 +179,8 @@ fn has_columns(line: Str) -> Bool {
   marks: [Ascii; 4] = ['\t', ',', ';', '|']
   marks.any(mark => {
     [_, distance, width, ..] = split_cells(line, mark) else return false
-    length.parse(distance, :meters) is not none and length.parse(width, :centimeters) is not none
+    is_width = length.parse(width, :centimeters) is not none or is_unmeasured(width)
+    length.parse(distance, :meters) is not none and is_width
   })
 }
 

@@ -138,3 +138,41 @@ test "a note that starts with a number needs a distance that can't be half of a 
   )
   expect read_line(line) is :coral(Coral { tag: "411", distance: 5000, width: 300, .. })
 }
+
+const unmeasured = Coral { tag: "411", distance: 5100, width: none }
+
+test "a width that's only question marks wasn't measured, and may have a note" {
+  note = each("", "under a ledge", "M cavernosa", "2 pieces", "?")
+  cells: List<Text> = ["411", each("5.1", "5.1 m"), each("?", "??", "???"), note]
+  expect read_line(cells.join(each(" ", "\t", ",", ", ", ";", " | ")))
+    == :coral(Coral { ..unmeasured, note })
+}
+
+test "a comma or quotes don't spoil a question mark" {
+  expect read_line(each("411 5.1 ?, pale", `"411","5.1","?","pale"`))
+    == :coral(Coral { ..unmeasured, note: "pale" })
+}
+
+test "a width that's partly hidden or left out is unreadable, and so is a hidden distance" {
+  expect read_line("411 5 {each("2?", "?2", "?.?", "?cm", "0", ",")}") == :unreadable(:bad_width)
+  expect read_line(each("411,5,", "411\t5\t\t?")) == :unreadable(:bad_width)
+  expect read_line(each("411 5", "411 ?")) == :unreadable(:too_short)
+  expect read_line(each("411 ? 30", "411 ? ?", "411 5.? ?")) == :unreadable(:bad_distance)
+}
+
+test "a question mark that may be part of the distance isn't taken for the width" {
+  expect read_line("4 12 ? 25") == :unreadable(:unclear_tag)
+  expect read_line("412,3,?,25") == :unreadable(:unclear_commas)
+}
+
+test "a split tag in columns isn't given a width that wasn't measured" {
+  cells: List<Text> = [each("T1 12", "4 12", "A 12", "4 1 2"), each("3", "3.4"), "?"]
+  expect read_line(cells.join(each("\t", ",", ", ", "; ", " | "))) is :unreadable(_)
+}
+
+test "a question mark after a width is still a note" {
+  expect read_line("4 12 3.4 ?")
+    == :coral(Coral { tag: "4", distance: 12_000, width: 34, note: "?" })
+  expect read_line("412,3,4,?")
+    == :coral(Coral { tag: "412", distance: 3000, width: 40, note: "?" })
+}

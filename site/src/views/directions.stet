@@ -2,7 +2,7 @@
 // water.
 import ../rules/board { Board }
 import ../rules/doubts
-import ../rules/length { in_centimeters, in_meters }
+import ../rules/length { in_meters }
 import ../rules/route { Landmark, Stop }
 
 pub const less_sure = "Mark less sure: outside the anchors"
@@ -30,7 +30,7 @@ pub fn is_less_sure(laid: Board, stop: Stop) -> Bool {
 
 pub fn look_for(stop: Stop) -> Text {
   coral = stop.colony.coral
-  width = "{in_centimeters(coral.width)} wide"
+  width = length.how_wide(coral.width)
   if coral.note.is_empty() { width } else { "{width}, {coral.note}" }
 }
 

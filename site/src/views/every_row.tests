@@ -78,3 +78,20 @@ test "a decision stays with its own copy of a row when the other copy is correct
   tab.click("Every row")
   expect tab.texts(css(".partner")) == ["411 5.2 30", "41? 5.2 30", "411 5 30", "412 5.4 30"]
 }
+
+test "a misread tag with no width is offered in place, and stays as written once she pairs it" {
+  tab = open_with("263 13.7 22", "268 14.3 ?")
+  expect totals(tab) == "0 0 1 1 0"
+  helpers.paste_over(tab, "Today's slate", "268 13.8 ?")
+  tab.click("Matches")
+  expect totals(tab) == "0 1 0 0 0" and tab.texts(css(".score")) == ["41/100"]
+  tab.click("Pair with 263")
+  tab.reload()
+  tab.click("Every row")
+  expect tab.texts(css(".own")) == ["263 13.7 22", "268 13.8 ?"]
+  tab.click("Download CSV")
+  expect csv.rows(tab.downloads()[0].body.utf8_lossy(), ',')[1..].map(cells => cells.join("|")) == [
+    "Register|1|263 13.7 22|paired|Paired by you|268 13.8 ?",
+    "Slate|1|268 13.8 ?|paired|Paired by you|263 13.7 22",
+  ]
+}

@@ -1,7 +1,7 @@
 // All that's known about one row, and what can be done with it.
 import ../rules/board { Placed, Spot }
 import ../rules/doubts { Standing }
-import ../rules/length { in_centimeters, in_meters }
+import ../rules/length { in_meters }
 import ../rules/survey { Side }
 import ../session
 import ./by_hand { ByHand }
@@ -48,7 +48,7 @@ fn facts(subject: Placed) -> Text {
     text += " (last year's {in_meters(subject.position)})"
   }
 
-  text += ", {in_centimeters(coral.width)} wide"
+  text += ", {length.how_wide(coral.width)}"
   if coral.note.is_empty() { text } else { "{text}: “{coral.note}”" }
 }
 

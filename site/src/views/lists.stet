@@ -10,7 +10,8 @@ pub view Lists() {
   <div class="lists">
     <p class="help">
       "One coral on each line: " <b>"tag, distance in m, width in cm"</b>
-      ", then any note. Write ? for each hidden digit. Spaces, commas and spreadsheet columns all work."
+      ", then any note. Write ? for each hidden digit, or for a width that you couldn't measure. "
+      "Spaces, commas and spreadsheet columns all work."
     </p>
     for side in Side.all { <ListField side={side}/> }
     <footer class="row">

@@ -69,3 +69,19 @@ test "a row whose tag may be split says how to mend it, in either list" {
   expect tab.texts(css(".problems li")) == reasons + reasons
   expect totals(tab) == "0 0 0 0 12"
 }
+
+test "a bad width is unreadable in either list, and she's told that she can write ?" {
+  list = "411 5 2?\n411 5 0\n411 5\n411,5,\n411 ? 30"
+  tab = open_with(list, list)
+  bad_width =
+    "The width should be a number of centimeters, above 0. Write ? if you couldn't measure it."
+  reasons: List<Text> = [
+    "Line 1 is unreadable. {bad_width}",
+    "Line 2 is unreadable. {bad_width}",
+    "Line 3 is unreadable. It needs a tag, a distance and a width.",
+    "Line 4 is unreadable. {bad_width}",
+    "Line 5 is unreadable. The distance should be a number of meters, from 0 to 1000.",
+  ]
+  expect tab.texts(css(".problems li")) == reasons + reasons
+  expect totals(tab) == "0 0 0 0 10"
+}

@@ -133,3 +133,39 @@ test "the latest pairing is told for three seconds" {
   wait(2s)
   expect not tab.has_text(css("main"), "Paired colony")
 }
+
+test "a sighting that wasn't measured is a clear match, and a neighbor on the route" {
+  slate = each("411 5.1 ? under a ledge", "411, 5.1, ??", "411\t5.1\t?")
+  tab = helpers.open_with("411 5 30\n522 9 40", slate)
+  expect totals(tab) == "1 0 1 0 0" and echoes(tab, "clear") == "411 411"
+  tab.click("Look at sighting 411 at 5.1 m")
+  note = if slate.ends_with("ledge") { ": “under a ledge”" } else { "" }
+  expect tab.texts(css(".facts")) == ["Seen today at 5.1 m, width unknown{note}"]
+  expect tab.texts(css(".score")) == ["78/100"]
+  expect tab.texts(css(".points")) == ["50/50", "28/30", "0/20"]
+  expect tab.texts(css(".clue"))[2] == "Wasn't measured today"
+  expect stops(tab) == ["522 at 9.0 m"]
+  expect tab.texts(css(".neighbors p"))[0] == "4.0 m past 411 (seen at 5.1 m)"
+}
+
+test "a colony that wasn't measured joins a partial tag" {
+  tab = helpers.open_with("411 5 ?\n522 9 ? Porites", "41? 5.2 30")
+  expect echoes(tab, "clear") == "411 41?"
+  tab.click("Look at colony 411 at 5.0 m")
+  expect tab.texts(css(".facts")) == ["Registered last year at 5.0 m, width unknown"]
+  expect tab.texts(css(".score")) == ["60/100"]
+  expect tab.texts(css(".clue"))[2] == "Wasn't measured last year"
+}
+
+test "with neither width, the digits and the place decide" {
+  (slate, score, holds): (Str, Str, List<Text>) = each(
+    ("411 5.5 ?", "72/100", []),
+    ("411 5.51 ?", "72/100", ["It's more than 0.5 m out of place. Could it have moved?"]),
+    ("4?? 5 ?", "46/100", ["Too little of the tag is legible to be sure."]),
+  )
+  tab = helpers.open_with("411 5 ?", slate)
+  expect totals(tab) == if holds.is_empty() { "1 0 0 0 0" } else { "0 1 0 0 0" }
+  tab.click("Look at colony 411 at 5.0 m")
+  expect tab.texts(css(".score")) == [score] and tab.texts(css(".hold")) == holds
+  expect tab.texts(css(".clue"))[2] == "Wasn't measured either year"
+}

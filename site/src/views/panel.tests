@@ -214,3 +214,18 @@ test "the advice names just the switches that are still to flip" {
   for step in [line_up, "Reverse today's tape"] { tab.click(step) }
   expect tab.texts(css(".advice")) == [asks_for_length, "Switching on “Line up by the tags” {gain}"]
 }
+
+test "rows that weren't measured can be anchors" {
+  tab = helpers.open_with(
+    "101 2 30\n202 10 ?\n550 15 25\n303 20 20",
+    "101 3 ?\n202 11 40\n303 21 20",
+  )
+  expect tab.texts(css(".advice"))
+    == ["Switching on “Line up by the tags” gives 3 clear matches instead of 0."]
+  tab.click(line_up)
+  expect tab.texts(css(".anchors")) == ["Lined up by 3 anchors, each with a drift of 1.0 m."]
+  expect echoes(tab, "clear") == "101 202 303 101 202 303"
+  expect stops(tab) == ["550 at 16.0 m"]
+  expect tab.texts(css(".neighbors p"))
+    == ["5.0 m past 202 (seen at 11.0 m)", "5.0 m before 303 (seen at 21.0 m)"]
+}

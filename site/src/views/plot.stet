@@ -20,6 +20,7 @@ const lane_height = 26.0
 const most_lanes = 5
 const label_offset = 40.0
 const track_spacing = 96.0
+const unmeasured_radius = 13.0
 
 // A label that would overlap another goes in a `lane` that's farther from the track.
 pub data Blip {
@@ -72,6 +73,11 @@ pub fn Plot.new(tracks: Tracks, zoom: F64, least_width: F64 = panel_width) -> Pl
 
 fn label_width_of(placed: Placed) -> F64 { 14.0 + 8.0 * F64(placed.coral.tag.size) }
 
+fn radius_of(placed: Placed) -> F64 {
+  width = placed.coral.width else return unmeasured_radius
+  (3.0 + F64(width) / 40.0).clamp(5.0, 24.0)
+}
+
 // Corals grow in clumps, so a track needs more room than its labels would take end to end.
 fn room_for(track: [Placed]) -> F64 { 1.4 * track.sum(label_width_of) }
 
@@ -86,8 +92,7 @@ fn arrange(track: [Placed], scale: Scale, is_squeezed: Bool) -> List<Blip> {
     lane = lane_for(left, lane_ends)
     is_labeled = not is_squeezed or lane_ends[lane] <= left
     if is_labeled { lane_ends[lane] = x + label_width / 2.0 }
-    radius = (3.0 + F64(placed.coral.width) / 40.0).clamp(5.0, 24.0)
-    blips.push(Blip { placed, x, radius, label_width, lane, is_labeled })
+    blips.push(Blip { placed, x, radius: radius_of(placed), label_width, lane, is_labeled })
   }
 
   blips.sorted_by(blip => blip.placed.spot.index)

@@ -2,7 +2,7 @@
 import ../rules/board { Board, Placed }
 import ../rules/doubts
 import ../rules/evidence { Evidence }
-import ../rules/length { in_centimeters, in_meters }
+import ../rules/length { Width, in_centimeters, in_meters }
 import ../rules/pairing { Candidate, Link }
 
 // Tags can repeat, so a row's name includes its distance, as that's written in its list.
@@ -34,7 +34,15 @@ pub fn position(weighed: Evidence) -> Text {
 }
 
 pub fn size(weighed: Evidence) -> Text {
-  (before, now) = (weighed.old_width, weighed.new_width)
+  match (weighed.old_width, weighed.new_width) {
+    (some(before), some(now)) => growth(before, now)
+    (some(_), none) => "Wasn't measured today"
+    (none, some(_)) => "Wasn't measured last year"
+    (none, none) => "Wasn't measured either year"
+  }
+}
+
+fn growth(before: Width, now: Width) -> Text {
   if before == now { return "Still {in_centimeters(now)}" }
   percent = (100.0 * F64((now - before).abs()) / F64(before)).to_fixed(0)
   sign = if now > before { "+" } else { "−" }

@@ -166,3 +166,19 @@ test "the route's length goes by its marks after they're rounded" {
   expect helpers.stops(tab) == ["550 at 5.0 m", "660 at 7.1 m"]
   expect tab.texts(css("h2")) == ["2 colonies to find over 2.1 m"]
 }
+
+test "a stop's unknown width is said on the screen, when copied and on paper" {
+  tab = open_with("411 5 ?\n522 9 ? Porites", "41? 5.2 30")
+  expect helpers.stops(tab) == ["522 at 9.0 m"]
+  tab.click("Copy")
+  expect tab.copied() == """
+    Search route, by the marks on today's tape
+    1. At 9.0 m: 522, width unknown, Porites
+       4.0 m past 411 (seen as 41? at 5.2 m)
+       No paired colony after it
+    """
+
+  if each(true, false) { put_on_paper(tab) }
+  expect tab.texts(css(".look-for")) == ["width unknown, Porites"]
+  expect tab.texts(css(".caution")) == []
+}

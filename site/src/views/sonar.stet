@@ -178,7 +178,7 @@ view Echo(blip: Blip, y: F64) {
     transform="translate({blip.x} {y})"
   >
     <title>
-      "{length.in_meters(coral.distance)}, {length.in_centimeters(coral.width)} wide. {standing.label}."
+      "{length.in_meters(coral.distance)}, {length.how_wide(coral.width)}. {standing.label}."
       if is_anchor { " It's an anchor." }
     </title>
     <circle class="ping" r={blip.radius + 6.0}/>
