@@ -224,3 +224,20 @@ test "filling in a width sets a decision aside, but another question mark or a n
   entered.set_list(:slate, each("41? 5.2 ?", "41? 5.2 ??", "41? 5.2 ? in the surge"))
   expect pairs(entered) == ["412=41?"]
 }
+
+test "a tie still waits when one of its rows lacks a width" {
+  (both, one) = ("411 5 30\n412 {each("5.4", "5.2")} ?", "41? 5.2 30")
+  expect pairs(Survey { register: both, slate: one }) == []
+  expect pairs(Survey { register: one, slate: both }) == []
+}
+
+test "a rival that lacks a width can still be beaten on place or digits" {
+  expect pairs(Survey { register: "411 5 30\n412 5.6 ?", slate: "41? 5 30" }) == []
+  expect pairs(Survey { register: "411 5 30\n412 5.61 ?", slate: "41? 5 30" }) == ["411=41?"]
+  expect pairs(Survey { register: "411 5 30\n412 5 ?", slate: "411 5 30" }) == ["411=411"]
+}
+
+test "a pair that lacks a width joins if it's well ahead of its rivals" {
+  expect pairs(Survey { register: "411 5 30\n412 6 70", slate: "41? 5 ?" }) == ["411=41?"]
+  expect pairs(Survey { register: "411 5 ?\n412 5 30", slate: "411 5 30" }) == ["411=411"]
+}

@@ -90,9 +90,11 @@ pub fn count(laid: Board, side: Side, wanted: Standing) -> Size {
 // Why an open candidate hasn't joined by itself. Each Link is that of its best open rival.
 pub type Hold =
   | behind(Link)
+  | behind_by_size(Link)
   | tied(Link)
   | narrowly_ahead(Link)
   | read_elsewhere(Link)
+  | ahead_by_size(Link)
   | ahead_by_zeros(Link)
   | weak(Weakness)
   | reopened
@@ -103,9 +105,14 @@ pub fn hold_on(laid: Board, candidate: Candidate) -> Hold {
   rivals = laid.candidates.filter(it => candidate.is_rivaled_by(it) and is_free(laid, it.link))
   if rivals.max_by(it => it.score) is some(rival) {
     if rival.score == candidate.score { return :tied(rival.link) }
-    if rival.score > candidate.score { return :behind(rival.link) }
+    if rival.score > candidate.score + rival.evidence.head_start_on(candidate.evidence) {
+      return :behind(rival.link)
+    }
+
+    if rival.score > candidate.score { return :behind_by_size(rival.link) }
     if rival.score > candidate.score - pairing.clear_lead { return :narrowly_ahead(rival.link) }
     if rival.evidence.tags.is_exact() { return :read_elsewhere(rival.link) }
+    if candidate.evidence.head_start_on(rival.evidence) > 0 { return :ahead_by_size(rival.link) }
     return :ahead_by_zeros(rival.link)
   }
 

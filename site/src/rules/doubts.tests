@@ -49,12 +49,14 @@ test "a whole tag that turned up elsewhere is given as the reason" {
 
 // These are crowded and alike, so that ties and rivals are common.
 type Choice = Int where 0 <= it <= 3
-data Sample { name: Choice, place: Choice, size: Choice }
+data Sample { name: Choice, place: Choice, size: Choice? }
 
 fn write(samples: [Sample]) -> Text {
   names = ["411", "412", "41?", "?12"]
-  samples.map(it => "{names[it.name]} {it.place * 40}cm {20 + it.size * 5}").join("\n")
+  samples.map(it => "{names[it.name]} {it.place * 40}cm {width_of(it)}").join("\n")
 }
+
+fn width_of(sample: Sample) -> Text { sample.size.map(size => "{20 + size * 5}") else "?" }
 
 fn paired_texts(entered: Survey) -> List<(Text, Text)> {
   laid = board.reconcile(entered)

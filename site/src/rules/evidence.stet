@@ -21,6 +21,8 @@ pub const width_slack = 3 * centimeter
 // `gap` is how far apart the two are along the tape.
 pub data Evidence { tags: tag.Comparison, gap: Size, old_width: Width?, new_width: Width? }
 
+pub spec fn Evidence.has_widths(self) -> Bool { @old_width is not none and @new_width is not none }
+
 pub fn Evidence.score(self) -> Int {
   claim 0 <= result <= 100
 
@@ -41,6 +43,11 @@ pub fn Evidence.size_points(self) -> Int {
   (some(before), some(now)) = (@old_width, @new_width) else return 0
   (smaller, larger) = (min(before, now), max(before, now))
   most_size_points * max(0, 2 * smaller - larger) / larger
+}
+
+// The points for size that a `rival` had no chance of, since it lacks a width.
+pub fn Evidence.head_start_on(self, rival: Evidence) -> Int {
+  if rival.old_width is none or rival.new_width is none { @size_points() } else { 0 }
 }
 
 pub fn Evidence.is_in_place(self) -> Bool { @gap <= tape_slack }

@@ -24,25 +24,33 @@ pub fn Candidate.new(link: Link, take evidence: Evidence) -> Candidate {
 
 // Whether `other` wants one of the same rows, and is too good to pass over. A tag that was read in
 // full always is, wherever it turned up. One that fits as well can only be beaten on place and
-// size, since its digits' points depend on how its zeros are written.
+// size, since its digits' points depend on how its zeros are written. One that lacks a width can't
+// be beaten on size.
 pub fn Candidate.is_rivaled_by(self, other: Candidate) -> Bool {
-  other.link != @link
-    and other.link.shares_row(@link)
-    and (other.score > @score - clear_lead
-      or other.evidence.tags.is_exact()
-      or (other.evidence.tags.fits_as_well_as(@evidence.tags)
-        and other.evidence.measured_points() > @evidence.measured_points() - clear_lead))
+  if other.link == @link or not other.link.shares_row(@link) { return false }
+  needed_lead = clear_lead + @evidence.head_start_on(other.evidence)
+  other.score > @score - needed_lead
+    or other.evidence.tags.is_exact()
+    or (other.evidence.tags.fits_as_well_as(@evidence.tags)
+      and other.evidence.measured_points() > @evidence.measured_points() - needed_lead)
 }
 
 pub fn Candidate.is_clear(self, candidates: [Candidate]) -> Bool {
   // A good fit that's far ahead of its rivals doesn't wait, unless one of them has the whole tag,
-  // or is close on place and size with no wrong digit and no more that are hidden.
+  // or is close on place and size with no wrong digit and no more that are hidden. Size is no part
+  // of its lead over a rival that lacks a width.
   claim if @evidence.weakness() is none {
     result == every other in candidates {
       if (other.link.colony == @link.colony) != (other.link.sighting == @link.sighting) {
         tags = other.evidence.tags
-        lead = @score - other.score
         lead_in_digits = @evidence.digit_points() - other.evidence.digit_points()
+        lead_in_place = @evidence.position_points() - other.evidence.position_points()
+        lead = if other.evidence.has_widths() {
+          @score - other.score
+        } else {
+          lead_in_digits + lead_in_place
+        }
+
         is_worse_tag =
           tags.count(:differs) > 0 or tags.count(:hidden) > @evidence.tags.count(:hidden)
         lead >= clear_lead
@@ -70,6 +78,17 @@ pub fn Candidate.is_clear(self, candidates: [Candidate]) -> Bool {
           or other.evidence.tags.count(:hidden) > @evidence.tags.count(:hidden)
           or other.evidence.gap > @evidence.gap
           or other.evidence.size_points() < @evidence.size_points()
+      }
+    }
+  }
+
+  // Nor does a missing width. A rival that lacks one has a worse tag, or is farther out of place.
+  claim if result {
+    every other in candidates {
+      if other.link != @link and other.link.shares_row(@link) and not other.evidence.has_widths() {
+        other.evidence.tags.count(:differs) > 0
+          or other.evidence.tags.count(:hidden) > @evidence.tags.count(:hidden)
+          or other.evidence.gap > @evidence.gap
       }
     }
   }

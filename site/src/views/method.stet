@@ -54,7 +54,10 @@ view Tolerances() {
     "Anything else waits for you. You're offered a whole tag at any distance, a partial one "
     "within {in_meters(evidence.reach)}, and one with a wrong digit if its place and size both fit."
   </p>
-  <p>"If either width is ?, the pair gets no points for size, and its size never counts as odd."</p>
+  <p>
+    "If either width is ?, the pair gets no points for size, and its size never counts as odd. "
+    "Another pair has to beat it on digits and position alone."
+  </p>
   <p>
     "Lining up takes {anchors.fewest} or more anchors, which are whole tags that drift like a "
     "neighbor. Each lands on its colony, and the sightings between them land in proportion. "

@@ -60,10 +60,14 @@ pub fn hold(laid: Board, candidate: Candidate) -> Text {
   link = candidate.link
   match doubts.hold_on(laid, candidate) {
     :behind(other) => "It's a worse fit than {rival(laid, link, other)}."
+    :behind_by_size(other) =>
+      "It scores lower than {rival(laid, link, other)}, but only because its size wasn't measured."
     :tied(other) => "It's exactly as good a fit as {rival(laid, link, other)}."
     :narrowly_ahead(other) => "It's only just ahead of {rival(laid, link, other)}."
     :read_elsewhere(other) =>
       "It scores higher, but every digit agrees for {rival(laid, link, other)}."
+    :ahead_by_size(other) =>
+      "It scores higher than {rival(laid, link, other)}, which wasn't measured and may fit as well."
     :ahead_by_zeros(other) =>
       "It scores higher than {rival(laid, link, other)}, but mostly for how its zeros are written."
     :weak(:wrong_dash) => "The dashes are in different places, which counts as one wrong digit."

@@ -38,3 +38,13 @@ test "a doubt about zeros has its own reason" {
   expect hold(stray, stray.candidates[0])
     == "One tag has a zero where the other has a dash. Could they be the same?"
 }
+
+test "a doubt about a missing width has its own reason, from each side" {
+  tie = board.reconcile(Survey { register: "411 5 30\n412 5.4 ?", slate: "41? 5.2 30" })
+  expect tie.candidates.map(it => it.score) == [80, 60]
+  expect tie.candidates.map(it => hold(tie, it)) == [
+    "It scores higher than colony 412 at 5.4 m, which wasn't measured and may fit as well.",
+    "It scores lower than colony 411 at 5.0 m, but only because its size wasn't measured.",
+  ]
+  expect reason_for("41? 5.1 ?\n4?2 5 30") == "It's a worse fit than sighting 4?2 at 5.0 m."
+}
