@@ -51,6 +51,8 @@ text {
   filter: drop-shadow(0 0 7px var(--tint));
 }
 [data-standing=missing] .body { fill: #020d1480; stroke-dasharray: 4 3 }
+.unmeasured { fill: #020d1499 }
+.question-mark { fill: none; stroke: var(--tint); stroke-width: 2.2; stroke-linecap: round }
 .echo rect { fill: #03141b; stroke: color-mix(in srgb, var(--tint) 45%, transparent) }
 .echo text { fill: var(--tint) }
 

@@ -4,6 +4,7 @@ import extra/zoomable/buttons
 import ../rules/board { Placed }
 import ../rules/doubts
 import ../rules/length { meter }
+import ../rules/rows { Coral }
 import ../rules/survey { Side }
 import ../session
 import ../stages
@@ -12,6 +13,7 @@ import ./reasons
 import ./search
 
 const most_zoom = 8.0
+const diamond = "M0 -7 L7 0 L0 7 L-7 0 z"
 
 live highlighted = if stages.current == :matches { session.subject?.spot } else { none }
 
@@ -178,15 +180,15 @@ view Echo(blip: Blip, y: F64) {
     transform="translate({blip.x} {y})"
   >
     <title>
-      "{length.in_meters(coral.distance)}, {length.how_wide(coral.width)}. {standing.label}."
+      {at_a_glance(coral, standing)}
       if is_anchor { " It's an anchor." }
     </title>
     <circle class="ping" r={blip.radius + 6.0}/>
-    <circle class="body" r={blip.radius}/>
-    if is_anchor {
-      <path class="core" d="M0 -7 L7 0 L0 7 L-7 0 z"/>
+    if coral.width is none {
+      <Unmeasured radius={blip.radius} is_anchor={is_anchor}/>
     } else {
-      <circle class="core" r="2.5"/>
+      <circle class="body" r={blip.radius}/>
+      if is_anchor { <path class="core" d={diamond}/> } else { <circle class="core" r="2.5"/> }
     }
     if blip.is_labeled {
       <rect
@@ -199,6 +201,20 @@ view Echo(blip: Blip, y: F64) {
       <text y={blip.label_y()}>{coral.tag}</text>
     }
   </g>
+}
+
+fn at_a_glance(coral: Coral, standing: doubts.Standing) -> Text {
+  "{length.in_meters(coral.distance)}, {length.how_wide(coral.width)}. {standing.label}."
+}
+
+// A circle of any size would suggest a width, so this is a square. Its question mark takes the
+// middle, and an anchor's diamond goes on a corner.
+view Unmeasured(radius: F64, is_anchor: Bool) {
+  <path class="body unmeasured" d="M{-radius} {-radius} H{radius} V{radius} H{-radius} z"/>
+  <path class="question-mark" d="M-4.5 -4 C-4.5 -9.5 4.5 -9.5 4.5 -4 C4.5 -1 0 -1 0 3 M0 7.5 v0.5"/>
+  if is_anchor {
+    <path class="core" d={diamond} transform="translate({radius} {-radius})"/>
+  }
 }
 
 // The search route runs between the tracks, with each stop's number under its colony.

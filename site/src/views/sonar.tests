@@ -99,3 +99,21 @@ test "a crowded transect zooms out until both its ends are in view, on a desktop
   tab.resize(320, 740)
   expect is_all_in_view(tab)
 }
+
+test "a coral that wasn't measured has a question mark and no circle, even if it's an anchor" {
+  tab = helpers.open_with(
+    "101 2 30\n202 10 ?\n550 15 1\n303 20 20",
+    "101 2 ?\n202 10 40\n303 20 20",
+  )
+  expect tab.texts(css(".echo:has(.question-mark) text")) == ["202", "101"]
+  expect tab.texts(css(".echo:has(circle.body) text")) == ["101", "550", "303", "202", "303"]
+  tab.click(line_up)
+  expect tab.count(css(".question-mark")) == 2 and tab.count(css("path.core")) == 6
+}
+
+// A tab can't read back an SVG title, since that isn't drawn.
+test "a coral's title gives its width, or says that it's unknown" {
+  coral = Coral { tag: "411", distance: 5000, width: 300 }
+  expect at_a_glance(coral, :clear) == "5.0 m, 30 cm wide. Clear match."
+  expect at_a_glance(Coral { ..coral, width: none }, :clear) == "5.0 m, width unknown. Clear match."
+}
