@@ -140,6 +140,10 @@ pub fn weigh(colony: Placed, sighting: Placed) -> Candidate {
   // The gap is measured along one tape, so the switch reaches the matching too.
   claim result.evidence.gap == (sighting.position - colony.position).abs()
 
+  // Neither row's width stands in for the other's.
+  claim result.evidence.old_width == colony.coral.width
+  claim result.evidence.new_width == sighting.coral.width
+
   Candidate(
     Link { colony: colony.spot.index, sighting: sighting.spot.index },
     Evidence {

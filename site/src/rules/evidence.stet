@@ -40,6 +40,9 @@ pub fn Evidence.position_points(self) -> Int { most_position_points * max(0, rea
 
 // The points run out when one width is half the other.
 pub fn Evidence.size_points(self) -> Int {
+  claim 0 <= result <= most_size_points
+  claim @has_widths() or result == 0
+
   (some(before), some(now)) = (@old_width, @new_width) else return 0
   (smaller, larger) = (min(before, now), max(before, now))
   most_size_points * max(0, 2 * smaller - larger) / larger
@@ -86,4 +89,14 @@ pub fn Evidence.weakness(self) -> Weakness? {
   if not @is_in_place() { return :out_of_place }
   if not @is_likely_size() { return :odd_size }
   none
+}
+
+pub proof fn missing_width_only_costs_points(lacking: Evidence, width: Width) {
+  require not lacking.has_widths()
+
+  // It's offered, and good enough to join, just when it would be if its width hadn't changed.
+  spec unchanged = Evidence { ..lacking, old_width: width, new_width: width }
+  claim lacking.is_possible() == unchanged.is_possible()
+  claim lacking.weakness() == unchanged.weakness() and lacking.weakness() != :odd_size
+  claim lacking.score() == unchanged.score() - 20
 }

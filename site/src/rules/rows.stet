@@ -70,6 +70,16 @@ pub fn read_rows(list: Str) -> List<Row> {
 }
 
 pub fn read_line(line: Str) -> Reading {
+  // No width is made up, and none is unknown unless she said so.
+  claim if result is :coral(coral) {
+    cell = split_cells(line, separator_of(line))[2]
+    if coral.width is some(width) {
+      length.parse(cell, :centimeters) == width
+    } else {
+      cell.starts_with("?") and cell.bytes.all(c => c is '?' | ',')
+    }
+  }
+
   if not has_digit(line) { return :unreadable(:heading) }
   if has_line_break(unicode.trim(line)) { return :unreadable(:run_together) }
   if starts_with_two_word_column(line) { return :unreadable(:split_tag) }
