@@ -96,10 +96,12 @@ The rules are in site/src/rules. Their claims are on the functions that the page
 |-|-|-|
 | Each colony pairs with at most one sighting | No colony or sighting is ever in two pairs, and an unreadable row is in none. | |
 | Equally good candidates wait | Every two rows that are within the tolerances are a candidate. A pair that you didn't confirm outscores every other candidate for either row, has no digit that differs and at most one hidden, and is within the tolerances for place and size. It's also nearer in place or size than any rival that has no wrong digit and no more hidden ones. A clear match does join, unless a decision of yours is in its way or the tape's length is a blind guess. Every candidate whose rows are free is offered, best first, until you rule it out, and a row counts as waiting just when it has one. Two tags that are plain numbers differ just when a legible digit does, counting from the right with dropped zeros put back, unless one is wholly overgrown. Any two tags that can't be the same by the rules for zeros and parts have a digit counted wrong, with letters and dashes too, unless one is wholly overgrown. Any two tags that agree in full differ in nothing but zeros and dashes. | Scoring, the tolerances themselves, that zeros dropped inside a tag are never counted wrong, and how many digits are counted as hidden or wrong in such tags or in those of different lengths. So it's only tested that a tie waits however its zeros are written. |
+| A missing width says nothing | A pair that lacks a width gets no points for size. It's offered, and within the tolerances, just when it would be with an unchanged width. No pair joins by itself ahead of such a rival unless it's 10 points ahead on digits and position alone, and the rival has a worse tag or is farther out of place. | That such a row can be an anchor, and the wording of the reasons. |
+| No width is made up | A readable row's width is the length that was read from its third cell. It's unknown only if that cell starts with `?` and has nothing else but more of them or commas. A pair is weighed by its two rows' own widths, and a stop has its own row's. | Splitting a line into cells, reading a length, that `?` is accepted, and how a width is worded, drawn, copied and printed. The words of a coral's title on the sonar are tested, but not that it appears. |
 | Every row stays visible | Each line that isn't blank becomes a row, in order and byte for byte. The account behind the table and the CSV file has one entry for each row, with its text, line number and status. Two paired rows name each other, and an unpaired row names none. | Reading the cells, noticing a soft line break, drawing the table, and writing the CSV file, where an apostrophe goes before anything that a spreadsheet would run as a formula. |
 | A decision reaches only its own rows | A decision names one row of each list, even among identical lines. It changes neither list, and replaces only your earlier verdict on that pair, or your earlier choice of partner for either row. What you confirm is paired.† | That decisions stay with their rows as a list is edited. |
 | Undoing a match restores both rows as written | Undoing changes neither list. Both rows end up unpaired, and no other pair comes or goes.† | The Undo and Redo buttons. |
-| The route is in swimming order, with neighbors | Each readable, unpaired colony has one stop, and nothing else has any. A stop's mark is where the register puts it on today's tape, by the anchors if that's lined up, and the marks run in order from the end that you chose. Its neighbors are the nearest paired colonies on each side, each with its own sighting. | The wording of the directions, and their distances to the neighbors. |
+| The route is in swimming order, with neighbors | Each readable, unpaired colony has one stop, and nothing else has any. A stop's mark is where the register puts it on today's tape, by the anchors if that's lined up, and the marks run in order from the end that you chose. Its neighbors are the nearest paired colonies on each side, each with its own sighting. | The wording of the directions, their distances to the neighbors, and the length in the heading. |
 | One switch reverses today's track | On a tape that isn't lined up: switched on, it puts each sighting as far from one end of the tape as it was written from the other, by the length that you gave, if any. Switched off, it moves none, and it never moves a colony. Distances are kept, and converting a mark twice gives it back. Pairs are weighed by these places. | The guess at the tape's length, and the route's warning about it. |
 | Nothing joins on a blind guess | While the tape is reversed and isn't lined up, you gave no length and none was found from the tags, every pair is one that you confirmed. | Finding the length from the tags, and the messages that ask for it. |
 | Lining up goes by the anchors | An anchor's two tags agree in full with each other and with no other row. Anchors are at least 1 m apart in both places. With three or more, each one's sighting lands on its colony. Other places and marks are in proportion to the nearest millimeter, or go by the nearest anchor's drift, and none depends on the tape's length. With fewer, or with the switch off, places and marks go by the reverse switch alone. | Which whole tags become anchors: the rule on drift, and that none is passed over. That's compared with a slow model. Also that switching off restores everything, the messages, and what the sonar and the route show. |
