@@ -90,31 +90,41 @@ Where the ticket was silent:
 
 ## Its rules, and how they're checked
 
-The rules are in site/src/rules. Their claims are on the functions that the page calls: `loading.open`, `reconcile`, `Survey.decide`, `undo_match`, `ranked`, `queue`, `plan`, `entries` and what they call.
+The rules are in site/src/rules. Their claims are on the functions that the page calls: `loading.open`, `reconcile`, `Survey.decide`, `undo_match`, `ranked`, `queue`, `plan`, `entries` and what they call. REVIEWS.md lists the known bugs.
+
+All the proofs share these gaps:
+
+- **They start from the rows as they were read.** Splitting a line into cells, reading its tag and numbers, and deciding that it's unreadable are only tested. A misread row is matched as it was misread, and an unreadable one is nobody's rival.
+- **They take the scores and tolerances as given.** The points, the 10-point lead and the limits on place and size are only tested.
+- **They stop short of the screen.** All that the page words, draws, copies, prints, exports, saves and does at a click is only tested.
 
 | Rule | Proved | Only tested |
 |-|-|-|
-| Each colony pairs with at most one sighting | No colony or sighting is ever in two pairs, and an unreadable row is in none. | |
-| Equally good candidates wait | Every two rows that are within the tolerances are a candidate. A pair that you didn't confirm outscores every other candidate for either row, has no digit that differs and at most one hidden, and is within the tolerances for place and size. It's also nearer in place or size than any rival that has no wrong digit and no more hidden ones. A clear match does join, unless a decision of yours is in its way or the tape's length is a blind guess. Every candidate whose rows are free is offered, best first, until you rule it out, and a row counts as waiting just when it has one. Two tags that are plain numbers differ just when a legible digit does, counting from the right with dropped zeros put back, unless one is wholly overgrown. Any two tags that can't be the same by the rules for zeros and parts have a digit counted wrong, with letters and dashes too, unless one is wholly overgrown. Any two tags that agree in full differ in nothing but zeros and dashes. | Scoring, the tolerances themselves, that zeros dropped inside a tag are never counted wrong, and how many digits are counted as hidden or wrong in such tags or in those of different lengths. So it's only tested that a tie waits however its zeros are written. |
-| A missing width says nothing | A pair that lacks a width gets no points for size. It's offered, and within the tolerances, just when it would be with an unchanged width. No pair joins by itself ahead of such a rival unless it's 10 points ahead on digits and position alone, and the rival has a worse tag or is farther out of place. | That such a row can be an anchor, and the wording of the reasons. |
-| No width is made up | A readable row's width is the length that was read from its third cell. It's unknown only if that cell starts with `?` and has nothing else but more of them or commas. A pair is weighed by its two rows' own widths, and a stop has its own row's. | Splitting a line into cells, reading a length, that `?` is accepted, and how a width is worded, drawn, copied and printed. The words of a coral's title on the sonar are tested, but not that it appears. |
-| Every row stays visible | Each line that isn't blank becomes a row, in order and byte for byte. The account behind the table and the CSV file has one entry for each row, with its text, line number and status. Two paired rows name each other, and an unpaired row names none. | Reading the cells, noticing a soft line break, drawing the table, and writing the CSV file, where an apostrophe goes before anything that a spreadsheet would run as a formula. |
-| A decision reaches only its own rows | A decision names one row of each list, even among identical lines. It changes neither list, and replaces only your earlier verdict on that pair, or your earlier choice of partner for either row. What you confirm is paired.† | That decisions stay with their rows as a list is edited. |
+| Each colony pairs with at most one sighting | No row is ever in two pairs, and an unreadable row is in none. | |
+| Equally good candidates wait | A pair joins by itself only if it's within the tolerances and outscores every rival for either row. If a rival's tag fits as well, the pair also has to be nearer in place or size. | That a tie waits however its tags' zeros are written. |
+| Clear matches join, and the rest are offered | A clear match joins, unless a decision of yours is in its way or the tape's length is a blind guess. Any two free rows that fit well enough to be a candidate are offered, best first, until you rule them out. A row counts as waiting just when it has such a candidate. | |
+| Tags that differ never join by themselves | Two tags that can't be the same, by the rules for zeros and parts, have a digit counted as wrong, unless one is wholly overgrown. Such a pair never joins by itself. Tags that agree in full differ only in zeros and dashes. | How many digits count as hidden or wrong, except in plain numbers of the same length. |
+| Tags that could be the same fit | No digit counts as wrong if the legible ones agree, counting from the right with dropped leading zeros put back. This leaves out two tags that both have parts, like `1-12`. | That two tags with parts fit, even identical ones. That a zero may be dropped inside a tag, as in `A-012`. |
+| A missing width says nothing | A pair that lacks a width gets no points for size, but meets the tolerances as if its width hadn't changed. Another pair can only beat it on digits and position. | That such a row can be an anchor. |
+| No width is made up | A row's width is whatever was read from its third cell, and is unknown only if that cell is question marks, apart from commas. Each pair and stop uses its own rows' widths. | That what was read is what you wrote, and that `?` is accepted. |
+| Every row stays visible | Each line that isn't blank becomes a row, in order and exactly as written. The list behind *Every row* and the CSV file has each row once, with its line number and status. Paired rows name each other, and an unpaired row names none. | Noticing a soft line break. Putting an apostrophe before anything that a spreadsheet would run as a formula. |
+| A decision reaches only its own rows | When you make it, it names one row of each list, even among identical lines, and changes neither list. It replaces only your earlier verdict on that pair, or your earlier partner for either row. What you confirm is paired.† | That it stays with its rows as you edit a list. |
 | Undoing a match restores both rows as written | Undoing changes neither list. Both rows end up unpaired, and no other pair comes or goes.† | The Undo and Redo buttons. |
-| The route is in swimming order, with neighbors | Each readable, unpaired colony has one stop, and nothing else has any. A stop's mark is where the register puts it on today's tape, by the anchors if that's lined up, and the marks run in order from the end that you chose. Its neighbors are the nearest paired colonies on each side, each with its own sighting. | The wording of the directions, their distances to the neighbors, and the length in the heading. |
-| One switch reverses today's track | On a tape that isn't lined up: switched on, it puts each sighting as far from one end of the tape as it was written from the other, by the length that you gave, if any. Switched off, it moves none, and it never moves a colony. Distances are kept, and converting a mark twice gives it back. Pairs are weighed by these places. | The guess at the tape's length, and the route's warning about it. |
-| Nothing joins on a blind guess | While the tape is reversed and isn't lined up, you gave no length and none was found from the tags, every pair is one that you confirmed. | Finding the length from the tags, and the messages that ask for it. |
-| Lining up goes by the anchors | An anchor's two tags agree in full with each other and with no other row. Anchors are at least 1 m apart in both places. With three or more, each one's sighting lands on its colony. Other places and marks are in proportion to the nearest millimeter, or go by the nearest anchor's drift, and none depends on the tape's length. With fewer, or with the switch off, places and marks go by the reverse switch alone. | Which whole tags become anchors: the rule on drift, and that none is passed over. That's compared with a slow model. Also that switching off restores everything, the messages, and what the sonar and the route show. |
-| Lining up swaps nothing and settles no doubt | It never puts two sightings' places or two stops' marks in the other order, though they may become equal. Rows stay as written and ties wait, as above. No decision changes an anchor, a place or a candidate, and every pair that isn't yours would join with no decisions at all. | The order of two sightings that land on the same millimeter. |
-| The advice is the best setting | Given each setting's count, the one suggested gains at least two. Unless the present tape's length is a blind guess, none that gains two is passed over for a worse one, or for none. | The counts, ties, and the advice on a blind guess. |
-| Damaged saved work is noticed | Opening it changes neither list, nor the tape. Each decision that another contradicts is reopened, every other is kept, and nothing is confirmed or ruled out for you. Sound work opens unchanged. | That no clear match takes a freed row and the other clear matches stay, noticing unreadable work and leaving it alone, and both messages. |
-| Nothing panics | Reading, matching, undoing, the route, the account and the sonar's layout can't panic. No index, sum or range in the views' own code can fail, and they only look up a pair whose rows are readable. | Stet's parts, such as the table, the dialog and the toasts. |
+| The route is in swimming order, with neighbors | Each readable, unpaired colony has one stop, and there are no others. Its mark is last year's place, carried over to today's tape. The marks run in order from the end that you chose. Its neighbors are the nearest paired colonies on each side, by last year's places. | The distances to the neighbors, and the length in the heading. |
+| One switch reverses today's track | Unless the tape is lined up, the switch measures each sighting from the other end, by the length that you gave, if any. Switched off, it moves none, and it never moves a colony. Matching goes by these places. | The length, if you gave none. |
+| Nothing joins on a blind guess | On a reversed tape that isn't lined up, only your own pairs stand until you give a length or the page finds one from the tags. | That the length it finds is right, and rests on two tags that agree. |
+| Lining up goes by the anchors | An anchor's two tags agree in full, and neither does with a second row of the other list. Anchors are at least 1 m apart on both tapes. With three or more, each one's sighting lands on its colony, and other places and marks go in proportion or by the nearest anchor, whatever the tape's length. With fewer, or with the switch off, lining up moves nothing. | That every tag which should be an anchor is one, and the rule on drift. Both are compared with a slow model. That switching off restores everything. |
+| Lining up swaps nothing | Two sightings, or two stops, may land on the same place, but never cross. | The order of two sightings that land on the same place. |
+| Settling one doubt never settles another | No decision changes an anchor, a place or a score. Every pair that isn't yours would join with no decisions at all. | |
+| The advice is the best setting | Going by each setting's count of clear matches, the one suggested gains at least two. If any gains two, the best is suggested, unless that setting or the present one rests on a blind guess. | That every setting is tried and counted right. Ties, and the advice on a blind guess. |
+| Damaged saved work is noticed | Opening work that can be read changes neither list, nor the tape. Decisions that contradict each other are reopened, the others are kept, and nothing is confirmed or ruled out for you. Sound work opens unchanged. | Noticing work that can't be read, and leaving it alone. That no clear match takes a freed row, and that the others stay. |
+| Nothing crashes | Reading, matching, undoing, the route, the list of rows and the sonar's layout can't crash. Nor can an index or a sum in the views' own code. | Stet's parts, such as the table, the dialog and the toasts. |
 
-† These suppose that the decisions don't contradict each other, as two partners for one row would. It's proved that opening saved work makes that true, whatever was saved, and that deciding, undoing and editing a list keep it true. That the page gets and changes them in no other way is tested after each event of the page tests.
+† These hold as long as your decisions don't contradict each other, as two partners for one row would. It's proved that opening saved work removes any contradiction, and that deciding, undoing and editing a list add none. That the page changes decisions in no other way is only tested.
 
-The proofs don't cover running out of memory or time, and those about the views rely on Stet's experimental model of a page. All that the page draws, saves and does at a click is only tested.
+The proofs don't cover running out of memory or time, and those about the views rely on Stet's experimental model of a page.
 
-The printed route is tested with the print styles, at the width of a sheet. The tests read back each stop and caution, and check that the controls are left out and nothing is cut off. They can't see its colors, its page breaks, or that Print opens the browser's dialog, so those have no check.
+The printed route is tested with the print styles, at the width of a sheet. The tests read back each stop and caution, and check that the controls are left out and nothing is cut off. Nothing checks its colors, its page breaks, that Print opens the browser's dialog, or that a coral's title appears on the sonar.
 
 ## Stet's parts
 
