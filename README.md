@@ -105,7 +105,7 @@ All the proofs share these gaps:
 | Clear matches join, and the rest are offered | A clear match joins, unless a decision of yours is in its way or the tape's length is a blind guess. Any two free rows that fit well enough to be a candidate are offered, best first, until you rule them out. A row counts as waiting just when it has such a candidate. | |
 | Tags that differ never join by themselves | Two tags that can't be the same, by the rules for zeros and parts, have a digit counted as wrong, unless one is wholly overgrown. Such a pair never joins by itself. Tags that agree in full differ only in zeros and dashes. | How many digits count as hidden or wrong, except in plain numbers of the same length. |
 | Tags that could be the same fit | No digit counts as wrong if the legible ones agree, counting from the right with dropped leading zeros put back. This leaves out two tags that both have parts, like `1-12`. | That two tags with parts fit, even identical ones. That a zero may be dropped inside a tag, as in `A-012`. |
-| A missing width says nothing | A pair that lacks a width gets no points for size, but meets the tolerances as if its width hadn't changed. Another pair can only beat it on digits and position. | That such a row can be an anchor. |
+| A missing width says nothing | A pair that lacks a width gets no points for size, but meets the tolerances as if its width hadn't changed. A rival joins by itself only if it's far enough ahead on digits and position alone. | That such a row can be an anchor. |
 | No width is made up | A row's width is whatever was read from its third cell, and is unknown only if that cell is question marks, apart from commas. Each pair and stop uses its own rows' widths. | That what was read is what you wrote, and that `?` is accepted. |
 | Every row stays visible | Each line that isn't blank becomes a row, in order and exactly as written. The list behind *Every row* and the CSV file has each row once, with its line number and status. Paired rows name each other, and an unpaired row names none. | Noticing a soft line break. Putting an apostrophe before anything that a spreadsheet would run as a formula. |
 | A decision reaches only its own rows | When you make it, it names one row of each list, even among identical lines, and changes neither list. It replaces only your earlier verdict on that pair, or your earlier partner for either row. What you confirm is paired.† | That it stays with its rows as you edit a list. |
