@@ -90,3 +90,49 @@ test "Undo can reach all that she ever wrote in a list, whichever stroke follows
     expect written.bytes.all(letter => reached.bytes.has(letter))
   }
 }
+
+const register = "411 5 30\n522 9 40"
+const slate = "411 5.1 30\n522 9.1 41"
+
+fn lists(tab: BrowserTab) -> (Text, Text) {
+  (tab.value("Last year's register"), tab.value("Today's slate"))
+}
+
+test "Ctrl+Z in a list goes on from where the Undo button left off" {
+  tab = helpers.open_with(register, slate)
+  tab.press("ctrl+a")
+  tab.press("backspace")
+  tab.click("Undo")
+  expect lists(tab) == (register, slate)
+  tab.click("Today's slate")
+  tab.press("ctrl+z")
+  expect lists(tab) == (register, "")
+  tab.press("ctrl+shift+z")
+  expect lists(tab) == (register, slate) and helpers.echoes(tab, "clear") == "411 522 411 522"
+}
+
+test "taking back a word leaves the list that she pasted before it" {
+  tab = helpers.open_with(register, slate)
+  for key in ["space", "p", "a", "l", "e"] { tab.press(key) }
+  expect lists(tab) == (register, "{slate} pale")
+  if each(true, false) { tab.click("Undo") } else { tab.press("ctrl+z") }
+  expect lists(tab) == (register, slate)
+}
+
+test "Ctrl+Z after New transect brings back her lists, and not the example's" {
+  tab = open_tab("/")
+  tab.click("Lists")
+  for (field, list) in [("Last year's register", register), ("Today's slate", slate)] {
+    tab.press_in(field, "ctrl+a")
+    tab.paste(field, list)
+  }
+
+  tab.click("New transect")
+  tab.click("Replace")
+  expect tab.is_focused("Last year's register")
+  tab.press("ctrl+z")
+  expect lists(tab) == (register, slate)
+  tab.reload()
+  tab.click("Lists")
+  expect lists(tab) == (register, slate) and helpers.echoes(tab, "clear") == "411 522 411 522"
+}
