@@ -136,3 +136,77 @@ test "Ctrl+Z after New transect brings back her lists, and not the example's" {
   tab.click("Lists")
   expect lists(tab) == (register, slate) and helpers.echoes(tab, "clear") == "411 522 411 522"
 }
+
+type Move = stroke(Stroke) | undo | start_over
+
+fn Move.make(self, tab: BrowserTab) {
+  match self {
+    :stroke(stroke) => {
+      tab.focus("Today's slate")
+      stroke.make(tab, "ab")
+    }
+    :undo => tab.click("Undo")
+    :start_over => {
+      tab.click("New transect")
+      tab.click("Replace")
+    }
+  }
+}
+
+test "whatever came before, the keys retrace the buttons' steps, and no Undo makes up a list" {
+  set_time_limit(120s)
+  moves: [Move] = [:stroke(each(Stroke.all)), each(Move.undo, Move.start_over)]
+  tab = helpers.open_with(register, slate)
+  var had: List<(Text, Text)> = [
+    (example.transect.register, example.transect.slate),
+    ("", ""),
+    (register, ""),
+    (register, slate),
+  ]
+  for move in moves {
+    move.make(tab)
+    had.push(lists(tab))
+  }
+
+  // With no steps of its own, the tape's length hands Ctrl+Z on to the browser's own Undo.
+  tab.click("Reverse today's tape")
+  tab.press_in("Tape length (m)", "ctrl+z")
+  expect lists(tab) == had.last()
+
+  var steps: List<(Text, Text)> = [lists(tab)]
+  while tab.is_enabled("Undo") {
+    tab.click("Undo")
+    steps.push(lists(tab))
+  }
+
+  expect steps.all(step => had.has(step))
+  for step in reverse steps[..steps.size - 1] {
+    tab.press_in("Today's slate", "ctrl+shift+z")
+    expect lists(tab) == step
+  }
+
+  for step in steps[1..] {
+    tab.press_in("Last year's register", "ctrl+z")
+    expect lists(tab) == step
+  }
+}
+
+// Pasted over the slate, one of these only adds a letter, and another only takes text out.
+test "a paste is a step of its own, whatever it changes and whatever comes before or after it" {
+  set_time_limit(120s)
+  (is_over, pasted) = each((false, "\n7 1 9"), (true, "7 1 9"), (true, "{slate}ab"), (true, "411"))
+  tab = helpers.open_with("", "")
+  for stroke in [Stroke.type_one, :backspace] {
+    helpers.paste_over(tab, "Today's slate", slate)
+    stroke.make(tab, "a")
+    before = lists(tab)
+    if is_over { tab.press("ctrl+a") }
+    tab.paste("Today's slate", pasted)
+    after = lists(tab)
+    stroke.make(tab, "c")
+    for step in [after, before] {
+      tab.click("Undo")
+      expect lists(tab) == step
+    }
+  }
+}
