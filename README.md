@@ -37,7 +37,8 @@ Where the brief was silent:
 - If you replace a whole list, or delete one of two identical lines that are side by side, twins take their decisions in order from the top.
 - If saved work can't be read, the page says so and opens the example. The message stays, and what's saved is left alone, until you change something.
 - If saved work gives a row two partners, or a pair two verdicts, each of those pairs waits for you again, and no clear match takes a row from one that you had paired. Both lists and your other decisions are kept, and the page says so until your next change. That goes for another tab's work too. A pair that you made by hand may not be offered, and damage that still reads as sound work can't be noticed.
-- Undo takes back a run of typing, or a run of erasing, as one step. It keeps 200 steps, until the page is reloaded or another tab makes a change.
+- Undo takes back a paste, a run of typing or a run of erasing as one step. It keeps 200 steps, until the page is reloaded or another tab makes a change.
+- In a list, Ctrl+Z does what Undo does, even if that step was in the other list or was a decision. Ctrl+Shift+Z and Ctrl+Y do what Redo does. The browser's own Undo and Redo, from its menu, do nothing to a list.
 - The zeros at the start of any number in a tag may be dropped or hidden, so `42` fits both `042` and `?42`, and `A-12` both `A-012` and `A-?12`. Other zeros count, so `A-102` isn't `A-12`, and `A-0` isn't `A`.
 - If both tags have a dash or underscore between two digits, they're compared part by part. Two that only agree without their dashes, as `11-2` and `1-12` do, have one wrong digit. Any other dash is ignored, so `234` is `2-34` and `A56` is `A-56`. Here `?` counts as a digit, and a letter doesn't.
 - `3-7` may or may not be `307`, so that pair is offered within 2 m and counts as a rival, but never joins by itself.
@@ -109,7 +110,7 @@ All the proofs share these gaps:
 | No width is made up | A row's width is whatever was read from its third cell, and is unknown only if that cell is question marks, apart from commas. Each pair and stop uses its own rows' widths. | That what was read is what you wrote, and that `?` is accepted. |
 | Every row stays visible | Each line that isn't blank becomes a row, in order and exactly as written. The list behind *Every row* and the CSV file has each row once, with its line number and status. Paired rows name each other, and an unpaired row names none. | Noticing a soft line break. Putting an apostrophe before anything that a spreadsheet would run as a formula. |
 | A decision reaches only its own rows | When you make it, it names one row of each list, even among identical lines, and changes neither list. It replaces only your earlier verdict on that pair, or your earlier partner for either row. What you confirm is paired.† | That it stays with its rows as you edit a list. |
-| Undoing a match restores both rows as written | Undoing changes neither list. Both rows end up unpaired, and no other pair comes or goes.† | The Undo and Redo buttons. |
+| Undoing a match restores both rows as written | Undoing changes neither list. Both rows end up unpaired, and no other pair comes or goes.† | The Undo and Redo buttons and their keys, and that they only give lists that you once had. |
 | The route is in swimming order, with neighbors | Each readable, unpaired colony has one stop, and there are no others. Its mark is last year's place, carried over to today's tape. The marks run in order from the end that you chose. Its neighbors are the nearest paired colonies on each side, by last year's places. | The distances to the neighbors, and the length in the heading. |
 | One switch reverses today's track | Unless the tape is lined up, the switch measures each sighting from the other end, by the length that you gave, if any. Switched off, it moves none, and it never moves a colony. Matching goes by these places. | The length, if you gave none. |
 | Nothing joins on a blind guess | On a reversed tape that isn't lined up, only your own pairs stand until you give a length or the page finds one from the tags. | That the length it finds is right, and rests on two tags that agree. |

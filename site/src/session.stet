@@ -60,18 +60,18 @@ pub fn undo_match(link: Link) {
   if current.pairing.links.has(link) { commit(undoing.undo_match(@entered, current, link)) }
 }
 
-pub fn set_list(side: Side, text: Str) {
+pub fn set_list(side: Side, text: Str, is_pasted: Bool = false) {
   if text == @entered.list(side) { return }
   var changed = copy @entered
   changed.set_list(side, text)
 
-  // A run of typing is one step, and so is a run of erasing. Anything else that takes text out
-  // starts a new one, or Undo couldn't bring that text back.
-  effect = edits.effect(@entered.list(side), text)
+  // A run of typing is one step, and so is a run of erasing, or a paste. Anything else that takes
+  // text out starts a new one, or Undo couldn't bring that text back.
+  effect = if is_pasted { edits.Effect.pastes } else { edits.effect(@entered.list(side), text) }
   is_same_step = match effect {
-    :adds => @typing?.0 == side
+    :adds => @typing?.0 == side and @typing?.1 != :pastes
     :erases => @typing == (side, effect)
-    :overwrites => false
+    :overwrites | :pastes => false
   }
 
   if is_same_step { @store.set(changed) } else { commit(changed) }

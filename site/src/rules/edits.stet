@@ -93,20 +93,26 @@ fn alike(among: [(RowId, Coral)], coral: Coral) -> List<RowId> {
 }
 
 // What an edit does to the text that was there, which decides where Undo stops.
-pub type Effect = adds | erases | overwrites
+pub type Effect = adds | erases | overwrites | pastes
 
 pub fn effect(before: Str, after: Str) -> Effect {
-  if is_kept(before, after) {
+  (had, has) = (before.char_list(), after.char_list())
+  (start, end) = changed_range(had, has)
+  added = has[start..end]
+
+  // A phone's keyboard pastes as if it were typing, but a key only writes one letter or an indent.
+  if added.count(c => not c.is_space()) > 1 { return :pastes }
+  if has.size - added.size == had.size {
     :adds
-  } else if is_kept(after, before) {
+  } else if added.is_empty() {
     :erases
   } else {
     :overwrites
   }
 }
 
-// Whether `whole` is `part` with something put in at one place.
-fn is_kept(part: [u8], whole: [u8]) -> Bool {
-  start = shared_start(part, whole)
-  whole[start..].ends_with(part[start..])
+// Where the part that's new in `after` starts and ends.
+pub fn changed_range<T: Equal + Copy>(before: [T], after: [T]) -> (Size, Size) {
+  start = shared_start(before, after)
+  (start, after.size - shared_start(before[start..].reversed(), after[start..].reversed()))
 }

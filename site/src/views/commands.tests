@@ -210,3 +210,9 @@ test "a paste is a step of its own, whatever it changes and whatever comes befor
     }
   }
 }
+
+test "after Ctrl+Z and Ctrl+Y, she goes on typing where she was" {
+  tab = helpers.open_with("", slate)
+  for key in ["up", "space", "a", "ctrl+z", "ctrl+y", "b"] { tab.press(key) }
+  expect tab.value("Today's slate") == "411 5.1 30 ab\n522 9.1 41"
+}

@@ -1,10 +1,12 @@
 // The two fields that the lists are pasted into. The tracks follow them key by key.
 import extra/code_view
 import widgets/dialog
+import ../rules/edits
 import ../rules/example
 import ../rules/survey { Side, Survey }
 import ../session
 import ../stages
+import ./commands
 
 pub view Lists() {
   <div class="lists">
@@ -63,6 +65,26 @@ view ListField(side: Side) {
     @draft = @saved
   }
 
+  // This runs before `save_draft`, which can't tell where a change came from.
+  fn hear_input(event: TextEvent) {
+    if is_browsers_undo(event) { @draft = @saved }
+    if event.input_type.starts_with("insertFrom") {
+      session.set_list(side, @draft, is_pasted: true)
+    }
+  }
+
+  fn hear_key(event: KeyEvent) {
+    step = commands.step_of(event) else return
+    event.prevent_default()
+    before = copy @saved
+    commands.run(step)
+
+    // The caret would go to the end, and her next key would change the last row's width.
+    if @saved == before { return }
+    (_, end) = edits.changed_range(before.bytes, @saved.bytes)
+    Window.place_caret("list-{side.name}", @saved.first_bytes(end))
+  }
+
   <section data-side={side}>
     <header>
       <h2>{side.title}</h2>
@@ -75,6 +97,9 @@ view ListField(side: Side) {
       indent="\t"
       marks={@marks}
       value={edit @draft}
+      on.keydown={hear_key(event)}
+      on.beforeinput={if is_browsers_undo(event) { event.prevent_default() }}
+      on.input={hear_input(event)}
     />
     <ul class="problems">
       for row in @unreadable key row.line {
@@ -85,3 +110,7 @@ view ListField(side: Side) {
     </ul>
   </section>
 }
+
+// The browser's steps know nothing of the page's changes to a list, so they would garble it. They
+// can't always be prevented.
+fn is_browsers_undo(event: TextEvent) -> Bool { event.input_type.starts_with("history") }
