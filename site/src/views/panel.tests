@@ -1,5 +1,5 @@
 import test_tabs { css, open_tab }
-import ./helpers { echoes, line_up, stops }
+import ./helpers { echoes, line_up, open_with, stops }
 
 with test_tabs
 
@@ -228,4 +228,27 @@ test "rows that weren't measured can be anchors" {
   expect stops(tab) == ["550 at 16.0 m"]
   expect tab.texts(css(".neighbors p"))
     == ["5.0 m past 202 (seen at 11.0 m)", "5.0 m before 303 (seen at 21.0 m)"]
+}
+
+const rolled_register = "411 5 30\n412 8 30\n358 19.4 24\n522 12 40"
+
+test "one tag that's written twice doesn't give a reversed tape's length" {
+  again = each("358 7.6 25", "0358 7.6 25", "358 7.7 25")
+  tab = open_with(rolled_register, "358 7.6 25\n{again}\n41? 22 30")
+  tab.click("Reverse today's tape")
+  expect echoes(tab, "clear") == "" and tab.texts(css(".advice")) == [asks_for_length]
+  tab.click("Search route")
+  expect tab.has_text(css(".caution"), "these marks suppose 25.0 m")
+  tab.type("Tape length (m)", "30")
+  tab.press("enter")
+  expect echoes(tab, "clear") == "412 41?"
+  expect stops(tab) == ["358 at 10.6 m", "522 at 18.0 m", "411 at 25.0 m"]
+}
+
+test "a tag that's written three times doesn't outvote two others" {
+  tab = open_with(rolled_register, "{"358 7.6 25\n".repeat(3)}522 18 40\n411 25 30\n41? 22 30")
+  tab.click("Reverse today's tape")
+  expect tab.attribute("Tape length (m)", "placeholder") == "30 (guess)"
+  expect echoes(tab, "clear") == "411 412 522 411 41? 522"
+  expect stops(tab) == ["358 at 10.6 m"] and tab.has_text(css(".stop"), "Maybe seen")
 }
