@@ -63,6 +63,52 @@ test "tags that only agree without their dashes don't give the length" {
   expect guess_length(colonies, corals("112 38 9\n2-034 30 9")) == 50_000
 }
 
+// With so few, most lists repeat a tag, and many tags agree on the length.
+type Choice = Int where 0 <= it <= 2
+data Line { number: Choice, spelling: Spelling, is_moved: Bool }
+
+fn written(lines: [Line], mark: Int) -> List<Coral> {
+  corals(
+    lines.map(it => "{it.spelling.write(it.number)} {mark + 3 * Int(it.is_moved)} 9").join("\n")
+  )
+}
+
+fn once_each(lines: [Line]) -> List<Line> {
+  [0, 1, 2].filter_map(number => {
+    same = lines.filter(it => it.number == number)
+    first = try same.first()
+    if same.all(it => it.is_moved == first.is_moved) {
+      Line { ..first, spelling: :bare }
+    } else {
+      none
+    }
+  })
+}
+
+test "a tag counts once however it's written, and not at all if its rows differ in distance" (
+  register: List<Line>,
+  slate: List<Line>,
+) {
+  expect length_from_tags(written(register, 10), written(slate, 20))
+    == length_from_tags(written(once_each(register), 10), written(once_each(slate), 20))
+}
+
+// The first two don't agree with each other, but both agree with the third.
+test "repeating a line anywhere never changes the length that the tags give" (
+  picked: [[Choice; 3]; 2],
+  repeated: Choice,
+  at: Choice,
+) {
+  other = each(10, 12)
+  [register, slate] = picked.map(numbers => {
+    corals(numbers.map(it => "{["1-12", "11-2", "112"][it]} 10 9").join("\n") + "\n7 {other} 9")
+  }) else panic("there are two lists")
+
+  expected = length_from_tags(register, slate)
+  expect length_from_tags(register[..at] + [register[repeated]] + register[at..], slate) == expected
+  expect length_from_tags(register, slate[..at] + [slate[repeated]] + slate[at..]) == expected
+}
+
 fn lined_up(register: Str, slate: Str, is_reversed: Bool = false) -> Tape {
   found = anchors.find(rows.read_rows(register), rows.read_rows(slate), is_reversed)
   Tape { length: 60_000, is_reversed, anchors: found }
