@@ -12,7 +12,7 @@ Reconciles last year's tagged coral colonies with today's dive notes, and turns 
 It opens on an invented transect that has a tie, a misread digit, a buried tag, a broken colony, one that has rolled away, a stranger and a smudge.
 
 1. **Lists.** Paste the register and the slate. A line is a tag, a distance in meters, a width in centimeters and any note, as in `4?2 3.5 27 pale edge`. Each `?` in a tag is a hidden digit, and a width of `?` wasn't measured. Spaces, tabs, commas or semicolons can separate the cells. A number may have its own unit of mm, cm or m, in the same cell. Any other word after the width starts the note.
-2. **The sonar** joins clear matches with solid lines, and candidates with dotted ones. Pick any coral, by pointer or arrow keys, to see its reasoning. If the tape was laid from the wrong end, switch on *Reverse today's tape*. Unless you give its length, that's worked out from two or more whole tags that agree. Without those it's a blind guess, of the farthest row rounded up to 5 m. Then nothing joins by itself, a message by the switch asks for the length, and the route warns that its marks may be far out. Your own pairs stay, and candidates are offered by the guess, so the right one may be missing. If the tape started off its mark, sagged or went around a boulder, switch on *Line up by the tags*. Zoom out to see the whole tape, which leaves off the labels that then have no room.
+2. **The sonar** joins clear matches with solid lines, and candidates with dotted ones. Pick any coral, by pointer or arrow keys, to see its reasoning. If the tape was laid from the wrong end, switch on *Reverse today's tape*. Unless you give its length, that's worked out from two or more whole tags that agree. A tag counts once, however often or in whatever spelling it's written, and not at all if its rows in one list differ in distance. Without those it's a blind guess, of the farthest row rounded up to 5 m. Then nothing joins by itself, a message by the switch asks for the length, and the route warns that its marks may be far out. Your own pairs stay, and candidates are offered by the guess, so the right one may be missing. If the tape started off its mark, sagged or went around a boulder, switch on *Line up by the tags*. Zoom out to see the whole tape, which leaves off the labels that then have no room.
 3. **Matches.** Pair or rule out each doubtful sighting's candidates. You can also pair any two free rows by hand, and undo any match.
 4. **Search route.** Copy or print the stops, which go by the marks on today's tape. On the sonar, close stops share a label, such as 2–4. Add what you find to the slate.
 5. **Every row** accounts for each pasted line, and downloads as CSV.
@@ -41,6 +41,7 @@ Where the brief was silent:
 - In a list, Ctrl+Z does what Undo does, even if that step was in the other list or was a decision. Ctrl+Shift+Z and Ctrl+Y do what Redo does. The browser's own Undo and Redo, from its menu, do nothing to a list.
 - The zeros at the start of any number in a tag may be dropped or hidden, so `42` fits both `042` and `?42`, and `A-12` both `A-012` and `A-?12`. Other zeros count, so `A-102` isn't `A-12`, and `A-0` isn't `A`.
 - If both tags have a dash or underscore between two digits, they're compared part by part. Two that only agree without their dashes, as `11-2` and `1-12` do, have one wrong digit. Any other dash is ignored, so `234` is `2-34` and `A56` is `A-56`. Here `?` counts as a digit, and a letter doesn't.
+- In working out a tape's length, `1-12` and `11-2` count as one tag if either list also has `112`, which agrees with both.
 - `3-7` may or may not be `307`, so that pair is offered within 2 m and counts as a rival, but never joins by itself.
 - A heading with no numbers shows as an unreadable row, and a blank line isn't a row. A line with a word processor's soft break in it is one unreadable row. An unreadable row can't be on the route, which says so.
 - A row whose tag may have a space in it is unreadable. That's any line with two or more tabs whose first cell is two words. It's also a row of spaces whose second cell is only digits and whose fourth is a number, with or without a unit, as in `4 12 3.4 25` or `411 5 30 2 pieces`. Close up the tag, or write the distance as `5.0` or `5m`. If an earlier version of the page saved a decision about such a row, make it again once the row is mended.
@@ -113,7 +114,7 @@ All the proofs share these gaps:
 | Undoing a match restores both rows as written | Undoing changes neither list. Both rows end up unpaired, and no other pair comes or goes.† | The Undo and Redo buttons and their keys, and that they only give lists that you once had. |
 | The route is in swimming order, with neighbors | Each readable, unpaired colony has one stop, and there are no others. Its mark is last year's place, carried over to today's tape. The marks run in order from the end that you chose. Its neighbors are the nearest paired colonies on each side, by last year's places. | The distances to the neighbors, and the length in the heading. |
 | One switch reverses today's track | Unless the tape is lined up, the switch measures each sighting from the other end, by the length that you gave, if any. Switched off, it moves none, and it never moves a colony. Matching goes by these places. | The length, if you gave none. |
-| Nothing joins on a blind guess | On a reversed tape that isn't lined up, only your own pairs stand until you give a length or the page finds one from the tags. | That the length it finds is right, and rests on two tags that agree. |
+| Nothing joins on a blind guess | On a reversed tape that isn't lined up, only your own pairs stand until you give a length or the page finds one from the tags. | That the length it finds is right, rests on two tags that agree, and isn't changed by repeating a line. |
 | Lining up goes by the anchors | An anchor's two tags agree in full, and neither does with a second row of the other list. Anchors are at least 1 m apart on both tapes. With three or more, each one's sighting lands on its colony, and other places and marks go in proportion or by the nearest anchor, whatever the tape's length. With fewer, or with the switch off, lining up moves nothing. | That every tag which should be an anchor is one, and the rule on drift. Both are compared with a slow model. That switching off restores everything. |
 | Lining up swaps nothing | Two sightings, or two stops, may land on the same place, but never cross. | The order of two sightings that land on the same place. |
 | Settling one doubt never settles another | No decision changes an anchor, a place or a score. Every pair that isn't yours would join with no decisions at all. | |

@@ -5,7 +5,7 @@ import ./anchors { Anchors }
 import ./carrying
 import ./length { Length, centimeter, meter }
 import ./rows { Coral }
-import ./tag
+import ./tag { Tag }
 
 // A guess adds up two marks, so it can be twice as long as either.
 pub type TapeLength = Int where 0 <= it <= 2000 * meter
@@ -119,16 +119,37 @@ pub fn length_from_tags(colonies: [Coral], sightings: [Coral]) -> TapeLength? {
   if (whole - median).abs() <= 10 * centimeter { whole } else { median }
 }
 
-// On a reversed tape, a colony's two marks add up to the tape's length. A tag that's registered in
-// two places can't say which is its own.
+// On a reversed tape, a colony's two marks add up to the tape's length. A tag that's in two places
+// in one list can't say which is its own.
 fn lengths_by_tag(colonies: [Coral], sightings: [Coral]) -> List<TapeLength> {
-  last_year = colonies.map(colony => (tag.fingerprint(colony.tag), colony))
-  sightings.filter(seen => tag.is_legible(seen.tag)).filter_map(seen => {
-    fingerprint = tag.fingerprint(seen.tag)
-    same =
-      last_year.filter(it => it.0 == fingerprint and tag.compare(it.1.tag, seen.tag).is_exact())
-    marks = same.map(it => it.1.distance)
-    mark = try marks.first()
-    if marks.all(it => it == mark) { TapeLength(mark + seen.distance) } else { none }
+  written = colonies.map(it => Written { tag: it.tag, mark: it.distance, is_today: false })
+    + sightings.map(it => Written { tag: it.tag, mark: it.distance, is_today: true })
+  by_tag(written.filter(it => tag.is_legible(it.tag))).filter_map(same => {
+    TapeLength((try only_mark(same, is_today: false)) + (try only_mark(same, is_today: true)))
   })
+}
+
+data Written { tag: Tag, mark: Length, is_today: Bool }
+
+fn Written.agrees_with_any(self, others: [Written]) -> Bool {
+  others.any(it => tag.compare(it.tag, @tag).is_exact())
+}
+
+// Gathers each tag's rows, in all its spellings. 112 agrees with both 1-12 and 11-2, and then the
+// three count as one tag, so that the order of the rows decides nothing.
+fn by_tag(rows: [Written]) -> List<List<Written>> {
+  var by_fingerprint = Map<u16, List<List<Written>>>()
+  for row in rows {
+    edit groups = by_fingerprint.get_or_insert(tag.fingerprint(row.tag), [])
+    same = groups.filter(group => row.agrees_with_any(group)).flatten()
+    groups.retain(group => not row.agrees_with_any(group))
+    groups.push(same + [row])
+  }
+
+  by_fingerprint.values().flatten()
+}
+
+fn only_mark(rows: [Written], is_today: Bool) -> Length? {
+  marks = rows.filter(it => it.is_today == is_today).map(it => it.mark)
+  if marks.min() == marks.max() { marks.first() } else { none }
 }

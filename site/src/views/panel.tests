@@ -249,6 +249,6 @@ test "a tag that's written three times doesn't outvote two others" {
   tab = open_with(rolled_register, "{"358 7.6 25\n".repeat(3)}522 18 40\n411 25 30\n41? 22 30")
   tab.click("Reverse today's tape")
   expect tab.attribute("Tape length (m)", "placeholder") == "30 (guess)"
-  expect echoes(tab, "clear") == "411 412 522 411 41? 522"
+  expect echoes(tab, "clear") == "411 412 522 522 411 41?"
   expect stops(tab) == ["358 at 10.6 m"] and tab.has_text(css(".stop"), "Maybe seen")
 }
