@@ -85,3 +85,18 @@ test "a bad width is unreadable in either list, and she's told that she can writ
   expect tab.texts(css(".problems li")) == reasons + reasons
   expect totals(tab) == "0 0 0 0 10"
 }
+
+test "a decimal comma doesn't give a width that she didn't write, in either list" {
+  refused = [`411,"5,1",?`, `533,12.5,"1,2 m"`, `544,"14,5",`, "412, 3,4, ?", "411, 5.1, 1,2 m"]
+  sound = [`412,6,30,"pale, broken"`, `413;"7,5";30`, "415, 9.1,30", "417, 11, 30, ?"]
+  list = "{refused.join("\n")}\n411,Porites,5,30\n{sound.join("\n")}"
+  tab = open_with(list, list)
+  commas = "Its commas could be decimal marks. Write decimals with a point."
+  distance = "The distance should be a number of meters, from 0 to 1000."
+  reasons =
+    List.filled_by(6, at => "Line {at + 1} is unreadable. {if at < 5 { commas } else { distance }}")
+  expect tab.texts(css(".problems li")) == reasons + reasons
+  paste_over(tab, "Today's slate", "")
+  expect helpers.stops(tab) == ["412 at 6.0 m", "413 at 7.5 m", "415 at 9.1 m", "417 at 11.0 m"]
+  expect tab.count(css(".stop"), showing: "30 cm wide") == 4
+}
