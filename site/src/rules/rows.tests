@@ -176,3 +176,29 @@ test "a question mark after a width is still a note" {
   expect read_line("412,3,4,?")
     == :coral(Coral { tag: "412", distance: 3000, width: 40, note: "?" })
 }
+
+// A spreadsheet quotes a cell that has a comma, and she puts a space after each one that she types.
+test "a row of commas is refused if its distance or width has a decimal comma, and else is read" {
+  (distance, at) = each(("5", 5000), ("5.1", 5100), ("5,1", 5100), ("5,1 m", 5100), ("5m", 5000))
+  (width, wide) =
+    each<(Str, Width?)>(("30", 300), ("30.5", 305), ("30,5", 305), ("1,2 m", 1200), ("?", none))
+  has_comma = distance.has(',') or width.has(',')
+  (separator, quote) = each((",", `"`), (", ", `"`), (", ", ""))
+  for note in ["", "?", "pale", "pale, broken", "2 pieces", "50% dead"] {
+    cells = ["411", distance, width, note].filter(cell => not cell.is_empty())
+    line = cells.map(cell => if cell.has(',') { "{quote}{cell}{quote}" } else { Text(cell) })
+    expect read_line(line.join(separator))
+      == if has_comma {
+        :unreadable(:unclear_commas)
+      } else {
+        :coral(Coral { tag: "411", distance: at, width: wide, note })
+      }
+  }
+}
+
+test "a cell that's no number is blamed for itself, and not on the commas" {
+  word = each("Porites", "T1", "", "5 or 6")
+  rest = each("30", "5,30", "5,30,pale")
+  expect read_line("411,{word},{rest}") == :unreadable(:bad_distance)
+  expect read_line("411,5,{word},{rest}") == :unreadable(:bad_width)
+}
