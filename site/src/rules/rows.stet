@@ -86,7 +86,10 @@ pub fn read_line(line: Str) -> Reading {
   separator = separator_of(line)
   cells = split_cells(line, separator)
   if cells.size < 3 { return :unreadable(:too_short) }
-  if separator == ',' and may_have_decimal_commas(cells) { return :unreadable(:unclear_commas) }
+  if separator == ',' and (has_decimal_comma(line) or may_have_decimal_commas(cells)) {
+    return :unreadable(:unclear_commas)
+  }
+
   if separator is none {
     if may_have_split_tag(cells) or has_columns(line) { return :unreadable(:split_tag) }
     if has_unclear_tag(cells) { return :unreadable(:unclear_tag) }
@@ -162,10 +165,25 @@ fn has_unclear_unit(cells: [Text]) -> Bool {
 
 fn ends_in_digit(text: Str) -> Bool { text.bytes.last() is some('0'..='9') }
 
+// Whether quotes or spaces show that the comma in a distance or a width doesn't separate cells.
+fn has_decimal_comma(line: Str) -> Bool {
+  pieces = line.split(',').list()
+  [1, 2].any(at => {
+    next = pieces.get(at + 1) else return false
+    if next.bytes.first() is not some('0'..='9') { return false }
+    (spaces, whole) = unicode.split_prefix_where(pieces[at], c => c.is_space())
+    if whole.strip_prefix(`"`) is some(quoted) { return not quoted.has('"') }
+    (fraction, _) = unicode.split_prefix_where(next, c => not c.is_space() and c != '"')
+    not spaces.is_empty() and pieces.size > 3 and length.is_number("{whole},{fraction}")
+  })
+}
+
 // "412,3,4,25" could be 3.4 m and 25 cm, or 3 m and 4 cm with a fourth column.
 fn may_have_decimal_commas(cells: [Text]) -> Bool {
   [_, distance, width, extra, ..] = cells else return false
-  not distance.has('.') and not width.has('.') and length.parse(extra, :centimeters) is not none
+  are_numbers = length.is_number(distance) and (length.is_number(width) or is_unmeasured(width))
+  has_point = distance.has('.') or width.has('.')
+  are_numbers and not has_point and length.parse(extra, :centimeters) is not none
 }
 
 // "A 12 3.4 25" is likelier to be tag A12 than tag A at 12 m.

@@ -202,3 +202,13 @@ test "a cell that's no number is blamed for itself, and not on the commas" {
   expect read_line("411,{word},{rest}") == :unreadable(:bad_distance)
   expect read_line("411,5,{word},{rest}") == :unreadable(:bad_width)
 }
+
+test "a comma that quotes or spaces don't mark as a decimal still separates cells" {
+  line = each("411, 5,30", "411, 5,30.0, pale", "411, 5, 30,50% dead", `"411,5,30"`, `411,"5",30,?`)
+  expect read_line(line) is :coral(Coral { distance: 5000, width: 300, .. })
+}
+
+test "a decimal comma is refused whatever follows it in its cell" {
+  line = each(`411,5,"1,2m across"`, `411,5.1,"1,2?"`, `411," 5,1",?`, "411, 5.1, 1,2 m across")
+  expect read_line(line) == :unreadable(:unclear_commas)
+}
