@@ -1,5 +1,5 @@
-import test_tabs { css, open_tab }
-import ./helpers { open_with, paste_over, totals }
+import test_tabs { BrowserTab, css, open_tab, wait }
+import ./helpers { echoes, open_with, paste_over, stops, totals }
 
 with test_tabs
 
@@ -97,6 +97,64 @@ test "a decimal comma doesn't give a width that she didn't write, in either list
     List.filled_by(6, at => "Line {at + 1} is unreadable. {if at < 5 { commas } else { distance }}")
   expect tab.texts(css(".problems li")) == reasons + reasons
   paste_over(tab, "Today's slate", "")
-  expect helpers.stops(tab) == ["412 at 6.0 m", "413 at 7.5 m", "415 at 9.1 m", "417 at 11.0 m"]
+  expect stops(tab) == ["412 at 6.0 m", "413 at 7.5 m", "415 at 9.1 m", "417 at 11.0 m"]
   expect tab.count(css(".stop"), showing: "30 cm wide") == 4
+}
+
+// For a slate of one line. It leaves the caret at the end of the copy.
+fn paste_copy(tab: BrowserTab, is_above: Bool) {
+  tab.click("Lists")
+  line = tab.value("Today's slate")
+  tab.press_in("Today's slate", if is_above { "ctrl+home" } else { "ctrl+end" })
+  tab.paste("Today's slate", if is_above { "{line}\n" } else { "\n{line}" })
+  if is_above { tab.press("left") }
+}
+
+fn press_keys(tab: BrowserTab, keys: Str) {
+  for key in keys.words() { tab.press(key) }
+}
+
+test "a colony stays ruled out when she copies the row and changes the copy's distance" {
+  tab = open_with("411 5 30\n522 9 40", "41? 5.1 30")
+  for step in ["Look at sighting 41? at 5.1 m", "Undo match", "Rule out 411"] {
+    wait(1s)
+    tab.click(step)
+  }
+
+  is_above = each(true, false)
+  paste_copy(tab, is_above)
+  press_keys(tab, "left left left left left backspace 2")
+  expect tab.value("Today's slate")
+    == if is_above { "41? 2.1 30\n41? 5.1 30" } else { "41? 5.1 30\n41? 2.1 30" }
+  expect totals(tab) == "0 0 2 2 0" and stops(tab) == ["411 at 5.0 m", "522 at 9.0 m"]
+}
+
+test "her pair stays with the row when she copies it and changes the copy's note" {
+  tab = open_with("211 9.6 30 pink\n217 10.2 30 brown", "21? 9.9 32 brown")
+  tab.click("Matches")
+  tab.click("Pair with 217")
+  paste_copy(tab, is_above: true)
+  if each(false, true) {
+    tab.reload()
+    tab.click("Lists")
+    tab.focus("Today's slate")
+    press_keys(tab, "ctrl+home end")
+  }
+
+  press_keys(tab, "{"backspace ".repeat(5)} p i n k")
+  expect echoes(tab, "chosen") == "217 21?" and echoes(tab, "doubtful") == "211 21?"
+  tab.click("Every row")
+  expect tab.texts(css(".partner")).has("21? 9.9 32 brown")
+}
+
+test "a pair that she made while both lines were there follows its own line" {
+  line = "41? 5.2 30"
+  is_copied = each(false, true)
+  tab = open_with("411 5 30\n412 5.4 30", if is_copied { line } else { "{line}\n{line}" })
+  if is_copied { paste_copy(tab, is_above: true) }
+  for step in ["Every row", "Open slate line 1", "Pair with 411", "Lists"] { tab.click(step) }
+  tab.focus("Today's slate")
+  press_keys(tab, "ctrl+home end space a")
+  tab.click("Every row")
+  expect tab.texts(css(".partner"))[0] == "{line} a" and echoes(tab, "chosen") == "411 41?"
 }
