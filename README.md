@@ -34,7 +34,8 @@ Where the brief was silent:
 - Settling one doubt never settles another. The last candidate left still waits for you.
 - A colony stays on the route, marked "Maybe seen", until it's paired. Both a clear match and one of yours count as a confirmed neighbor.
 - Decisions outlast both switches, edits to other rows, and changes to a row's note or spacing. Changing its tag, distance or width sets them aside, until a row with those three appears again. So does rewording two rows at once that have the same three.
-- If you replace a whole list, or delete one of two identical lines that are side by side, twins take their decisions in order from the top.
+- A row keeps its decisions when you copy it and edit the copy. *Copying a row*, below, has the details.
+- If you erase a whole list and paste it again, or delete one of two identical lines that are side by side, twins take their decisions in order from the top.
 - If saved work can't be read, the page says so and opens the example. The message stays, and what's saved is left alone, until you change something.
 - If saved work gives a row two partners, or a pair two verdicts, each of those pairs waits for you again, and no clear match takes a row from one that you had paired. Both lists and your other decisions are kept, and the page says so until your next change. That goes for another tab's work too. A pair that you made by hand may not be offered, and damage that still reads as sound work can't be noticed.
 - Undo takes back a paste, a run of typing or a run of erasing as one step. It keeps 200 steps, until the page is reloaded or another tab makes a change.
@@ -49,6 +50,17 @@ Where the brief was silent:
 - Some bad rows can't be told from good ones. `412, 3,4` is read as 3 m and 4 cm, and the title `Transect 3 2026` as a colony. A `?` after two numbers is a note, so a split tag in `4 12 3.4 ?` gives a width of 3.4 cm, and a decimal comma in `412,3,4,?` one of 4 cm.
 - Neighbors go by last year's positions, and one that has moved is named as "where 358 was".
 - A colony that lies beyond the zero of a reversed or lined-up tape has a negative mark.
+
+## Copying a row
+
+The page goes by a list's text. If you paste a copy of a row, or of several, right above or below the original, it can't tell which is which. So the one that you leave unchanged keeps your earlier decisions, even after a reload. A copy that you paste anywhere else doesn't take them, and a decision that you make while both lines are there follows its own line. You can type the line break before or after the paste.
+
+Its limits:
+
+- While the lines are identical, the earlier decisions may show on either. If you change both, the one that you changed last keeps them.
+- An earlier decision stays on the line where it shows if a later one is in its way, as when you've given the other line a partner too.
+- Two identical lines that you join and split again, or that you cut one of and paste back, count as a row and its copy.
+- If you paste a copy into another line and split it off afterward, the page can take the wrong line for the copy. That happens if the line is indented, or the list has had other identical lines. Press Enter first to be safe.
 
 ## A width that wasn't measured
 
@@ -111,7 +123,7 @@ All the proofs share these gaps:
 | A missing width says nothing | A pair that lacks a width gets no points for size, but meets the tolerances as if its width hadn't changed. A rival joins by itself only if it's far enough ahead on digits and position alone. | That such a row can be an anchor. |
 | No width is made up | A row's width is whatever was read from its third cell, and is unknown only if that cell is question marks, apart from commas. Each pair and stop uses its own rows' widths. | That what was read is what you wrote, and that `?` is accepted. |
 | Every row stays visible | Each line that isn't blank becomes a row, in order and exactly as written. The list behind *Every row* and the CSV file has each row once, with its line number and status. Paired rows name each other, and an unpaired row names none. | Noticing a soft line break. Putting an apostrophe before anything that a spreadsheet would run as a formula. |
-| A decision reaches only its own rows | When you make it, it names one row of each list, even among identical lines, and changes neither list. It replaces only your earlier verdict on that pair, or your earlier partner for either row. What you confirm is paired.† | That it stays with its rows as you edit a list. |
+| A decision reaches only its own rows | When you make it, it names one row of each list, even among identical lines, and changes neither list. It replaces only your earlier verdict on that pair, or your earlier partner for either row. What you confirm is paired.† | That it stays with its rows as you edit a list, or copy a row. |
 | Undoing a match restores both rows as written | Undoing changes neither list. Both rows end up unpaired, and no other pair comes or goes.† | The Undo and Redo buttons and their keys, and that they only give lists that you once had. |
 | The route is in swimming order, with neighbors | Each readable, unpaired colony has one stop, and there are no others. Its mark is last year's place, carried over to today's tape. The marks run in order from the end that you chose. Its neighbors are the nearest paired colonies on each side, by last year's places. | The distances to the neighbors, and the length in the heading. |
 | One switch reverses today's track | Unless the tape is lined up, the switch measures each sighting from the other end, by the length that you gave, if any. Switched off, it moves none, and it never moves a colony. Matching goes by these places. | The length, if you gave none. |

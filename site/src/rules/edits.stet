@@ -69,11 +69,19 @@ pub fn rewordings(decided: Set<RowId>, before: Set<RowId>, after: Set<RowId>) ->
   set_aside = only_in(decided, after)
   set_aside.filter_map(((from, coral)) => {
     [to] = alike(come, coral) else return none
+    if after.any(it => is_joined_to_another(it.text, from.text, before)) { return none }
 
     // A row may have been set aside a few keys ago, when a half-typed note looked like a unit.
     sources = alike(if alike(gone, coral).is_empty() { set_aside } else { gone }, coral)
     if sources == [from] and not decided.has(to) { Rewording { from, to } } else { none }
   })
+}
+
+// Whether `line` is `row` with another in front of it, or with a copy of one of `others` behind it.
+// That's no note, and the row comes back once she types the line break.
+fn is_joined_to_another(line: Str, row: Str, others: Set<RowId>) -> Bool {
+  (line.strip_suffix(row) is some(front) and rows.read_line(front) is :coral(_))
+    or (line.strip_prefix(row) is some(back) and others.any(it => it.text == back))
 }
 
 // The readable rows that are among `ids` but not `others`, without their notes.
@@ -112,7 +120,7 @@ pub fn effect(before: Str, after: Str) -> Effect {
 }
 
 // Where the part that's new in `after` starts and ends.
-pub fn changed_range<T: Equal + Copy>(before: [T], after: [T]) -> (Size, Size) {
+pub fn changed_range<T: Equal>(before: [T], after: [T]) -> (Size, Size) {
   start = shared_start(before, after)
-  (start, after.size - shared_start(before[start..].reversed(), after[start..].reversed()))
+  (start, after.size - before[start..].common_suffix(after[start..]).size)
 }

@@ -1,6 +1,7 @@
 // All that the ecologist has entered. A decision sits beside the pasted text and never edits it,
 // which is why undoing a match can't alter a row.
 import json { Json }
+import ./copying { Paste, Twins }
 import ./edits { Edit }
 import ./length { Length }
 import ./rows { RowId }
@@ -13,7 +14,14 @@ pub table Side | label: Str | title: Str {
 // A pair that's `reopened` is offered again, but doesn't join by itself.
 pub type Verdict = confirmed | reopened | ruled_out
 
-pub data Decision { colony: RowId, sighting: RowId, verdict: Verdict }
+// A row has twins if she has since pasted a copy beside it.
+pub data Decision {
+  colony: RowId,
+  sighting: RowId,
+  verdict: Verdict,
+  colony_twins: Twins? = none,
+  sighting_twins: Twins? = none,
+}
 
 pub data Survey {
   register: Text = "",
@@ -41,19 +49,51 @@ pub fn Survey.set_list(edit self, side: Side, text: Str) {
   claim if are_consistent(old @decisions) { are_consistent(@decisions) }
 
   change = Edit(@list(side), text)
-  before = Set.of(rows.read_rows(@list(side)).map(row => change.follow(row.id)))
-  after = Set.of(rows.read_rows(text).map(row => row.id))
-  @decisions = @decisions.map(it => it.with_row(side, change.follow(it.row(side))))
+  before = rows.read_rows(@list(side)).map(row => change.follow(row.id))
+  after = rows.read_rows(text).map(row => row.id)
+  followed = @decisions.map(it => {
+    twins = it.twins(side).map(twins => twins.follow(change))
+    it.with_row(side, change.follow(it.row(side))).with_twins(side, twins)
+  })
+
+  @decisions = left_with_originals(followed, side, Set.of(after))
+  paste = Paste(before, after)
+  @decisions =
+    @decisions.map(it => it.with_twins(side, paste.twins_of(it.row(side), it.twins(side))))
 
   // A decision is about a coral, so it outlasts a change to the row's note or spacing.
   decided = Set.of(@decisions.map(it => it.row(side)))
-  for reworded in edits.rewordings(decided, before, after) {
+  for reworded in edits.rewordings(decided, Set.of(before), Set.of(after)) {
     invariant if are_consistent(old @decisions) { are_consistent(@decisions) }
 
     @decisions = @decisions.map(it => it.with_row(side, reworded.follow(it.row(side))))
   }
 
   if side == :register { @register = text } else { @slate = text }
+}
+
+// Takes decisions off a line that has turned out to be the copy, unless a later one is in the way.
+fn left_with_originals(
+  take decisions: List<Decision>,
+  side: Side,
+  present: Set<RowId>,
+) -> List<Decision> {
+  claim result.map(it => it.verdict) == decisions.map(it => it.verdict)
+  claim if are_consistent(decisions) { are_consistent(result) }
+
+  wanted = decisions.map(it => it.with_heir(side, present))
+  if wanted == decisions { return decisions }
+  moved = decisions.map(it => {
+    to = it.with_heir(side, present)
+    if wanted.count(other => to.replaces(other)) == 1 { to } else { it }
+  })
+
+  // Among three twins, one that has to stay may be in the way of the next.
+  if moved.any(a => moved.any(b => a != b and a.replaces(b))) { decisions } else { moved }
+}
+
+fn Decision.with_heir(self, side: Side, present: Set<RowId>) -> Decision {
+  @with_row(side, @twins(side)?.heir(@row(side), present) else @row(side))
 }
 
 fn Decision.row(self, side: Side) -> RowId {
@@ -65,6 +105,18 @@ fn Decision.with_row(self, side: Side, id: RowId) -> Decision {
     Decision { ..self, colony: id }
   } else {
     Decision { ..self, sighting: id }
+  }
+}
+
+fn Decision.twins(self, side: Side) -> Twins? {
+  if side == :register { @colony_twins } else { @sighting_twins }
+}
+
+fn Decision.with_twins(self, side: Side, take twins: Twins?) -> Decision {
+  if side == :register {
+    Decision { ..self, colony_twins: twins }
+  } else {
+    Decision { ..self, sighting_twins: twins }
   }
 }
 
@@ -96,7 +148,10 @@ pub fn Survey.with_contradictions_reopened(self) -> Survey {
   Survey { ..self, decisions }
 }
 
-pub fn Decision.reopened(self) -> Decision { Decision { ..self, verdict: :reopened } }
+// Two verdicts on one pair come out the same, even if their twins differ.
+pub fn Decision.reopened(self) -> Decision {
+  Decision { ..self, verdict: :reopened, colony_twins: none, sighting_twins: none }
+}
 
 pub fn Survey.decide(edit self, decision: Decision) {
   claim identical(self, Survey { ..old self, decisions: @decisions })

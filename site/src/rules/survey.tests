@@ -8,6 +8,9 @@ type Gap = Int where 0 <= it <= 3
 type Way = with_break | break_first | at_line_start | at_line_end
 type Change = note | distance | deletion
 
+// README.md gives a limit on deleting one of two identical lines that she didn't just copy.
+type Rewrite = Change where it != :deletion
+
 // Knows which line is which, as the page can't. Each has an `identity` that no edit changes.
 data Line { identity: Int, text: Text }
 data Sheet { entered: Survey, side: Side, lines: List<Line> }
@@ -91,18 +94,35 @@ test "her decisions stay with their rows, however she pastes copies and then cha
   picked: [Choice; 3],
   verdicts: List<(Choice, Choice, Verdict)>,
   pastes: [(Choice, Gap, Way); 2],
-  changes: [Change; 2],
+  changes: [Rewrite; 2],
   is_latest_first: Bool,
 ) {
   var sheet = Sheet(side, picked.map(it => samples[it]))
   for (own, other, verdict) in verdicts { sheet.decide(own, other, verdict) }
 
   before = sheet.verdicts()
-  for (from, at, way) in pastes { sheet.paste(from, 1, at, way) }
+  for (from, at, way) in pastes {
+    // README.md gives a limit on pasting onto some other row that has a twin.
+    host = sheet.lines.get(if way == :at_line_end { at - 1 } else { at })?.text else ""
+    has_twin = host != sheet.lines[from].text and sheet.texts().count(text => text == host) > 1
+    sheet.paste(from, 1, at, if has_twin and way != :break_first { :with_break } else { way })
+  }
+
   for at, change in changes {
     sheet.change(if is_latest_first { 4 - at } else { 3 + at }, change)
   }
 
+  expect sheet.verdicts() == before
+  for identity in 0..3 { sheet.change(identity, :note) }
+  expect sheet.verdicts() == before
+}
+
+test "a row keeps its decision if she deletes the copy again" {
+  var sheet = Sheet(each(Side.all), samples)
+  sheet.decide(1, 0, :confirmed)
+  before = sheet.verdicts()
+  sheet.paste(1, 1, each(0..=3), each(Way.all))
+  sheet.change(3, :deletion)
   expect sheet.verdicts() == before
 }
 
@@ -137,5 +157,53 @@ test "a decision stays with a row that she rewords, if its copy is somewhere els
   before = sheet.verdicts()
   sheet.paste(from, 1, at, each(Way.all))
   sheet.change(from, :note)
+  expect sheet.verdicts() == before
+}
+
+test "a line that she changes and changes back isn't taken for the copy" {
+  var sheet = Sheet(:slate, samples)
+  sheet.decide(0, 0, :confirmed)
+  before = sheet.verdicts()
+  sheet.paste(0, 1, each(0, 1), each(Way.all))
+  var slipped = sheet.texts()
+  slipped[each(0, 1)] += each(" ", "x")
+  sheet.write(slipped)
+  sheet.write(sheet.texts())
+  sheet.change(3, each(Change.all))
+  expect sheet.verdicts() == before
+}
+
+test "once the copy is changed, the row keeps its decision as she rewords it" {
+  var sheet = Sheet(:slate, samples)
+  sheet.decide(0, 0, :confirmed)
+  before = sheet.verdicts()
+  sheet.paste(0, 1, each(0, 1), each(Way.all))
+  sheet.change(3, each(Change.note, Change.distance))
+  if each(false, true) {
+    original = sheet.lines.find_where(line => line.identity == 0) else panic("the line is there")
+    sheet.paste(original, 1, 4, each(Way.with_break, Way.break_first))
+  }
+
+  sheet.change(0, :note)
+  expect sheet.verdicts() == before
+}
+
+test "a decision stays on its line if a later one about the other line is in its way" {
+  var sheet = Sheet(each(Side.all), samples)
+  (verdict, other) = each((Verdict.confirmed, 1), (Verdict.ruled_out, 0))
+  sheet.decide(0, 0, verdict)
+  sheet.paste(0, 1, 0, :with_break)
+  sheet.decide(1, other, verdict)
+  before = sheet.verdicts()
+  sheet.change(3, :note)
+  expect before.size == 2 and sheet.verdicts() == before
+}
+
+test "twins keep their own decisions when another row is pasted onto one, and then split off" {
+  var sheet = Sheet(:slate, [samples[0], samples[0], samples[2]])
+  sheet.decide(1, 0, :confirmed)
+  before = sheet.verdicts()
+  sheet.paste(2, 1, 0, :at_line_start)
+  sheet.change(1, :note)
   expect sheet.verdicts() == before
 }
