@@ -158,3 +158,25 @@ test "a pair that she made while both lines were there follows its own line" {
   tab.click("Every row")
   expect tab.texts(css(".partner"))[0] == "{line} a" and echoes(tab, "chosen") == "411 41?"
 }
+
+test "a good row isn't refused for its note, in either list" {
+  rows = [
+    ("411 5.1 30.5, pale", "30.5 cm wide: “pale”"),
+    ("411 5.1 30.5; pale", "30.5 cm wide: “pale”"),
+    ("411 5.1 30cm, pale", "30 cm wide: “pale”"),
+    ("411 5.1 30 photos 12, 13, 14", "30 cm wide: “photos 12, 13, 14”"),
+    ("411 5.1 30 lobes 12; 9; 8", "30 cm wide: “lobes 12; 9; 8”"),
+    ("411 5.1 30 pale, 2, ?", "30 cm wide: “pale, 2, ?”"),
+    ("411 5.1 ? photos 12, 13, 14", "width unknown: “photos 12, 13, 14”"),
+  ]
+  split = "T1 12, 3.4, 25\nT1 12, 3, ?\nT1 12, 3.4, dead\n4 12 3.4, 25\n411 5 30 2 pieces"
+  list = "{rows.map(row => row.0).join("\n")}\n{split}"
+  (side, verb) = each(("register", "Registered last year"), ("slate", "Seen today"))
+  tab = if side == "register" { open_with(list, "") } else { open_with("", list) }
+  expect tab.count(css(".problems li")) == 5
+  for at, (_, facts) in rows {
+    tab.click("Every row")
+    tab.click("Open {side} line {at + 1}")
+    expect tab.texts(css(".facts")) == ["{verb} at 5.1 m, {facts}"]
+  }
+}
