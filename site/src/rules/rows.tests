@@ -78,10 +78,7 @@ test "a width is read as it's written, in any unit and before any note" {
   pause = each("", ",", ";")
   note = each("", "pale", "M. cavernosa", "mostly dead", "5 cm scar")
   reading = read_line("4?2 {each("3.4", "3.4 m", "3.4 M")} {width}{pause} {note}")
-
-  // A mark in the same word as the number may spoil it, but never changes it.
-  is_spoiled = reading == :unreadable(:bad_width) and not pause.is_empty() and not width.has(' ')
-  expect is_spoiled or reading == :coral(Coral { ..plain, width: 255, note })
+  expect reading == :coral(Coral { ..plain, width: 255, note })
 }
 
 test "a spreadsheet's tag that has a space doesn't give the distance" {
@@ -211,4 +208,48 @@ test "a comma that quotes or spaces don't mark as a decimal still separates cell
 test "a decimal comma is refused whatever follows it in its cell" {
   line = each(`411,5,"1,2m across"`, `411,5.1,"1,2?"`, `411," 5,1",?`, "411, 5.1, 1,2 m across")
   expect read_line(line) == :unreadable(:unclear_commas)
+}
+
+table Word | text: Str {
+  plain    | "pale"
+  number   | "12"
+  length   | "3.5cm"
+  unknown  | "?"
+}
+
+table Gap         | text: Str {
+  space           | " "
+  comma           | ","
+  comma_and_space | ", "
+  semicolon       | "; "
+  bar             | " | "
+}
+
+test "whatever follows a tag, a distance and a width is their note" (
+  first: Word,
+  rest: List<(Gap, Word)>,
+) {
+  note = first.text + rest.map(((gap, word)) => gap.text + word.text).join("")
+  for name in ["411", "A"] {
+    for (width, wide) in [
+      ("30", some(Width(300))), ("30.5", 305), ("30cm", 300), ("0,3 m", 300), ("?", none),
+    ] {
+      for pause in [" ", ", ", "; ", ";", ","] {
+        // The comma of "30,12" is a decimal mark, and a whole distance could be half of the tag.
+        is_number = first is :number | :length
+        if is_number and pause == "," and width == "30" { continue }
+        for distance in if is_number or first == :unknown { ["5.0", "5m"] } else { ["5.0", "5"] } {
+          expect read_line("{name} {distance} {width}{pause}{note}")
+            == :coral(Coral { tag: name, distance: 5000, width: wide, note })
+        }
+      }
+    }
+  }
+}
+
+test "a split tag is refused, however its note is set off" {
+  numbers =
+    each(" 3.4 25", " 3.4,25", " 3.4, 25", " 3.4;25", ", 3.4, 25", "; 3.4; 25", " m, 3.4, 25")
+  start = "{each("4 12", "T1 12", "A 12")}{numbers}"
+  expect read_line(start + each("", " pale", ", pale", ",pale", ";pale")) is :unreadable(_)
 }
