@@ -45,7 +45,8 @@ Where the brief was silent:
 - In working out a tape's length, `1-12` and `11-2` count as one tag if either list also has `112`, which agrees with both.
 - `3-7` may or may not be `307`, so that pair is offered within 2 m and counts as a rival, but never joins by itself.
 - A heading with no numbers shows as an unreadable row, and a blank line isn't a row. A line with a word processor's soft break in it is one unreadable row. An unreadable row can't be on the route, which says so.
-- A row whose tag may have a space in it is unreadable. That's any line with two or more tabs whose first cell is two words. It's also a row of spaces whose second cell is only digits and whose fourth is a number, with or without a unit, as in `4 12 3.4 25` or `411 5 30 2 pieces`. Close up the tag, or write the distance as `5.0` or `5m`. If an earlier version of the page saved a decision about such a row, make it again once the row is mended.
+- If a row starts with a tag, a distance and a width that have only spaces between them, the rest is its note, as in `411 5.1 30 photos 12, 13, 14`. A comma or semicolon may come right after the width, but the comma of `30,5` is a decimal mark. The next rule comes first, and a lone `M` before a note, as in `30 M cavernosa`, makes the row unreadable until the width has its unit.
+- A row whose tag may have a space in it is unreadable. That's any line with two or more tabs whose first cell is two words. It's also a row of spaces whose second cell is only digits and whose fourth is a number, with or without a unit, as in `4 12 3.4 25` or `411 5 30 2 pieces`, and one where a distance and a width follow such digits in columns, as in `4 1 2 | 3 | 25`. Close up the tag, or write the distance as `5.0` or `5m`. If an earlier version of the page saved a decision about such a row, make it again once the row is mended.
 - In a row of commas, a distance or width with a decimal comma is unreadable if it's in quotes, as in `411,"5,1",?`, or if it follows a comma and a space in a row with three or more commas, as in `412, 3,4, ?`. Write it with a point, or put a space after a comma that only separates cells.
 - Some bad rows can't be told from good ones. `412, 3,4` is read as 3 m and 4 cm, and the title `Transect 3 2026` as a colony. A `?` after two numbers is a note, so a split tag in `4 12 3.4 ?` gives a width of 3.4 cm, and a decimal comma in `412,3,4,?` one of 4 cm.
 - Neighbors go by last year's positions, and one that has moved is named as "where 358 was".

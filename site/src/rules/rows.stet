@@ -91,9 +91,9 @@ pub fn read_line(line: Str) -> Reading {
   }
 
   if separator is none {
-    if may_have_split_tag(cells) or has_columns(line) { return :unreadable(:split_tag) }
+    if has_split_tag(line, cells) { return :unreadable(:split_tag) }
     if has_unclear_tag(cells) { return :unreadable(:unclear_tag) }
-    if has_unclear_unit(cells) { return :unreadable(:unclear_unit) }
+    if has_unclear_unit(split_at_spaces(line)) { return :unreadable(:unclear_unit) }
   }
 
   name = tag.parse(cells[0]) else return :unreadable(:bad_tag)
@@ -119,19 +119,51 @@ fn is_unmeasured(cell: Str) -> Bool {
 fn separator_of(line: Str) -> Ascii? {
   (_, indented) = unicode.split_prefix_where(line, c => c == ' ')
   (_, after_tag) = unicode.split_prefix_where(indented, c => c is not ' ' | '\t' | ',' | ';' | '|')
-  match try after_tag.bytes.first_where(c => c != ' ') {
+  mark: Ascii = match try after_tag.bytes.first_where(c => c != ' ') {
     '\t' => '\t'
     ',' => ','
     ';' => ';'
     '|' => '|'
-    else => none
+    else => return none
   }
+
+  // With no-break spaces between the cells, this mark is in the note.
+  if starts_with_three_cells(line) { none } else { mark }
 }
 
 // An empty cell is kept, since leaving it out would slide a width into the place of a distance.
 fn split_cells(line: Str, separator: Ascii?) -> List<Text> {
-  mark = separator else return split_at_spaces(line)
+  mark = separator else return split_off_note(line)
   line.split(mark).list().map(cell => Text(unicode.trim(cell).trim_prefix(`"`).trim_suffix(`"`)))
+}
+
+// A comma or a semicolon may come right after the width. An M before it could start the note.
+fn split_off_note(line: Str) -> List<Text> {
+  (start, some(note)) = cut_at_pause(line) else return split_at_spaces(line)
+  cells = split_at_spaces(start)
+  ends_in_width =
+    unicode.words(start).last() is some(last) and last != "M" and start.ends_with(last)
+  if cells.size != 3 or start.has('\t') or not ends_in_width { return split_at_spaces(line) }
+  cells + unicode.words(note).map(word => Text(word))
+}
+
+// Cuts at the first semicolon, or comma that can't be a decimal mark.
+fn cut_at_pause(text: Str) -> (Str, Str?) {
+  for at, c in text.bytes {
+    if c == ';' or (c == ',' and not may_be_decimal_mark(text.bytes, at)) {
+      return (text.first_bytes(at), text.strip_prefix(text.first_bytes(at + 1)))
+    }
+  }
+
+  (text, none)
+}
+
+// It comes before a digit, in a number that has no point or unit yet.
+fn may_be_decimal_mark(text: [u8], at: Size) -> Bool {
+  proved require at < text.size
+
+  before_digits = text[..at].last_where(c => c is not '0'..='9' | ',') else ' '
+  text.get(at + 1) is some('0'..='9') and before_digits is not '.' | '?' | 'm' | 'M'
 }
 
 // A unit stays with its number.
@@ -186,6 +218,27 @@ fn may_have_decimal_commas(cells: [Text]) -> Bool {
   are_numbers and not has_point and length.parse(extra, :centimeters) is not none
 }
 
+// Numbers in a note aren't columns, unless all that's before them could be one tag, as "4 1 2"
+// could.
+fn has_split_tag(line: Str, cells: [Text]) -> Bool {
+  columns = columns_before_numbers(line)
+  if columns.is_empty() and not may_have_split_tag(cells) { return false }
+  if has_unclear_tag(cells) or not starts_with_three_cells(line) { return true }
+  columns.any(first => {
+    unicode.words(first) is [_, second, third]
+      and "{second}{third}".bytes.all(c => tag.is_numeral(c))
+  })
+}
+
+// Whether it starts with a tag, a distance and a width that have only spaces between them.
+fn starts_with_three_cells(line: Str) -> Bool {
+  [name, distance, width, ..] = split_at_spaces(cut_at_pause(line.cut('\t').0).0) else return false
+  is_distance = length.parse(distance, :meters) is not none and not distance.starts_with(",")
+  tag.parse(name) is not none
+    and is_distance
+    and (parse_width(width) is not none or is_unmeasured(width))
+}
+
 // "A 12 3.4 25" is likelier to be tag A12 than tag A at 12 m.
 fn may_have_split_tag(cells: [Text]) -> Bool {
   [name, _, _, extra, ..] = cells else return false
@@ -195,20 +248,21 @@ fn may_have_split_tag(cells: [Text]) -> Bool {
 // "4 12 3.4 25" could be tag 412 at 3.4 m, or tag 4 at 12 m with a note.
 fn has_unclear_tag(cells: [Text]) -> Bool {
   [_, second, _, fourth, ..] = cells else return false
-  second.bytes.all(c => c.is_digit()) and length.is_number(without_punctuation(fourth))
+  (number, _) = cut_at_pause(without_punctuation(fourth))
+  second.bytes.all(c => c.is_digit()) and length.is_number(number)
 }
 
 fn starts_with_two_word_column(line: Str) -> Bool {
   split_cells(line, '\t') is [first, _, _, ..] and unicode.words(first).size == 2
 }
 
-// Whether a distance and a width follow the first column, whatever spaces that holds.
-fn has_columns(line: Str) -> Bool {
+// The first column by each separator that has a distance and a width follow it, spaces and all.
+fn columns_before_numbers(line: Str) -> List<Text> {
   marks: [Ascii; 4] = ['\t', ',', ';', '|']
-  marks.any(mark => {
-    [_, distance, width, ..] = split_cells(line, mark) else return false
+  marks.filter_map(mark => {
+    [first, distance, width, ..] = split_cells(line, mark) else return none
     is_width = length.parse(width, :centimeters) is not none or is_unmeasured(width)
-    length.parse(distance, :meters) is not none and is_width
+    if length.parse(distance, :meters) is not none and is_width { first } else { none }
   })
 }
 

@@ -253,3 +253,19 @@ test "a split tag is refused, however its note is set off" {
   start = "{each("4 12", "T1 12", "A 12")}{numbers}"
   expect read_line(start + each("", " pale", ", pale", ",pale", ";pale")) is :unreadable(_)
 }
+
+test "a comma after the width doesn't change what an M means" {
+  expect read_line(each("4?2 3.4 25, M cavernosa", "4?2 3.4 25.0;M cavernosa"))
+    == :coral(Coral { ..plain, note: "M cavernosa" })
+  expect read_line("4?2 3.4 25 M,cavernosa") == :coral(Coral { ..plain, note: "M,cavernosa" })
+  expect read_line("4?2 3.4 0.25 M, pale") == :coral(Coral { ..plain, note: "pale" })
+  expect read_line("4?2 3.4 25 M cavernosa 1, 2, 3") == :unreadable(:unclear_unit)
+}
+
+test "no-break spaces before a note are spaces" {
+  expect read_line("4?2\u{a0}3,4\u{a0}25,0, pale") == :coral(Coral { ..plain, note: "pale" })
+}
+
+test "a width whose comma may or may not start the note isn't guessed at" {
+  expect read_line("411 5.1 {each("30,12,13", "1,2meters", "30,5?")}") is :unreadable(_)
+}
