@@ -136,7 +136,7 @@ All the proofs share these gaps:
 | Damaged saved work is noticed | Opening work that can be read changes neither list, nor the tape. Decisions that contradict each other are reopened, the others are kept, and nothing is confirmed or ruled out for you. Sound work opens unchanged. | Noticing work that can't be read, and leaving it alone. That no clear match takes a freed row, and that the others stay. |
 | Nothing crashes | Reading, matching, undoing, the route, the list of rows and the sonar's layout can't crash. Nor can an index or a sum in the views' own code. | Stet's parts, such as the table, the dialog and the toasts. |
 
-† These hold as long as your decisions don't contradict each other, as two partners for one row would. It's proved that opening saved work removes any contradiction, and that deciding, undoing and editing a list add none. That the page changes decisions in no other way is only tested.
+† These hold as long as your decisions don't contradict each other, as two partners for one row would. It's proved that opening saved work removes any contradiction, and that deciding, undoing and editing a list add none. Where an edit moves a decision from a copy to its original, that's checked on every call, and the move isn't made if it would add one. That the page changes decisions in no other way is only tested.
 
 The proofs don't cover running out of memory or time, and those about the views rely on Stet's experimental model of a page.
 

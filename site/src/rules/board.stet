@@ -215,11 +215,12 @@ pub spec fn Tracks.has_decided(
   verdict: Verdict,
 ) -> Bool {
   is_complete = every link: Link {
-    if @has_ends(link) and decisions.has(@decision(link, verdict)) { links.has(link) }
+    if @has_ends(link) and @decision(link, verdict).is_among(decisions) { links.has(link) }
   }
 
-  is_complete
-    and every link in links { @has_ends(link) and decisions.has(@decision(link, verdict)) }
+  is_complete and every link in links {
+    @has_ends(link) and @decision(link, verdict).is_among(decisions)
+  }
 }
 
 // A decision about a row that's been edited away lies dormant until the row comes back.
@@ -295,7 +296,7 @@ pub fn reconcile(entered: Survey) -> Board {
 
   // Equally good candidates wait for her.
   claim every link in result.pairing.links {
-    entered.decisions.has(result.tracks.decision(link, :confirmed))
+    result.tracks.decision(link, :confirmed).is_among(entered.decisions)
       or not result.tracks.is_guess(link)
   }
 

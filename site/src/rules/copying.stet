@@ -96,6 +96,8 @@ fn unsure_part(before: [Str], after: [Str]) -> (Size, Size) {
 
 // Covers the lines that have changed, whichever end of the list they're compared from.
 fn changed_part(before: [Str], after: [Str]) -> (Size, Size) {
+  claim result.0 <= result.1 <= after.size
+
   shortest = min(before.size, after.size)
   (above, below) = (before.common_prefix(after).size, before.common_suffix(after).size)
 

@@ -32,7 +32,7 @@ pub fn open(saved: Survey) -> Survey {
   held_back = snatching.map(link => after.tracks.decision(link, :reopened))
   prove every link in snatching {
     every verdict: Verdict {
-      not mended.decisions.has(after.tracks.decision(link, verdict))
+      not after.tracks.decision(link, verdict).is_among(mended.decisions)
     }
   }
 

@@ -64,6 +64,7 @@ pub fn Survey.set_list(edit self, side: Side, text: Str) {
   // A decision is about a coral, so it outlasts a change to the row's note or spacing.
   decided = Set.of(@decisions.map(it => it.row(side)))
   for reworded in edits.rewordings(decided, Set.of(before), Set.of(after)) {
+    invariant @decisions.map(it => it.verdict) == (old @decisions).map(it => it.verdict)
     invariant if are_consistent(old @decisions) { are_consistent(@decisions) }
 
     @decisions = @decisions.map(it => it.with_row(side, reworded.follow(it.row(side))))
@@ -118,6 +119,11 @@ fn Decision.with_twins(self, side: Side, take twins: Twins?) -> Decision {
   } else {
     Decision { ..self, sighting_twins: twins }
   }
+}
+
+// Whether she has given this verdict on these two rows, whatever twins they've gained since.
+pub spec fn Decision.is_among(self, decisions: [Decision]) -> Bool {
+  decisions.any(it => it.colony == @colony and it.sighting == @sighting and it.verdict == @verdict)
 }
 
 // No pair has two verdicts, and no row is confirmed with two partners. A survey starts with no

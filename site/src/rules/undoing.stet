@@ -89,8 +89,12 @@ spec fn are_reopened(links: [Link], tracks: Tracks, before: Survey, after: Surve
     every verdict: Verdict {
       if tracks.has_ends(link) {
         decision = tracks.decision(link, verdict)
-        after.decisions.has(decision)
-          == if links.has(link) { verdict == :reopened } else { before.decisions.has(decision) }
+        decision.is_among(after.decisions)
+          == if links.has(link) {
+            verdict == :reopened
+          } else {
+            decision.is_among(before.decisions)
+          }
       }
     }
   }
