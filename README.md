@@ -106,7 +106,7 @@ Where the ticket was silent:
 
 ## Its rules, and how they're checked
 
-The rules are in site/src/rules. Their claims are on the functions that the page calls: `loading.open`, `reconcile`, `Survey.decide`, `undo_match`, `ranked`, `queue`, `plan`, `entries` and what they call. REVIEWS.md lists the known bugs.
+The rules are in site/src/rules. Their claims are on the functions that the page calls: `loading.open`, `reconcile`, `Survey.decide`, `undo_match`, `ranked`, `queue`, `plan`, `entries` and what they call. REVIEWS.md says which known bugs are open.
 
 All the proofs share these gaps:
 

@@ -1,5 +1,7 @@
 # Reviews
 
+One bug below is still open: the second review's third, about saved work that's damaged while the page is open. The others are fixed. Of the gaps, so are `411, 5,1, ?`, `411, 5.1, 1,2 m` and an Undo that took a pasted list along with a word.
+
 ## 2027-01-08, at 9504c3f
 
 I used the built page in Chromium. A slash separates lines below.
