@@ -1,16 +1,4 @@
-fn pairs(entered: Survey) -> List<Text> {
-  laid = reconcile(entered)
-  laid.pairing.links.map(link => {
-    (colony, sighting) = laid.tracks.ends(link)
-    "{colony.coral.tag}={sighting.coral.tag}"
-  })
-}
-
-fn decide(edit entered: Survey, colony: Size, sighting: Size, verdict: Verdict) {
-  entered.decide(reconcile(entered).tracks.decision(Link { colony, sighting }, verdict))
-}
-
-const tie = Survey { register: "411 5.0 30\n412 5.4 30", slate: "41? 5.2 30" }
+import ./helpers { decide, pairs, tie }
 
 test "position or size can tell apart two tags that the digits can't" {
   expect pairs(tie).is_empty()

@@ -1,5 +1,5 @@
 import ./board
-import ./pairing { Link }
+import ./helpers
 
 type Choice = Int where 0 <= it <= 2
 type Gap = Int where 0 <= it <= 3
@@ -50,7 +50,7 @@ fn Sheet.verdicts(self) -> Set<(Int, Size, Verdict)> {
 
 fn Sheet.decide(edit self, own: Size, other: Size, verdict: Verdict) {
   (colony, sighting) = if @side == :slate { (other, own) } else { (own, other) }
-  @entered.decide(board.reconcile(@entered).tracks.decision(Link { colony, sighting }, verdict))
+  helpers.decide(edit @entered, colony, sighting, verdict)
 }
 
 // Puts a copy of `count` lines above line `at`.

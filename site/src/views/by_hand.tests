@@ -1,5 +1,5 @@
 import test_tabs { css, open_tab }
-import ./helpers { totals }
+import ./helpers { echoes, totals }
 
 with test_tabs
 
@@ -24,7 +24,7 @@ test "a pair that was ruled out can still be made" {
   tab.click("Look at colony 217 at 10.2 m")
   tab.type("Pair by hand", "sighting 21? at 9.9 m (ruled out)")
   tab.click("Pair with 21?")
-  expect tab.texts(css(".echo[data-standing=chosen] text")) == ["217", "21?"]
+  expect echoes(tab, "chosen") == "217 21?"
 }
 
 test "a pick that's left half made doesn't follow her to another row" {

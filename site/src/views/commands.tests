@@ -1,6 +1,6 @@
 import test_tabs { BrowserTab, css, open_tab }
 import ../rules/example
-import ./helpers { totals }
+import ./helpers { echoes, open_with, paste_over, press_keys, totals }
 
 with test_tabs
 
@@ -34,7 +34,7 @@ test "a burst of typing in one list is one step" {
 }
 
 test "a run of erasing is one step" {
-  tab = helpers.open_with("", "412 3 25 pale")
+  tab = open_with("", "412 3 25 pale")
   for _ in 0..5 { tab.press("backspace") }
   tab.click("Undo")
   expect tab.value("Today's slate") == "412 3 25 pale"
@@ -48,7 +48,7 @@ test "Undo can't erase what another tab has done" {
 }
 
 test "Undo brings back a slate that she typed over by accident" {
-  tab = helpers.open_with("411 5 30", "411 5 30\n520 8 40")
+  tab = open_with("411 5 30", "411 5 30\n520 8 40")
   tab.click("Search route")
   tab.click("Lists")
   tab.press_in("Today's slate", "ctrl+a")
@@ -72,7 +72,7 @@ fn Stroke.make(self, tab: BrowserTab, letters: Str) {
 test "Undo can reach all that she ever wrote in a list, whichever stroke follows which" {
   set_time_limit(120s)
   first = each(Stroke.all)
-  tab = helpers.open_with("", "")
+  tab = open_with("", "")
   tab.reload()
   for second in Stroke.all {
     var written = "xyz", reached = ""
@@ -99,21 +99,20 @@ fn lists(tab: BrowserTab) -> (Text, Text) {
 }
 
 test "Ctrl+Z in a list goes on from where the Undo button left off" {
-  tab = helpers.open_with(register, slate)
-  tab.press("ctrl+a")
-  tab.press("backspace")
+  tab = open_with(register, slate)
+  press_keys(tab, "ctrl+a backspace")
   tab.click("Undo")
   expect lists(tab) == (register, slate)
   tab.click("Today's slate")
   tab.press("ctrl+z")
   expect lists(tab) == (register, "")
   tab.press("ctrl+shift+z")
-  expect lists(tab) == (register, slate) and helpers.echoes(tab, "clear") == "411 522 411 522"
+  expect lists(tab) == (register, slate) and echoes(tab, "clear") == "411 522 411 522"
 }
 
 test "taking back a word leaves the list that she pasted before it" {
-  tab = helpers.open_with(register, slate)
-  for key in ["space", "p", "a", "l", "e"] { tab.press(key) }
+  tab = open_with(register, slate)
+  press_keys(tab, "space p a l e")
   expect lists(tab) == (register, "{slate} pale")
   if each(true, false) { tab.click("Undo") } else { tab.press("ctrl+z") }
   expect lists(tab) == (register, slate)
@@ -134,7 +133,7 @@ test "Ctrl+Z after New transect brings back her lists, and not the example's" {
   expect lists(tab) == (register, slate)
   tab.reload()
   tab.click("Lists")
-  expect lists(tab) == (register, slate) and helpers.echoes(tab, "clear") == "411 522 411 522"
+  expect lists(tab) == (register, slate) and echoes(tab, "clear") == "411 522 411 522"
 }
 
 type Move = stroke(Stroke) | undo | start_over
@@ -156,7 +155,7 @@ fn Move.make(self, tab: BrowserTab) {
 test "whatever came before, the keys retrace the buttons' steps, and no Undo makes up a list" {
   set_time_limit(120s)
   moves: [Move] = [:stroke(each(Stroke.all)), each(Move.undo, Move.start_over)]
-  tab = helpers.open_with(register, slate)
+  tab = open_with(register, slate)
   var had: List<(Text, Text)> = [
     (example.transect.register, example.transect.slate),
     ("", ""),
@@ -195,9 +194,9 @@ test "whatever came before, the keys retrace the buttons' steps, and no Undo mak
 test "a paste is a step of its own, whatever it changes and whatever comes before or after it" {
   set_time_limit(120s)
   (is_over, pasted) = each((false, "\n7 1 9"), (true, "7 1 9"), (true, "{slate}ab"), (true, "411"))
-  tab = helpers.open_with("", "")
+  tab = open_with("", "")
   for stroke in [Stroke.type_one, :backspace] {
-    helpers.paste_over(tab, "Today's slate", slate)
+    paste_over(tab, "Today's slate", slate)
     stroke.make(tab, "a")
     before = lists(tab)
     if is_over { tab.press("ctrl+a") }
@@ -212,7 +211,7 @@ test "a paste is a step of its own, whatever it changes and whatever comes befor
 }
 
 test "after Ctrl+Z and Ctrl+Y, she goes on typing where she was" {
-  tab = helpers.open_with("", slate)
-  for key in ["up", "space", "a", "ctrl+z", "ctrl+y", "b"] { tab.press(key) }
+  tab = open_with("", slate)
+  press_keys(tab, "up space a ctrl+z ctrl+y b")
   expect tab.value("Today's slate") == "411 5.1 30 ab\n522 9.1 41"
 }

@@ -1,6 +1,6 @@
 import csv
 import test_tabs { BrowserTab, css }
-import ./helpers { open_with, totals }
+import ./helpers { open_with, paste_over, press_keys, totals }
 
 with test_tabs
 
@@ -37,7 +37,7 @@ test "a row opens for a closer look" {
 test "Mend goes to the end of the unreadable line" {
   tab = open_table()
   tab.click("Mend slate line 1")
-  for key in ["space", "4", "1"] { tab.press(key) }
+  press_keys(tab, "space 4 1")
   expect totals(tab) == "2 0 0 1 0"
 }
 
@@ -82,7 +82,7 @@ test "a decision stays with its own copy of a row when the other copy is correct
 test "a misread tag with no width is offered in place, and stays as written once she pairs it" {
   tab = open_with("263 13.7 22", "268 14.3 ?")
   expect totals(tab) == "0 0 1 1 0"
-  helpers.paste_over(tab, "Today's slate", "268 13.8 ?")
+  paste_over(tab, "Today's slate", "268 13.8 ?")
   tab.click("Matches")
   expect totals(tab) == "0 1 0 0 0" and tab.texts(css(".score")) == ["41/100"]
   tab.click("Pair with 263")

@@ -28,6 +28,16 @@ pub fn paste_over(tab: BrowserTab, field: Str, list: Str) {
   tab.paste(field, list)
 }
 
+// The keys have spaces between them, as in "ctrl+home end a".
+pub fn press_keys(tab: BrowserTab, keys: Str) {
+  for key in keys.words() { tab.press(key) }
+}
+
+pub fn give_length(tab: BrowserTab, meters: Str) {
+  tab.type("Tape length (m)", meters)
+  tab.press("enter")
+}
+
 pub const line_up = "Line up by the tags"
 
 // Today's tape starts a meter early, and 41? is at `mark` on it.

@@ -1,5 +1,5 @@
 import test_tabs { BrowserTab, css, open_tab, wait }
-import ./helpers { echoes, open_with, paste_over, stops, totals }
+import ./helpers { echoes, open_with, paste_over, press_keys, stops, totals }
 
 with test_tabs
 
@@ -108,10 +108,6 @@ fn paste_copy(tab: BrowserTab, is_above: Bool) {
   tab.press_in("Today's slate", if is_above { "ctrl+home" } else { "ctrl+end" })
   tab.paste("Today's slate", if is_above { "{line}\n" } else { "\n{line}" })
   if is_above { tab.press("left") }
-}
-
-fn press_keys(tab: BrowserTab, keys: Str) {
-  for key in keys.words() { tab.press(key) }
 }
 
 test "a colony stays ruled out when she copies the row and changes the copy's distance" {

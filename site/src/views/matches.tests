@@ -1,5 +1,5 @@
 import test_tabs { css, open_tab, wait }
-import ./helpers { echoes, stops, totals }
+import ./helpers { echoes, line_up, open_bent, open_with, stops, totals }
 
 with test_tabs
 
@@ -35,7 +35,7 @@ test "a decision is kept, and moves on to the next doubt along the tape" {
   tab.click("Pair with 263")
   expect tab.texts(css("h2 .tag")) == ["???"]
   tab.reload()
-  expect tab.texts(css(".echo[data-standing=chosen] text")) == ["263", "268"]
+  expect echoes(tab, "chosen") == "263 268"
 }
 
 test "ruling out one side of a tie leaves the other waiting" {
@@ -71,7 +71,7 @@ test "the queue can be worked to its end" {
 }
 
 test "with no lists, it says where to begin" {
-  tab = helpers.open_with("", "")
+  tab = open_with("", "")
   tab.click("Matches")
   expect tab.has_text(css(".empty"), "Paste your register and your slate")
 }
@@ -79,7 +79,7 @@ test "with no lists, it says where to begin" {
 test "tags join without the zeros that start their numbers, and are shown as written" {
   register = "A-012 5 30\nT1-007 9 40\nB007 14 20\nC-102 20 30"
   slate = "A-12 5 30\nT1-7 9 40\nB7 14 20\nC-12 20 30"
-  tab = helpers.open_with(register, slate)
+  tab = open_with(register, slate)
   expect echoes(tab, "clear") == "A-012 T1-007 B007 A-12 T1-7 B7"
   expect stops(tab) == ["C-102 at 20.0 m"]
   tab.click("Every row")
@@ -87,7 +87,7 @@ test "tags join without the zeros that start their numbers, and are shown as wri
 }
 
 test "two colonies tie, though only one has a zero after its dash" {
-  tab = helpers.open_with("A-012 5 30\nA-13 5.4 30", "A-1? 5.2 30")
+  tab = open_with("A-012 5 30\nA-13 5.4 30", "A-1? 5.2 30")
   tab.click("Matches")
   expect tab.texts(css(".candidate h3")) == ["Tied #1 · 5.0 m", "Tied #1 · 5.4 m"]
   expect stops(tab) == ["A-012 at 5.0 m", "A-13 at 5.4 m"]
@@ -95,7 +95,7 @@ test "two colonies tie, though only one has a zero after its dash" {
 }
 
 test "a tag whose dash is in another place waits, and says why" {
-  tab = helpers.open_with(
+  tab = open_with(
     "1-12 5 30\n2-34 9 40\nA-56 14 20\n3-07 20 25",
     "11-2 5 30\n234 9 40\nA56 14 20\n3-7 20 25",
   )
@@ -109,9 +109,9 @@ test "a tag whose dash is in another place waits, and says why" {
 }
 
 test "a lined-up sighting's reasoning gives both its places, from either of its rows" {
-  tab = helpers.open_bent()
+  tab = open_bent()
   expect echoes(tab, "extra") == "7?0"
-  tab.click(helpers.line_up)
+  tab.click(line_up)
   expect tab.is_visible("Lined up by 4 anchors, with drifts from 0.2 m to 2.7 m.")
   expect totals(tab) == "5 0 2 0 0"
   tab.click("Look at sighting 7?0 at 27.6 m")
@@ -136,7 +136,7 @@ test "the latest pairing is told for three seconds" {
 
 test "a sighting that wasn't measured is a clear match, and a neighbor on the route" {
   slate = each("411 5.1 ? under a ledge", "411, 5.1, ??", "411\t5.1\t?")
-  tab = helpers.open_with("411 5 30\n522 9 40", slate)
+  tab = open_with("411 5 30\n522 9 40", slate)
   expect totals(tab) == "1 0 1 0 0" and echoes(tab, "clear") == "411 411"
   tab.click("Look at sighting 411 at 5.1 m")
   note = if slate.ends_with("ledge") { ": “under a ledge”" } else { "" }
@@ -149,7 +149,7 @@ test "a sighting that wasn't measured is a clear match, and a neighbor on the ro
 }
 
 test "a colony that wasn't measured joins a partial tag" {
-  tab = helpers.open_with("411 5 ?\n522 9 ? Porites", "41? 5.2 30")
+  tab = open_with("411 5 ?\n522 9 ? Porites", "41? 5.2 30")
   expect echoes(tab, "clear") == "411 41?"
   tab.click("Look at colony 411 at 5.0 m")
   expect tab.texts(css(".facts")) == ["Registered last year at 5.0 m, width unknown"]
@@ -163,7 +163,7 @@ test "with neither width, the digits and the place decide" {
     ("411 5.51 ?", "72/100", ["It's more than 0.5 m out of place. Could it have moved?"]),
     ("4?? 5 ?", "46/100", ["Too little of the tag is legible to be sure."]),
   )
-  tab = helpers.open_with("411 5 ?", slate)
+  tab = open_with("411 5 ?", slate)
   expect totals(tab) == if holds.is_empty() { "1 0 0 0 0" } else { "0 1 0 0 0" }
   tab.click("Look at colony 411 at 5.0 m")
   expect tab.texts(css(".score")) == [score] and tab.texts(css(".hold")) == holds

@@ -1,5 +1,8 @@
 import test_tabs { css, open_tab }
-import ./helpers { echoes, line_up, open_with, stops }
+import ./helpers {
+  echoes, give_length, line_up, open_bent_backward, open_shifted, open_with, paste_over, stops,
+  totals,
+}
 
 with test_tabs
 
@@ -29,17 +32,14 @@ test "a tape that's too short is pointed out until its length is cleared" {
   tab = open_tab("/")
   tab.click("Reverse today's tape")
   expect tab.attribute("Tape length (m)", "placeholder") == "30 (guess)"
-  tab.type("Tape length (m)", "25.5")
-  tab.press("enter")
+  give_length(tab, "25.5")
   tab.reload()
   warning =
     "The slate has a sighting at 28.7 m, past the end of a 25.5 m tape. Check the tape length."
   expect tab.is_visible(warning)
-  tab.type("Tape length (m)", each("0", "long"))
-  tab.press("enter")
+  give_length(tab, each("0", "long"))
   expect tab.is_visible(warning)
-  tab.type("Tape length (m)", "")
-  tab.press("enter")
+  give_length(tab, "")
   expect not tab.is_visible(warning)
 }
 
@@ -47,18 +47,18 @@ test "a decision outlasts the switch, with a reminder to check it" {
   tab = open_tab("/")
   tab.click("Pair with 217")
   tab.click("Reverse today's tape")
-  expect tab.texts(css(".echo[data-standing=chosen] text")) == ["217", "21?"]
+  expect echoes(tab, "chosen") == "217 21?"
   expect tab.has_text(css(".toasts"), "Your earlier decisions still stand.")
 }
 
 test "a guess that isn't whole meters is shown as it is" {
-  tab = helpers.open_with("100 2 30\n200 10 30", "100 23.5 30\n200 15.5 30")
+  tab = open_with("100 2 30\n200 10 30", "100 23.5 30\n200 15.5 30")
   tab.click("Reverse today's tape")
   expect tab.attribute("Tape length (m)", "placeholder") == "25.5 (guess)"
 }
 
 test "tags that have lost their zeros still give the tape's length" {
-  tab = helpers.open_with("A-011 12 30\nA-022 20 40\nA-033 31 20", "A-11 38 30\nA-22 30 40")
+  tab = open_with("A-011 12 30\nA-022 20 40\nA-033 31 20", "A-11 38 30\nA-22 30 40")
   tab.click("Reverse today's tape")
   expect echoes(tab, "clear") == "A-011 A-022 A-11 A-22"
   expect stops(tab) == ["A-033 at 19.0 m"]
@@ -66,7 +66,7 @@ test "tags that have lost their zeros still give the tape's length" {
 }
 
 test "nothing joins on a reversed tape until she gives the length that the tags don't" {
-  tab = helpers.open_with("411 12 30\n412 2 30\n633 38 20", "41? 38 30")
+  tab = open_with("411 12 30\n412 2 30\n633 38 20", "41? 38 30")
   tab.click("Reverse today's tape")
   tab.click("Matches")
   expect echoes(tab, "clear") == "" and tab.texts(css(".advice")) == [asks_for_length]
@@ -75,18 +75,16 @@ test "nothing joins on a reversed tape until she gives the length that the tags 
     == ["It only waits for the tape's length, since its place rests on a guess."]
   expect stops(tab).size == 3 and tab.has_text(css(".caution"), "these marks suppose 40.0 m")
 
-  tab.type("Tape length (m)", "50")
-  tab.press("enter")
+  give_length(tab, "50")
   expect echoes(tab, "clear") == "411 41?" and tab.count(css(".advice, .caution")) == 0
   expect stops(tab) == ["633 at 12.0 m", "412 at 48.0 m"]
 
-  tab.type("Tape length (m)", "")
-  tab.press("enter")
+  give_length(tab, "")
   expect echoes(tab, "clear") == "" and tab.texts(css(".advice")) == [asks_for_length]
 }
 
 test "on a blind guess even a whole tag waits, but she can pair it" {
-  tab = helpers.open_with("412 2 30", "412 38 30")
+  tab = open_with("412 2 30", "412 38 30")
   tab.click("Reverse today's tape")
   expect echoes(tab, "doubtful") == "412 412"
   tab.click("Matches")
@@ -95,20 +93,19 @@ test "on a blind guess even a whole tag waits, but she can pair it" {
 }
 
 test "the advice to flip the switch doesn't promise matches that would wait for the length" {
-  tab = helpers.open_with("411 2 30\n522 11 30", "52? 9 30\n41? 18 30")
+  tab = open_with("411 2 30\n522 11 30", "52? 9 30\n41? 18 30")
   expect tab.has_text(
     css(".advice"),
     "2 clear matches instead of 0, if you then confirm that it's 20.0 m long.",
   )
   tab.click("Reverse today's tape")
   expect tab.texts(css(".advice")) == [asks_for_length]
-  tab.type("Tape length (m)", "20")
-  tab.press("enter")
-  expect helpers.totals(tab) == "2 0 0 0 0"
+  give_length(tab, "20")
+  expect totals(tab) == "2 0 0 0 0"
 }
 
 test "lining up pairs a shifted tape, and is undone and saved like the other switch" {
-  tab = helpers.open_shifted("15")
+  tab = open_shifted("15")
   expect not tab.is_checked(line_up) and tab.count(css(".anchors")) == 0
   expect echoes(tab, "clear") == "412 41?"
   tab.click(line_up)
@@ -125,7 +122,7 @@ test "lining up pairs a shifted tape, and is undone and saved like the other swi
 }
 
 test "a tie on a lined-up tape waits" {
-  tab = helpers.open_shifted("15.5")
+  tab = open_shifted("15.5")
   tab.click(line_up)
   tab.click("Matches")
   expect tab.texts(css(".candidate h3")) == ["Tied #1 · 14.0 m", "Tied #1 · 15.0 m"]
@@ -134,7 +131,7 @@ test "a tie on a lined-up tape waits" {
 }
 
 test "a colony that has moved is no anchor, and one that she rules out still is" {
-  tab = helpers.open_with(
+  tab = open_with(
     "101 2 30\n202 10 40\n358 14 24\n550 15 25\n303 20 20\n404 28 35",
     "101 3 30\n202 11 40\n358 18 24\n303 21 20\n404 29 35",
   )
@@ -151,10 +148,10 @@ test "a colony that has moved is no anchor, and one that she rules out still is"
 
 test "with two anchors it says why, and works as if the switch were off" {
   slate = "101 2 30\n202 3 40\n303 18.5 20"
-  tab = helpers.open_with("550 0.4 25\n101 3 30\n202 4 40\n303 20 20", slate)
+  tab = open_with("550 0.4 25\n101 3 30\n202 4 40\n303 20 20", slate)
   tab.click(line_up)
   expect tab.texts(css(".anchors")) == ["Lined up by 3 anchors, with drifts from -1.5 m to -1.0 m."]
-  expect helpers.totals(tab) == "3 0 1 0 0" and stops(tab) == ["550 at -0.6 m"]
+  expect totals(tab) == "3 0 1 0 0" and stops(tab) == ["550 at -0.6 m"]
 
   for changed in [
     slate.replace("18.5", "18.49"),
@@ -163,21 +160,20 @@ test "with two anchors it says why, and works as if the switch were off" {
     "{slate}\n303 30 20",
   ] {
     tab.click("Lists")
-    helpers.paste_over(tab, "Today's slate", changed)
+    paste_over(tab, "Today's slate", changed)
     expect tab.has_text(css(".anchors"), "Too few anchors to line up: 2 of the 3 needed.")
     expect echoes(tab, "clear") == "" and stops(tab)[0] == "550 at 0.4 m"
   }
 }
 
 test "a reversed tape that's lined up needs no length, and ignores one" {
-  tab = helpers.open_bent_backward()
+  tab = open_bent_backward()
   tab.click("Reverse today's tape")
   expect echoes(tab, "clear") == "" and tab.is_visible(asks_for_length)
-  tab.type("Tape length (m)", each("", "60", "20"))
-  tab.press("enter")
+  give_length(tab, each("", "60", "20"))
   tab.click(line_up)
   expect tab.texts(css(".anchors")) == ["Lined up by 4 anchors."]
-  expect helpers.totals(tab) == "4 0 1 0 0" and stops(tab) == ["550 at 28.8 m"]
+  expect totals(tab) == "4 0 1 0 0" and stops(tab) == ["550 at 28.8 m"]
   expect tab.count(css(".advice, .caution")) == 0
   expect tab.attribute("Tape length (m)", "placeholder") == "Not needed"
 }
@@ -196,7 +192,7 @@ test "switching lining up off again restores every stage, and her decisions outl
 }
 
 test "a shifted tape gets the advice to line it up" {
-  tab = helpers.open_shifted("15")
+  tab = open_shifted("15")
   expect tab.texts(css(".advice"))
     == ["Switching on “Line up by the tags” gives 4 clear matches instead of 1."]
   tab.click(line_up)
@@ -204,7 +200,7 @@ test "a shifted tape gets the advice to line it up" {
 }
 
 test "the advice names just the switches that are still to flip" {
-  tab = helpers.open_bent_backward()
+  tab = open_bent_backward()
   reverse = "The tape may run the other way. Switching on “Reverse today's tape”"
   gain = "gives 4 clear matches instead of 0."
   expect tab.texts(css(".advice")) == ["{reverse} and on “Line up by the tags” {gain}"]
@@ -216,10 +212,7 @@ test "the advice names just the switches that are still to flip" {
 }
 
 test "rows that weren't measured can be anchors" {
-  tab = helpers.open_with(
-    "101 2 30\n202 10 ?\n550 15 25\n303 20 20",
-    "101 3 ?\n202 11 40\n303 21 20",
-  )
+  tab = open_with("101 2 30\n202 10 ?\n550 15 25\n303 20 20", "101 3 ?\n202 11 40\n303 21 20")
   expect tab.texts(css(".advice"))
     == ["Switching on “Line up by the tags” gives 3 clear matches instead of 0."]
   tab.click(line_up)
@@ -239,8 +232,7 @@ test "one tag that's written twice doesn't give a reversed tape's length" {
   expect echoes(tab, "clear") == "" and tab.texts(css(".advice")) == [asks_for_length]
   tab.click("Search route")
   expect tab.has_text(css(".caution"), "these marks suppose 25.0 m")
-  tab.type("Tape length (m)", "30")
-  tab.press("enter")
+  give_length(tab, "30")
   expect echoes(tab, "clear") == "412 41?"
   expect stops(tab) == ["358 at 10.6 m", "522 at 18.0 m", "411 at 25.0 m"]
 }

@@ -1,5 +1,5 @@
 import test_tabs { BrowserTab, css, open_tab }
-import ./helpers { open_with }
+import ./helpers { line_up, open_bent, open_with, stops }
 
 with test_tabs
 
@@ -123,8 +123,8 @@ test "a long route with long tags, marks and notes is printed with nothing cut o
 }
 
 test "a lined-up route says the same on the screen, when copied and on paper" {
-  tab = helpers.open_bent()
-  tab.click(helpers.line_up)
+  tab = open_bent()
+  tab.click(line_up)
   tab.click("Search route")
   tab.click("Copy")
   expect tab.copied() == """
@@ -150,8 +150,8 @@ test "a lined-up route's length is that between its first and last marks, from e
     "101 0 30\n202 10 40\n550 15 25\n303 20 20\n404 30 35\n660 40 25",
     "101 0.2 30\n202 10.5 40\n303 22.5 20\n404 32.7 35",
   )
-  tab.click(helpers.line_up)
-  expect helpers.stops(tab) == ["550 at 16.5 m", "660 at 42.7 m"]
+  tab.click(line_up)
+  expect stops(tab) == ["550 at 16.5 m", "660 at 42.7 m"]
   expect tab.texts(css("h2")) == ["2 colonies to find over 26.2 m"]
   tab.click("From the far end")
   expect tab.texts(css("h2")) == ["2 colonies to find over 26.2 m"]
@@ -160,16 +160,16 @@ test "a lined-up route's length is that between its first and last marks, from e
 test "the route's length goes by its marks after they're rounded" {
   seen = "101 0 30\n202 10 40\n303 20 20"
   tab = open_with("{seen}\n550 5.04 25\n660 7.06 25", seen)
-  expect helpers.stops(tab) == ["550 at 5.04 m", "660 at 7.06 m"]
+  expect stops(tab) == ["550 at 5.04 m", "660 at 7.06 m"]
   expect tab.texts(css("h2")) == ["2 colonies to find over 2.02 m"]
-  tab.click(helpers.line_up)
-  expect helpers.stops(tab) == ["550 at 5.0 m", "660 at 7.1 m"]
+  tab.click(line_up)
+  expect stops(tab) == ["550 at 5.0 m", "660 at 7.1 m"]
   expect tab.texts(css("h2")) == ["2 colonies to find over 2.1 m"]
 }
 
 test "a stop's unknown width is said on the screen, when copied and on paper" {
   tab = open_with("411 5 ?\n522 9 ? Porites", "41? 5.2 30")
-  expect helpers.stops(tab) == ["522 at 9.0 m"]
+  expect stops(tab) == ["522 at 9.0 m"]
   tab.click("Copy")
   expect tab.copied() == """
     Search route, by the marks on today's tape

@@ -1,5 +1,5 @@
 import test_tabs { BrowserTab, css, open_tab, wait }
-import ./helpers { echoes, line_up }
+import ./helpers { echoes, line_up, open_shifted, open_with, press_keys }
 
 with test_tabs
 
@@ -11,7 +11,7 @@ test "each coral is drawn at its distance and size, and each line joins its two 
   expect tab.attribute(css("[data-side=slate] .echo:first-of-type"), "transform")
     == "translate(103 203)"
   expect tab.attribute(css("[data-side=slate] .echo:first-of-type .body"), "r") == "12"
-  expect tab.texts(css(".echo[data-standing=missing] text")) == ["138", "305", "415", "433"]
+  expect echoes(tab, "missing") == "138 305 415 433"
   expect tab.count(css(".line[data-standing=clear]")) == 8
   expect tab.count(css(".line[data-standing=doubtful]")) == 7
   expect tab.count(css(".line[d='M760 107 C760 155 868 155 868 203']")) == 1
@@ -37,7 +37,7 @@ test "the arrow keys move along a track and across to the other" {
   tab = open_tab("/")
   tab.press_in("The two tracks", "right")
   expect tab.is_focused("Look at sighting 240 at 12.2 m")
-  for key in ["up", "left"] { tab.press(key) }
+  press_keys(tab, "up left")
   expect tab.texts(css("h2")) == ["217 Did you see this colony?"]
 }
 
@@ -53,7 +53,7 @@ test "the example's anchors are marked, and lining it up changes none of its mat
 
 // The 20 m run from x = 56 to x = 1144.
 test "today's track and its ruler are drawn lined up" {
-  tab = helpers.open_shifted("15")
+  tab = open_shifted("15")
   tab.click(line_up)
   expect tab.attribute("Look at sighting 202 at 11.0 m", "transform") == "translate(600 177)"
   expect tab.texts(css(".mark[x='546']")) == ["10 m"]
@@ -63,7 +63,7 @@ test "today's track and its ruler are drawn lined up" {
 
 test "close stops share a label, from either end, on a desktop and on a phone" {
   set_time_limit(120s)
-  tab = helpers.open_with("1 11.9 9\n2 12 9\n3 12.1 9\n4 13.5 9\n5 50 9", "")
+  tab = open_with("1 11.9 9\n2 12 9\n3 12.1 9\n4 13.5 9\n5 50 9", "")
   tab.resize(each(1280, 360), 740)
   tab.click("Search route")
   expect tab.texts(css(".waypoint")) == ["1–3", "4", "5"]
@@ -83,7 +83,7 @@ fn is_all_in_view(tab: BrowserTab) -> Bool {
 test "a crowded transect zooms out until both its ends are in view, on a desktop and on a phone" {
   set_time_limit(120s)
   list = List.filled_by(60, n => "{100 + n} {50_000 * n / 59}mm 30").join("\n")
-  tab = helpers.open_with(list, list)
+  tab = open_with(list, list)
   tab.resize(each(1280, 360), 740)
   expect not is_all_in_view(tab)
   for _ in 0..4 {
@@ -101,10 +101,7 @@ test "a crowded transect zooms out until both its ends are in view, on a desktop
 }
 
 test "a coral that wasn't measured has a question mark and no circle, even if it's an anchor" {
-  tab = helpers.open_with(
-    "101 2 30\n202 10 ?\n550 15 1\n303 20 20",
-    "101 2 ?\n202 10 40\n303 20 20",
-  )
+  tab = open_with("101 2 30\n202 10 ?\n550 15 1\n303 20 20", "101 2 ?\n202 10 40\n303 20 20")
   expect tab.texts(css(".echo:has(.question-mark) text")) == ["202", "101"]
   expect tab.texts(css(".echo:has(circle.body) text")) == ["101", "550", "303", "202", "303"]
   tab.click(line_up)
