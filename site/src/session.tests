@@ -2,7 +2,7 @@ import json
 import test_tabs { BrowserTab, css, open_tab, wait }
 import ./rules/rows { RowId }
 import ./rules/survey { Decision }
-import ./views/helpers { echoes, totals }
+import ./views/helpers { echoes, open_paired, open_with, press_keys, totals }
 
 with test_tabs
 
@@ -104,4 +104,33 @@ test "work that was saved before there was lining up opens whole, with that swit
   tab = open_saved(saved_before_lining_up)
   expect not tab.is_checked(helpers.line_up) and tab.texts(css(".alert")) == []
   expect echoes(tab, "chosen") == "412 41?" and echoes(tab, "missing") == "411 520"
+}
+
+const saved_with_twins = `{"register":"211 9.6 30\n217 10.2 30","slate":"21? 9.9 32\n21? 9.9 32","is_reversed":false,"lines_up":false,"decisions":[{"colony":{"text":"217 10.2 30","repeat":0},"sighting":{"text":"21? 9.9 32","repeat":0},"verdict":"confirmed","sighting_twins":{"originals":[{"text":"21? 9.9 32","repeat":0}],"copies":[{"text":"21? 9.9 32","repeat":1}]}}]}`
+
+test "a decision is saved with its row's twins" {
+  tab = open_paired()
+  tab.click("Lists")
+  tab.press_in("Today's slate", "ctrl+home")
+  tab.paste("Today's slate", "21? 9.9 32\n")
+  expect tab.stored(:unsent, "survey") == saved_with_twins
+}
+
+test "work that was saved with twins opens, and her pair stays with the unchanged line" {
+  tab = open_saved(saved_with_twins)
+  expect tab.texts(css(".alert")) == []
+  tab.click("Lists")
+  tab.focus("Today's slate")
+  press_keys(tab, "ctrl+home end space a")
+  expect tab.value("Today's slate") == "21? 9.9 32 a\n21? 9.9 32"
+  expect echoes(tab, "chosen") == "217 21?" and echoes(tab, "doubtful") == "211 21?"
+  tab.click("Every row")
+  expect tab.texts(css(".state")) == ["unpaired", "paired", "unpaired", "paired"]
+}
+
+// README.md gives this among the limits.
+test "if saved work is damaged while the page is open, her lists stay but are called the example" {
+  tab = open_with("411 5 30", "41? 5 30")
+  tab.store(:unsent, "survey", cut_off())
+  expect tab.texts(css(".alert")) == [unreadable] and echoes(tab, "clear") == "411 41?"
 }

@@ -1,6 +1,6 @@
 import test_tabs { BrowserTab, css, open_tab }
 import ../rules/example
-import ./helpers { echoes, open_with, paste_over, press_keys, totals }
+import ./helpers { echoes, open_paired, open_with, paste_over, press_keys, totals }
 
 with test_tabs
 
@@ -214,4 +214,14 @@ test "after Ctrl+Z and Ctrl+Y, she goes on typing where she was" {
   tab = open_with("", slate)
   press_keys(tab, "up space a ctrl+z ctrl+y b")
   expect tab.value("Today's slate") == "411 5.1 30 ab\n522 9.1 41"
+}
+
+test "Ctrl+Z in a list takes back a decision, and Ctrl+Y brings it back" {
+  tab = open_paired()
+  tab.click("Lists")
+  before = lists(tab)
+  tab.press_in("Last year's register", "ctrl+z")
+  expect lists(tab) == before and echoes(tab, "doubtful") == "211 217 21?"
+  tab.press("ctrl+y")
+  expect lists(tab) == before and echoes(tab, "chosen") == "217 21?"
 }

@@ -38,6 +38,14 @@ pub fn give_length(tab: BrowserTab, meters: Str) {
   tab.press("enter")
 }
 
+// 21? fits 211 and 217 equally well, and she has paired it with 217.
+pub fn open_paired() -> BrowserTab {
+  tab = open_with("211 9.6 30\n217 10.2 30", "21? 9.9 32")
+  tab.click("Matches")
+  tab.click("Pair with 217")
+  tab
+}
+
 pub const line_up = "Line up by the tags"
 
 // Today's tape starts a meter early, and 41? is at `mark` on it.

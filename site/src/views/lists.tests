@@ -1,5 +1,5 @@
 import test_tabs { BrowserTab, css, open_tab, wait }
-import ./helpers { echoes, open_with, paste_over, press_keys, stops, totals }
+import ./helpers { echoes, open_paired, open_with, paste_over, press_keys, stops, totals }
 
 with test_tabs
 
@@ -175,4 +175,37 @@ test "a good row isn't refused for its note, in either list" {
     tab.click("Open {side} line {at + 1}")
     expect tab.texts(css(".facts")) == ["{verb} at 5.1 m, {facts}"]
   }
+}
+
+test "a number after the width is a note, unless a comma could be a decimal mark" {
+  register =
+    "A 5.1 30 2 pieces\n411 6.1 250,mm\n412, 7.1, 30,2 pieces\nT1 12, 3, dead\n413, 5, 30, 2024"
+  tab = open_with(register, "")
+  commas = "is unreadable. Its commas could be decimal marks. Write decimals with a point."
+  expect tab.texts(css(".problems li")) == ["Line 3 {commas}", "Line 5 {commas}"]
+  expect stops(tab) == ["A at 5.1 m", "411 at 6.1 m", "T1 at 12.0 m"]
+  expect tab.texts(css(".look-for"))
+    == ["30 cm wide, 2 pieces", "250 cm wide, mm", "3 cm wide, dead"]
+}
+
+// README.md gives these among the limits.
+test "a unit in words, a thousands comma, two units and a row number are misread" {
+  tab = open_with("401 1 1.2 meters\n402 2 1,200 mm\n403 3.1 1 m 20 cm\n1,411,5.1,30", "")
+  expect totals(tab) == "0 0 4 0 0"
+  expect stops(tab) == ["401 at 1.0 m", "402 at 2.0 m", "403 at 3.1 m", "1 at 411.0 m"]
+  expect tab.texts(css(".look-for"))
+    == ["1.2 cm wide, meters", "0.1 cm wide", "100 cm wide, 20 cm", "5.1 cm wide, 30"]
+}
+
+test "if she changes both a row and its copy, the one that she changes last keeps her pair" {
+  tab = open_paired()
+  paste_copy(tab, is_above: true)
+  (first, second, kept) = each(
+    ("ctrl+home end space a", "ctrl+end space b", "21? 9.9 32 b"),
+    ("ctrl+end space b", "ctrl+home end space a", "21? 9.9 32 a"),
+  )
+  press_keys(tab, "{first} {second}")
+  expect tab.value("Today's slate") == "21? 9.9 32 a\n21? 9.9 32 b"
+  tab.click("Every row")
+  expect tab.texts(css(".partner"))[1] == kept and echoes(tab, "chosen") == "217 21?"
 }

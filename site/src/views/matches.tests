@@ -1,5 +1,5 @@
 import test_tabs { css, open_tab, wait }
-import ./helpers { echoes, line_up, open_bent, open_with, stops, totals }
+import ./helpers { echoes, line_up, open_bent, open_paired, open_with, stops, totals }
 
 with test_tabs
 
@@ -168,4 +168,13 @@ test "with neither width, the digits and the place decide" {
   tab.click("Look at colony 411 at 5.0 m")
   expect tab.texts(css(".score")) == [score] and tab.texts(css(".hold")) == holds
   expect tab.texts(css(".clue"))[2] == "Wasn't measured either year"
+}
+
+test "a whole tag that she adds later doesn't question a pair that she made" {
+  tab = open_paired()
+  tab.click("Lists")
+  tab.press_in("Today's slate", "ctrl+end")
+  tab.paste("Today's slate", "\n217 10.2 31")
+  expect echoes(tab, "chosen") == "217 21?" and echoes(tab, "extra") == "217"
+  expect stops(tab) == ["211 at 9.6 m"] and tab.texts(css(".stop button")) == []
 }

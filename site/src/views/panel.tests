@@ -244,3 +244,33 @@ test "a tag that's written three times doesn't outvote two others" {
   expect echoes(tab, "clear") == "411 412 522 522 411 41?"
   expect stops(tab) == ["358 at 10.6 m"] and tab.has_text(css(".stop"), "Maybe seen")
 }
+
+test "a tag that agrees with two others makes them one, which can't give the length" {
+  tab = open_with("1-12 10 30\n11-2 12 30", "1-12 20 30\n11-2 18 30")
+  tab.click("Reverse today's tape")
+  expect echoes(tab, "clear") == "1-12 11-2 1-12 11-2"
+  tab.press_in("Today's slate", "ctrl+end")
+  tab.paste("Today's slate", "\n112 5 9")
+  expect echoes(tab, "clear") == "" and tab.texts(css(".advice")) == [asks_for_length]
+  tab.click("Search route")
+  expect tab.has_text(css(".caution"), "these marks suppose 20.0 m")
+}
+
+test "a length that she gives is trusted against the tags" {
+  tab = open_with("101 5 30\n202 10 40\n550 15 25", "101 25 30\n202 20 40")
+  tab.click("Reverse today's tape")
+  expect stops(tab) == ["550 at 15.0 m"]
+  give_length(tab, "50")
+  expect echoes(tab, "clear") == "" and tab.count(css(".advice, .caution")) == 0
+  expect stops(tab) == ["550 at 35.0 m", "202 at 40.0 m", "101 at 45.0 m"]
+}
+
+test "her length stays when she pastes new lists, and a unit or a comma can't replace it" {
+  tab = open_with("101 5 30", "")
+  tab.click("Reverse today's tape")
+  give_length(tab, "50")
+  paste_over(tab, "Last year's register", "550 15 25")
+  paste_over(tab, "Today's slate", "900 1 5")
+  give_length(tab, each("30 m", "30,5"))
+  expect stops(tab) == ["550 at 35.0 m"]
+}

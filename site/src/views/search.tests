@@ -182,3 +182,25 @@ test "a stop's unknown width is said on the screen, when copied and on paper" {
   expect tab.texts(css(".look-for")) == ["width unknown, Porites"]
   expect tab.texts(css(".caution")) == []
 }
+
+test "the copied route has its cautions, a level neighbor and the stops that she may have seen" {
+  tab = open_with(
+    "101 5 30\n102 5 20\n211 9.6 30\n217 10.2 30",
+    "101 5.1 30\n21? 9.9 32\n333 smudge 9",
+  )
+  tab.click("Search route")
+  tab.click("Copy")
+  expect tab.copied() == """
+    Search route, by the marks on today's tape
+    Mending the slate's 1 unreadable row may shorten the route.
+    1. At 5.0 m: 102, 20 cm wide
+       Level with 101 (seen at 5.1 m)
+       No paired colony after it
+    2. At 9.6 m: 211, 30 cm wide (maybe seen already)
+       4.6 m past 101 (seen at 5.1 m)
+       No paired colony after it
+    3. At 10.2 m: 217, 30 cm wide (maybe seen already)
+       5.2 m past 101 (seen at 5.1 m)
+       No paired colony after it
+    """
+}
