@@ -1,3 +1,5 @@
+import unicode
+
 const plain = Coral { tag: "4?2", distance: 3400, width: 250 }
 
 test "cells can be separated in any of the usual ways" {
