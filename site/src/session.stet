@@ -3,12 +3,12 @@ import storage
 import extra/undo
 import ./rules/board { Spot }
 import ./rules/doubts
-import ./rules/edits
 import ./rules/example
 import ./rules/length { Length }
 import ./rules/loading
 import ./rules/pairing { Link }
 import ./rules/survey { Side, Survey, Verdict }
+import ./rules/undo_steps { Input }
 import ./rules/undoing
 
 // Undo goes back to the row that she was looking at, too.
@@ -17,8 +17,8 @@ data Snapshot { entered: Survey, picked: Spot? }
 var picked: Spot? = none
 var history = undo.History<Snapshot>.new(max_steps: 200)
 
-// The list that the latest change was typed into, and what it did there.
-var typing: (Side, edits.Effect)? = none
+// The latest change, if she made it in a list.
+var typing: Input? = none
 
 live store = storage.slot("survey", example.transect, area: :unsent, on.outside_change: forget())
 
@@ -60,24 +60,16 @@ pub fn undo_match(link: Link) {
   if current.pairing.links.has(link) { commit(undoing.undo_match(@entered, current, link)) }
 }
 
-pub fn set_list(side: Side, text: Str, is_pasted: Bool = false) {
+pub fn set_list(side: Side, text: Str, is_reported_paste: Bool = false) {
   if text == @entered.list(side) { return }
   var changed = copy @entered
   changed.set_list(side, text)
 
-  // A run of typing is one step, and so is a run of erasing, or a paste. Anything else that takes
-  // text out starts a new one, or Undo couldn't bring that text back.
-  effect = if is_pasted { edits.Effect.pastes } else { edits.effect(@entered.list(side), text) }
-  is_same_step = match effect {
-    :adds => @typing?.0 == side and @typing?.1 != :pastes
-    :erases => @typing == (side, effect)
-    :overwrites | :pastes => false
-  }
-
-  if is_same_step { @store.set(changed) } else { commit(changed) }
+  input = Input { side, effect: undo_steps.effect(@entered.list(side), text, is_reported_paste) }
+  if input.continues(@typing) { @store.set(changed) } else { commit(changed) }
 
   // The rows may have moved, so the one that was picked is let go.
-  (@typing, @picked) = ((side, effect), none)
+  (@typing, @picked) = (input, none)
 }
 
 pub fn replace_survey(fresh: Survey) {

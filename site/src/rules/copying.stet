@@ -1,5 +1,6 @@
 // Keeps a decision with its row when she pastes a copy beside it. The text doesn't show which line
 // is the copy, so that's taken to be whichever she then changes.
+import ./difference
 import ./edits { Edit }
 import ./rows { RowId }
 
@@ -98,8 +99,8 @@ fn unsure_part(before: [Str], after: [Str]) -> (Size, Size) {
 fn changed_part(before: [Str], after: [Str]) -> (Size, Size) {
   claim result.0 <= result.1 <= after.size
 
-  shortest = min(before.size, after.size)
-  (above, below) = (before.common_prefix(after).size, before.common_suffix(after).size)
+  changed = difference.between(before, after)
+  above = changed.start
 
   // She has pasted a copy onto the start or the end of its original, and now puts in the break.
   if after[above..] is [first, second, ..] and before.get(above) == "{first}{second}"[..] {
@@ -112,5 +113,5 @@ fn changed_part(before: [Str], after: [Str]) -> (Size, Size) {
     if before.has(first) and before.has(second) { return (0, 0) }
   }
 
-  (min(above, shortest - below), after.size - min(below, shortest - above))
+  (changed.earliest, changed.end)
 }

@@ -1,5 +1,6 @@
 // Follows a row through an edit to its list. Identical rows are told apart by counting from the
 // top, so adding or changing one renumbers those below it. Their decisions have to go with them.
+import ./difference
 import ./rows { Coral, RowId }
 
 // The lines down to the end of an edit, `before` and `after` it, and the untouched ones `below`.
@@ -10,22 +11,9 @@ pub type Edit { before: List<Str>, after: List<Str>, below: List<Str> }
 pub fn Edit.new(old_list: Str, new_list: Str) -> Edit {
   before = old_list.lines()
   after = new_list.lines()
-  above = shared_start(before, after)
-  below = shared_start(before[above..].reversed(), after[above..].reversed())
-  Edit {
-    before: before[..before.size - below],
-    after: after[..after.size - below],
-    below: after[after.size - below..],
-  }
-}
-
-fn shared_start<T: Equal>(a: [T], b: [T]) -> Size {
-  shortest = min(a.size, b.size)
-  for at in 0..shortest {
-    if a[at] != b[at] { return at }
-  }
-
-  shortest
+  end = difference.between(before, after).end
+  below = after[end..]
+  Edit { before: before[..before.size - below.size], after: after[..end], below }
 }
 
 // The id of a row that's been edited away goes after the copies that are left, where no row has it.
@@ -98,29 +86,4 @@ fn only_in(ids: Set<RowId>, others: Set<RowId>) -> List<(RowId, Coral)> {
 
 fn alike(among: [(RowId, Coral)], coral: Coral) -> List<RowId> {
   among.filter(it => it.1 == coral).map(it => it.0)
-}
-
-// What an edit does to the text that was there, which decides where Undo stops.
-pub type Effect = adds | erases | overwrites | pastes
-
-pub fn effect(before: Str, after: Str) -> Effect {
-  (had, has) = (before.char_list(), after.char_list())
-  (start, end) = changed_range(had, has)
-  added = has[start..end]
-
-  // A phone's keyboard pastes as if it were typing, but a key only writes one letter or an indent.
-  if added.count(c => not c.is_space()) > 1 { return :pastes }
-  if has.size - added.size == had.size {
-    :adds
-  } else if added.is_empty() {
-    :erases
-  } else {
-    :overwrites
-  }
-}
-
-// Where the part that's new in `after` starts and ends.
-pub fn changed_range<T: Equal>(before: [T], after: [T]) -> (Size, Size) {
-  start = shared_start(before, after)
-  (start, after.size - before[start..].common_suffix(after[start..]).size)
 }

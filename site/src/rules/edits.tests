@@ -36,12 +36,3 @@ test "a list that's cleared and pasted again has its ids back" (lines: List<Line
   list = write(lines)
   expect ids(list).map(id => Edit("", list).follow(Edit(list, "").follow(id))) == ids(list)
 }
-
-test effect {
-  "411 è", "411 éè"      => :adds
-  "\t411", "\t411\n\t"   => :adds
-  "411 pale", "411"      => :erases
-  "411 pale", "x"        => :overwrites
-  "411", "411\n522 9 40" => :pastes
-  "411 pale", "522 9 40" => :pastes
-}

@@ -1,7 +1,7 @@
 // The two fields that the lists are pasted into. The tracks follow them key by key.
 import extra/code_view
 import widgets/dialog
-import ../rules/edits
+import ../rules/difference
 import ../rules/example
 import ../rules/survey { Side, Survey }
 import ../session
@@ -69,7 +69,7 @@ view ListField(side: Side) {
   fn hear_input(event: TextEvent) {
     if is_browsers_undo(event) { @draft = @saved }
     if event.input_type.starts_with("insertFrom") {
-      session.set_list(side, @draft, is_pasted: true)
+      session.set_list(side, @draft, is_reported_paste: true)
     }
   }
 
@@ -81,7 +81,7 @@ view ListField(side: Side) {
 
     // The caret would go to the end, and her next key would change the last row's width.
     if @saved == before { return }
-    (_, end) = edits.changed_range(before.bytes, @saved.bytes)
+    end = difference.between(before.bytes, @saved.bytes).end
     Window.place_caret("list-{side.name}", @saved.first_bytes(end))
   }
 
