@@ -2,6 +2,7 @@
 // is the copy, so that's taken to be whichever she then changes.
 import ./difference
 import ./edits { Edit }
+import ./joined_lines
 import ./rows { RowId }
 
 // A decision's row and those that say the same. The `originals` go from the top, and were there
@@ -31,87 +32,58 @@ fn Twins.among(self, present: Set<RowId>) -> Twins {
   Twins { originals, copies: all.filter(id => not originals.has(id)) }
 }
 
-// The rows that a list `had` before an edit, and those that it `has`. The edit may have put its
-// `copies` anywhere among the rows that are `unsure`.
-pub type Paste {
-  had: Set<RowId>,
-  has: Set<RowId>,
-  only_adds: Bool,
-  unsure: Set<RowId>,
-  copies: Set<RowId>,
-}
-
-// The ids `before` have already followed the edit.
-pub fn Paste.new(before: [RowId], after: [RowId]) -> Paste {
-  (had, has) = (Set.of(before), Set.of(after))
-  (old_lines, new_lines) = (before.map(id => id.text[..]), after.map(id => id.text[..]))
-  (start, end) = unsure_part(old_lines, new_lines)
-  come = Set.of(after[start..end].filter(id => not had.has(id)))
-  written = Set.of(old_lines)
-
-  // If a line said the same twice and has been split, only its second half is a copy.
-  copies = come.keys().filter(id => {
-    if written.has(id.text.repeat(2)) {
-      come.any(it => it.text == id.text and it.repeat < id.repeat)
-    } else {
-      written.has(id.text)
-    }
-  })
-
-  only_adds = has.size > had.size and before.all(id => has.has(id))
-  Paste { had, has, only_adds, unsure: Set.of(after[start..end]), copies: Set.of(copies) }
-}
-
-// A decision's twins after the edit, given its row and the twins that it had.
-pub fn Paste.twins_of(self, row: RowId, earlier: Twins?) -> Twins? {
-  var twins = earlier?.among(@has) else Twins { originals: [row], copies: [] }
+// A decision's twins after an edit, given its row and the twins that it had.
+pub fn twins_after(change: Edit, paste: Paste?, row: RowId, earlier: Twins?) -> Twins? {
+  var twins = earlier?.among(change.has) else Twins { originals: [row], copies: [] }
 
   // A line that's added isn't an old one that she has changed back.
-  if @only_adds {
-    twins.originals.retain(id => @had.has(id))
-    twins.copies.retain(id => @had.has(id))
+  if change.only_adds_rows {
+    twins.originals.retain(id => change.had.has(id))
+    twins.copies.retain(id => change.had.has(id))
   }
 
   if not twins.originals.has(row) { return none }
-  known = twins.originals + twins.copies
-  if not @copies.is_empty() and known.any(id => @unsure.has(id)) {
-    for id in @unsure {
-      if id.text != row.text or known.has(id) { continue }
-      if @copies.has(id) { twins.copies.push(id) } else { twins.originals.push(id) }
-    }
+  if paste is some(pasted) { twins.add(pasted, row) }
+  if twins.copies.is_empty() { none } else { twins }
+}
 
-    twins.originals.sort_by(id => id.repeat)
+// Adds the rows that say the same as `row`, if the paste went beside it or one of its twins.
+fn Twins.add(edit self, paste: Paste, row: RowId) {
+  known = @originals + @copies
+  if not known.any(id => paste.unsure.has(id)) { return }
+  for id in paste.unsure {
+    if id.text != row.text or known.has(id) { continue }
+    if paste.copies.has(id) { @copies.push(id) } else { @originals.push(id) }
   }
 
-  if twins.copies.is_empty() { none } else { twins }
+  @originals.sort_by(id => id.repeat)
+}
+
+// An edit has added these `copies`, and may have put them anywhere among the rows that are
+// `unsure`.
+pub type Paste { unsure: Set<RowId>, copies: Set<RowId> }
+
+// It's none if the edit added no copy of a row, as most don't.
+pub fn find_paste(change: Edit) -> Paste? {
+  if change.has.all(id => id.repeat == 0) { return none }
+  (before, after) = (change.had.keys(), change.has.keys())
+  (old_lines, new_lines) = (before.map(id => id.text[..]), after.map(id => id.text[..]))
+  (start, end) = unsure_part(old_lines, new_lines)
+  come = after[start..end].filter(id => not change.had.has(id))
+  written = Set.of(old_lines)
+  copies =
+    come.filter(id => joined_lines.is_second_half(id, come, written) else written.has(id.text))
+  if copies.is_empty() { return none }
+  Paste { unsure: Set.of(after[start..end]), copies: Set.of(copies) }
 }
 
 // Where a paste may have gone. A line that's new can't be told from identical ones beside it.
 fn unsure_part(before: [Str], after: [Str]) -> (Size, Size) {
-  (start, end) = changed_part(before, after)
+  changed = difference.between(before, after)
+  (start, end) =
+    joined_lines.pasted_part(before, after, changed.start) else (changed.earliest, changed.end)
   if after.size <= before.size or start >= end { return (start, end) }
   first = after[..start].find_last_where(line => line != after[start]) else -1
   last = after[end..].find_where(line => line != after[end - 1]) else after.size - end
   (first + 1, end + last)
-}
-
-// Covers the lines that have changed, whichever end of the list they're compared from.
-fn changed_part(before: [Str], after: [Str]) -> (Size, Size) {
-  claim result.0 <= result.1 <= after.size
-
-  changed = difference.between(before, after)
-  above = changed.start
-
-  // She has pasted a copy onto the start or the end of its original, and now puts in the break.
-  if after[above..] is [first, second, ..] and before.get(above) == "{first}{second}"[..] {
-    (upper, lower) = (after[..above + 1], after[above + 1..])
-    for count in 1..=min(upper.size, lower.size) {
-      if upper.ends_with(lower[..count]) { return (upper.size - count, upper.size + count) }
-    }
-
-    // Or she pasted it onto another row. If both halves have twins, neither is known to be new.
-    if before.has(first) and before.has(second) { return (0, 0) }
-  }
-
-  (changed.earliest, changed.end)
 }

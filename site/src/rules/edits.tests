@@ -16,7 +16,8 @@ test "every other row is followed when a line is retyped, and all are when it's 
 ) {
   before = "{write(above)}\n{retyped.text}\n{write(below)}"
   after = "{write(above)}\nsmudge\n{write(below)}"
-  followed = ids(before).map(id => Edit(before, after).follow(id))
+  (there, back) = (Edit(before, after), Edit(after, before))
+  followed = ids(before).map(id => there.follow(id))
   expect followed.filter(id => ids(after).has(id)) == ids(after).filter(id => id.text != "smudge")
   for at, row in rows.read_rows(before) {
     now = rows.read_rows(after).first_where(it => it.line == row.line)
@@ -24,7 +25,7 @@ test "every other row is followed when a line is retyped, and all are when it's 
     expect (followed[at] == now.id) == (now.id.text != "smudge")
   }
 
-  expect followed.map(id => Edit(after, before).follow(id)) == ids(before)
+  expect followed.map(id => back.follow(id)) == ids(before)
 }
 
 test "a copy that's added just below a row leaves that row its id" {
@@ -34,5 +35,6 @@ test "a copy that's added just below a row leaves that row its id" {
 
 test "a list that's cleared and pasted again has its ids back" (lines: List<Line>) {
   list = write(lines)
-  expect ids(list).map(id => Edit("", list).follow(Edit(list, "").follow(id))) == ids(list)
+  (cleared, pasted) = (Edit(list, ""), Edit("", list))
+  expect ids(list).map(id => pasted.follow(cleared.follow(id))) == ids(list)
 }

@@ -1,8 +1,9 @@
 // All that the ecologist has entered. A decision sits beside the pasted text and never edits it,
 // which is why undoing a match can't alter a row.
 import json { Json }
-import ./copying { Paste, Twins }
+import ./copying { Twins }
 import ./edits { Edit }
+import ./following
 import ./length { Length }
 import ./rows { RowId }
 
@@ -48,60 +49,15 @@ pub fn Survey.set_list(edit self, side: Side, text: Str) {
   claim @decisions.map(it => it.verdict) == (old @decisions).map(it => it.verdict)
   claim if are_consistent(old @decisions) { are_consistent(@decisions) }
 
-  change = Edit(@list(side), text)
-  before = rows.read_rows(@list(side)).map(row => change.follow(row.id))
-  after = rows.read_rows(text).map(row => row.id)
-  followed = @decisions.map(it => {
-    twins = it.twins(side).map(twins => twins.follow(change))
-    it.with_row(side, change.follow(it.row(side))).with_twins(side, twins)
-  })
-
-  @decisions = left_with_originals(followed, side, Set.of(after))
-  paste = Paste(before, after)
-  @decisions =
-    @decisions.map(it => it.with_twins(side, paste.twins_of(it.row(side), it.twins(side))))
-
-  // A decision is about a coral, so it outlasts a change to the row's note or spacing.
-  decided = Set.of(@decisions.map(it => it.row(side)))
-  for reworded in edits.rewordings(decided, Set.of(before), Set.of(after)) {
-    invariant @decisions.map(it => it.verdict) == (old @decisions).map(it => it.verdict)
-    invariant if are_consistent(old @decisions) { are_consistent(@decisions) }
-
-    @decisions = @decisions.map(it => it.with_row(side, reworded.follow(it.row(side))))
-  }
-
+  @decisions = following.follow(@decisions, side, Edit(@list(side), text))
   if side == :register { @register = text } else { @slate = text }
 }
 
-// Takes decisions off a line that has turned out to be the copy, unless a later one is in the way.
-fn left_with_originals(
-  take decisions: List<Decision>,
-  side: Side,
-  present: Set<RowId>,
-) -> List<Decision> {
-  claim result.map(it => it.verdict) == decisions.map(it => it.verdict)
-  claim if are_consistent(decisions) { are_consistent(result) }
-
-  wanted = decisions.map(it => it.with_heir(side, present))
-  if wanted == decisions { return decisions }
-  moved = decisions.map(it => {
-    to = it.with_heir(side, present)
-    if wanted.count(other => to.replaces(other)) == 1 { to } else { it }
-  })
-
-  // Among three twins, one that has to stay may be in the way of the next.
-  if moved.any(a => moved.any(b => a != b and a.replaces(b))) { decisions } else { moved }
-}
-
-fn Decision.with_heir(self, side: Side, present: Set<RowId>) -> Decision {
-  @with_row(side, @twins(side)?.heir(@row(side), present) else @row(side))
-}
-
-fn Decision.row(self, side: Side) -> RowId {
+pub fn Decision.row(self, side: Side) -> RowId {
   if side == :register { @colony } else { @sighting }
 }
 
-fn Decision.with_row(self, side: Side, id: RowId) -> Decision {
+pub fn Decision.with_row(self, side: Side, id: RowId) -> Decision {
   if side == :register {
     Decision { ..self, colony: id }
   } else {
@@ -109,11 +65,11 @@ fn Decision.with_row(self, side: Side, id: RowId) -> Decision {
   }
 }
 
-fn Decision.twins(self, side: Side) -> Twins? {
+pub fn Decision.twins(self, side: Side) -> Twins? {
   if side == :register { @colony_twins } else { @sighting_twins }
 }
 
-fn Decision.with_twins(self, side: Side, take twins: Twins?) -> Decision {
+pub fn Decision.with_twins(self, side: Side, take twins: Twins?) -> Decision {
   if side == :register {
     Decision { ..self, colony_twins: twins }
   } else {
@@ -175,7 +131,7 @@ pub fn Survey.decide(edit self, decision: Decision) {
   @decisions.push(decision)
 }
 
-fn Decision.replaces(self, earlier: Decision) -> Bool {
+pub fn Decision.replaces(self, earlier: Decision) -> Bool {
   (same_colony, same_sighting) = (@colony == earlier.colony, @sighting == earlier.sighting)
   are_both_confirmed = @verdict == :confirmed and earlier.verdict == :confirmed
   if are_both_confirmed { same_colony or same_sighting } else { same_colony and same_sighting }
