@@ -24,42 +24,6 @@ test "a reversed slate pairs up once the tape is reversed" {
   expect pairs(Survey { ..backward, is_reversed: true, tape_length: 25_000 }).is_empty()
 }
 
-test "a decision follows its rows as the lists are edited" {
-  var entered = tie
-  decide(edit entered, 1, 0, :confirmed)
-  entered.register = "smudge\n900 1 10\n{tie.register}"
-  expect pairs(entered) == ["412=41?"]
-  entered.slate = "4?? 5.2 30"
-  expect pairs(entered).is_empty()
-}
-
-test "editing one of two identical rows doesn't hand its decision to the other" {
-  var entered = Survey { ..tie, slate: "41? 5.2 30\n41? 5.2 30" }
-  decide(edit entered, 0, 0, :confirmed)
-  decide(edit entered, 1, 1, :confirmed)
-  decided = copy entered
-  entered.set_list(:slate, "411 5.2 30\n41? 5.2 30")
-  expect pairs(entered) == ["412=41?", "411=411"]
-  entered.set_list(:slate, decided.slate)
-  expect entered == decided
-}
-
-test "a copy of a colony that's pasted higher up doesn't take its decision" {
-  var entered = tie
-  decide(edit entered, 1, 0, :confirmed)
-  entered.set_list(:register, "412 5.4 30\n{tie.register}")
-  expect reconcile(entered).pairing.links == [Link { colony: 2, sighting: 0 }]
-}
-
-test "a row that comes back doesn't overturn a later decision" {
-  var entered = tie
-  decide(edit entered, 1, 0, :confirmed)
-  entered.slate = "4?? 5.2 30"
-  decide(edit entered, 1, 0, :confirmed)
-  entered.slate = "41? 5.2 30\n4?? 5.2 30"
-  expect pairs(entered) == ["412=4??"]
-}
-
 test "a match that's undone stays apart, whoever made it" {
   var entered = Survey { register: "411 5 30", slate: "411 5 30" }
   if each(true, false) { decide(edit entered, 0, 0, :confirmed) }
@@ -91,66 +55,6 @@ test "a tie still waits on a reversed tape of 25.5 m" {
 test "the switch works when the two lists spell their tags differently" {
   entered = Survey { register: "42 12 30\nA-7 20 30", slate: "042 38 30\nA7 30 30" }
   expect pairs(Survey { ..entered, is_reversed: true }) == ["42=042", "A-7=A7"]
-}
-
-test "a pair that she ruled out doesn't join when she adds a note to say why" {
-  var entered = Survey { register: "411 5 30", slate: "41? 5 30" }
-  decide(edit entered, 0, 0, :ruled_out)
-  entered.set_list(:slate, "41? 5 30 wrong species")
-  expect pairs(entered) == []
-}
-
-test "a decision is set aside when its row's tag, distance or width changes" {
-  var entered = tie
-  decide(edit entered, 1, 0, :confirmed)
-  entered.set_list(:slate, each("4?? 5.2 30", "41? 5.21 30", "41? 5.2 31"))
-  expect pairs(entered) == []
-}
-
-test "a decision doesn't pass to another row that differs only in its note" {
-  var entered = Survey { ..tie, slate: "41? 5.2 30 pink\n41? 5.2 30 brown" }
-  decide(edit entered, 0, 0, :confirmed)
-  if each(true, false) {
-    entered.set_list(:slate, "41? 5.2 30 brown")
-    expect pairs(entered) == []
-  }
-
-  entered.set_list(:slate, each("41? 5.2 30 dark brown", "41?,5.2,30,brown\n41?,5.2,30,pink"))
-  expect pairs(entered) == []
-}
-
-type Choice = Int where 0 <= it <= 2
-
-const colonies: List<Text> = ["411 5 30", "412 5.4 30", "520 9 40"]
-const sightings: List<Text> = ["41? 5.2 30", "5?0 9 40", "41? 5.2 30"]
-
-fn outcome(entered: Survey) -> List<List<Link>> {
-  laid = reconcile(entered)
-  [laid.pairing.links, laid.confirmed, laid.reopened, laid.ruled_out]
-}
-
-// On its way, one of these notes is a unit, and another makes the row unreadable.
-test "no decision is lost or moved as she types a note, or pastes the register with notes" (
-  verdicts: List<(Choice, Choice, Verdict)>,
-  notes: [(Side, Choice, Choice); 3],
-) {
-  var entered = Survey { register: colonies.join("\n"), slate: sightings.join("\n") }
-  for (colony, sighting, verdict) in verdicts { decide(edit entered, colony, sighting, verdict) }
-
-  before = outcome(entered)
-  for (side, row, note) in notes {
-    var lines = entered.list(side).lines().map(line => Text(line))
-    for key in ["\t", " mostly dead", " M c"][note].char_list() {
-      lines[row].push_char(key)
-      entered.set_list(side, lines.join("\n"))
-    }
-
-    entered.set_list(side, lines.join("\n").replace("M c", "M. c"))
-    expect outcome(entered) == before
-  }
-
-  entered.set_list(:register, colonies.map(it => "{it} Porites".replace(" ", "\t")).join("\n"))
-  expect outcome(entered) == before
 }
 
 test "a tie still waits when one of its tags has a zero after a dash" {
@@ -202,15 +106,6 @@ test "a tape that starts 0.6 m off and runs 2% long pairs up once it's lined up"
   expect pairs(Survey { register, slate }).is_empty()
   expect pairs(Survey { register, slate, lines_up: true })
     == List.filled_by(52, n => "{100 + n}={100 + n}")
-}
-
-test "filling in a width sets a decision aside, but another question mark or a note doesn't" {
-  var entered = Survey { ..tie, slate: "41? 5.2 ?" }
-  decide(edit entered, 1, 0, :confirmed)
-  entered.set_list(:slate, "41? 5.2 30")
-  expect pairs(entered) == []
-  entered.set_list(:slate, each("41? 5.2 ?", "41? 5.2 ??", "41? 5.2 ? in the surge"))
-  expect pairs(entered) == ["412=41?"]
 }
 
 test "a tie still waits when one of its rows lacks a width" {

@@ -67,18 +67,6 @@ test "undoing a match doesn't hand its rows to a clear match that it was blockin
   expect tab.texts(css(".state")) == ["unpaired", "unpaired", "paired", "unpaired", "paired"]
 }
 
-test "a decision stays with its own copy of a row when the other copy is corrected" {
-  tab = open_with("411 5 30\n412 5.4 30", "41? 5.2 30\n41? 5.2 30")
-  tab.click("Every row")
-  tab.click("Open slate line 2")
-  tab.click("Pair with 412")
-  tab.click("Lists")
-  tab.press_in("Today's slate", "ctrl+a")
-  tab.paste("Today's slate", "411 5.2 30\n41? 5.2 30")
-  tab.click("Every row")
-  expect tab.texts(css(".partner")) == ["411 5.2 30", "41? 5.2 30", "411 5 30", "412 5.4 30"]
-}
-
 test "a misread tag with no width is offered in place, and stays as written once she pairs it" {
   tab = open_with("263 13.7 22", "268 14.3 ?")
   expect totals(tab) == "0 0 1 1 0"

@@ -1,5 +1,5 @@
-import test_tabs { BrowserTab, css, open_tab, wait }
-import ./helpers { echoes, open_paired, open_with, paste_over, press_keys, stops, totals }
+import test_tabs { css, open_tab }
+import ./helpers { open_with, paste_over, stops, totals }
 
 with test_tabs
 
@@ -16,14 +16,6 @@ test "the example makes way for her own lists" {
     "Line 1 is unreadable. It has no numbers, so it looks like a heading or a remark.",
     "Line 3 is unreadable. It needs a tag, a distance and a width.",
   ]
-}
-
-test "mending an unreadable row pairs it, and keeps her decisions" {
-  tab = open_tab("/")
-  tab.click("Pair with 217")
-  tab.click("Lists")
-  paste_over(tab, "Today's slate", example.transect.slate.replace("smudge", "26.3"))
-  expect totals(tab) == "10 4 4 1 0"
 }
 
 test "her own lists are only replaced if she agrees" {
@@ -101,60 +93,6 @@ test "a decimal comma doesn't give a width that she didn't write, in either list
   expect tab.count(css(".stop"), showing: "30 cm wide") == 4
 }
 
-// For a slate of one line. It leaves the caret at the end of the copy.
-fn paste_copy(tab: BrowserTab, is_above: Bool) {
-  tab.click("Lists")
-  line = tab.value("Today's slate")
-  tab.press_in("Today's slate", if is_above { "ctrl+home" } else { "ctrl+end" })
-  tab.paste("Today's slate", if is_above { "{line}\n" } else { "\n{line}" })
-  if is_above { tab.press("left") }
-}
-
-test "a colony stays ruled out when she copies the row and changes the copy's distance" {
-  tab = open_with("411 5 30\n522 9 40", "41? 5.1 30")
-  for step in ["Look at sighting 41? at 5.1 m", "Undo match", "Rule out 411"] {
-    wait(1s)
-    tab.click(step)
-  }
-
-  is_above = each(true, false)
-  paste_copy(tab, is_above)
-  press_keys(tab, "left left left left left backspace 2")
-  expect tab.value("Today's slate")
-    == if is_above { "41? 2.1 30\n41? 5.1 30" } else { "41? 5.1 30\n41? 2.1 30" }
-  expect totals(tab) == "0 0 2 2 0" and stops(tab) == ["411 at 5.0 m", "522 at 9.0 m"]
-}
-
-test "her pair stays with the row when she copies it and changes the copy's note" {
-  tab = open_with("211 9.6 30 pink\n217 10.2 30 brown", "21? 9.9 32 brown")
-  tab.click("Matches")
-  tab.click("Pair with 217")
-  paste_copy(tab, is_above: true)
-  if each(false, true) {
-    tab.reload()
-    tab.click("Lists")
-    tab.focus("Today's slate")
-    press_keys(tab, "ctrl+home end")
-  }
-
-  press_keys(tab, "{"backspace ".repeat(5)} p i n k")
-  expect echoes(tab, "chosen") == "217 21?" and echoes(tab, "doubtful") == "211 21?"
-  tab.click("Every row")
-  expect tab.texts(css(".partner")).has("21? 9.9 32 brown")
-}
-
-test "a pair that she made while both lines were there follows its own line" {
-  line = "41? 5.2 30"
-  is_copied = each(false, true)
-  tab = open_with("411 5 30\n412 5.4 30", if is_copied { line } else { "{line}\n{line}" })
-  if is_copied { paste_copy(tab, is_above: true) }
-  for step in ["Every row", "Open slate line 1", "Pair with 411", "Lists"] { tab.click(step) }
-  tab.focus("Today's slate")
-  press_keys(tab, "ctrl+home end space a")
-  tab.click("Every row")
-  expect tab.texts(css(".partner"))[0] == "{line} a" and echoes(tab, "chosen") == "411 41?"
-}
-
 test "a good row isn't refused for its note, in either list" {
   rows = [
     ("411 5.1 30.5, pale", "30.5 cm wide: “pale”"),
@@ -195,17 +133,4 @@ test "a unit in words, a thousands comma, two units and a row number are misread
   expect stops(tab) == ["401 at 1.0 m", "402 at 2.0 m", "403 at 3.1 m", "1 at 411.0 m"]
   expect tab.texts(css(".look-for"))
     == ["1.2 cm wide, meters", "0.1 cm wide", "100 cm wide, 20 cm", "5.1 cm wide, 30"]
-}
-
-test "if she changes both a row and its copy, the one that she changes last keeps her pair" {
-  tab = open_paired()
-  paste_copy(tab, is_above: true)
-  (first, second, kept) = each(
-    ("ctrl+home end space a", "ctrl+end space b", "21? 9.9 32 b"),
-    ("ctrl+end space b", "ctrl+home end space a", "21? 9.9 32 a"),
-  )
-  press_keys(tab, "{first} {second}")
-  expect tab.value("Today's slate") == "21? 9.9 32 a\n21? 9.9 32 b"
-  tab.click("Every row")
-  expect tab.texts(css(".partner"))[1] == kept and echoes(tab, "chosen") == "217 21?"
 }

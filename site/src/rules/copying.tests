@@ -1,5 +1,9 @@
+import test_tabs { BrowserTab, css, wait }
+import ../views/helpers as page { echoes, open_paired, open_with, press_keys, stops, totals }
 import ./board
-import ./helpers
+import ./helpers { decide, tie }
+import ./pairing { Link }
+import ./survey { Side, Survey, Verdict }
 
 type Choice = Int where 0 <= it <= 2
 type Gap = Int where 0 <= it <= 3
@@ -50,7 +54,7 @@ fn Sheet.verdicts(self) -> Set<(Int, Size, Verdict)> {
 
 fn Sheet.decide(edit self, own: Size, other: Size, verdict: Verdict) {
   (colony, sighting) = if @side == :slate { (other, own) } else { (own, other) }
-  helpers.decide(edit @entered, colony, sighting, verdict)
+  decide(edit @entered, colony, sighting, verdict)
 }
 
 // Puts a copy of `count` lines above line `at`.
@@ -206,4 +210,80 @@ test "twins keep their own decisions when another row is pasted onto one, and th
   sheet.paste(2, 1, 0, :at_line_start)
   sheet.change(1, :note)
   expect sheet.verdicts() == before
+}
+
+test "a copy of a colony that's pasted higher up doesn't take its decision" {
+  var entered = tie
+  decide(edit entered, 1, 0, :confirmed)
+  entered.set_list(:register, "412 5.4 30\n{tie.register}")
+  expect board.reconcile(entered).pairing.links == [Link { colony: 2, sighting: 0 }]
+}
+
+// For a slate of one line. It leaves the caret at the end of the copy.
+fn paste_copy(tab: BrowserTab, is_above: Bool) {
+  tab.click("Lists")
+  line = tab.value("Today's slate")
+  tab.press_in("Today's slate", if is_above { "ctrl+home" } else { "ctrl+end" })
+  tab.paste("Today's slate", if is_above { "{line}\n" } else { "\n{line}" })
+  if is_above { tab.press("left") }
+}
+
+test "a colony stays ruled out when she copies the row and changes the copy's distance"
+    with test_tabs {
+  tab = open_with("411 5 30\n522 9 40", "41? 5.1 30")
+  for step in ["Look at sighting 41? at 5.1 m", "Undo match", "Rule out 411"] {
+    wait(1s)
+    tab.click(step)
+  }
+
+  is_above = each(true, false)
+  paste_copy(tab, is_above)
+  press_keys(tab, "left left left left left backspace 2")
+  expect tab.value("Today's slate")
+    == if is_above { "41? 2.1 30\n41? 5.1 30" } else { "41? 5.1 30\n41? 2.1 30" }
+  expect totals(tab) == "0 0 2 2 0" and stops(tab) == ["411 at 5.0 m", "522 at 9.0 m"]
+}
+
+test "her pair stays with the row when she copies it and changes the copy's note" with test_tabs {
+  tab = open_with("211 9.6 30 pink\n217 10.2 30 brown", "21? 9.9 32 brown")
+  tab.click("Matches")
+  tab.click("Pair with 217")
+  paste_copy(tab, is_above: true)
+  if each(false, true) {
+    tab.reload()
+    tab.click("Lists")
+    tab.focus("Today's slate")
+    press_keys(tab, "ctrl+home end")
+  }
+
+  press_keys(tab, "{"backspace ".repeat(5)} p i n k")
+  expect echoes(tab, "chosen") == "217 21?" and echoes(tab, "doubtful") == "211 21?"
+  tab.click("Every row")
+  expect tab.texts(css(".partner")).has("21? 9.9 32 brown")
+}
+
+test "a pair that she made while both lines were there follows its own line" with test_tabs {
+  line = "41? 5.2 30"
+  is_copied = each(false, true)
+  tab = open_with("411 5 30\n412 5.4 30", if is_copied { line } else { "{line}\n{line}" })
+  if is_copied { paste_copy(tab, is_above: true) }
+  for step in ["Every row", "Open slate line 1", "Pair with 411", "Lists"] { tab.click(step) }
+  tab.focus("Today's slate")
+  press_keys(tab, "ctrl+home end space a")
+  tab.click("Every row")
+  expect tab.texts(css(".partner"))[0] == "{line} a" and echoes(tab, "chosen") == "411 41?"
+}
+
+test "if she changes both a row and its copy, the one that she changes last keeps her pair"
+    with test_tabs {
+  tab = open_paired()
+  paste_copy(tab, is_above: true)
+  (first, second, kept) = each(
+    ("ctrl+home end space a", "ctrl+end space b", "21? 9.9 32 b"),
+    ("ctrl+end space b", "ctrl+home end space a", "21? 9.9 32 a"),
+  )
+  press_keys(tab, "{first} {second}")
+  expect tab.value("Today's slate") == "21? 9.9 32 a\n21? 9.9 32 b"
+  tab.click("Every row")
+  expect tab.texts(css(".partner"))[1] == kept and echoes(tab, "chosen") == "217 21?"
 }
