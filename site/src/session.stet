@@ -1,15 +1,16 @@
 // The survey that's open, which is saved in the browser, and all the ways to change it.
 import storage
 import extra/undo
-import ./rules/board { Spot }
+import ./rules/board
 import ./rules/doubts
 import ./rules/example
 import ./rules/length { Length }
 import ./rules/loading
 import ./rules/pairing { Link }
+import ./rules/spots { Spot }
 import ./rules/survey { Side, Survey, Verdict }
 import ./rules/undo_steps { Input }
-import ./rules/undoing
+import ./rules/unpairing
 
 // Undo goes back to the row that she was looking at, too.
 data Snapshot { entered: Survey, picked: Spot? }
@@ -57,7 +58,7 @@ pub fn decide(link: Link, verdict: Verdict) {
 
 pub fn undo_match(link: Link) {
   current = @laid
-  if current.pairing.links.has(link) { commit(undoing.undo_match(@entered, current, link)) }
+  if current.pairing.links.has(link) { commit(unpairing.undo_match(@entered, current, link)) }
 }
 
 pub fn set_list(side: Side, text: Str, is_reported_paste: Bool = false) {

@@ -1,5 +1,5 @@
 // Which tab is open below the sonar.
-import ./rules/board { Spot }
+import ./rules/spots { Spot }
 import ./session
 
 pub table Stage | label: Str {

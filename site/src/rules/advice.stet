@@ -1,8 +1,10 @@
 // Works out whether another setting of the two switches would give more clear matches.
 must not panic
 
-import ./board { Tracks }
+import ./pairing
 import ./tape { Tape }
+import ./tracks { Tracks }
+import ./weighing
 
 // One more match could be chance.
 const least_gain = 2
@@ -35,7 +37,7 @@ pub fn suggest(tracks: Tracks, lines_up: Bool, clear_now: Size) -> Advice? {
     // With too few anchors two settings are alike, and counting is slow.
     setting = (is_reversed, flipped.tape.is_lined_up())
     gives = Outcome {
-      clear: counts.get(setting) else flipped.clear_count(),
+      clear: counts.get(setting) else pairing.count_clear(weighing.candidates(flipped)),
       tape: copy flipped.tape,
     }
 

@@ -1,5 +1,6 @@
 import ./example
 import ./survey { Survey }
+import ./board
 
 fn advise(entered: Survey) -> Advice? {
   laid = board.reconcile(entered)

@@ -1,8 +1,10 @@
 // What's left for the ecologist to decide, and how each row stands meanwhile.
-import ./board { Board, Placed, Spot }
+import ./board { Board }
 import ./evidence { Weakness }
 import ./pairing { Candidate, Link }
+import ./spots { Spot }
 import ./survey { Side }
+import ./tracks { Placed }
 
 // The candidates that are still open to a row, best first.
 pub fn ranked(laid: Board, spot: Spot) -> List<Candidate> {

@@ -1,6 +1,6 @@
 import ./example
 import ./survey { Survey, Verdict }
-import ./undoing
+import ./unpairing
 
 fn tags(laid: Board, side: Side, wanted: Standing) -> Text {
   found = laid.tracks.placed(side).filter(it => standing(laid, it.spot) == wanted)
@@ -86,7 +86,7 @@ test "undoing a match frees its two rows, and no others" (
 
   before = board.reconcile(entered)
   link = before.pairing.links.first() else return
-  after = board.reconcile(undoing.undo_match(entered, before, link))
+  after = board.reconcile(unpairing.undo_match(entered, before, link))
   expect after.tracks == tracks
   expect after.pairing.links == before.pairing.links[1..]
 }

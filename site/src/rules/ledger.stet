@@ -3,9 +3,10 @@ must not panic
 
 import csv
 import fields
-import ./board { Board, Spot }
+import ./board { Board }
 import ./doubts { Status }
 import ./rows { Row }
+import ./spots { Spot }
 import ./survey { Side }
 
 // `written` and `partner` are rows as they were pasted. An unpaired row's partner is empty.

@@ -4,7 +4,7 @@ must not panic
 import ./board { Board }
 import ./pairing { Link }
 import ./survey { Survey, Verdict }
-import ./undoing { is_board_of }
+import ./unpairing { is_board_of }
 
 pub fn open(saved: Survey) -> Survey {
   claim survey.are_consistent(result.decisions)
@@ -47,9 +47,9 @@ pub fn open(saved: Survey) -> Survey {
 
 pub proof fn undoing_frees_both_rows(saved: Survey, laid: Board, link: Link, after: Board) {
   require open(saved) returns _, is_board_of(laid, open(saved)), laid.pairing.links.has(link)
-  require undoing.undo_match(open(saved), laid, link) returns _
-  require is_board_of(after, undoing.undo_match(open(saved), laid, link))
+  require unpairing.undo_match(open(saved), laid, link) returns _
+  require is_board_of(after, unpairing.undo_match(open(saved), laid, link))
 
   // Whatever was saved.
-  claim undoing.is_undone(link, laid, after)
+  claim unpairing.is_undone(link, laid, after)
 }

@@ -46,7 +46,7 @@ test "whatever was saved, its order decides nothing, and undoing a match frees j
   backward = pairs(open(saved_with(verdicts.reversed())))
   expect Set.of(backward) == Set.of(laid.pairing.links)
   for link in laid.pairing.links {
-    expect pairs(open(undoing.undo_match(entered, laid, link)))
+    expect pairs(open(unpairing.undo_match(entered, laid, link)))
       == laid.pairing.links.filter(it => it != link)
   }
 }

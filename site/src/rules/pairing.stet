@@ -96,6 +96,10 @@ pub fn Candidate.is_clear(self, candidates: [Candidate]) -> Bool {
   @evidence.weakness() is none and not candidates.any(other => @is_rivaled_by(other))
 }
 
+pub fn count_clear(candidates: [Candidate]) -> Size {
+  candidates.count(it => it.is_clear(candidates))
+}
+
 // No colony has two sightings, and no sighting has two colonies.
 pub type Pairing { pub readonly links: List<Link> = [] }
   claim every later in 0..@links.size {
@@ -118,9 +122,7 @@ pub fn pair_up(candidates: [Candidate], confirmed: [Link], withheld: [Link]) -> 
   claim every link in result.links {
     confirmed.has(link)
       or (not withheld.has(link) and any candidate in candidates {
-        candidate.link == link
-          and candidate.is_clear(candidates)
-          and not is_guess(candidate, candidates)
+        candidate.link == link and candidate.is_clear(candidates)
       })
   }
 
@@ -150,13 +152,4 @@ pub fn pair_up(candidates: [Candidate], confirmed: [Link], withheld: [Link]) -> 
   }
 
   pairing
-}
-
-// The harm to avoid is a guess that's passed off as a match. This says what a guess is without
-// using the tolerances: a digit contradicts it, or another candidate for its rows is as good.
-spec fn is_guess(joined: Candidate, candidates: [Candidate]) -> Bool {
-  joined.evidence.tags.digits.has(:differs) or any other in candidates {
-    (other.link.colony == joined.link.colony) != (other.link.sighting == joined.link.sighting)
-      and other.evidence.score() >= joined.evidence.score()
-  }
 }

@@ -1,9 +1,10 @@
 // The search route, which visits every colony that isn't paired in one pass along the tape.
 must not panic
 
-import ./board { Board, Placed }
+import ./board { Board }
 import ./pairing { Link }
 import ./tape { Position, Tape }
+import ./tracks { Placed }
 
 // A paired colony, and the sighting that shows how its tag reads today.
 pub data Landmark { colony: Placed, sighting: Placed }

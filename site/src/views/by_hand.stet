@@ -1,6 +1,6 @@
 // Lets her pair a row with one that isn't offered, as when a colony has been given a new tag.
-import ../rules/board { Placed }
 import ../rules/doubts
+import ../rules/tracks { Placed }
 import ../session
 import ./card { Card }
 import ./reasons

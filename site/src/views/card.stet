@@ -1,13 +1,15 @@
 // One possible pair, with the reasoning behind its score.
-import ../rules/board { Placed, Spot }
 import ../rules/evidence
+import ../rules/spots { Spot }
+import ../rules/tracks { Placed }
+import ../rules/weighing
 import ../session
 import ./reasons
 
 // It shows the row at the other end from `subject`. Its children are its verdict and its buttons.
 pub view Card(subject: Spot, ends: (Placed, Placed), badge: Str, children: view()) {
   (colony, sighting) = ends
-  candidate = board.weigh(colony, sighting)
+  candidate = weighing.weigh(colony, sighting)
   other = if subject.side == :slate { colony } else { sighting }
   weighed = candidate.evidence
 

@@ -4,6 +4,7 @@ import ../rules/board { Board }
 import ../rules/doubts
 import ../rules/length { in_meters }
 import ../rules/route { Landmark, Stop }
+import ../rules/weighing
 
 pub const less_sure = "Mark less sure: outside the anchors"
 
@@ -47,7 +48,7 @@ fn from_landmark(stop: Stop, landmark: Landmark, relation: Str) -> Text {
   gap = (stop.colony.position - landmark.colony.position).abs()
   offset = if gap == 0 { "Level with" } else { "{in_meters(gap)} {relation}" }
   alias = if seen.tag == known.tag { "" } else { " as {seen.tag}" }
-  is_in_place = board.weigh(landmark.colony, landmark.sighting).evidence.is_in_place()
+  is_in_place = weighing.weigh(landmark.colony, landmark.sighting).evidence.is_in_place()
   place = if is_in_place { known.tag } else { "where {known.tag} was" }
   "{offset} {place} (seen{alias} at {in_meters(seen.distance)})"
 }

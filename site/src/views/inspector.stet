@@ -1,8 +1,9 @@
 // All that's known about one row, and what can be done with it.
-import ../rules/board { Placed, Spot }
 import ../rules/doubts { Standing }
 import ../rules/length { in_meters }
+import ../rules/spots { Spot }
 import ../rules/survey { Side }
+import ../rules/tracks { Placed }
 import ../session
 import ./by_hand { ByHand }
 import ./card { Card, Tag }

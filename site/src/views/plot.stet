@@ -1,10 +1,10 @@
 // Works out where everything goes on the sonar panel, in the units of its drawing.
 must not panic
 
-import ../rules/board { Placed, Tracks }
 import ../rules/length { meter }
 import ../rules/survey { Side }
 import ../rules/tape { Position, Tape }
+import ../rules/tracks { Placed, Tracks }
 
 // A plot of this width just fills the panel, and a wider one scrolls.
 pub const panel_width = 1200.0

@@ -1,4 +1,5 @@
 import ../rules/survey { Survey }
+import ../rules/board
 
 fn plot_of(entered: Survey) -> Plot { Plot(board.reconcile(entered).tracks, 1.0) }
 

@@ -1,9 +1,10 @@
 // Puts the evidence for a pair into words.
-import ../rules/board { Board, Placed }
+import ../rules/board { Board }
 import ../rules/doubts
 import ../rules/evidence { Evidence }
 import ../rules/length { Width, in_centimeters, in_meters }
 import ../rules/pairing { Candidate, Link }
+import ../rules/tracks { Placed }
 
 // Tags can repeat, so a row's name includes its distance, as that's written in its list.
 pub fn name(placed: Placed) -> Text {

@@ -1,11 +1,11 @@
 // Draws the two lists as tracks, with a line for each pair and each open candidate.
 import page
 import extra/zoomable/buttons
-import ../rules/board { Placed }
 import ../rules/doubts
 import ../rules/length { meter }
 import ../rules/rows { Coral }
 import ../rules/survey { Side }
+import ../rules/tracks { Placed }
 import ../session
 import ../stages
 import ./plot { Blip, Plot }

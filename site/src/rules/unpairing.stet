@@ -1,9 +1,10 @@
 // Undoes a match, so that its two rows are free and every other pair is as it was.
 must not panic
 
-import ./board { Board, Tracks }
+import ./board { Board }
 import ./pairing { Link }
 import ./survey { Survey, Verdict }
+import ./tracks { Tracks }
 
 // `laid` is the board of `entered`, which the page has already worked out.
 pub fn undo_match(entered: Survey, laid: Board, link: Link) -> Survey {
