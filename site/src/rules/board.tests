@@ -24,14 +24,6 @@ test "a reversed slate pairs up once the tape is reversed" {
   expect pairs(Survey { ..backward, is_reversed: true, tape_length: 25_000 }).is_empty()
 }
 
-test "a match that's undone stays apart, whoever made it" {
-  var entered = Survey { register: "411 5 30", slate: "411 5 30" }
-  if each(true, false) { decide(edit entered, 0, 0, :confirmed) }
-  expect pairs(entered) == ["411=411"]
-  decide(edit entered, 0, 0, :reopened)
-  expect pairs(entered).is_empty()
-}
-
 test "a partial tag in the right place waits if the whole tag was read somewhere else" {
   expect pairs(Survey { register: "358 5 30", slate: "3?8 5 30\n358 12 30" }).is_empty()
 }

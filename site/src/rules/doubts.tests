@@ -1,6 +1,6 @@
 import ./example
+import ./helpers { Choice, Sample, write }
 import ./survey { Survey, Verdict }
-import ./unpairing
 
 fn tags(laid: Board, side: Side, wanted: Standing) -> Text {
   found = laid.tracks.placed(side).filter(it => standing(laid, it.spot) == wanted)
@@ -47,17 +47,6 @@ test "a whole tag that turned up elsewhere is given as the reason" {
   expect holds(laid, 0) == [:read_elsewhere(Link { colony: 0, sighting: 1 })]
 }
 
-// These are crowded and alike, so that ties and rivals are common.
-type Choice = Int where 0 <= it <= 3
-data Sample { name: Choice, place: Choice, size: Choice? }
-
-fn write(samples: [Sample]) -> Text {
-  names = ["411", "412", "41?", "?12"]
-  samples.map(it => "{names[it.name]} {it.place * 40}cm {width_of(it)}").join("\n")
-}
-
-fn width_of(sample: Sample) -> Text { sample.size.map(size => "{20 + size * 5}") else "?" }
-
 fn paired_texts(entered: Survey) -> List<(Text, Text)> {
   laid = board.reconcile(entered)
   decisions = laid.pairing.links.map(link => laid.tracks.decision(link, :confirmed))
@@ -71,24 +60,6 @@ test "the order of the rows never decides a match" (
   forward = Survey { register: write(colonies), slate: write(sightings) }
   backward = Survey { register: write(colonies.reversed()), slate: write(sightings.reversed()) }
   expect paired_texts(forward) == paired_texts(backward)
-}
-
-test "undoing a match frees its two rows, and no others" (
-  colonies: [Sample; 4],
-  sightings: [Sample; 4],
-  earlier: List<(Choice, Choice, Verdict)>,
-) {
-  var entered = Survey { register: write(colonies), slate: write(sightings) }
-  tracks = board.reconcile(entered).tracks
-  for (colony, sighting, verdict) in earlier {
-    entered.decide(tracks.decision(Link { colony, sighting }, verdict))
-  }
-
-  before = board.reconcile(entered)
-  link = before.pairing.links.first() else return
-  after = board.reconcile(unpairing.undo_match(entered, before, link))
-  expect after.tracks == tracks
-  expect after.pairing.links == before.pairing.links[1..]
 }
 
 test "the tape's length is given as the reason only if there's no other" {

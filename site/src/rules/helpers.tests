@@ -18,3 +18,14 @@ pub fn pairs(entered: Survey) -> List<Text> {
 pub fn decide(edit entered: Survey, colony: Size, sighting: Size, verdict: Verdict) {
   entered.decide(reconcile(entered).tracks.decision(Link { colony, sighting }, verdict))
 }
+
+// These are crowded and alike, so that ties and rivals are common.
+pub type Choice = Int where 0 <= it <= 3
+pub data Sample { name: Choice, place: Choice, size: Choice? }
+
+pub fn write(samples: [Sample]) -> Text {
+  names = ["411", "412", "41?", "?12"]
+  samples.map(it => "{names[it.name]} {it.place * 40}cm {width_of(it)}").join("\n")
+}
+
+fn width_of(sample: Sample) -> Text { sample.size.map(size => "{20 + size * 5}") else "?" }

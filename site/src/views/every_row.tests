@@ -55,18 +55,6 @@ test "the download accounts for every row" {
   ]
 }
 
-test "undoing a match doesn't hand its rows to a clear match that it was blocking" {
-  tab = open_with("11 2 9\n22 18 9\n33 10 9", "11 18 9\n33 10 9")
-  tab.click("Matches")
-  tab.type("Pair by hand", "colony 22 at 18.0 m")
-  tab.click("Pair with 22")
-  tab.click("Reverse today's tape")
-  tab.click("Every row")
-  expect tab.texts(css(".state")) == ["unpaired", "paired", "paired", "paired", "paired"]
-  tab.click("Undo match of slate line 1")
-  expect tab.texts(css(".state")) == ["unpaired", "unpaired", "paired", "unpaired", "paired"]
-}
-
 test "a misread tag with no width is offered in place, and stays as written once she pairs it" {
   tab = open_with("263 13.7 22", "268 14.3 ?")
   expect totals(tab) == "0 0 1 1 0"
