@@ -3,11 +3,9 @@ must not panic
 
 import ./pairing
 import ./tape { Tape }
+import ./tolerances { least_gain }
 import ./tracks { Tracks }
 import ./weighing
-
-// One more match could be chance.
-const least_gain = 2
 
 // Those with the fewest flips come first.
 pub table Change | flips_reversed: Bool | flips_lines_up: Bool {
@@ -20,7 +18,7 @@ pub table Change | flips_reversed: Bool | flips_lines_up: Bool {
 pub data Outcome { tape: Tape, clear: Size }
 
 pub fn Outcome.joined(self) -> Size {
-  if @tape.is_blind() { 0 } else { @clear }
+  if @tape.needs_length() { 0 } else { @clear }
 }
 
 pub data Advice { change: Change, gives: Outcome, instead_of: Size }
@@ -52,7 +50,7 @@ fn best(now: Outcome, choices: [Advice]) -> Advice? {
   claim if result is some(it) { choices.has(it) and it.gives.clear >= now.joined() + 2 }
 
   // No setting that gains two is passed over for a worse one, or for none.
-  claim if not now.tape.is_blind() {
+  claim if not now.tape.needs_length() {
     every other in choices {
       if other.gives.joined() >= now.clear + 2 {
         result is some(it) and it.gives.joined() >= other.gives.joined()
@@ -70,5 +68,5 @@ fn best(now: Outcome, choices: [Advice]) -> Advice? {
 
 // Whether to suggest going from an unreversed tape to one whose length she'd have to confirm.
 fn is_worth_a_length(to: Outcome, from: Outcome) -> Bool {
-  to.tape.is_blind() and not from.tape.is_reversed and to.clear >= from.clear + least_gain
+  to.tape.needs_length() and not from.tape.is_reversed and to.clear >= from.clear + least_gain
 }

@@ -1,6 +1,6 @@
+import ./board
 import ./example
 import ./survey { Survey }
-import ./board
 
 fn advise(entered: Survey) -> Advice? {
   laid = board.reconcile(entered)

@@ -1,14 +1,11 @@
 // Finds the anchors, which are the whole tags that show how today's tape lies against last year's.
 must not panic
 
-import ./length { Length, centimeter, meter }
+import ./length { Length, meter }
 import ./pairing { Link }
 import ./rows { Coral, Row }
 import ./tag
-
-pub const fewest = 3
-pub const drift_slack = 50 * centimeter
-pub const spacing = meter
+import ./tolerances { anchor_spacing, drift_slack }
 
 // The places of a colony and its sighting, which both grow in the direction of last year's tape.
 pub data Anchor { link: Link, colony: Length, sighting: Length }
@@ -73,7 +70,7 @@ fn Anchor.drifts_with(self, neighbor: Anchor?) -> Bool {
 
 fn Anchor.is_beyond(self, latest: Anchor?) -> Bool {
   last = latest else return true
-  @colony - last.colony >= spacing and @sighting - last.sighting >= spacing
+  @colony - last.colony >= anchor_spacing and @sighting - last.sighting >= anchor_spacing
 }
 
 // A readable row, with the fingerprint that saves comparing most tags.

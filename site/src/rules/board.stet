@@ -7,7 +7,7 @@ import ./pairing { Candidate, Link, Pairing }
 import ./rows
 import ./spots { Spot }
 import ./survey { Survey }
-import ./tape
+import ./tape_length
 import ./tracks { Tracks }
 import ./weighing
 
@@ -25,7 +25,7 @@ pub type Board {
 
 pub spec fn Board.may_join(self, link: Link) -> Bool {
   @candidates.any(it => it.link == link and it.is_clear(@candidates))
-    and not (@reopened.has(link) or @ruled_out.has(link) or @tracks.tape.is_blind())
+    and not (@reopened.has(link) or @ruled_out.has(link) or @tracks.tape.needs_length())
 }
 
 pub fn Board.link_at(self, spot: Spot) -> Link? {
@@ -82,9 +82,9 @@ pub fn reconcile(entered: Survey) -> Board {
   spec colonies = rows.corals_in(result.tracks.register)
   spec sightings = rows.corals_in(result.tracks.slate)
   spec lacks_length = entered.tape_length is none
-    and tape.length_from_tags(colonies, sightings) is none
+    and tape_length.from_tags(colonies, sightings) is none
     and result.tracks.tape.anchors.all.size < 3
-  claim result.tracks.tape.is_blind() == (entered.is_reversed and lacks_length)
+  claim result.tracks.tape.needs_length() == (entered.is_reversed and lacks_length)
   claim if entered.is_reversed and lacks_length {
     every link in result.pairing.links { result.confirmed.has(link) }
   }
@@ -94,7 +94,7 @@ pub fn reconcile(entered: Survey) -> Board {
   confirmed = tracks.decided(entered.decisions, :confirmed)
   reopened = tracks.decided(entered.decisions, :reopened)
   ruled_out = tracks.decided(entered.decisions, :ruled_out)
-  joinable: [Candidate] = if tracks.tape.is_blind() { [] } else { candidates }
+  joinable: [Candidate] = if tracks.tape.needs_length() { [] } else { candidates }
   pairs = pairing.pair_up(joinable, confirmed, reopened + ruled_out)
   prove every it in candidates {
     if it.is_clear(candidates) { not weighing.is_disputable(tracks, it.link) }

@@ -4,6 +4,7 @@ import ./evidence { Weakness }
 import ./pairing { Candidate, Link }
 import ./spots { Spot }
 import ./survey { Side }
+import ./tolerances
 import ./tracks { Placed }
 
 // The candidates that are still open to a row, best first.
@@ -112,7 +113,7 @@ pub fn hold_on(laid: Board, candidate: Candidate) -> Hold {
     }
 
     if rival.score > candidate.score { return :behind_by_size(rival.link) }
-    if rival.score > candidate.score - pairing.clear_lead { return :narrowly_ahead(rival.link) }
+    if rival.score > candidate.score - tolerances.clear_lead { return :narrowly_ahead(rival.link) }
     if rival.evidence.tags.is_exact() { return :read_elsewhere(rival.link) }
     if candidate.evidence.head_start_on(rival.evidence) > 0 { return :ahead_by_size(rival.link) }
     return :ahead_by_zeros(rival.link)

@@ -1,22 +1,12 @@
-// Weighs how well a sighting fits a colony. All the tolerances are here.
+// Weighs how well a sighting fits a colony.
 must not panic
 
-import ./length { Width, centimeter, meter }
+import ./length { Width }
 import ./tag
-
-// A perfect fit scores 100.
-pub const most_digit_points = 50
-pub const most_position_points = 30
-pub const most_size_points = 20
-pub const wrong_digit_penalty = 20
-
-// A tape never lies in quite the same place twice.
-pub const tape_slack = 50 * centimeter
-pub const reach = 2 * meter
-
-pub const most_growth_percent = 35
-pub const most_shrinkage_percent = 20
-pub const width_slack = 3 * centimeter
+import ./tolerances {
+  most_digit_points, most_growth_percent, most_position_points, most_shrinkage_percent,
+  most_size_points, reach, tape_slack, width_slack, wrong_digit_penalty,
+}
 
 // `gap` is how far apart the two are along the tape.
 pub data Evidence { tags: tag.Comparison, gap: Size, old_width: Width?, new_width: Width? }

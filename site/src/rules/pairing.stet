@@ -1,8 +1,7 @@
 // Decides which colonies and sightings are paired.
 import ./evidence { Evidence }
-
-// A pair joins by itself only if it's this many points ahead of every rival.
-pub const clear_lead = 10
+import ./tolerances
+import ./tolerances { clear_lead }
 
 // A row of the register and a row of the slate, by their indexes.
 pub data Link { colony: Size, sighting: Size }
@@ -66,7 +65,7 @@ pub fn Candidate.is_clear(self, candidates: [Candidate]) -> Bool {
       and @evidence.tags.count(:stray_zero) == 0
       and @evidence.tags.count(:hidden) <= 1
       and @evidence.tags.count(:agrees) >= 1
-      and @evidence.gap <= evidence.tape_slack
+      and @evidence.gap <= tolerances.tape_slack
       and @evidence.is_likely_size()
   }
 

@@ -7,6 +7,7 @@ import ./rows { Coral, Row }
 import ./spots { Spot }
 import ./survey { Decision, Side, Survey, Verdict }
 import ./tape { Position, Tape }
+import ./tape_length
 
 // A readable row, with its `position` on last year's tape.
 pub data Placed { spot: Spot, coral: Coral, position: Position }
@@ -23,7 +24,7 @@ pub fn Tracks.new(entered: Survey) -> Tracks {
   today = if entered.tape_length is some(length) {
     Tape { length, is_reversed: entered.is_reversed }
   } else {
-    tape.guess(rows.corals_in(register), rows.corals_in(slate), entered.is_reversed)
+    tape_length.guess(rows.corals_in(register), rows.corals_in(slate), entered.is_reversed)
   }
 
   Tracks { register, slate, tape: today }.switched(entered.is_reversed, entered.lines_up)

@@ -4,6 +4,7 @@ must not panic
 import ./evidence { Evidence }
 import ./pairing { Candidate, Link }
 import ./tag
+import ./tolerances
 import ./tracks { Placed, Tracks }
 
 pub fn weigh(colony: Placed, sighting: Placed) -> Candidate {
@@ -66,7 +67,7 @@ pub fn candidates(tracks: Tracks) -> List<Candidate> {
       }
 
       // Most pairs are out of reach, where only a whole tag is worth weighing.
-      is_far = (colony.position - sighting.position).abs() > evidence.reach
+      is_far = (colony.position - sighting.position).abs() > tolerances.reach
       if is_far and fingerprints[at] != fingerprint {
         prove not weigh(colony, sighting).evidence.is_possible()
         continue

@@ -1,6 +1,6 @@
 // One possible pair, with the reasoning behind its score.
-import ../rules/evidence
 import ../rules/spots { Spot }
+import ../rules/tolerances
 import ../rules/tracks { Placed }
 import ../rules/weighing
 import ../session
@@ -27,19 +27,19 @@ pub view Card(subject: Spot, ends: (Placed, Placed), badge: Str, children: view(
         label="Digits"
         text={reasons.digits(weighed)}
         points={weighed.digit_points()}
-        most={evidence.most_digit_points}
+        most={tolerances.most_digit_points}
       />
       <Clue
         label="Position"
         text={reasons.position(weighed)}
         points={weighed.position_points()}
-        most={evidence.most_position_points}
+        most={tolerances.most_position_points}
       />
       <Clue
         label="Size"
         text={reasons.size(weighed)}
         points={weighed.size_points()}
-        most={evidence.most_size_points}
+        most={tolerances.most_size_points}
       />
     </dl>
     children()

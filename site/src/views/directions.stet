@@ -61,7 +61,7 @@ pub fn is_undecided(laid: Board, stop: Stop) -> Bool {
 pub fn cautions(laid: Board) -> List<Text> {
   var found = List<Text>()
   today = laid.tracks.tape
-  if today.is_blind() {
+  if today.needs_length() {
     found.push(
       "The tags don't show how long the tape is, so these marks suppose {in_meters(today.length)} and may be far out. Enter its length."
     )

@@ -2,12 +2,12 @@
 import icons { Icon }
 import widgets/toasts
 import ../rules/advice { Advice }
-import ../rules/anchors
 import ../rules/doubts { Standing }
 import ../rules/length { Length, centimeter }
 import ../rules/rows
 import ../rules/survey { Side }
-import ../rules/tape
+import ../rules/tape_length
+import ../rules/tolerances
 import ../session
 import ./sonar { Sonar }
 
@@ -94,10 +94,10 @@ view AnchorCount() {
   <p class="anchors" class.too-few={not today.is_lined_up()} role="status">
     <Icon name={icons.diamond}/>
     if not today.is_lined_up() {
-      "Too few anchors to line up: {found} of the {anchors.fewest} needed. "
+      "Too few anchors to line up: {found} of the {tolerances.fewest_anchors} needed. "
       "An anchor is a whole tag that's in each list once, drifts within "
-      "{length.in_meters(anchors.drift_slack)} of a neighboring one, and is at least "
-      "{length.in_meters(anchors.spacing)} past the last anchor."
+      "{length.in_meters(tolerances.drift_slack)} of a neighboring one, and is at least "
+      "{length.in_meters(tolerances.anchor_spacing)} past the last anchor."
     } else if not today.is_reversed and drifts.min() is some(least) and drifts.max() is some(most) {
       "Lined up by {found} anchors, {drift_range(least, most)}."
     } else {
@@ -130,9 +130,9 @@ view TapeAdvice() {
   live suggestion = advice.suggest(@tracks, @lines_up, @clear_now)
 
   today = session.laid.tracks.tape
-  farthest = tape.farthest_of(rows.corals_in(session.laid.tracks.slate))
+  farthest = tape_length.farthest_of(rows.corals_in(session.laid.tracks.slate))
 
-  if today.is_blind() {
+  if today.needs_length() {
     <p class="advice" role="status">
       <Icon name={icons.ruler}/>
       "Enter the tape's length. The tags don't give it, so nothing joins by itself until you do."
@@ -165,7 +165,7 @@ fn in_words(suggested: Advice, lines_up: Bool) -> Text {
   var text = if change.flips_reversed { "The tape may run the other way. " } else { "" }
   matches = suggested.gives.clear.with_noun("clear match", "clear matches")
   text += "Switching {switches} gives {matches} instead of {suggested.instead_of}"
-  if turned.is_blind() {
+  if turned.needs_length() {
     text += ", if you then confirm that it's {length.in_meters(turned.length)} long"
   }
 

@@ -1,5 +1,5 @@
-import ../rules/survey { Survey }
 import ../rules/board
+import ../rules/survey { Survey }
 
 fn plot_of(entered: Survey) -> Plot { Plot(board.reconcile(entered).tracks, 1.0) }
 

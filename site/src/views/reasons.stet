@@ -4,6 +4,7 @@ import ../rules/doubts
 import ../rules/evidence { Evidence }
 import ../rules/length { Width, in_centimeters, in_meters }
 import ../rules/pairing { Candidate, Link }
+import ../rules/tolerances
 import ../rules/tracks { Placed }
 
 // Tags can repeat, so a row's name includes its distance, as that's written in its list.
@@ -76,7 +77,7 @@ pub fn hold(laid: Board, candidate: Candidate) -> Text {
     :weak(:stray_zero) => "One tag has a zero where the other has a dash. Could they be the same?"
     :weak(:few_digits) => "Too little of the tag is legible to be sure."
     :weak(:out_of_place) =>
-      "It's more than {in_meters(evidence.tape_slack)} out of place. Could it have moved?"
+      "It's more than {in_meters(tolerances.tape_slack)} out of place. Could it have moved?"
     :weak(:odd_size) => "That's an unusual change in size for one year."
     :reopened => "You reopened this pair, so it waits for you."
     :rival_gone => "It had a close rival, which is now paired or ruled out."
