@@ -3,55 +3,52 @@ must not panic
 
 import ./length { Length, meter }
 import ./pairing { Link }
+import ./reversing
 import ./rows { Coral, Row }
 import ./tag
 import ./tolerances { anchor_spacing, drift_slack }
 
-// The places of a colony and its sighting, which both grow in the direction of last year's tape.
+// The distances of a colony and its sighting, each as it's written on its own tape.
 pub data Anchor { link: Link, colony: Length, sighting: Length }
 
-pub fn Anchor.drift(self) -> Int { @sighting - @colony }
-
-pub type Anchors { pub readonly all: List<Anchor> }
-  claim are_spaced(@all)
-
-pub fn Anchors.new() -> Anchors { Anchors { all: [] } }
-
-pub spec fn are_spaced(all: [Anchor]) -> Bool {
+// Each is at least a meter past the one before on both tapes, going the way that last year's runs.
+pub spec fn are_spaced(all: [Anchor], is_reversed: Bool) -> Bool {
   every later in 0..all.size {
     every earlier in 0..later {
-      all[earlier].colony + meter <= all[later].colony
-        and all[earlier].sighting + meter <= all[later].sighting
+      (low, high) = (all[earlier], all[later])
+      low.colony + meter <= high.colony
+        and if is_reversed {
+          high.sighting + meter <= low.sighting
+        } else {
+          low.sighting + meter <= high.sighting
+        }
     }
   }
 }
 
-// A reversed tape's length adds the same to every drift, so any will do. This takes the longest.
-pub fn turn(mark: Int, is_reversed: Bool) -> Int {
-  proved require mark.abs() <= 10_000 * meter
+// It only compares one match with another, so a reversed tape's length plays no part.
+pub fn find(register: [Row], slate: [Row], is_reversed: Bool) -> List<Anchor> {
+  claim every it in result { is_sole_match(it, register, slate) }
+  claim are_spaced(result, is_reversed)
 
-  if is_reversed { 1000 * meter - mark } else { mark }
-}
-
-pub fn find(register: [Row], slate: [Row], is_reversed: Bool) -> Anchors {
-  claim every it in result.all { is_sole_match(it, register, slate, is_reversed) }
-
-  matches = sole_matches(register, slate, is_reversed).sorted_by(it => (it.colony, it.drift()))
+  matches = sole_matches(register, slate)
+    .sorted_by(it => (it.colony, reversing.turn(it.sighting, is_reversed)))
   var all = List<Anchor>()
   for at, it in matches {
-    is_steady = it.drifts_with(matches.get(at - 1)) or it.drifts_with(matches.get(at + 1))
-    if is_steady and it.is_beyond(all.last()) { all.push(it) }
+    is_steady = it.drifts_with(matches.get(at - 1), is_reversed)
+      or it.drifts_with(matches.get(at + 1), is_reversed)
+    if is_steady and it.is_beyond(all.last(), is_reversed) { all.push(it) }
   }
 
-  Anchors { all }
+  all
 }
 
 // Its rows' tags agree in full with each other and with no other row, and its places are theirs.
-pub spec fn is_sole_match(it: Anchor, register: [Row], slate: [Row], is_reversed: Bool) -> Bool {
+pub spec fn is_sole_match(it: Anchor, register: [Row], slate: [Row]) -> Bool {
   colony = register.get(it.link.colony)?.coral() else return false
   sighting = slate.get(it.link.sighting)?.coral() else return false
   it.colony == colony.distance
-    and it.sighting == turn(sighting.distance, is_reversed)
+    and it.sighting == sighting.distance
     and every index, row in slate {
       if row.reading is :coral(other) {
         tag.compare(colony.tag, other.tag).is_exact() == (index == it.link.sighting)
@@ -64,13 +61,20 @@ pub spec fn is_sole_match(it: Anchor, register: [Row], slate: [Row], is_reversed
     }
 }
 
-fn Anchor.drifts_with(self, neighbor: Anchor?) -> Bool {
-  neighbor is some(other) and (@drift() - other.drift()).abs() <= drift_slack
+// How far it's past `other` on last year's tape, and on today's.
+fn Anchor.past(self, other: Anchor, is_reversed: Bool) -> (Int, Int) {
+  (@colony - other.colony, reversing.turn(@sighting - other.sighting, is_reversed))
 }
 
-fn Anchor.is_beyond(self, latest: Anchor?) -> Bool {
-  last = latest else return true
-  @colony - last.colony >= anchor_spacing and @sighting - last.sighting >= anchor_spacing
+// Two that drift alike are as far apart on both tapes.
+fn Anchor.drifts_with(self, neighbor: Anchor?, is_reversed: Bool) -> Bool {
+  (last_year, today) = @past(neighbor else return false, is_reversed)
+  (today - last_year).abs() <= drift_slack
+}
+
+fn Anchor.is_beyond(self, latest: Anchor?, is_reversed: Bool) -> Bool {
+  (last_year, today) = @past(latest else return true, is_reversed)
+  last_year >= anchor_spacing and today >= anchor_spacing
 }
 
 // A readable row, with the fingerprint that saves comparing most tags.
@@ -103,8 +107,8 @@ fn agree(colony: Entry, sighting: Entry) -> Bool {
     and tag.compare(colony.coral.tag, sighting.coral.tag).is_exact()
 }
 
-fn sole_matches(register: [Row], slate: [Row], is_reversed: Bool) -> List<Anchor> {
-  claim every it in result { is_sole_match(it, register, slate, is_reversed) }
+fn sole_matches(register: [Row], slate: [Row]) -> List<Anchor> {
+  claim every it in result { is_sole_match(it, register, slate) }
 
   (colonies, sightings) = (entries(register), entries(slate))
   colonies.filter_map(colony => {
@@ -114,7 +118,7 @@ fn sole_matches(register: [Row], slate: [Row], is_reversed: Bool) -> List<Anchor
     Anchor {
       link: Link { colony: colony.index, sighting: sighting.index },
       colony: colony.coral.distance,
-      sighting: turn(sighting.coral.distance, is_reversed),
+      sighting: sighting.coral.distance,
     }
   })
 }

@@ -3,7 +3,7 @@ import ./example
 fn tags(register: Str, slate: Str, is_reversed: Bool = false) -> Text {
   colonies = rows.read_rows(register)
   found = find(colonies, rows.read_rows(slate), is_reversed)
-  found.all.map(it => colonies[it.link.colony].coral()?.tag else "?").join(" ")
+  found.map(it => colonies[it.link.colony].coral()?.tag else "?").join(" ")
 }
 
 const three = "550 0.4 25\n101 3 30\n202 4 40\n303 20 20"

@@ -2,7 +2,7 @@
 // from the survey at each change.
 must not panic
 
-import ./anchors { Anchors }
+import ./anchors
 import ./pairing { Candidate, Link, Pairing }
 import ./rows
 import ./spots { Spot }
@@ -47,7 +47,7 @@ pub fn reconcile(entered: Survey) -> Board {
     == if entered.lines_up {
       anchors.find(result.tracks.register, result.tracks.slate, entered.is_reversed)
     } else {
-      Anchors()
+      []
     }
 
   // No candidate is left out, and each decision reaches just the rows that it was made about.
@@ -83,7 +83,7 @@ pub fn reconcile(entered: Survey) -> Board {
   spec sightings = rows.corals_in(result.tracks.slate)
   spec lacks_length = entered.tape_length is none
     and tape_length.from_tags(colonies, sightings) is none
-    and result.tracks.tape.anchors.all.size < 3
+    and result.tracks.tape.anchors.size < 3
   claim result.tracks.tape.needs_length() == (entered.is_reversed and lacks_length)
   claim if entered.is_reversed and lacks_length {
     every link in result.pairing.links { result.confirmed.has(link) }
@@ -119,7 +119,7 @@ pub proof fn decisions_settle_no_other_doubt(entered: Survey, laid: Board, undec
 
 pub proof fn anchors_land_on_their_colonies(entered: Survey, tracks: Tracks, it: anchors.Anchor) {
   require reconcile(entered) returns _, tracks == reconcile(entered).tracks
-  require tracks.tape.is_lined_up(), tracks.tape.anchors.all.has(it)
+  require tracks.tape.is_lined_up(), tracks.tape.anchors.has(it)
   claim tracks.has_ends(it.link)
   claim tracks.ends(it.link).1.position == tracks.ends(it.link).0.position
   claim tracks.tape.mark_of(tracks.ends(it.link).0.position)

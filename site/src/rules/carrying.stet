@@ -1,49 +1,81 @@
 // Carries a place from one year's tape to the other's, by the anchors on either side of it.
 must not panic
 
-import ./anchors { Anchor, Anchors }
-import ./length { Length, meter }
+import ./anchors { Anchor }
+import ./length { Length, longest }
+import ./reversing
+import ./tape { Position, Tape }
+
+// The marks of last year's tape, or those of today's, whichever way it runs.
+type Ruler = last_year | today | today_reversed
+
+fn Ruler.mark(self, anchor: Anchor) -> Length {
+  if self == :last_year { anchor.colony } else { anchor.sighting }
+}
+
+// How far `mark` is past an anchor, going the way that last year's tape runs.
+fn Ruler.past(self, anchor: Anchor, mark: Int) -> Int {
+  proved require mark.abs() <= 10 * longest
+  claim result == match self {
+    :last_year => mark - anchor.colony
+    :today => mark - anchor.sighting
+    :today_reversed => anchor.sighting - mark
+  }
+
+  reversing.turn(mark - @mark(anchor), self == :today_reversed)
+}
+
+// The mark that's a `stretch` past an anchor.
+fn Ruler.onward(self, anchor: Anchor, stretch: Int) -> Int {
+  proved require stretch.abs() <= 3 * longest
+  claim @past(anchor, result) == stretch
+
+  @mark(anchor) + reversing.turn(stretch, self == :today_reversed)
+}
+
+// How far one anchor is past another.
+fn Ruler.span(self, low: Anchor, high: Anchor) -> Int { @past(low, @mark(high)) }
 
 pub type Way = to_last_year | to_today
 
-pub fn Way.from(self, anchor: Anchor) -> Length {
-  if self == :to_today { anchor.colony } else { anchor.sighting }
+// The ruler that a place is carried from, and the one that it's carried to.
+fn Way.rulers(self, tape: Tape) -> (Ruler, Ruler) {
+  today: Ruler = if tape.is_reversed { :today_reversed } else { :today }
+  if self == :to_today { (:last_year, today) } else { (today, :last_year) }
 }
 
-pub fn Way.to(self, anchor: Anchor) -> Length {
-  if self == :to_today { anchor.sighting } else { anchor.colony }
-}
-
-pub fn carry(pinned: Anchors, way: Way, place: Int) -> Int {
-  proved require pinned.all.size >= 1, place.abs() <= 2000 * meter
-  spec first = pinned.all[0]
-  spec last = pinned.all[pinned.all.size - 1]
+pub fn carry(tape: Tape, way: Way, place: Position) -> Int {
+  proved require tape.anchors.size >= 1
+  spec first = tape.anchors[0]
+  spec last = tape.anchors[tape.anchors.size - 1]
+  spec from = way.rulers(tape).0
+  spec to = way.rulers(tape).1
 
   // An anchor lands on its partner, and nothing crosses one.
-  claim every it in pinned.all {
-    (if place <= way.from(it) { result <= way.to(it) })
-      and (if place >= way.from(it) { result >= way.to(it) })
+  claim every it in tape.anchors {
+    (if from.past(it, place) <= 0 { to.past(it, result) <= 0 })
+      and (if from.past(it, place) >= 0 { to.past(it, result) >= 0 })
   }
 
   // Outside the anchors, the nearest one's drift applies.
-  claim if place <= way.from(first) { result - place == way.to(first) - way.from(first) }
-  claim if place >= way.from(last) { result - place == way.to(last) - way.from(last) }
+  claim if from.past(first, place) <= 0 { to.past(first, result) == from.past(first, place) }
+  claim if from.past(last, place) >= 0 { to.past(last, result) == from.past(last, place) }
 
   // Between two, it's in proportion, to the nearest millimeter.
-  claim every at in 1..pinned.all.size {
-    (low, high) = (pinned.all[at - 1], pinned.all[at])
-    (run, rise) = (way.from(high) - way.from(low), way.to(high) - way.to(low))
-    if way.from(low) <= place < way.from(high) {
-      -run < 2 * ((result - way.to(low)) * run - (place - way.from(low)) * rise) <= run
-    }
+  claim every at in 1..tape.anchors.size {
+    (low, high) = (tape.anchors[at - 1], tape.anchors[at])
+    (part, run, rise) = (from.past(low, place), from.span(low, high), to.span(low, high))
+    if 0 <= part < run { -run < 2 * (to.past(low, result) * run - part * rise) <= run }
   }
 
-  all = pinned.all
-  passed = all.partition_point(it => way.from(it) <= place)
-  if passed == 0 { return way.to(all[0]) + place - way.from(all[0]) }
-  (from, to) = (way.from(all[passed - 1]), way.to(all[passed - 1]))
-  next = all.get(passed) else return to + place - from
-  to + share(place - from, way.from(next) - from, way.to(next) - to)
+  all = tape.anchors
+  (source, target) = way.rulers(tape)
+  passed = all.partition_point(it => source.past(it, place) >= 0)
+  if passed == 0 { return target.onward(all[0], source.past(all[0], place)) }
+  low = all[passed - 1]
+  part = source.past(low, place)
+  high = all.get(passed) else return target.onward(low, part)
+  target.onward(low, share(part, source.span(low, high), target.span(low, high)))
 }
 
 // What's to `rise` as `part` is to `run`, to the nearest whole number.
@@ -55,7 +87,20 @@ fn share(part: Length, run: Length, rise: Length) -> Int {
   (2 * part * rise + run) / (2 * run)
 }
 
-pub proof fn keeps_order(pinned: Anchors, way: Way, a: Int, b: Int) {
-  require pinned.all.size >= 1, -2000 * meter <= a <= b <= 2000 * meter
-  claim carry(pinned, way, a) <= carry(pinned, way, b)
+pub proof fn keeps_order(tape: Tape, way: Way, a: Position, b: Position) {
+  require tape.anchors.size >= 1
+
+  spec first = tape.anchors[0]
+  spec from = way.rulers(tape).0
+  spec to = way.rulers(tape).1
+
+  require from.past(first, a) <= from.past(first, b)
+
+  claim to.past(first, carry(tape, way, a)) <= to.past(first, carry(tape, way, b))
+
+  // Each way of counting is quick to prove alone.
+  prove to.past(first, carry(tape, way, a)) <= to.past(first, carry(tape, way, b)) by {
+    cases way
+    cases tape.is_reversed
+  }
 }

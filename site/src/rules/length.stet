@@ -3,8 +3,10 @@
 pub const centimeter = 10
 pub const meter = 1000
 
-// No survey tape is longer than a kilometer.
-pub type Length = Int where 0 <= it <= 1000 * meter
+// No survey tape is longer than this, so a row can't give a larger distance or width.
+pub const longest = 1000 * meter
+
+pub type Length = Int where 0 <= it <= longest
 
 pub type Width = Length where it > 0
 
@@ -39,7 +41,7 @@ pub fn in_meters(length: Int) -> Text {
 
 // A half goes away from zero.
 pub fn to_nearest_tenth(length: Int) -> Int {
-  proved require length.abs() <= 10_000 * meter
+  proved require length.abs() <= 10 * longest
   claim result % 100 == 0 and (result - length).abs() <= 50
 
   (length + if length < 0 { -50 } else { 50 }) / 100 * 100

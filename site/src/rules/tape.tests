@@ -34,5 +34,5 @@ test "a reversed tape is lined up too" {
 
 test "two anchors don't line it up" {
   tape = lined_up("1 0 9\n2 10 9", "1 1 9\n2 11 9")
-  expect tape.anchors.all.size == 2 and tape.place_of(1000) == 1000 and tape.mark_of(0) == 0
+  expect tape.anchors.size == 2 and tape.place_of(1000) == 1000 and tape.mark_of(0) == 0
 }

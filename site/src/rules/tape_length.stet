@@ -10,13 +10,10 @@ import ./tolerances { length_slack, length_step, rounding_slack }
 // The tags say, if enough of them agree. Otherwise it's a blind guess: the farthest row, rounded
 // up.
 pub fn guess(colonies: [Coral], sightings: [Coral], is_reversed: Bool) -> Tape {
-  if from_tags(colonies, sightings) is some(length) { return Tape { length, is_reversed } }
+  if from_tags(colonies, sightings) is some(length) { return Tape(length, is_reversed) }
   farthest = max(farthest_of(colonies), farthest_of(sightings))
-  Tape {
-    length: max(1, farthest.ceil_div(length_step)) * length_step,
-    is_reversed,
-    is_length_known: false,
-  }
+  rounded_up = max(1, farthest.ceil_div(length_step)) * length_step
+  Tape(rounded_up, is_reversed, is_length_known: false)
 }
 
 pub fn farthest_of(corals: [Coral]) -> Int { corals.map(coral => coral.distance).max() else 0 }

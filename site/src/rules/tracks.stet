@@ -1,7 +1,7 @@
 // The two lists' rows, each at its place along last year's tape. Nothing is paired yet.
 must not panic
 
-import ./anchors { Anchors }
+import ./anchors
 import ./pairing { Link }
 import ./rows { Coral, Row }
 import ./spots { Spot }
@@ -22,7 +22,7 @@ pub type Tracks {
 pub fn Tracks.new(entered: Survey) -> Tracks {
   (register, slate) = (rows.read_rows(entered.register), rows.read_rows(entered.slate))
   today = if entered.tape_length is some(length) {
-    Tape { length, is_reversed: entered.is_reversed }
+    Tape(length, entered.is_reversed)
   } else {
     tape_length.guess(rows.corals_in(register), rows.corals_in(slate), entered.is_reversed)
   }
@@ -32,8 +32,8 @@ pub fn Tracks.new(entered: Survey) -> Tracks {
 
 // The same rows, with the two switches set this way.
 pub fn Tracks.switched(self, is_reversed: Bool, lines_up: Bool) -> Tracks {
-  found = if lines_up { anchors.find(@register, @slate, is_reversed) } else { Anchors() }
-  Tracks { ..self, tape: Tape { ..@tape, is_reversed, anchors: found } }
+  found = if lines_up { anchors.find(@register, @slate, is_reversed) } else { [] }
+  Tracks { ..self, tape: @tape.switched(is_reversed, found) }
 }
 
 pub fn Tracks.rows(self, side: Side) -> [Row] {
@@ -105,7 +105,7 @@ pub fn Tracks.in_order(self, side: Side) -> List<Placed> {
 }
 
 pub fn Tracks.is_anchor(self, spot: Spot) -> Bool {
-  @tape.is_lined_up() and @tape.anchors.all.any(it => spot.is_in(it.link))
+  @tape.is_lined_up() and @tape.anchors.any(it => spot.is_in(it.link))
 }
 
 pub fn Tracks.has_ends(self, link: Link) -> Bool {

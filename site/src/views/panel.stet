@@ -88,8 +88,7 @@ view TapeControls() {
 
 view AnchorCount() {
   today = session.laid.tracks.tape
-  found = today.anchors.all.size
-  drifts = today.anchors.all.map(it => it.drift())
+  found = today.anchors.size
 
   <p class="anchors" class.too-few={not today.is_lined_up()} role="status">
     <Icon name={icons.diamond}/>
@@ -98,7 +97,7 @@ view AnchorCount() {
       "An anchor is a whole tag that's in each list once, drifts within "
       "{length.in_meters(tolerances.drift_slack)} of a neighboring one, and is at least "
       "{length.in_meters(tolerances.anchor_spacing)} past the last anchor."
-    } else if not today.is_reversed and drifts.min() is some(least) and drifts.max() is some(most) {
+    } else if today.drifts() is some((least, most)) {
       "Lined up by {found} anchors, {drift_range(least, most)}."
     } else {
       "Lined up by {found} anchors."

@@ -126,7 +126,7 @@ pub fn Plot.ticks(self, side: Side, today: Tape) -> List<Tick> {
 // Lining up can bring any stretch of today's tape onto the panel, and squeeze its marks together.
 fn Scale.lined_up_ticks(self, today: Tape) -> List<Tick> {
   var ticks = List<Tick>()
-  for mark in @marks(1000 * meter) {
+  for mark in @marks(length.longest) {
     x = @x(today.place_of(mark))
     is_crowded = ticks.last() is some(last) and (x - last.x).abs() < mark_width
     is_on_panel = mark_width / 2.0 <= x <= @width - mark_width / 2.0
