@@ -98,9 +98,16 @@ pub proof fn keeps_order(tape: Tape, way: Way, a: Position, b: Position) {
 
   claim to.past(first, carry(tape, way, a)) <= to.past(first, carry(tape, way, b))
 
-  // Each way of counting is quick to prove alone.
-  prove to.past(first, carry(tape, way, a)) <= to.past(first, carry(tape, way, b)) by {
-    cases way
-    cases tape.is_reversed
+  // An anchor between the two keeps them apart, and otherwise they're in proportion to one span.
+  all = tape.anchors
+  passed = all.partition_point(it => from.past(it, a) >= 0)
+  if 0 < passed < all.size and from.past(all[passed], b) < 0 {
+    (low, high) = (all[passed - 1], all[passed])
+    (run, rise) = (from.span(low, high), to.span(low, high))
+    (of_a, of_b) = (to.past(low, carry(tape, way, a)), to.past(low, carry(tape, way, b)))
+    prove 2 * (of_a * run - from.past(low, a) * rise) <= run
+    prove -run < 2 * (of_b * run - from.past(low, b) * rise)
+    prove from.past(low, a) * rise <= from.past(low, b) * rise
+    prove of_a <= of_b
   }
 }
