@@ -56,13 +56,13 @@ pub fn Line.columns(self, mark: Ascii) -> List<Text>? {
 pub type WidthCell = measured(Width) | unmeasured | zero | too_large | no_number
 
 pub fn read_width(cell: Str) -> WidthCell {
+  // A comma may set off the note, as it may after a number.
+  marks = cell.trim_suffix(",")
+  if marks.starts_with("?") and marks.bytes.all(c => c == '?') { return :unmeasured }
   if length.parse(cell, :centimeters) is some(number) {
     return :measured(Width.of(number) else return :zero)
   }
 
-  // A comma may set off the note, as it may after a number.
-  marks = cell.trim_suffix(",")
-  if not marks.is_empty() and marks.bytes.all(c => c == '?') { return :unmeasured }
   if length.is_number(cell) { :too_large } else { :no_number }
 }
 
@@ -115,11 +115,9 @@ fn split_at_spaces(text: Str) -> List<Text> {
   var cells = List<Text>()
   words = unicode.words(text)
   for at, word in words {
-    symbol = without_punctuation(word)
-    is_unit = Unit.all.any(unit => symbol.equals_no_case_ascii(unit.symbol))
     follows_number = cells.size is 2 | 3 and ends_in_digit(cells[cells.size - 1])
     may_start_note = cells.size == 3 and (word == "M." or is_meters_or_genus(words[at..]))
-    if is_unit and follows_number and not may_start_note {
+    if follows_number and not may_start_note and unit_in(word) is some(symbol) {
       cells[cells.size - 1].add(symbol)
     } else {
       cells.push(word)
@@ -127,6 +125,11 @@ fn split_at_spaces(text: Str) -> List<Text> {
   }
 
   cells
+}
+
+fn unit_in(word: Str) -> Str? {
+  symbol = without_punctuation(word)
+  if Unit.all.any(unit => symbol.equals_no_case_ascii(unit.symbol)) { symbol } else { none }
 }
 
 // After a width, the M of "M cavernosa" is short for a genus, but that of "M pale" is meters.

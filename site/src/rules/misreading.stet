@@ -12,8 +12,11 @@ pub fn has_no_numerals(text: Str) -> Bool { not text.bytes.any(c => c.is_digit()
 
 // Word processors and notes apps have line breaks of their own, which a text field doesn't honor.
 pub fn has_soft_break(text: Str) -> Bool {
-  characters = unicode.trim(text).char_list()
-  characters.any(c => c is '\r' | '\u{b}' | '\u{c}' | '\u{85}' | '\u{2028}' | '\u{2029}')
+  for c in unicode.trim(text).chars {
+    if c is '\r' | '\u{b}' | '\u{c}' | '\u{85}' | '\u{2028}' | '\u{2029}' { return true }
+  }
+
+  false
 }
 
 // The second word of such a tag would be taken for the distance.
