@@ -1,154 +1,177 @@
 # Coral Tag Matcher
 
-Reconciles last year's tagged coral colonies with today's dive notes, and turns whatever is left into a search route for the last dive. It runs in the browser, with no server, and saves your work there. It's written in Stet, whose pages are experimental, and has been tried only in Chromium.
+This page is for a reef ecologist who has one dive left to account for last year's tagged corals. It pairs last year's register with today's slate, even where growth hides part of a tag, and turns the colonies that are left into a search route. It runs in the browser, with no server, and saves your work there.
+
+## Running it
+
+It's written in Stet. Its rules are in site/src/rules, and what it shows is in site/src/views.
 
     stet run --watch    # serves it at http://127.0.0.1:8080, with Node 22.15 or later
     stet prove
     stet test           # needs Chromium
     stet release        # writes the site to site/dist
 
-## Using it
+## Doing the job
 
-It opens on an invented transect that has a tie, a misread digit, a buried tag, a broken colony, one that has rolled away, a stranger and a smudge.
+The page opens on an invented transect with some awkward cases. Press *Paste your own lists*, and paste this as the register:
 
-1. **Lists.** Paste the register and the slate. A line is a tag, a distance in meters, a width in centimeters and any note, as in `4?2 3.5 27 pale edge`. Each `?` in a tag is a hidden digit, and a width of `?` wasn't measured. Spaces, tabs, commas or semicolons can separate the cells. A number may have its own unit of mm, cm or m, in the same cell. Any other word after the width starts the note.
-2. **The sonar** joins clear matches with solid lines, and candidates with dotted ones. Pick any coral, by pointer or arrow keys, to see its reasoning. If the tape was laid from the wrong end, switch on *Reverse today's tape*. Unless you give its length, that's worked out from two or more whole tags that agree. A tag counts once, however often or in whatever spelling it's written, and not at all if its rows in one list differ in distance. Without two that agree, the length is a blind guess, of the farthest row rounded up to 5 m. Then nothing joins by itself, a message by the switch asks for the length, and the route warns that its marks may be far out. Your own pairs stay, and candidates are offered by the guess, so the right one may be missing. If the tape started off its mark, sagged or went around a boulder, switch on *Line up by the tags*. Zoom out to see the whole tape, which leaves off the labels that then have no room.
-3. **Matches.** Pair or rule out each doubtful sighting's candidates. You can also pair any two free rows by hand, and undo any match.
-4. **Search route.** Copy or print the stops, which go by the marks on today's tape. On the sonar, close stops share a label, such as 2–4. Add what you find to the slate.
-5. **Every row** accounts for each pasted line, and downloads as CSV.
+    101 2.0 30 Porites
+    211 9.6 30
+    217 10.2 30
+    305 15.5 15 under a ledge
+    402 23.5 29
 
-## How it matches
+Then paste this as the slate:
 
-A pair scores up to 50 points for legible digits, 30 for position and 20 for size. It joins by itself only if:
+    101 2.1 32
+    21? 9.9 32
+    4?2 23.6 31
 
-- at most one digit is hidden, and the rest agree;
-- it's within 0.5 m of last year's place;
-- it has grown by at most 35%, shrunk by at most 20%, or changed by at most 3 cm, unless its size wasn't measured;
-- the tape isn't reversed, or it's lined up, or you or the tags have given its length; and
-- it's 10 points ahead of every rival for either row, and no rival has the whole tag. If a rival has no wrong digit and no more hidden ones, place and size alone have to give that lead, since zeros earn points only where they're written. If a rival's size wasn't measured, points for size don't count toward the lead.
+The sonar joins 101 with 101, and 402 with `4?2`, by solid lines. `21?` fits 211 and 217 equally well, so it gets dotted lines and waits for you. Open *Matches* and press *Pair with 217*. Then open *Search route*, where *Copy* gives this:
 
-A whole tag is offered at any distance, a partial one within 2 m, and one with a single wrong digit if its place and size both fit. These tolerances are a judgment, and haven't been tried on field data.
+    Search route, by the marks on today's tape
+    1. At 9.6 m: 211, 30 cm wide
+       7.6 m past 101 (seen at 2.1 m)
+       0.6 m before 217 (seen as 21? at 9.9 m)
+    2. At 15.5 m: 305, 15 cm wide, under a ledge
+       5.3 m past 217 (seen as 21? at 9.9 m)
+       8.0 m before 402 (seen as 4?2 at 23.6 m)
 
-Where the brief was silent:
+Copy or print the route, and add what you find to the slate. Pick any coral on the sonar, by pointer or arrow keys, to see its reasoning. *Every row* accounts for each pasted line, and downloads as CSV.
 
-- Settling one doubt never settles another. The last candidate left still waits for you.
-- A colony stays on the route, marked "Maybe seen", until it's paired. Both a clear match and one of yours count as a confirmed neighbor.
-- Decisions outlast both switches, edits to other rows, and changes to a row's note or spacing. Changing its tag, distance or width sets them aside, until a row with those three appears again. So does rewording two rows at once that have the same three.
-- A row keeps its decisions when you copy it and edit the copy. *Copying a row*, below, has the details.
-- If you erase a whole list and paste it again, or delete one of two identical lines that are side by side, twins take their decisions in order from the top.
-- If saved work can't be read, the page says so and opens the example. The message stays, and what's saved is left alone, until you change something.
-- If saved work gives a row two partners, or a pair two verdicts, each of those pairs waits for you again, and no clear match takes a row from one that you had paired. Both lists and your other decisions are kept, and the page says so until your next change. That goes for another tab's work too. A pair that you made by hand may not be offered, and damage that still reads as sound work can't be noticed.
-- Undo takes back a paste, a run of typing or a run of erasing as one step. It keeps 200 steps, until the page is reloaded or another tab makes a change.
-- In a list, Ctrl+Z does what Undo does, even if that step was in the other list or was a decision. Ctrl+Shift+Z and Ctrl+Y do what Redo does. The browser's own Undo and Redo, from its menu, do nothing to a list.
-- The zeros at the start of any number in a tag may be dropped or hidden, so `42` fits both `042` and `?42`, and `A-12` both `A-012` and `A-?12`. Other zeros count, so `A-102` isn't `A-12`, and `A-0` isn't `A`.
-- If both tags have a dash or underscore between two digits, they're compared part by part. Two that only agree without their dashes, as `11-2` and `1-12` do, have one wrong digit. Any other dash is ignored, so `234` is `2-34` and `A56` is `A-56`. Here `?` counts as a digit, and a letter doesn't.
-- In working out a tape's length, `1-12` and `11-2` count as one tag if either list also has `112`, which agrees with both.
-- `3-7` may or may not be `307`, so that pair is offered within 2 m and counts as a rival, but never joins by itself.
-- A heading with no numbers shows as an unreadable row, and a blank line isn't a row. A line with a word processor's soft break in it is one unreadable row. An unreadable row can't be on the route, which says so.
-- If a row starts with a tag, a distance and a width that have only spaces between them, the rest is its note, as in `411 5.1 30 photos 12, 13, 14`. A comma or semicolon may come right after the width, but the comma of `30,5` is a decimal mark. The next rule comes first, and a lone `M` before a note, as in `30 M cavernosa`, makes the row unreadable until the width has its unit.
-- A row whose tag may have a space in it is unreadable. That's any line with two or more tabs whose first cell is two words. It's also a row of spaces whose second cell is only digits and whose fourth is a number, with or without a unit, as in `4 12 3.4 25` or `411 5 30 2 pieces`, and one where a distance and a width follow such digits in columns, as in `4 1 2 | 3 | 25`. Close up the tag, or write the distance as `5.0` or `5m`. If an earlier version of the page saved a decision about such a row, make it again once the row is mended.
-- In a row of commas, a distance or width with a decimal comma is unreadable if it's in quotes, as in `411,"5,1",?`, or if it follows a comma and a space in a row with three or more commas, as in `412, 3,4, ?`. Write it with a point, or put a space after a comma that only separates cells.
-- Some bad rows can't be told from good ones. `412, 3,4` is read as 3 m and 4 cm, and the title `Transect 3 2026` as a colony. A `?` after two numbers is a note, so a split tag in `4 12 3.4 ?` gives a width of 3.4 cm, and a decimal comma in `412,3,4,?` one of 4 cm.
-- Neighbors go by last year's positions, and one that has moved is named as "where 358 was".
-- A colony that lies beyond the zero of a reversed or lined-up tape has a negative mark.
+## The rules
 
-## Copying a row
+### Reading a row
 
-The page goes by a list's text. If you paste a copy of a row, or of several, right above or below the original, it can't tell which is which. So the one that you leave unchanged keeps your earlier decisions, even after a reload. A copy that you paste anywhere else doesn't take them, and a decision that you make while both lines are there follows its own line. You can type the line break before or after the paste.
+Each line that isn't blank is a row. It has a tag, a distance in meters, a width in centimeters and any note, separated by spaces, tabs, commas, semicolons or bars. A number may have a unit of mm, cm or m in its cell. In a row of spaces, all that follows the width is the note, and a comma or semicolon may set it off, though the comma of `30,5` is a decimal mark.
 
-Its limits:
+Each `?` in a tag is a hidden digit. A width that's only question marks, with no unit, wasn't measured. The page calls it "width unknown" and draws it as a square, but the row can still be paired, or be an anchor, a neighbor or a stop.
 
-- While the lines are identical, the earlier decisions may show on either. If you change both, the one that you changed last keeps them.
-- An earlier decision stays on the line where it shows if a later one is in its way, as when you've given the other line a partner too.
-- Two identical lines that you join and split again, or that you cut one of and paste back, count as a row and its copy.
-- If you paste a copy into another line and split it off afterward, the page can take the wrong line for the copy. That happens if the line is indented, or the list has had other identical lines. Press Enter first to be safe.
+A row is unreadable, and the page says why, in these cases, where `?` counts like any other width:
 
-## A width that wasn't measured
+- It has no numbers, as a heading does, or it has a word processor's soft line break.
+- A cell is missing or makes no sense, as with a width of `0` or `2?`, or a `?` in a distance.
+- Its tag has a space in it. The signs include two words before the first of two tabs, and a distance and a width that follow in columns, as in `4 1 2 | 3 | 25`.
+- It's a row of spaces whose second cell is only digits and whose fourth is a number, with or without a unit, as in `4 12 3.4 25` or `411 5 ? 2 pieces`. Close up the tag, or write the distance as `5.0` or `5m`.
+- It's a row of commas, and one of them could be a decimal mark. That shows by quotes, as in `411,"5,1",?`, by the spaces among three or more commas, as in `412, 3,4, ?`, or by a number after a whole distance and width, as in `412,3,4,25`. Write decimals with a point.
+- A lone `M` could be meters or start the note, as in `30 M cavernosa`. Give the width its unit.
 
-In either list, a width that's only question marks means "not measured", as in `411 5.1 ? under a ledge`. Such a row can be paired, or be an anchor, a neighbor or a stop. A width such as `2?`, an empty or absent width, and a `?` in a distance are unreadable.
+### Comparing tags
 
-If either row of a pair lacks a width, the pair gets no points for size, and its size never counts as odd. The page says "width unknown" wherever it would say how wide the coral is, and the sonar draws a square with a question mark in place of a circle. Filling in a width is a change of width.
+The zeros that start any number in a tag may be dropped or hidden, so `42` fits `042` and `?42`, and `A-12` fits `A-012`. Other zeros count, so `A-102` isn't `A-12`, and `A-0` isn't `A`.
 
-Where the ticket was silent:
+If both tags have a dash or underscore between two digits or question marks, they're compared part by part, and `11-2` has one wrong digit against `1-12`. Any other dash is ignored, so `234` is `2-34` and `A56` is `A-56`. `3-7` may or may not be `307`, so that pair is offered like a partial tag, but never joins by itself.
 
-- **A missing width never settles a tie.** With `411 5 30` and `412 5.4 ?` in the register, `41? 5.2 30` scores 80 and 60. It waits, since 412 is only behind for not having been measured, and both candidates say so.
-- Changing `?` to `??` isn't a change of width. A comma may follow it, as in `411 5.1 ?, pale`, but it takes no unit.
-- The rules against misreading a row treat `?` like any other width. So `411 5 ? 2 pieces` needs its distance written as `5.0` or `5m`, and `T1 12, 3, ?` has a split tag.
+### Matching
 
-## Lining up by the tags
+A pair scores up to 50 points for legible digits, 30 for position and 20 for size. A whole tag is offered at any distance, a partial one within 2 m, and one with a single wrong digit if its place and size both fit. A pair joins by itself only if all of these hold:
 
-The switch starts off, also in older saved work, and is saved and undone like the reverse switch. It changes no row as written, and switching it off restores every pair, candidate and mark.
+- At most one digit is hidden, and the rest agree.
+- It's within 0.5 m of last year's place.
+- It has grown by at most 35%, shrunk by at most 20%, or changed by at most 3 cm.
+- It's 10 points ahead of every rival for either row, and no rival has the whole tag. If a rival has no wrong digit and no more hidden ones, place and size alone have to give that lead.
 
-The anchors come from the two lists, and your decisions play no part:
+A pair that lacks a width gets no points for size, and its size never counts as odd. Size is no part of a lead over such a pair, so a missing width never settles a tie.
 
-1. Take each colony and sighting whose tags agree in full, where neither agrees in full with a second row of the other list. Their drift is the sighting's place, after any reversing, minus the colony's.
-2. In order of the colony's place and then of drift, keep those whose drift is within 0.5 m of the one just before or just after.
-3. The first one kept is an anchor, and so is each later one that's at least 1 m beyond the last anchor in both its places.
+### Your decisions
 
-With fewer than three, everything works as if the switch were off, and a message says why. Otherwise each anchor's sighting lands on its colony, a sighting between two anchors lands in proportion, and outside them the nearest one's drift applies, all to the nearest millimeter. Matching goes by these places, and the sonar draws them, with a diamond on each anchor. A reversed tape then needs no length, and giving one changes nothing.
+You can pair or rule out any candidate, pair any two free rows by hand, and undo any match. Settling one doubt never settles another, so even the last candidate waits for you.
 
-The route converts the other way, and shows its marks to 0.1 m. Its heading gives the distance between the first and last, as they're shown. A stop outside the anchors says that its mark is less sure. Lining up never swaps two sightings or two stops.
+Decisions outlast both switches, edits to other rows, and changes to a row's note or spacing, or from `?` to `??`. Changing a row's tag, distance or width sets them aside until a row with those three appears again. So does rewording two rows at once that have the same three.
 
-If another setting of the two switches gives at least two more clear matches, the page suggests the best, with the fewest flips on a tie.
+If you paste a copy of a row right beside it, the line that you leave unchanged keeps your earlier decisions, even after a reload. If you change both, the one that you changed last keeps them. A copy that you paste anywhere else doesn't take them, and a decision that you make while both lines are there follows its own line. You can type the line break before or after the paste.
 
-Its limits:
+### Reversing the tape
 
-- **Two neighbors that moved together can't be told from a shifted tape.** They can become anchors, join as clear matches, and pull the places and marks near them along.
-- **A `?` in a tag keeps it from being an anchor,** even if you pair it yourself.
+If today's tape was laid from the wrong end, switch on *Reverse today's tape*. Unless you give its length, that's worked out from two or more whole tags that agree. A tag counts once, however it's spelled, and not at all if its rows in one list differ in distance. `1-12` and `11-2` count as one tag if either list also has `112`.
 
-Where the ticket was silent:
+Failing that, the length is a blind guess, which is the farthest row rounded up to 5 m. Then only your own pairs stand, the page asks for the length, and the route warns that its marks may be far out.
 
-- A stop that's level with the first or last anchor isn't outside them. A mark that's halfway between two tenths is rounded away from zero.
-- Two sightings may land on the same millimeter. They keep their order along today's tape.
-- An anchor stays one if you undo its match or rule it out, or if its size is odd.
-- The advice counts clear matches as if you had decided nothing. If either switch alone does as well, it suggests the one for lining up.
-- A reversed tape whose length is a blind guess has no clear matches. If no other setting is worth suggesting, the page still says what reversing would give once you confirm the length. It doesn't then advise turning back.
+### Lining up by the tags
 
-## Its rules, and how they're checked
+If the tape started off its mark, sagged or went around a boulder, switch on *Line up by the tags*. The page then finds anchors, and your decisions and the corals' sizes play no part in that:
 
-The rules are in site/src/rules. Their claims are on the functions that the page calls: `loading.open`, `reconcile`, `Survey.decide`, `undo_match`, `ranked`, `queue`, `plan`, `entries` and what they call. REVIEWS.md says which known bugs are open.
+1. It takes each colony and sighting whose tags agree in full with each other and with no other row of the other list. Their drift is the sighting's place, after any reversing, minus the colony's.
+2. In order of the colony's place and then of drift, it keeps those whose drift is within 0.5 m of the one just before or after.
+3. The first one kept is an anchor, and so is each later one that's at least 1 m beyond the last anchor on both tapes.
 
-All the proofs share these gaps:
+With fewer than three anchors, nothing moves and a message says why. Otherwise each anchor gets a diamond, and its sighting lands on its colony. A sighting between two anchors lands in proportion, and outside them the nearest one's drift applies, all to the nearest millimeter. Two that land together keep their order. Matching goes by these places, and a reversed tape's length no longer matters. Switching it off restores every pair, candidate and mark.
 
-- **They start from the rows as they were read.** Splitting a line into cells, reading its tag and numbers, and deciding that it's unreadable are only tested. A misread row is matched as it was misread, and an unreadable one is nobody's rival.
-- **They take the scores and tolerances as given.** The points, the 10-point lead and the limits on place and size are only tested.
-- **They stop short of the screen.** All that the page words, draws, copies, prints, exports, saves and does at a click is only tested.
+If another setting of the two switches gives at least two more clear matches, leaving your decisions aside, the page suggests the best. A tie goes to the fewest flips, and then to lining up. A blind guess gives no clear matches, but with nothing else to suggest, the page says what reversing would give once you confirm the length. It doesn't then advise turning back.
 
-| Rule | Proved | Only tested |
-|-|-|-|
-| Each colony pairs with at most one sighting | No row is ever in two pairs, and an unreadable row is in none. | |
-| Equally good candidates wait | A pair joins by itself only if it's within the tolerances and outscores every rival for either row. If a rival's tag fits as well, the pair also has to be nearer in place or size. | That a tie waits however its tags' zeros are written. |
-| Clear matches join, and the rest are offered | A clear match joins, unless a decision of yours is in its way or the tape's length is a blind guess. Any two free rows that fit well enough to be a candidate are offered, best first, until you rule them out. A row counts as waiting just when it has such a candidate. | |
-| Tags that differ never join by themselves | Two tags that can't be the same, by the rules for zeros and parts, have a digit counted as wrong, unless one is wholly overgrown. Such a pair never joins by itself. Tags that agree in full differ only in zeros and dashes. | How many digits count as hidden or wrong, except in plain numbers of the same length. |
-| Tags that could be the same fit | No digit counts as wrong if the legible ones agree, counting from the right with dropped leading zeros put back. This leaves out two tags that both have parts, like `1-12`. | That two tags with parts fit, even identical ones. That a zero may be dropped inside a tag, as in `A-012`. |
-| A missing width says nothing | A pair that lacks a width gets no points for size, but meets the tolerances as if its width hadn't changed. A rival joins by itself only if it's far enough ahead on digits and position alone. | That such a row can be an anchor. |
-| No width is made up | A row's width is whatever was read from its third cell, and is unknown only if that cell is question marks, apart from commas. Each pair and stop uses its own rows' widths. | That what was read is what you wrote, and that `?` is accepted. |
-| Every row stays visible | Each line that isn't blank becomes a row, in order and exactly as written. The list behind *Every row* and the CSV file has each row once, with its line number and status. Paired rows name each other, and an unpaired row names none. | Noticing a soft line break. Putting an apostrophe before anything that a spreadsheet would run as a formula. |
-| A decision reaches only its own rows | When you make it, it names one row of each list, even among identical lines, and changes neither list. It replaces only your earlier verdict on that pair, or your earlier partner for either row. What you confirm is paired.† | That it stays with its rows as you edit a list, or copy a row. |
-| Undoing a match restores both rows as written | Undoing changes neither list. Both rows end up unpaired, and no other pair comes or goes.† | The Undo and Redo buttons and their keys, and that they only give lists that you once had. |
-| The route is in swimming order, with neighbors | Each readable, unpaired colony has one stop, and there are no others. Its mark is last year's place, carried over to today's tape. The marks run in order from the end that you chose. Its neighbors are the nearest paired colonies on each side, by last year's places. | The distances to the neighbors, and the length in the heading. |
-| One switch reverses today's track | Unless the tape is lined up, the switch measures each sighting from the other end, by the length that you gave, if any. Switched off, it moves none, and it never moves a colony. Matching goes by these places. | The length, if you gave none. |
-| Nothing joins on a blind guess | On a reversed tape that isn't lined up, only your own pairs stand until you give a length or the page finds one from the tags. | That the length it finds is right, rests on two tags that agree, and isn't changed by repeating a line. |
-| Lining up goes by the anchors | An anchor's two tags agree in full, and neither does with a second row of the other list. Anchors are at least 1 m apart on both tapes. With three or more, each one's sighting lands on its colony, and other places and marks go in proportion or by the nearest anchor, whatever the tape's length. With fewer, or with the switch off, lining up moves nothing. | That every tag which should be an anchor is one, and the rule on drift. Both are compared with a slow model. That switching off restores everything. |
-| Lining up swaps nothing | Two sightings, or two stops, may land on the same place, but never cross. | The order of two sightings that land on the same place. |
-| Settling one doubt never settles another | No decision changes an anchor, a place or a score. Every pair that isn't yours would join with no decisions at all. | |
-| The advice is the best setting | Going by each setting's count of clear matches, the one suggested gains at least two. If any gains two, the best is suggested, unless that setting or the present one rests on a blind guess. | That every setting is tried and counted right. Ties, and the advice on a blind guess. |
-| Damaged saved work is noticed | Opening work that can be read changes neither list, nor the tape. Decisions that contradict each other are reopened, the others are kept, and nothing is confirmed or ruled out for you. Sound work opens unchanged. | Noticing work that can't be read, and leaving it alone. That no clear match takes a freed row, and that the others stay. |
-| Nothing crashes | Reading, matching, undoing, the route, the list of rows and the sonar's layout can't crash. Nor can an index or a sum in the views' own code. | Stet's parts, such as the table, the dialog and the toasts. |
+### The route
 
-† These hold as long as your decisions don't contradict each other, as two partners for one row would. It's proved that opening saved work removes any contradiction, and that deciding, undoing and editing a list add none. Where an edit moves a decision from a copy to its original, that's checked on every call, and the move isn't made if it would add one. That the page changes decisions in no other way is only tested.
+Every readable colony that isn't paired is a stop, in swimming order by the marks on today's tape. One that has a candidate is marked "Maybe seen", and one beyond the tape's zero has a negative mark. The heading gives the distance between the first and last marks, as they're shown. On the sonar, close stops share a label, such as 2–4.
 
-The proofs don't cover running out of memory or time, and those about the views rely on Stet's experimental model of a page.
+A stop's neighbors are the nearest paired colonies on each side, by last year's places, whoever paired them. One that has moved is named as "where 358 was".
 
-The printed route is tested with the print styles, at the width of a sheet. The tests read back each stop and caution, and check that the controls are left out and nothing is cut off. Nothing checks its colors, its page breaks, that Print opens the browser's dialog, or that a coral's title appears on the sonar.
+On a lined-up tape, marks are rounded to 0.1 m, with a half going away from zero. A stop beyond the first or last anchor says that its mark is less sure.
+
+### Undo and saved work
+
+Undo takes back a decision, a switch, a paste, a run of typing or a run of erasing as one step. It keeps 200 steps, until you reload or another tab makes a change. In a list, Ctrl+Z is that same Undo, and Ctrl+Shift+Z and Ctrl+Y are Redo. The browser's own Undo does nothing to a list.
+
+Your lists, decisions, tape length and both switches are saved, and a switch is off until you set it. If saved work can't be read, the page says so and opens the example, and leaves what's saved alone until you change something. If it gives a row two partners, or a pair two verdicts, those pairs wait for you again, and no clear match takes a row that you had paired. The rest is kept, and the page says so until your next change. The same goes for another tab's work.
+
+## Limits
+
+The tolerances are a judgment, and haven't been tried on field data. Stet's pages are experimental, and this one has been tried only in Chromium.
+
+These rows are misread with no warning:
+
+| Row | How it's read |
+|-|-|
+| `411 6.1 250,mm` | It's 250 cm wide, with the note "mm". |
+| `401 1 1.2 meters` | It's 1.2 cm wide, with the note "meters". |
+| `402 2 1,200 mm` | It's 0.1 cm wide. |
+| `403 3.1 1 m 20 cm` | It's 100 cm wide, with the note "20 cm". |
+| `T1 12, 3, dead` | It's T1 at 12 m, 3 cm wide. |
+| `4 12 3.4 ?` | It's tag 4 at 12 m, 3.4 cm wide. |
+| `1,411,5.1,30` | Its row number is the tag, at 411 m. |
+| `412, 3,4` or `412,3,4,?` | It's at 3 m, 4 cm wide. |
+| `Transect 3 2026` | This title is a colony. |
+
+These are its other limits:
+
+- `412, 7.1, 30,2 pieces` and `413, 5, 30, 2024` are refused for their commas, though they may be sound.
+- An unreadable row is nobody's rival, so a match beside it may be wrong. The route only says that it leaves such a row out.
+- A whole tag that you add later doesn't question a pair that you made.
+- A tape length that you give is trusted against the tags, and stays when you paste new lists over the old. Its field refuses `30 m` and `30,5`.
+- On a blind guess at the length, the right candidate may not be offered.
+- Two neighbors that moved together can't be told from a shifted tape. They can become anchors, join as clear matches, and pull nearby places and marks along.
+- A tag with a `?` is never an anchor, even if you pair it yourself.
+- While two lines are identical, your earlier decisions may show on either, and one stays where it shows if a later one is in its way.
+- Identical lines take their decisions in order from the top if you erase the list and paste it again, or delete one of two that are side by side. If you join and split them, or cut one and paste it back, they count as a row and its copy.
+- If you paste a copy into another line and split it off afterward, the page can take the wrong line for the copy. That happens if the line is indented, or the list has had other identical lines, so press Enter first.
+- If saved work is damaged while the page is open, the message calls your own lists the example. Damage that still reads as sound work isn't noticed, and a damaged pair that you made by hand may not be offered again.
+- More than five labels at one distance hide each other, and zooming out leaves off those that have no room. Widths are shown to the millimeter.
+
+## What's proved, and what's only tested
+
+The proofs start from the rows as they were read, take the scores and tolerances as given, and stop short of the screen. So reading a line, the values of the tolerances, and all that the page words, draws, copies, prints, exports, saves and does at a click are only tested. Within that, the following are proved.
+
+- **Rows.** Each line that isn't blank becomes a row, in order and exactly as written. The list behind *Every row* has each once, with its line, status and partner. A width is what was read from the row's third cell, is unknown only if that's question marks, and never stands in for another row's. That what was read is what you meant is only tested.
+- **Tags.** Two that can't be the same have a wrong digit, unless one is wholly overgrown, and two that agree in full differ only in zeros and dashes. No digit is wrong if the legible ones agree from the right, with leading zeros put back. That last rule is only tested for two tags with parts, and for a zero that's dropped inside a tag. So is the count of hidden and wrong digits, except in plain numbers of the same length.
+- **Pairs.** No row is in two pairs, and an unreadable row is in none. A pair joins by itself only if it meets the rules for matching and outscores every rival. Every such pair does join, unless your decision or a blind guess is in its way. Other candidates are offered, best first, while their rows are free and you haven't ruled them out. A row counts as waiting just when it has such a candidate. A missing width costs a pair only its points for size, which don't count toward a rival's lead. That a tie waits however its zeros are written is only tested.
+- **Decisions.** A decision names one row of each list, replaces only those that it contradicts, and changes no row, place or score. Every pair that isn't yours would join with no decisions at all. What you confirm is paired, and undoing a match frees its two rows and changes no other pair.† That a decision follows its row through an edit is only tested, and so are Undo and Redo.
+- **Reversing.** Unless the tape is lined up, the switch measures each sighting from the other end, by your length if you gave one, and moves no colony. Nothing joins by itself on a blind guess. The length that the page works out is only tested.
+- **Lining up.** Each anchor's tags agree as step 1 says, and anchors are at least 1 m apart on both tapes. Places and marks follow them as described, whatever the tape's length, and no two sightings or stops ever cross. With too few anchors, or with the switch off, lining up moves nothing. That the right anchors are chosen is only tested, against a slow model. Tests alone also cover the order of two sightings that land together, and that switching off restores everything.
+- **Advice.** Going by each setting's count, the one suggested gains at least two clear matches, and is the best unless a blind guess is involved. The counting, the ties and the advice on a blind guess are only tested.
+- **The route.** Each readable, unpaired colony has one stop, and there are no others. Its mark is last year's place carried over to today's tape, the marks run in order from the end that you chose, and its neighbors are the nearest pairs. The rounding, the distances to the neighbors and the one in the heading are only tested.
+- **Saved work.** Opening it reopens the decisions that contradict each other, keeps the rest, and confirms or rules out nothing. It changes neither list nor the tape, and sound work opens unchanged. Noticing unreadable work, and keeping a clear match off a freed row, are only tested.
+- **Crashes.** Reading, matching, undoing a match, the route, the list of rows and the sonar's layout can't crash, and nor can an index or a sum in the views. This leaves out Stet's own parts and running out of memory or time, and relies on Stet's model of a page.
+
+† These two hold while your decisions don't contradict each other. It's proved that opening saved work removes any contradiction, and that deciding, undoing a match and editing a list add none. Where an edit moves a decision from a copy to its original, that's checked on every call. That nothing else changes a decision is only tested.
+
+The printed route is tested with the print styles, at the width of a sheet. Nothing checks its colors or page breaks, that *Print* opens the browser's dialog, or that a coral's title appears on the sonar.
 
 ## Stet's parts
 
-It uses the look, icons, tabs, dialog, toasts, shortcuts, data_table, code_view's field, undo and zoomable's buttons. It leaves out:
+The page uses the look, icons, tabs, dialog, toasts, shortcuts, data_table, code_view's field, undo and zoomable's buttons. It leaves out some others:
 
-- **zoomable's frame,** which would enlarge the labels along with the tape, so that crowded ones would still overlap;
-- **toasts for a pairing,** since they covered the next buttons. A line beside or below the tabs says it instead;
-- **combobox,** since pairing by hand lists the nearest rows first, and a plain select needs no typing with wet hands;
-- **uploads,** since the lists are pasted and nothing is sent;
-- **tooltips,** since a coral's details are a click away, and an SVG title does for a glance; and
-- **data_table for the route,** whose order mustn't be sorted or filtered.
+- Zoomable's frame would enlarge the labels along with the tape, so crowded ones would still overlap.
+- A toast for each pairing would cover the next buttons, so a line by the tabs says it.
+- A combobox needs typing with wet hands, so pairing by hand has a plain select, nearest first.
+- Uploads aren't needed, since the lists are pasted.
+- Tooltips aren't needed, since a coral's details are a click away and an SVG title does for a glance.
+- The route isn't a data_table, since its order mustn't be sorted or filtered.

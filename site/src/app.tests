@@ -1,7 +1,25 @@
 import test_tabs { css, open_tab, wait }
-import ./views/helpers { open_with, totals }
+import ./views/helpers { echoes, open_with, totals }
 
 with test_tabs
+
+test "the README's lists give the pairs and the route that it shows" {
+  tab = open_with(
+    "101 2.0 30 Porites\n211 9.6 30\n217 10.2 30\n305 15.5 15 under a ledge\n402 23.5 29",
+    "101 2.1 32\n21? 9.9 32\n4?2 23.6 31",
+  )
+  expect echoes(tab, "clear") == "101 402 101 4?2" and echoes(tab, "doubtful") == "211 217 21?"
+  for step in ["Matches", "Pair with 217", "Search route", "Copy"] { tab.click(step) }
+  expect tab.copied() == """
+    Search route, by the marks on today's tape
+    1. At 9.6 m: 211, 30 cm wide
+       7.6 m past 101 (seen at 2.1 m)
+       0.6 m before 217 (seen as 21? at 9.9 m)
+    2. At 15.5 m: 305, 15 cm wide, under a ledge
+       5.3 m past 217 (seen as 21? at 9.9 m)
+       8.0 m before 402 (seen as 4?2 at 23.6 m)
+    """
+}
 
 test "every stage fits a phone" {
   tab = open_tab("/")
